@@ -1,0 +1,14 @@
+expect Offer.parse("UPLOAD Dune_2-b.plate 120") == Offer { name: "Dune_2-b.plate", size: 120 }
+expect Offer.parse("UPLOAD {"a".repeat(200)} 0") is not none
+
+test "a name can't leave its folder, be hidden or be too long" {
+  name = each("..", ".", "../a", "a/b", "/a", `a\b`, ".a", "-rf", "é", "a".repeat(201))
+  expect Offer.parse("UPLOAD {name} 1") is none
+}
+
+test "a size is just digits" {
+  size = each("", "-1", "+1", "1.5", "1 2", "99999999999999999999")
+  expect Offer.parse("UPLOAD a {size}") is none
+}
+
+expect request_line([Span { start: 0, end: 32 }, Span { start: 40, end: 41 }]) == "SEND 0+32 40+1\n"

@@ -1,0 +1,37 @@
+// Where files are kept. An upload is put together in DATA/incoming, and one rename moves it to
+// DATA/published, so that folder never holds a part of a file.
+import file_changes
+import io
+import /share/protocol { Name }
+import ./rejection { Rejection }
+
+pub type Folders { incoming: Path, published: Path, _lock: io.Lock }
+
+// Creates the folders, and removes the uploads that a crash left unfinished.
+pub fn open(data: Path) -> Folders {
+  io.make_folders("{data}/published")
+
+  // The lock keeps a second server from removing the uploads that this one has in progress.
+  lock = io.lock("{data}/published/", 0s)
+  io.remove_tree("{data}/incoming")
+  io.make_private_folders("{data}/incoming")
+  Folders { incoming: "{data}/incoming", published: "{data}/published", _lock: lock }
+}
+
+pub fn Folders.is_published(self, name: Name) -> Bool { io.exists("{@published}/{name}") }
+
+// Calls `fill` with an empty file, and publishes that durably unless `fill` fails.
+pub fn Folders.publish<E>(self, name: Name, fill: fn(io.File) fails E | Rejection | io.Error) {
+  file_changes.with_temp_folder_in(@incoming, (folder, _) => {
+    draft: Path = "{@incoming}/{folder}/draft"
+    file = io.create_new(draft, none)
+    fill(file)
+    file.sync()
+    file.close()
+
+    // Another upload may have taken the name since this one began.
+    io.rename_new(draft, "{@published}/{name}") catch io.Error { reason: :exists, .. } {
+      fail Rejection.name_taken
+    }
+  })
+}

@@ -1,0 +1,31 @@
+// A server that asks for the most revealing parts of an image first, so that a bad upload fails
+// before most of it has been sent. README.md has the protocol and the file format.
+import cli
+import net
+import tasks
+import server/listener
+import ./folders
+import ./talk
+
+// Checks image files as they're uploaded, and publishes those that pass.
+data Options is cli.Cli {
+  listen: net.Address,  // where clients connect
+  data: cli.File?,      // the folder for the server's files (data by default)
+}
+
+// The exit code is 2 for a bad option, and 1 for any other failure.
+fn main() {
+  options = cli.read<Options>("server")
+  address = options.listen
+  data: Path = options.data?.path() else "data"
+  site = folders.open(data)
+  has_listened = listener.serve(
+    address.host,
+    address.port,
+    talk.options,
+    port => Console.line("listening on {address.line_with_port(port)}"),
+    connection => talk.handle_connection(edit connection, site),
+    talk.send_goodbye,
+  )
+  if not has_listened { tasks.quit(1) }
+}

@@ -1,0 +1,64 @@
+// Handles one connection, which offers one file and ends with the verdict on it.
+import io
+import net
+import tasks
+import server/listener
+import /share/protocol { Offer }
+import /share/span { Span }
+import ./folders { Folders }
+import ./rejection { Rejection }
+import ./transfer
+
+pub const options: listener.Options = listener.Options {
+  shutdown_timeout: 4s,
+  files_per_connection: 4,
+  memory_per_connection: 256 << 10,
+  limits: tasks.Limits { cpu: :per_slice(10s), memory: 4 << 20 },
+}
+
+const bad_request = "ERROR bad-request expected UPLOAD NAME SIZE, where NAME is up to 200 letters, digits, dots, dashes and underscores, and doesn't begin with a dot or a dash\n"
+
+pub fn handle_connection(edit connection: listener.Connection, folders: Folders) {
+  connection.mark_idle()  // A shutdown doesn't wait for a client that hasn't offered anything.
+  line = connection.read_line(protocol.max_line_size)
+  offer = Offer.parse(line) else return connection.send(bad_request)
+  verdict = verdict_on(edit connection, folders, offer)
+  Log.line("upload {offer.name}: {verdict}")
+  connection.send("{verdict}\n")
+}
+
+fn verdict_on(edit connection: listener.Connection, folders: Folders, offer: Offer) -> Text {
+  upload(edit connection, folders, offer) catch e {
+    match e {
+      Rejection(rejection) => {
+        (code, sentence) = rejection.explain()
+        return "REJECTED {code} {sentence}"
+      }
+      io.Error(error) => {
+        Log.line("can't store {offer.name}: {error}")
+        return "ERROR storage the server's disk failed, so the file may not be published"
+      }
+      listener.EndReason(reason) => fail reason
+    }
+  }
+
+  "PUBLISHED {offer.name}"
+}
+
+fn upload(edit connection: listener.Connection, folders: Folders, offer: Offer) {
+  if offer.size == 0 { fail Rejection.too_small(offer.size) }
+  if folders.is_published(offer.name) { fail Rejection.name_taken }
+  whole = Span { start: 0, end: offer.size }
+  folders.publish(offer.name, draft => transfer.receive(edit connection, draft, whole))
+}
+
+// The listener calls this whenever a connection ends, unless handle_connection returned normally.
+pub fn send_goodbye(socket: net.Conn, reason: listener.EndReason) {
+  _ = Net.write(socket, match reason {
+    :full => "ERROR busy the server has too many uploads in progress\n"
+    :draining => "ERROR stopping the server is shutting down\n"
+    :idle => "ERROR timeout nothing arrived for too long\n"
+    :too_long => bad_request
+    :stopped(_) | :closed | :aborted => return
+  })
+}
