@@ -5,6 +5,7 @@ pub const max_line_size = 4_096
 
 // One SEND asks for at most this much, which is the most that a damaged file can waste.
 pub const max_request_bytes = 16 << 20
+pub const max_request_spans = 64
 
 const name_bytes = ascii_set_where(c => c is 'a'..='z' | 'A'..='Z' | '0'..='9' | '.' | '-' | '_')
 

@@ -3,6 +3,10 @@ pub data Span { start: Size, end: Size } where start < end
 
 pub fn Span.size(self) -> Size { @end - @start }
 
+pub spec fn Span.has(self, byte: Int) -> Bool { @start <= byte < @end }
+
+pub fn Span.overlaps(self, other: Span) -> Bool { @start < other.end and other.start < @end }
+
 // Cuts the span into pieces of `max_size` bytes, of which the last may be shorter.
 pub fn Span.pieces(self, max_size: Size) -> List<Span> {
   require max_size > 0

@@ -7,7 +7,7 @@ import /share/protocol { Offer }
 import /share/span { Span }
 import ./folders { Folders }
 import ./rejection { Rejection }
-import ./transfer
+import ./transfer { Transfer }
 
 pub const options: listener.Options = listener.Options {
   shutdown_timeout: 4s,
@@ -49,7 +49,10 @@ fn upload(edit connection: listener.Connection, folders: Folders, offer: Offer) 
   if offer.size == 0 { fail Rejection.too_small(offer.size) }
   if folders.is_published(offer.name) { fail Rejection.name_taken }
   whole = Span { start: 0, end: offer.size }
-  folders.publish(offer.name, draft => transfer.receive(edit connection, draft, whole))
+  folders.publish(offer.name, draft => {
+    var transfer = Transfer(whole, draft)
+    transfer.fetch(edit connection, [whole])
+  })
 }
 
 // The listener calls this whenever a connection ends, unless handle_connection returned normally.
