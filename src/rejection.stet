@@ -1,10 +1,33 @@
-// Why a file isn't published.
-pub type Rejection = too_small(size: Size) | name_taken
+import /share/plate { Kind }
+
+// Why a file isn't published. `at` is the offset of the pointer that's at fault.
+pub type Rejection =
+  | name_taken
+  | not_a_plate
+  | pointer_outside(at: Size, offset: u64, size: u64, file_size: Size)
+  | pointer_loop(at: Size, directory: Size)
+  | overlap(at: Size, shared_byte: Size)
+  | bad_pointer(at: Size, problem: Text)
+  | missing_section(Kind)
 
 // Returns a word for programs to match, and a sentence for the photographer.
 pub fn Rejection.explain(self) -> (Text, Text) {
   match self {
-    :too_small(size) => ("not-a-plate", "a file of {size} bytes is too short to be a plate")
     :name_taken => ("name-taken", "a file with that name is already published")
+    :not_a_plate => ("not-a-plate", "the file doesn't begin with a plate's header")
+    :pointer_outside(at, offset, size, file_size) => (
+      "pointer-outside",
+      "the pointer at offset {at} leads to {size} bytes at offset {offset}, but the file ends at {file_size}",
+    )
+    :pointer_loop(at, directory) => (
+      "pointer-loop",
+      "the pointer at offset {at} loops back to the directory at offset {directory}",
+    )
+    :overlap(at, shared_byte) => (
+      "overlap",
+      "the pointer at offset {at} leads to offset {shared_byte}, which another part of the file already uses",
+    )
+    :bad_pointer(at, problem) => ("bad-pointer", "the pointer at offset {at} {problem}")
+    :missing_section(kind) => ("missing-section", "the file has no {kind.tag} section")
   }
 }

@@ -46,7 +46,7 @@ fn verdict_on(edit connection: listener.Connection, folders: Folders, offer: Off
 }
 
 fn upload(edit connection: listener.Connection, folders: Folders, offer: Offer) {
-  if offer.size == 0 { fail Rejection.too_small(offer.size) }
+  if offer.size == 0 { fail Rejection.not_a_plate }
   if folders.is_published(offer.name) { fail Rejection.name_taken }
   whole = Span { start: 0, end: offer.size }
   folders.publish(offer.name, draft => {
