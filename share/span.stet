@@ -8,18 +8,20 @@ pub spec fn Span.has(self, byte: Int) -> Bool { @start <= byte < @end }
 pub fn Span.overlaps(self, other: Span) -> Bool { @start < other.end and other.start < @end }
 
 // Cuts the span into pieces of `max_size` bytes, of which the last may be shorter.
-pub fn Span.pieces(self, max_size: Size) -> List<Span> {
-  require max_size > 0
+pub fn Span.pieces(self, max_size: Size) -> Pieces { Pieces { start: @start, end: @end, max_size } }
 
-  var pieces = List<Span>(), start = @start
-  while start < @end {
-    end = min(start + max_size, @end)
-    pieces.push(Span { start, end })
-    start = end
+pub type Pieces { start: Size, end: Size, max_size: Size } where max_size > 0
+
+pub Pieces is Iterator {
+  fn next(edit self) -> Span? {
+    if @start >= @end { return none }
+    piece = Span { start: @start, end: min(@start + @max_size, @end) }
+    @start = piece.end
+    piece
   }
-
-  pieces
 }
 
-expect Span { start: 3, end: 8 }.pieces(4) == [Span { start: 3, end: 7 }, Span { start: 7, end: 8 }]
-expect Span { start: 3, end: 7 }.pieces(4) == [Span { start: 3, end: 7 }]
+expect Span { start: 3, end: 8 }.pieces(4).list()
+  == [Span { start: 3, end: 7 }, Span { start: 7, end: 8 }]
+
+expect Span { start: 3, end: 7 }.pieces(4).list() == [Span { start: 3, end: 7 }]

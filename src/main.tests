@@ -1,5 +1,8 @@
 // These tests run the real main on a simulated network, disk and clock.
-import server/scenarios { read_file, write_bytes }
+import tasks
+import server/scenarios { read_file_bytes, write_bytes }
+import /share/span { Span }
+import ./plates { Builder, Photo, pointer }
 
 with scenarios
 
@@ -9,26 +12,113 @@ fn with_server(scenario: fn()) {
 
 // Sends bytes on the named connection, which stays open, and returns the reply.
 fn send(connection: Str, bytes: [u8]) -> Text {
-  write_bytes(connection, bytes, 10s).bytes().utf8_lossy()
+  write_bytes(connection, bytes, 10s).bytes().utf8_lossy().trim_end()
 }
 
-test "a file is published once all of it has arrived" {
+// One client's upload. `reply` is the server's latest line, and `sent` is the ranges so far.
+type Upload { connection: Text, file: List<u8>, reply: Text, sent: List<Span> = [] }
+
+fn Upload.new(connection: Str, name: Str, file: [u8]) -> Upload {
+  Upload { connection, file, reply: send(connection, "UPLOAD {name} {file.size}\n") }
+}
+
+// Answers one request. In every test, it has to be for new bytes that the file has.
+fn Upload.answer(edit self) {
+  var bytes = List<u8>()
+  for range in @reply.words().list()[1..] {
+    [start, size] = range.split('+').filter_map(number => number.to_int()) else panic("no range")
+    expect @sent.all(earlier => earlier.end <= start or start + size <= earlier.start)
+    @sent.push(Span { start, end: start + size })
+    bytes.extend(@file[start..start + size])
+  }
+
+  @reply = send(@connection, bytes)
+}
+
+// Answers every request, and returns the verdict.
+fn Upload.finish(edit self) -> Text {
+  while @reply.starts_with("SEND ") { @answer() }
+  scenarios.close(@connection)
+  @reply
+}
+
+fn Upload.bytes_sent(self) -> Int { @sent.sum(span => span.size()) }
+
+fn upload(name: Str, file: [u8]) -> Upload {
+  var client = Upload(name, name, file)
+  _ = client.finish()
+  client
+}
+
+fn published(name: Str) -> List<u8>? { read_file_bytes("data/published/{name}") }
+
+test "a good file is sent once, and published only when all of it has arrived" {
   with_server(() => {
-    expect send("ann", "UPLOAD dune 5\n") == "SEND 0+5\n"
-    expect send("ann", "hel") == ""
-    expect read_file("data/published/dune") is none
-    expect send("ann", "lo") == "PUBLISHED dune\n"
-    expect read_file("data/published/dune") == "hello"
+    file = Photo {}.file()
+    var client = Upload("ann", "dune", file)
+    while client.reply.starts_with("SEND ") {
+      expect published("dune") is none
+      client.answer()
+    }
+
+    expect client.reply == "PUBLISHED dune"
+    expect client.bytes_sent() == file.size
+    expect published("dune") == file
   })
 }
 
-test "the first upload to finish keeps the name" {
+test "a bad pointer is named once just the header and the directory have been sent" {
   with_server(() => {
-    for client in ["ann", "bo"] { expect send(client, "UPLOAD dune 2\n") == "SEND 0+2\n" }
-    expect send("bo", "bo") == "PUBLISHED dune\n"
-    expect send("ann", "an").starts_with("REJECTED name-taken ")
-    expect send("cy", "UPLOAD dune 2\n").starts_with("REJECTED name-taken ")
-    expect read_file("data/published/dune") == "bo"
+    (bad, verdict) = each(
+      (
+        pointer(:directory, 1_032, 48),
+        "pointer-loop the pointer at offset 1056 loops back to the directory at offset 1032",
+      ),
+      (
+        pointer(:pixels, 1_080, 1),
+        "pointer-outside the pointer at offset 1056 leads to 1 bytes at offset 1080, but the file ends at 1080",
+      ),
+    )
+
+    var builder = Builder()
+    pixels = builder.add(:pixels, List.filled(1_000, u8(7)))
+    client = upload("dune", builder.finish([pixels, bad]))
+    expect client.reply == "REJECTED {verdict}"
+    expect client.bytes_sent() == 32 + 48
+    expect published("dune") is none
+  })
+}
+
+test "damage to a directory or a section is found" {
+  with_server(() => {
+    var file = Photo {}.file()
+    at = each(32, 2_000, file.size - 8)
+    file[at] ^= 1
+    expect upload("dune", file).reply.starts_with("REJECTED damaged ")
+    expect published("dune") is none
+  })
+}
+
+test "a file that's too short for a header is rejected at once" {
+  with_server(() => {
+    expect send("ann", "UPLOAD dune {each(0, 31)}\n").starts_with("REJECTED not-a-plate ")
+  })
+}
+
+test "of several uploads with one name, exactly one is published" {
+  with_server(() => {
+    files = List.filled_by(3, i => Photo { pixels: List.filled(3_600, u8(i)) }.file())
+    verdicts = simulate(only: [], () => tasks.map_index(3, i => {
+      var client = Upload("client-{i}", "dune", files[i])
+      client.finish()
+    }))
+
+    winner = verdicts.find("PUBLISHED dune") else panic("nobody won")
+    expect verdicts.count(verdict => verdict.starts_with("REJECTED name-taken ")) == 2
+    expect published("dune") == files[winner]
+
+    late = upload("dune", files[0])
+    expect late.reply.starts_with("REJECTED name-taken ") and late.bytes_sent() == 0
   })
 }
 

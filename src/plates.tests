@@ -30,3 +30,26 @@ pub fn Builder.finish(edit self, pointers: [Pointer]) -> List<u8> {
 pub fn pointer(kind: Kind, offset: u64, size: u64) -> Pointer {
   Pointer { kind, offset, size, checksum: 0 }
 }
+
+// The sections of a small photo.
+pub data Photo {
+  dimensions: List<u8> = copy "dims".bytes,
+  color: List<u8> = copy "color".bytes,
+  credits: List<u8> = copy "credits".bytes,
+  preview: List<u8> = copy "preview".bytes,
+  pixels: List<u8> = List.filled_by(3_600, i => u8.wrap(i)),
+}
+
+// The descriptions are on both sides of the pixels, some in a directory of their own, and no
+// pointer leads to the padding.
+pub fn Photo.file(self) -> List<u8> {
+  var builder = Builder()
+  preview = builder.add(:preview, @preview)
+  color = builder.add(:color, @color)
+  pixels = builder.add(:pixels, @pixels)
+  _ = builder.add(:other, "padding")
+  credits = builder.add(:credits, @credits)
+  inner = builder.add_directory([color, credits])
+  dimensions = builder.add(:dimensions, @dimensions)
+  concat([builder.finish([pixels, inner, preview, dimensions]), "padding"])
+}

@@ -9,6 +9,7 @@ pub type Rejection =
   | overlap(at: Size, shared_byte: Size)
   | bad_pointer(at: Size, problem: Text)
   | missing_section(Kind)
+  | damaged(at: Size, offset: Size)
 
 // Returns a word for programs to match, and a sentence for the photographer.
 pub fn Rejection.explain(self) -> (Text, Text) {
@@ -29,5 +30,9 @@ pub fn Rejection.explain(self) -> (Text, Text) {
     )
     :bad_pointer(at, problem) => ("bad-pointer", "the pointer at offset {at} {problem}")
     :missing_section(kind) => ("missing-section", "the file has no {kind.tag} section")
+    :damaged(at, offset) => (
+      "damaged",
+      "the part at offset {offset} doesn't match the checksum in the pointer at offset {at}",
+    )
   }
 }

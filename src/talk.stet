@@ -3,17 +3,19 @@ import io
 import net
 import tasks
 import server/listener
+import /share/plate
 import /share/protocol { Offer }
 import /share/span { Span }
 import ./folders { Folders }
+import ./layout
 import ./rejection { Rejection }
 import ./transfer { Transfer }
 
 pub const options: listener.Options = listener.Options {
   shutdown_timeout: 4s,
   files_per_connection: 4,
-  memory_per_connection: 256 << 10,
-  limits: tasks.Limits { cpu: :per_slice(10s), memory: 4 << 20 },
+  memory_per_connection: 4 << 20,
+  limits: tasks.Limits { cpu: :per_slice(10s), memory: 16 << 20 },
 }
 
 const bad_request = "ERROR bad-request expected UPLOAD NAME SIZE, where NAME is up to 200 letters, digits, dots, dashes and underscores, and doesn't begin with a dot or a dash\n"
@@ -46,12 +48,14 @@ fn verdict_on(edit connection: listener.Connection, folders: Folders, offer: Off
 }
 
 fn upload(edit connection: listener.Connection, folders: Folders, offer: Offer) {
-  if offer.size == 0 { fail Rejection.not_a_plate }
+  if offer.size < plate.header_size { fail Rejection.not_a_plate }
   if folders.is_published(offer.name) { fail Rejection.name_taken }
   whole = Span { start: 0, end: offer.size }
   folders.publish(offer.name, draft => {
     var transfer = Transfer(whole, draft)
-    transfer.fetch(edit connection, [whole])
+    header = transfer.read_header(edit connection)
+    found = layout.walk(offer.size, header, parts => transfer.read_parts(edit connection, parts))
+    transfer.collect(edit connection, found)
   })
 }
 

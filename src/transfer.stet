@@ -1,21 +1,70 @@
-// Asks the client for ranges of its file, and writes them to the draft.
+// Asks the client for ranges of its file, and writes them to the draft. Everything is checked as
+// it's read back from there, so what was checked is what gets published.
+import crc
 import io
 import server/listener
+import /share/plate
 import /share/protocol
 import /share/span { Span }
+import ./layout { Layout, Part }
 import ./missing { Missing }
+import ./rejection { Rejection }
 
 // How much of a file is in memory at once, as it's copied.
 const chunk_size = 64 << 10
 
-pub type Transfer { pub readonly whole: Span, draft: read io.File, missing: Missing }
+pub type Transfer { whole: Span, draft: read io.File, missing: Missing }
 
 pub fn Transfer.new(whole: Span, draft: io.File) -> Transfer {
   Transfer { whole, draft, missing: Missing(whole) }
 }
 
+pub fn Transfer.read_header(edit self, edit connection: listener.Connection) -> List<u8> {
+  header = Span { start: 0, end: plate.header_size }
+  @fetch(edit connection, [header])
+  @read(header)
+}
+
+// Returns the bytes of each part, and fails if they don't match its checksum.
+pub fn Transfer.read_parts(
+  edit self,
+  edit connection: listener.Connection,
+  parts: [Part],
+) -> List<List<u8>> {
+  @fetch(edit connection, parts.map(part => part.span))
+  parts.map(part => {
+    bytes = @read(part.span)
+    confirm(part, crc.crc32(0, bytes))
+    bytes
+  })
+}
+
+// Gets the rest of the file in order. Each part's checksum is tested as soon as its last byte is
+// in.
+pub fn Transfer.collect(edit self, edit connection: listener.Connection, layout: Layout) {
+  for part in layout.parts.sorted_by(part => part.span.start) {
+    var checksum: u32 = 0
+    for chunk in part.span.pieces(chunk_size) {
+      while @missing.overlaps(chunk) { _ = @request_next(edit connection, [@whole]) }
+      checksum = crc.crc32(checksum, @read(chunk))
+    }
+
+    confirm(part, checksum)
+  }
+
+  @fetch(edit connection, [@whole])  // There may be bytes after the last part.
+}
+
+fn confirm(part: Part, checksum: u32) {
+  if checksum != part.checksum { fail Rejection.damaged(part.pointer_at, part.span.start) }
+}
+
+fn Transfer.read(self, span: Span) -> List<u8> {
+  @draft.read_exact(span.start, span.size()) else fail @draft.error(:changed)
+}
+
 // Gets whichever of these bytes haven't arrived yet.
-pub fn Transfer.fetch(edit self, edit connection: listener.Connection, wanted: [Span]) {
+fn Transfer.fetch(edit self, edit connection: listener.Connection, wanted: [Span]) {
   for batch in wanted.chunks(protocol.max_request_spans) {
     while @request_next(edit connection, batch) {}
   }
