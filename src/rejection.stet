@@ -10,6 +10,7 @@ pub type Rejection =
   | bad_pointer(at: Size, problem: Text)
   | missing_section(Kind)
   | damaged(at: Size, offset: Size)
+  | bad_section(kind: Kind, problem: Text)
 
 // Returns a word for programs to match, and a sentence for the photographer.
 pub fn Rejection.explain(self) -> (Text, Text) {
@@ -34,5 +35,6 @@ pub fn Rejection.explain(self) -> (Text, Text) {
       "damaged",
       "the part at offset {offset} doesn't match the checksum in the pointer at offset {at}",
     )
+    :bad_section(kind, problem) => ("bad-section", "the {kind.tag} section {problem}")
   }
 }
