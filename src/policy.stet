@@ -1,0 +1,14 @@
+// What the site accepts. The operator can change any of it in a JSON file.
+import json { Json }
+import ./evidence { Label }
+
+pub data Policy is Json {
+  max_file_bytes: Size = 16 << 30,
+  min_side: u32 = 1_000,
+  max_side: u32 = 100_000,
+  max_aspect_ratio: u16 = 4,  // how many times the long side may hold the short one
+  bit_depths: List<u8> = [8, 16],
+  color_spaces: List<Label> = ["sRGB", "Adobe RGB", "Display P3", "ProPhoto RGB", "Gray"],
+  required_credits: List<Label> = ["creator", "copyright"],
+  min_preview_contrast: u8 = 16,
+} where min_side <= max_side, "min_side is above max_side"
