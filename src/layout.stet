@@ -64,7 +64,16 @@ pub fn walk<E>(
   layout
 }
 
-pub fn Layout.find(self, kind: Kind) -> Part? { @parts.first_where(part => part.kind == kind) }
+// Returns one of the descriptions.
+pub fn Layout.section(self, kind: Kind) -> Part {
+  @find(kind) else panic("`walk` refuses a file that lacks a description")
+}
+
+pub fn Layout.pixel_bytes(self) -> Size {
+  @parts.filter(part => part.kind is :pixels).sum(part => part.span.size())
+}
+
+fn Layout.find(self, kind: Kind) -> Part? { @parts.first_where(part => part.kind == kind) }
 
 fn Layout.follow_all(edit self, directory: Part, bytes: [u8]) {
   for start in 0..bytes.size by pointer_size {

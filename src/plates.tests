@@ -31,12 +31,30 @@ pub fn pointer(kind: Kind, offset: u64, size: u64) -> Pointer {
   Pointer { kind, offset, size, checksum: 0 }
 }
 
-// The sections of a small photo.
+pub fn dimensions(width: u32, height: u32, channels: u8 = 3, bits: u8 = 8) -> List<u8> {
+  concat([width.be_bytes(), height.be_bytes(), [channels, bits]])
+}
+
+pub fn color(space: Str, channels: u8 = 3) -> List<u8> {
+  var bytes = concat([[channels, u8(space.size)], space])
+  for level in 0..32 { bytes.put_be16(u16(level * 2_000)) }
+  bytes
+}
+
+// A preview of 20 by 10 pixels, which are black but for the first.
+pub fn preview(brightest: u8) -> List<u8> {
+  var bytes: List<u8> = [0, 20, 0, 10, brightest]
+  bytes.grow_by(199, 0)
+  bytes
+}
+
+// The sections of a small photo, which passes every check if `min_side` is 10. Its descriptions
+// take 10, 70, 27 and 204 bytes.
 pub data Photo {
-  dimensions: List<u8> = copy "dims".bytes,
-  color: List<u8> = copy "color".bytes,
-  credits: List<u8> = copy "credits".bytes,
-  preview: List<u8> = copy "preview".bytes,
+  dimensions: List<u8> = dimensions(40, 30),
+  color: List<u8> = color("sRGB"),
+  credits: List<u8> = copy "creator=Ann\ncopyright=2027\n".bytes,
+  preview: List<u8> = preview(255),
   pixels: List<u8> = List.filled_by(3_600, i => u8.wrap(i)),
 }
 
@@ -44,12 +62,12 @@ pub data Photo {
 // pointer leads to the padding.
 pub fn Photo.file(self) -> List<u8> {
   var builder = Builder()
-  preview = builder.add(:preview, @preview)
-  color = builder.add(:color, @color)
-  pixels = builder.add(:pixels, @pixels)
+  preview_at = builder.add(:preview, @preview)
+  color_at = builder.add(:color, @color)
+  pixels_at = builder.add(:pixels, @pixels)
   _ = builder.add(:other, "padding")
-  credits = builder.add(:credits, @credits)
-  inner = builder.add_directory([color, credits])
-  dimensions = builder.add(:dimensions, @dimensions)
-  concat([builder.finish([pixels, inner, preview, dimensions]), "padding"])
+  credits_at = builder.add(:credits, @credits)
+  inner = builder.add_directory([color_at, credits_at])
+  dimensions_at = builder.add(:dimensions, @dimensions)
+  concat([builder.finish([pixels_at, inner, preview_at, dimensions_at]), "padding"])
 }

@@ -1,0 +1,81 @@
+// Runs the checks, the most revealing first, and reads each section only when a check needs it.
+import /share/plate { Kind }
+import ./checks { Check, passes }
+import ./evidence { Evidence }
+import ./history { History, Tally }
+import ./layout { Layout, Part }
+import ./policy { Policy }
+import ./rejection { Rejection }
+
+pub data Failure { check: Check, problem: Text }
+
+// `passed` is in the order that the checks ran, and `evidence` is what was read for them.
+pub data Findings { passed: List<Check>, failure: Failure?, evidence: Evidence }
+
+// Whether `whole` says all that `part` does.
+spec fn extends(whole: Evidence, part: Evidence) -> Bool {
+  whole.pixel_bytes == part.pixel_bytes
+    and (part.dimensions is none or whole.dimensions == part.dimensions)
+    and (part.color is none or whole.color == part.color)
+    and (part.credits is none or whole.credits == part.credits)
+    and (part.preview_contrast is none or whole.preview_contrast == part.preview_contrast)
+}
+
+// Stops at the first check that fails. `read` returns a section's bytes.
+pub fn run<E>(
+  policy: Policy,
+  layout: Layout,
+  history: History,
+  read: fn(Part) -> List<u8> fails E | Rejection,
+) -> Findings {
+  // **Order doesn't matter.** Whatever the history and the sizes are, and whatever is in the
+  // sections that weren't read, no failure is found exactly when the whole file passes every check.
+  claim if succeeds {
+    every whole: Evidence {
+      if extends(whole, result.evidence) {
+        (result.failure is none) == every check: Check { passes(check, policy, whole) }
+      }
+    }
+  }
+
+  var evidence = Evidence { pixel_bytes: layout.pixel_bytes() }
+  var passed = List<Check>()
+  while most_revealing(passed, layout, history, evidence) is some(check) {
+    invariant every done in passed { passes(done, policy, evidence) }
+
+    for kind in check.needs {
+      if not evidence.has(kind) { evidence.add(kind, read(layout.section(kind))) }
+    }
+
+    if check.problem(policy, evidence) is some(problem) {
+      return Findings { passed, failure: Failure { check, problem }, evidence }
+    }
+
+    passed.push(check)
+  }
+
+  Findings { passed, failure: none, evidence }
+}
+
+// Returns the check to run next, or none if they've all passed.
+fn most_revealing(passed: [Check], layout: Layout, history: History, evidence: Evidence) -> Check? {
+  claim (result is none) == every check: Check { passed.has(check) }
+  claim if result is some(next) {
+    not passed.has(next) and every check: Check {
+      passed.has(check)
+        or price(next, layout, history, evidence) <= price(check, layout, history, evidence)
+    }
+  }
+
+  Check.all
+    .filter(check => not passed.has(check))
+    .min_by(check => price(check, layout, history, evidence))
+}
+
+// The bytes that a check costs for each failure that it finds. A section that has been read is
+// free.
+fn price(check: Check, layout: Layout, history: History, evidence: Evidence) -> i128 {
+  cost =
+    check.needs.sum(kind => if evidence.has(kind) { 0 } else { layout.section(kind).span.size() })
+  (history.get(check) else Tally {}).bytes_per_failure(cost)
+}
