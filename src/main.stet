@@ -2,23 +2,33 @@
 // before most of it has been sent. README.md has the protocol and the file format.
 import cli
 import net
+import settings
 import tasks
 import server/listener
 import ./folders
+import ./policy { Policy }
 import ./talk
+import ./upload { Site }
 
 // Checks image files as they're uploaded, and publishes those that pass.
 data Options is cli.Cli {
   listen: net.Address,  // where clients connect
   data: cli.File?,      // the folder for the server's files (data by default)
+  policy: cli.File?,    // a JSON file that says what the site accepts
 }
 
-// The exit code is 2 for a bad option, and 1 for any other failure.
+// The exit code is 2 for a bad option or policy, and 1 for any other failure.
 fn main() {
   options = cli.read<Options>("server")
   address = options.listen
   data: Path = options.data?.path() else "data"
-  site = folders.open(data)
+  policy = if options.policy is some(file) {
+    settings.json_file<Policy>(file.path())
+  } else {
+    Policy {}
+  }
+
+  site = Site { policy, folders: folders.open(data) }
   has_listened = listener.serve(
     address.host,
     address.port,

@@ -7,7 +7,12 @@ import ./plates { Builder, Photo, pointer }
 with scenarios
 
 fn with_server(scenario: fn()) {
-  scenarios.run(main, settings: ["--listen", "127.0.0.1:8090"], scenario)
+  scenarios.run(
+    main,
+    settings: ["--listen", "127.0.0.1:8090", "--policy", "policy.json"],
+    files: [("policy.json", `{"min_side": 10, "max_file_bytes": 100000}`)],
+    scenario,
+  )
 }
 
 // Sends bytes on the named connection, which stays open, and returns the reply.
@@ -67,6 +72,24 @@ test "a good file is sent once, and published only when all of it has arrived" {
   })
 }
 
+test "a file that fails a check is told why, and none of its pixels is asked for" {
+  with_server(() => {
+    // The header and the two directories take 176 bytes.
+    (photo, code, bytes) = each(
+      (Photo { dimensions: plates.dimensions(9, 9) }, "dimensions", 176 + 10),
+      (Photo { credits: copy "creator=Ann".bytes }, "credits", 176 + 10 + 11),
+      (Photo { color: plates.color("CMYK") }, "color", 176 + 10 + 27 + 70),
+      (Photo { color: [1] }, "bad-section", 176 + 1),
+      (Photo { preview: plates.preview(0) }, "preview", 176 + 10 + 27 + 70 + 204),
+    )
+
+    client = upload("dune", photo.file())
+    expect client.reply.starts_with("REJECTED {code} the ")
+    expect client.bytes_sent() == bytes
+    expect published("dune") is none
+  })
+}
+
 test "a bad pointer is named once just the header and the directory have been sent" {
   with_server(() => {
     (bad, verdict) = each(
@@ -99,8 +122,11 @@ test "damage to a directory or a section is found" {
   })
 }
 
-test "a file that's too short for a header is rejected at once" {
+test "a file that's too short or too long is rejected at once" {
   with_server(() => {
+    expect send("bo", "UPLOAD dune 100000\n") == "SEND 0+32"
+    expect send("cy", "UPLOAD dune 100001\n")
+      == "REJECTED too-large the file has 100001 bytes, but the site takes at most 100000"
     expect send("ann", "UPLOAD dune {each(0, 31)}\n").starts_with("REJECTED not-a-plate ")
   })
 }
@@ -128,5 +154,13 @@ test "a line that isn't an offer closes the connection" {
     reply = write_bytes("stranger", "{line}\n", 1s)
     expect reply.bytes().starts_with("ERROR bad-request ")
     expect reply.is_closed()
+  })
+}
+
+test "the server doesn't start with a mistake in its policy" {
+  policy =
+    each(`{"min_sides": 10}`, `{"min_side": 20, "max_side": 10}`, `{"color_spaces": ["a\nb"]}`)
+  scenarios.run(main, autostart: false, files: [("policy.json", policy)], () => {
+    expect scenarios.run_command("--listen 127.0.0.1:8090 --policy policy.json").exit_code == 2
   })
 }

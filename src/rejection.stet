@@ -1,8 +1,10 @@
 import /share/plate { Kind }
+import ./checks { Check }
 
 // Why a file isn't published. `at` is the offset of the pointer that's at fault.
 pub type Rejection =
   | name_taken
+  | too_large(size: Size, limit: Size)
   | not_a_plate
   | pointer_outside(at: Size, offset: u64, size: u64, file_size: Size)
   | pointer_loop(at: Size, directory: Size)
@@ -11,11 +13,14 @@ pub type Rejection =
   | missing_section(Kind)
   | damaged(at: Size, offset: Size)
   | bad_section(kind: Kind, problem: Text)
+  | failed_check(check: Check, problem: Text)
 
 // Returns a word for programs to match, and a sentence for the photographer.
 pub fn Rejection.explain(self) -> (Text, Text) {
   match self {
     :name_taken => ("name-taken", "a file with that name is already published")
+    :too_large(size, limit) =>
+      ("too-large", "the file has {size} bytes, but the site takes at most {limit}")
     :not_a_plate => ("not-a-plate", "the file doesn't begin with a plate's header")
     :pointer_outside(at, offset, size, file_size) => (
       "pointer-outside",
@@ -36,5 +41,6 @@ pub fn Rejection.explain(self) -> (Text, Text) {
       "the part at offset {offset} doesn't match the checksum in the pointer at offset {at}",
     )
     :bad_section(kind, problem) => ("bad-section", "the {kind.tag} section {problem}")
+    :failed_check(check, problem) => (check.name, problem)
   }
 }

@@ -3,13 +3,9 @@ import io
 import net
 import tasks
 import server/listener
-import /share/plate
 import /share/protocol { Offer }
-import /share/span { Span }
-import ./folders { Folders }
-import ./layout
 import ./rejection { Rejection }
-import ./transfer { Transfer }
+import ./upload { Site }
 
 pub const options: listener.Options = listener.Options {
   shutdown_timeout: 4s,
@@ -20,17 +16,17 @@ pub const options: listener.Options = listener.Options {
 
 const bad_request = "ERROR bad-request expected UPLOAD NAME SIZE, where NAME is up to 200 letters, digits, dots, dashes and underscores, and doesn't begin with a dot or a dash\n"
 
-pub fn handle_connection(edit connection: listener.Connection, folders: Folders) {
+pub fn handle_connection(edit connection: listener.Connection, site: Site) {
   connection.mark_idle()  // A shutdown doesn't wait for a client that hasn't offered anything.
   line = connection.read_line(protocol.max_line_size)
   offer = Offer.parse(line) else return connection.send(bad_request)
-  verdict = verdict_on(edit connection, folders, offer)
+  verdict = verdict_on(edit connection, site, offer)
   Log.line("upload {offer.name}: {verdict}")
   connection.send("{verdict}\n")
 }
 
-fn verdict_on(edit connection: listener.Connection, folders: Folders, offer: Offer) -> Text {
-  upload(edit connection, folders, offer) catch e {
+fn verdict_on(edit connection: listener.Connection, site: Site, offer: Offer) -> Text {
+  upload.run(edit connection, site, offer) catch e {
     match e {
       Rejection(rejection) => {
         (code, sentence) = rejection.explain()
@@ -45,18 +41,6 @@ fn verdict_on(edit connection: listener.Connection, folders: Folders, offer: Off
   }
 
   "PUBLISHED {offer.name}"
-}
-
-fn upload(edit connection: listener.Connection, folders: Folders, offer: Offer) {
-  if offer.size < plate.header_size { fail Rejection.not_a_plate }
-  if folders.is_published(offer.name) { fail Rejection.name_taken }
-  whole = Span { start: 0, end: offer.size }
-  folders.publish(offer.name, draft => {
-    var transfer = Transfer(whole, draft)
-    header = transfer.read_header(edit connection)
-    found = layout.walk(offer.size, header, parts => transfer.read_parts(edit connection, parts))
-    transfer.collect(edit connection, found)
-  })
 }
 
 // The listener calls this whenever a connection ends, unless handle_connection returned normally.

@@ -1,0 +1,43 @@
+// One upload, from the offer to the published file.
+import io
+import server/listener
+import /share/plate
+import /share/protocol { Offer }
+import /share/span { Span }
+import ./folders { Folders }
+import ./layout
+import ./policy { Policy }
+import ./probe
+import ./rejection { Rejection }
+import ./transfer { Transfer }
+
+pub data Site { policy: Policy, folders: Folders }
+
+// Publishes the file, or fails with the reason that it can't.
+pub fn run(edit connection: listener.Connection, site: Site, offer: Offer) {
+  if offer.size < plate.header_size { fail Rejection.not_a_plate }
+  if offer.size > site.policy.max_file_bytes {
+    fail Rejection.too_large(offer.size, site.policy.max_file_bytes)
+  }
+
+  if site.folders.is_published(offer.name) { fail Rejection.name_taken }
+  site.folders.publish(
+    offer.name,
+    draft => receive(edit connection, site.policy, offer.size, draft),
+  )
+}
+
+// Fills the draft: first the directories, then what the checks need, and only then the rest.
+fn receive(edit connection: listener.Connection, policy: Policy, size: Size, draft: io.File) {
+  var transfer = Transfer(Span { start: 0, end: size }, draft)
+  header = transfer.read_header(edit connection)
+  found = layout.walk(size, header, parts => transfer.read_parts(edit connection, parts))
+
+  findings =
+    probe.run(policy, found, Map(), part => transfer.read_parts(edit connection, [part])[0])
+  if findings.failure is some(failure) {
+    fail Rejection.failed_check(failure.check, failure.problem)
+  }
+
+  transfer.collect(edit connection, found)
+}
