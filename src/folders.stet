@@ -5,17 +5,15 @@ import io
 import /share/protocol { Name }
 import ./rejection { Rejection }
 
-pub type Folders { incoming: Path, published: Path, _lock: io.Lock }
+pub type Folders { incoming: Path, published: Path }
 
-// Creates the folders, and removes the uploads that a crash left unfinished.
+// Creates the folders, and removes the uploads that a crash left unfinished. Open the store first,
+// whose lock keeps a second server from removing the uploads that this one has in progress.
 pub fn open(data: Path) -> Folders {
   io.make_folders("{data}/published")
-
-  // The lock keeps a second server from removing the uploads that this one has in progress.
-  lock = io.lock("{data}/published/", 0s)
   io.remove_tree("{data}/incoming")
   io.make_private_folders("{data}/incoming")
-  Folders { incoming: "{data}/incoming", published: "{data}/published", _lock: lock }
+  Folders { incoming: "{data}/incoming", published: "{data}/published" }
 }
 
 pub fn Folders.is_published(self, name: Name) -> Bool { io.exists("{@published}/{name}") }

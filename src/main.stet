@@ -5,8 +5,10 @@ import net
 import settings
 import tasks
 import server/listener
+import server/saved_state
 import ./folders
 import ./policy { Policy }
+import ./state { database }
 import ./talk
 import ./upload { Site }
 
@@ -17,10 +19,10 @@ data Options is cli.Cli {
   policy: cli.File?,    // a JSON file that says what the site accepts
 }
 
-// The exit code is 2 for a bad option or policy, and 1 for any other failure.
+// The exit code is 2 for a bad option or policy, 3 if the data is in use, 4 if it's damaged, and 1
+// for any other failure.
 fn main() {
   options = cli.read<Options>("server")
-  address = options.listen
   data: Path = options.data?.path() else "data"
   policy = if options.policy is some(file) {
     settings.json_file<Policy>(file.path())
@@ -28,7 +30,13 @@ fn main() {
     Policy {}
   }
 
-  site = Site { policy, folders: folders.open(data) }
+  with saved_state.Store = database.open_in("{data}/tallies") {
+    site = Site { policy, folders: folders.open(data) }
+    database.upkeep().run(() => serve(options.listen, site))
+  }
+}
+
+fn serve(address: net.Address, site: Site) {
   has_listened = listener.serve(
     address.host,
     address.port,

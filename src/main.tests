@@ -1,6 +1,6 @@
 // These tests run the real main on a simulated network, disk and clock.
 import tasks
-import server/scenarios { read_file_bytes, write_bytes }
+import server/scenarios { power_loss, read_file_bytes, start, write_bytes }
 import /share/span { Span }
 import ./plates { Builder, Photo, pointer }
 
@@ -87,6 +87,30 @@ test "a file that fails a check is told why, and none of its pixels is asked for
     expect client.reply.starts_with("REJECTED {code} the ")
     expect client.bytes_sent() == bytes
     expect published("dune") is none
+  })
+}
+
+test "a check that keeps failing moves to the front, and stays there after a power failure" {
+  with_server(() => {
+    bad = Photo { color: plates.color("CMYK") }.file()
+    expect upload("dune", bad).bytes_sent() == 176 + 10 + 27 + 70
+    for _ in 0..8 {
+      expect upload("dune", bad).reply.starts_with("REJECTED color ")
+    }
+
+    power_loss()
+    start([])
+    expect upload("dune", bad).bytes_sent() == 176 + 70
+    expect upload("dune", Photo {}.file()).reply == "PUBLISHED dune"
+  })
+}
+
+test "uploads that run at once are all counted" {
+  with_server(() => {
+    bad = Photo { dimensions: plates.dimensions(9, 9) }.file()
+    _ = simulate(only: [], () => tasks.map_index(3, i => upload("dune-{i}", bad).reply))
+    expect scenarios.stored_rows("tallies").map(row => (row.key, row.value))
+      == [("dimensions", `{"failures":3,"runs":3}`)]
   })
 }
 

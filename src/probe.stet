@@ -7,7 +7,8 @@ import ./layout { Layout, Part }
 import ./policy { Policy }
 import ./rejection { Rejection }
 
-pub data Failure { check: Check, problem: Text }
+// A malformed section counts as a failure of the check that it was read for.
+pub data Failure { check: Check, rejection: Rejection }
 
 // `passed` is in the order that the checks ran, and `evidence` is what was read for them.
 pub data Findings { passed: List<Check>, failure: Failure?, evidence: Evidence }
@@ -30,7 +31,8 @@ pub fn run<E>(
 ) -> Findings {
   // **Order doesn't matter.** Whatever the history and the sizes are, and whatever is in the
   // sections that weren't read, no failure is found exactly when the whole file passes every check.
-  claim if succeeds {
+  // A malformed section is left out, since no order gets through the checks without reading it.
+  claim if succeeds and result.failure?.rejection is not some(:bad_section(_, _)) {
     every whole: Evidence {
       if extends(whole, result.evidence) {
         (result.failure is none) == every check: Check { passes(check, policy, whole) }
@@ -44,11 +46,16 @@ pub fn run<E>(
     invariant every done in passed { passes(done, policy, evidence) }
 
     for kind in check.needs {
-      if not evidence.has(kind) { evidence.add(kind, read(layout.section(kind))) }
+      if evidence.has(kind) { continue }
+      bytes = read(layout.section(kind))
+      evidence.add(kind, bytes) catch rejection {
+        return Findings { passed, failure: Failure { check, rejection }, evidence }
+      }
     }
 
     if check.problem(policy, evidence) is some(problem) {
-      return Findings { passed, failure: Failure { check, problem }, evidence }
+      rejection = Rejection.failed_check(check, problem)
+      return Findings { passed, failure: Failure { check, rejection }, evidence }
     }
 
     passed.push(check)

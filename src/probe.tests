@@ -33,6 +33,11 @@ test "nothing is read after a check fails" {
   expect sections == [:dimensions]
 }
 
+test "a malformed section is held against the check that needed it" {
+  expect probe(Photo { preview: [0] }).0.failure
+    == Failure { check: :preview, rejection: :bad_section(:preview, "is cut short") }
+}
+
 test "a costly check goes first only if it fails often enough to pay for its bytes" {
   // The 10 bytes of dimensions fail once in 100 runs, so a failure costs 1,000 bytes. The preview
   // takes 204 bytes, and beats that if it fails 21 times in 100.
@@ -71,11 +76,7 @@ test "under any history, a photo is accepted exactly if it has no flaw" (
 ) {
   history = Map.of(Check.all, check => (check, tallies[Int(check)]))
   present = flaws.filter_map(flaw => flaw)
-  (findings, sections) = probe(with_flaws(present), history) catch e {
-    expect e is :bad_section(:preview, _) and present.has(:garbled)
-    return
-  }
-
+  (findings, sections) = probe(with_flaws(present), history)
   expect (findings.failure is none) == present.is_empty()
   expect Set.of(sections).size == sections.size
 }

@@ -9,6 +9,7 @@ import ./layout
 import ./policy { Policy }
 import ./probe
 import ./rejection { Rejection }
+import ./state
 import ./transfer { Transfer }
 
 pub data Site { policy: Policy, folders: Folders }
@@ -33,11 +34,11 @@ fn receive(edit connection: listener.Connection, policy: Policy, size: Size, dra
   header = transfer.read_header(edit connection)
   found = layout.walk(size, header, parts => transfer.read_parts(edit connection, parts))
 
+  history = state.current_history()
   findings =
-    probe.run(policy, found, Map(), part => transfer.read_parts(edit connection, [part])[0])
-  if findings.failure is some(failure) {
-    fail Rejection.failed_check(failure.check, failure.problem)
-  }
+    probe.run(policy, found, history, part => transfer.read_parts(edit connection, [part])[0])
+  state.record(findings)
+  if findings.failure is some(failure) { fail failure.rejection }
 
   transfer.collect(edit connection, found)
 }
