@@ -2,6 +2,7 @@
 // DATA/published, so that folder never holds a part of a file.
 import file_changes
 import io
+import unix { FileInfo }
 import /share/protocol { Name }
 import ./rejection { Rejection }
 
@@ -17,6 +18,13 @@ pub fn open(data: Path) -> Folders {
 }
 
 pub fn Folders.is_published(self, name: Name) -> Bool { io.exists("{@published}/{name}") }
+
+// Nothing is reserved, so a client can't hold space that it never fills. If the system doesn't say
+// how much is free, the writes will find out.
+pub fn Folders.has_room_for(self, size: Size) -> Bool {
+  :ok(space) = FileInfo.disk_space(@incoming) else return true
+  space.total == 0 or size <= space.available
+}
 
 // Calls `fill` with an empty file, and publishes that durably unless `fill` fails.
 pub fn Folders.publish<E>(self, name: Name, fill: fn(io.File) fails E | Rejection | io.Error) {

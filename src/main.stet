@@ -1,16 +1,28 @@
 // A server that asks for the most revealing parts of an image first, so that a bad upload fails
 // before most of it has been sent. README.md has the protocol and the file format.
 import cli
+import io
 import net
 import settings
 import tasks
 import server/listener
 import server/saved_state
 import ./folders
+import ./probe
 import ./policy { Policy }
 import ./state { database }
 import ./talk
+import ./transfer
 import ./upload { Site }
+
+// **Publishing.** A file gets its public name only after its checks have found no failure, the rest
+// of it has been collected, and it has been synced.
+claim before io.rename_new(_, _, _) inside upload.run {
+  last probe.run returned findings
+    and findings.failure is none
+    and transfer.Transfer.collect returned _
+    and io.File.sync returned _
+}
 
 // Checks image files as they're uploaded, and publishes those that pass.
 data Options is cli.Cli {

@@ -1,6 +1,9 @@
 // These tests run the real main on a simulated network, disk and clock.
 import tasks
-import server/scenarios { power_loss, read_file_bytes, start, write_bytes }
+import server/scenarios {
+  checkpoint, count_files_containing, kill, power_loss, read_file_bytes, send_sigterm,
+  set_disk_fault, start, wait, write_bytes,
+}
 import /share/span { Span }
 import ./plates { Builder, Photo, pointer }
 
@@ -169,6 +172,76 @@ test "of several uploads with one name, exactly one is published" {
 
     late = upload("dune", files[0])
     expect late.reply.starts_with("REJECTED name-taken ") and late.bytes_sent() == 0
+  })
+}
+
+// The pixels of such a file are easy to find on the disk.
+fn marked_file() -> List<u8> { Photo { pixels: copy "mark".repeat(900).bytes }.file() }
+
+// Returns an upload that has sent all but its last byte.
+fn nearly_finished(connection: Str) -> Upload {
+  var client = Upload(connection, "dune", marked_file())
+  while client.bytes_sent() < 176 + 10 + 27 + 70 + 204 { client.answer() }
+  expect client.reply == "SEND 306+3607 {client.file.size - 7}+7"
+  expect send(connection, concat([client.file[306..3_913], "paddin"])) == ""
+  expect count_files_containing("markmark") == 1
+  client
+}
+
+type Interruption = hang_up | silence | shutdown | crash
+
+test "an upload that's cut off leaves nothing behind, and can be made again" {
+  with_server(() => {
+    _ = nearly_finished("ann")
+    match each(Interruption.all) {
+      :hang_up => scenarios.close("ann")
+      :silence => {
+        wait(61s)
+        expect send("ann", "").starts_with("ERROR timeout ")
+      }
+      :shutdown => {
+        since = checkpoint()
+        send_sigterm()
+        expect since.exit_codes() == [0]
+        expect send("ann", "").starts_with("ERROR stopping ")
+        start([])
+      }
+      :crash => {
+        kill()
+        start([])
+      }
+    }
+
+    wait(1s)
+    expect published("dune") is none
+    expect upload("dune", Photo {}.file()).reply == "PUBLISHED dune"
+    expect count_files_containing("markmark") == 0
+  })
+}
+
+test "a full disk is reported before anything is sent, or as soon as it fills" {
+  with_server(() => {
+    _ = nearly_finished("ann")
+    set_disk_fault(:full)
+    expect send("bo", "UPLOAD mesa 5000\n").starts_with("ERROR no-room ")
+    expect send("ann", "g").starts_with("ERROR storage ")
+    expect published("dune") is none
+
+    set_disk_fault(:ok)
+    expect upload("dune", marked_file()).reply == "PUBLISHED dune"
+  })
+}
+
+// This runs many times, with a crash, a power loss, a full disk or a failed sync at each step.
+test "whatever fails, a file is published whole or not at all, and a confirmed one is kept" {
+  with_server(() => {
+    file = Photo {}.file()
+    verdict = simulate(() => upload("dune", file).reply)
+    expect not verdict.starts_with("REJECTED")
+
+    power_loss()
+    start([])
+    expect published("dune") == file or (published("dune") is none and verdict != "PUBLISHED dune")
   })
 }
 

@@ -32,6 +32,7 @@ fn verdict_on(edit connection: listener.Connection, site: Site, offer: Offer) ->
         (code, sentence) = rejection.explain()
         return "REJECTED {code} {sentence}"
       }
+      upload.NoRoom(_) => return "ERROR no-room the server's disk has no room for the file"
       io.Error(error) => {
         Log.line("can't store {offer.name}: {error}")
         return "ERROR storage the server's disk failed, so the file may not be published"

@@ -14,6 +14,9 @@ import ./transfer { Transfer }
 
 pub data Site { policy: Policy, folders: Folders }
 
+// The disk can't hold the file just now, which is no fault of the file's.
+pub data NoRoom {}
+
 // Publishes the file, or fails with the reason that it can't.
 pub fn run(edit connection: listener.Connection, site: Site, offer: Offer) {
   if offer.size < plate.header_size { fail Rejection.not_a_plate }
@@ -22,6 +25,7 @@ pub fn run(edit connection: listener.Connection, site: Site, offer: Offer) {
   }
 
   if site.folders.is_published(offer.name) { fail Rejection.name_taken }
+  if not site.folders.has_room_for(offer.size) { fail NoRoom {} }
   site.folders.publish(
     offer.name,
     draft => receive(edit connection, site.policy, offer.size, draft),
