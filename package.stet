@@ -5,3 +5,7 @@ limits src/main.stet
   may listen on $--listen
   may edit $--data, data
   may read $--policy, $BACKUP_SENT
+
+limits src/send/main.stet
+  may connect to $--to
+  may read $1

@@ -24,9 +24,25 @@ pub fn Offer.parse(line: [u8]) -> Offer? {
   Offer { name: try Name.of(name), size: try parse_size(size) }
 }
 
+pub fn Offer.line(self) -> Text { "UPLOAD {@name} {@size}\n" }
+
 pub fn request_line(spans: [Span]) -> Text {
   ranges = spans.map(span => "{span.start}+{span.size()}")
   "SEND {ranges.join(" ")}\n"
+}
+
+// Returns none if the line isn't a request.
+pub fn parse_request(line: Str) -> List<Span>? {
+  var spans = List<Span>()
+  for range in (try line.strip_prefix("SEND ")).words() {
+    (first, rest) = range.cut('+')
+    start = try parse_size(first)
+    end = try Size.of(start + try parse_size(try rest))
+    if end == start { return none }
+    spans.push(Span { start, end })
+  }
+
+  spans
 }
 
 fn parse_size(text: Str) -> Size? { Size.of(try text.parse_digits(10)) }

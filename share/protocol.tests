@@ -12,3 +12,8 @@ test "a size is just digits" {
 }
 
 expect request_line([Span { start: 0, end: 32 }, Span { start: 40, end: 41 }]) == "SEND 0+32 40+1\n"
+expect parse_request(each("PUBLISHED a", "SEND 1", "SEND 1+0", "SEND 1+-1")) is none
+
+test "a request reads back" (spans: List<Span>) {
+  expect parse_request(request_line(spans)) == spans
+}

@@ -1,11 +1,12 @@
 // These tests run the real main on a simulated network, disk and clock.
 import tasks
 import server/scenarios {
-  checkpoint, count_files_containing, kill, power_loss, read_file_bytes, send_sigterm,
-  set_disk_fault, start, wait, write_bytes,
+  checkpoint, count_files_containing, kill, power_loss, read_file_bytes, run_command, send_sigterm,
+  set_disk_fault, start, wait, write_bytes, write_file,
 }
 import /share/span { Span }
 import ./plates { Builder, Photo, pointer }
+import ./send/main as sender
 
 with scenarios
 
@@ -14,6 +15,7 @@ fn with_server(scenario: fn()) {
     main,
     settings: ["--listen", "127.0.0.1:8090", "--policy", "policy.json"],
     files: [("policy.json", `{"min_side": 10, "max_file_bytes": 100000}`)],
+    other_programs: _ => sender.main(),
     scenario,
   )
 }
@@ -259,5 +261,25 @@ test "the server doesn't start with a mistake in its policy" {
     each(`{"min_sides": 10}`, `{"min_side": 20, "max_side": 10}`, `{"color_spaces": ["a\nb"]}`)
   scenarios.run(main, autostart: false, files: [("policy.json", policy)], () => {
     expect scenarios.run_command("--listen 127.0.0.1:8090 --policy policy.json").exit_code == 2
+  })
+}
+
+test "the client prints the verdict, and its exit code tells a rejection from an error" {
+  with_server(() => {
+    write_file("shoot/dune.plate", Photo {}.file())
+    write_file("thin.plate", Photo { dimensions: plates.dimensions(120, 10) }.file())
+
+    good = run_command("shoot/dune.plate --to 127.0.0.1:8090", program: "send")
+    expect good.stdout == "PUBLISHED dune.plate\nsent 4,101 of 4,101 bytes\n"
+      and good.exit_code == 0
+    expect published("dune.plate") == Photo {}.file()
+
+    bad = run_command("thin.plate --to 127.0.0.1:8090", program: "send")
+    expect bad.stdout.starts_with("REJECTED shape ") and bad.exit_code == 3
+    expect bad.stdout.ends_with("\nsent 186 of 4,101 bytes\n")
+
+    expect run_command("thin.plate --to 127.0.0.1:8090 --name a/b", program: "send").exit_code == 2
+    send_sigterm()
+    expect run_command("thin.plate --to 127.0.0.1:8090", program: "send").exit_code == 1
   })
 }

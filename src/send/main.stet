@@ -1,0 +1,62 @@
+// A client for the server, which sends the ranges of a file that it's asked for.
+import cli
+import io
+import net
+import printf
+import settings
+import server/listener
+import /share/protocol { Name, Offer }
+
+// The server may be silent for a long time at the end, while it syncs a large file.
+const patience = 10m
+const max_reply_size = 1 << 20
+const chunk_size = 256 << 10
+
+// Uploads a plate, and prints the server's verdict.
+data Options {
+  file: cli.File,
+  to: settings.Peer,  // the server
+  name: Text?,        // the name to publish it under (the file's own by default)
+}
+
+Options is cli.Cli { file as "FILE" }
+
+// The exit code is 0 if the file is published, 3 if it's rejected, 2 for a bad option, and 1 for
+// any other failure, after which it's worth trying again.
+fn main() -> u8 {
+  options = cli.read<Options>("send")
+  name = Name.of(options.name else last_name(options.file.text()))
+    else fail cli.invalid("send", "the server can't use that name, so give another with --name")
+  file = io.open(options.file.path())
+  offer = Offer { name, size: file.size() }
+
+  socket = net.connect(options.to.host, options.to.port)
+  var connection = listener.wrap_outgoing(socket.id(), patience)
+  (verdict, bytes_sent) = upload(edit connection, file, offer)
+  Console.print(printf.replace_control_chars(verdict))
+  Console.print("sent {bytes_sent.with_commas()} of {offer.size.with_commas()} bytes")
+  match verdict.words().first() {
+    some("PUBLISHED") => 0
+    some("REJECTED") => 3
+    else => 1
+  }
+}
+
+fn last_name(path: Str) -> Str { path.cut_last('/').1 else path }
+
+// Returns the server's last line, and how many of the file's bytes were sent.
+fn upload(edit connection: listener.Connection, file: io.File, offer: Offer) -> (Text, Int) {
+  var bytes_sent = 0
+  connection.send(offer.line())
+  loop {
+    line = connection.read_line(max_reply_size).utf8_lossy()
+    request = protocol.parse_request(line) else return (line, bytes_sent)
+    for span in request {
+      for chunk in span.pieces(chunk_size) {
+        bytes = file.read_exact(chunk.start, chunk.size()) else fail file.error(:changed)
+        connection.send(bytes)
+        bytes_sent += bytes.size
+      }
+    }
+  }
+}
