@@ -9,3 +9,6 @@ limits src/main.stet
 limits src/send/main.stet
   may connect to $--to
   may read $1
+
+limits src/sample/main.stet
+  may edit $1
