@@ -96,3 +96,78 @@ test "a directory with too many pointers is refused before it's read" {
     "takes the file past 10000 pointers",
   )
 }
+
+// ## Any graph of directories, against a plain model
+
+// A file has four directories of three pointers each, and the first is the root. A pointer leads to
+// a directory, past the end, or to a byte of its own.
+type Slot = Int where 0 <= it < 4
+type Link = directory(Slot) | outside | leaf
+type Graph = [[Link; 3]; 4]
+
+const graph_file_size = 400
+
+fn slot_offset(slot: Int) -> Size { 32 + 72 * slot }
+
+fn graph_file(graph: Graph) -> List<u8> {
+  var file = plate.header(pointer(:directory, 32, 72))
+  for slot, links in graph {
+    for index, link in links {
+      target = match link {
+        :directory(other) => pointer(:directory, u64(slot_offset(other)), 72)
+        :outside => pointer(:pixels, graph_file_size, 1)
+        :leaf => pointer(:pixels, u64(slot_offset(4) + 3 * slot + index), 1)
+      }
+
+      file.extend(target.encode())
+    }
+  }
+
+  file.grow_to(graph_file_size, 0)
+  file
+}
+
+// Every slot at the end of a path from `slot` with up to `steps` pointers, once for each such path.
+fn reached(graph: Graph, slot: Slot, steps: Int) -> List<Slot> {
+  var slots: List<Slot> = [slot]
+  for link in graph[slot] {
+    if steps > 0 and link is :directory(other) { slots.append(reached(graph, other, steps - 1)) }
+  }
+
+  slots
+}
+
+fn link_at(graph: Graph, at: Size) -> (Slot, Link) {
+  expect (at - 32) % 24 == 0
+  slot = Slot((at - 32) / 72)
+  expect reached(graph, 0, 4).has(slot)
+  (slot, graph[slot][(at - 32) % 72 / 24])
+}
+
+fn rejection_of(file: [u8]) -> Rejection {
+  _ = walk_file(file) catch e { return e }
+  panic("the file was accepted")
+}
+
+test "only a tree gets through, and a rejection names a pointer with that fault" (graph: Graph) {
+  slots = reached(graph, 0, 4)
+  is_tree = Set.of(slots).size == slots.size and not slots.any(slot => graph[slot].has(:outside))
+
+  // These files have no descriptions, which is noticed only once every pointer has been followed.
+  rejection = rejection_of(graph_file(graph))
+  expect (rejection is :missing_section(_)) == is_tree
+  match rejection {
+    :missing_section(_) => {}
+    :pointer_outside(at, _, _, _) => expect link_at(graph, at).1 == :outside
+    :pointer_loop(at, directory) => {
+      (slot, :directory(target)) = link_at(graph, at) else panic("that's no directory")
+      expect slot_offset(target) == directory and reached(graph, target, 4).has(slot)
+    }
+    :overlap(at, _) => {
+      (_, :directory(target)) = link_at(graph, at) else panic("that's no directory")
+      expect Set.of(slots).keys().sum(slot => graph[slot].count(link => link == :directory(target)))
+        > 1
+    }
+    else => panic("no other fault is possible")
+  }
+}
