@@ -12,3 +12,16 @@
 4. If my file fails a check, I hear why before I've sent the bulk of it. The check that costs the fewest bytes for each failure that it finds goes first.
 5. A published file passed every check and is exactly what I sent. Nobody sees a part of one.
 6. Once I'm told that my file is published, no crash loses it and no other upload replaces it.
+
+## Other rules
+- A file with several faults is told about one. Which one can depend on the order of the checks.
+- Two pointers to the same directory or section are an `overlap`. It's a `pointer-loop` if a directory's pointer leads back into one on the way to it.
+- Bytes that no pointer leads to are allowed, and are published as they were sent, with no checksum.
+- Damage is noticed when the damaged part's last byte arrives, so damaged pixels can't be rejected early.
+- Of several uploads with one name, the first to finish gets it. A name is never freed, unless the operator removes the file.
+- An upload that's cut off starts again from nothing. That happens after 60 s of silence, and about 4 s after SIGTERM.
+- After `ERROR storage` or no verdict at all, the file may have been published. A second try then gets `name-taken`.
+- A file that's larger than the disk's free space gets `no-room` at once. Space isn't reserved, so uploads that run together can still fill the disk, and get `storage`.
+- A malformed section counts as a failure of the check that it was read for. A check's counts are halved when it has run 1,000 times, and aren't reset when the policy changes.
+- An upload goes on even if the checks' counts can't be saved.
+- Published files get the server's umask, so that a web server can read them. Unfinished ones are private.

@@ -1,6 +1,85 @@
 # Rejecting bad uploads early
 
-A TCP server that asks for an image file range by range, and then publishes it.
+A TCP server that takes large image files, and asks for their most revealing parts first. It follows a file's pointers with range requests, and runs the site's checks in order of how often they fail for the bytes that they cost. A bad file is rejected with a reason, often after a few hundred bytes. A good one is collected, with no byte sent twice, and appears in data/published.
+
+## Running it
+Build the server, a client and a writer of sample files:
 
     stet build
-    tmp/main --listen 127.0.0.1:7070 --data data
+    stet build src/send/main.stet -o tmp/send
+    stet build src/sample/main.stet -o tmp/sample
+
+Start the server. `--data DIR` chooses its folder, and `--policy FILE` changes what it accepts. There's no sign-in, so listen only where you trust every caller.
+
+    tmp/main --listen 127.0.0.1:7070
+
+In another terminal:
+
+    $ tmp/sample tmp/print.plate --color CMYK
+    $ tmp/send tmp/print.plate --to 127.0.0.1:7070
+    REJECTED color the color space is CMYK, but the site takes sRGB, Adobe RGB, Display P3, ProPhoto RGB, Gray
+    sent 2,282 of 144,067,822 bytes
+
+    $ tmp/sample tmp/knot.plate --flaw loop-back
+    $ tmp/send tmp/knot.plate --to 127.0.0.1:7070
+    REJECTED pointer-loop the pointer at offset 144067822 loops back to the directory at offset 144067726
+    sent 152 of 144,067,846 bytes
+
+    $ tmp/sample tmp/dune.plate
+    $ tmp/send tmp/dune.plate --to 127.0.0.1:7070
+    PUBLISHED dune.plate
+    sent 144,067,822 of 144,067,822 bytes
+
+The client exits with 0 if the file is published, 3 if it's rejected, 2 for a bad option and 1 for any other failure.
+
+## The protocol
+A connection carries one file. The client sends the line `UPLOAD NAME SIZE`, where NAME is up to 200 letters, digits, dots, dashes and underscores, and doesn't begin with a dot or a dash. From then on it only answers the server's lines:
+
+| The server says | Meaning |
+|-|-|
+| `SEND 0+32 900+48` | Send these ranges (offset+length) as raw bytes, one after the other. A request has at most 64 ranges and 16 MiB |
+| `PUBLISHED NAME` | The file is published, and safely on disk |
+| `REJECTED CODE SENTENCE` | The site won't take this file. CODE is a check's name, or `too-large`, `name-taken`, `not-a-plate`, `pointer-outside`, `pointer-loop`, `overlap`, `bad-pointer`, `missing-section`, `bad-section` or `damaged` |
+| `ERROR CODE SENTENCE` | There's no verdict. CODE is `bad-request`, or else `busy`, `no-room`, `storage`, `timeout` or `stopping`, after which it's worth trying again |
+
+Any line but `SEND` ends the connection.
+
+## The plate format
+Numbers are big-endian. A file begins with `PLATE01`, a line feed, and a pointer to a directory. A pointer takes 24 bytes: a tag of 4 bytes, and then the offset (8), size (8) and CRC-32 (4) of the part that it leads to.
+
+| Tag | The part holds |
+|-|-|
+| `DIR ` | More pointers, and nothing else |
+| `DIMS` | The width (4 bytes), height (4), channels (1) and bits per channel (1), none of them 0 |
+| `COLR` | The channels (1), the length of the color space's name (1), that name in printable ASCII, and a tone curve of 2-byte levels, which never falls and ends higher than it begins |
+| `CRED` | Lines of `field=value` in UTF-8, with at most 1,000 filled in. A field's name is 1 to 255 printable ASCII characters |
+| `PREV` | A preview's width (2) and height (2), and a byte of gray for each of its pixels |
+| `PIXL` | Pixels. There may be any number of these parts |
+| any other | Anything |
+
+Parts may be anywhere after the header, in any order, but can't be empty or share a byte. A file has exactly one each of DIMS, COLR, CRED and PREV, of up to 1 MiB, and its directories hold up to 10,000 pointers.
+
+## The checks
+A policy is a JSON object with any of these settings, such as `{"min_side": 2000, "color_spaces": ["sRGB"]}`. Its `max_file_bytes`, 16 GiB by default, is tested before anything is sent.
+
+| Check | Reads | Passes if | Default |
+|-|-|-|-|
+| dimensions | DIMS | each side is from `min_side` to `max_side` | 1000, 100000 |
+| shape | DIMS | neither side is over `max_aspect_ratio` times the other | 4 |
+| depth | DIMS | the bits per channel are in `bit_depths` | 8, 16 |
+| pixels | DIMS | the PIXL parts add up to the image's bits, rounded up to a byte | |
+| color | COLR | the color space is in `color_spaces` | sRGB, Adobe RGB, Display P3, ProPhoto RGB, Gray |
+| channels | DIMS, COLR | the two agree on the number of channels | |
+| credits | CRED | every field in `required_credits` is filled in | creator, copyright |
+| preview | PREV | its darkest and brightest grays differ by `min_preview_contrast` or more | 16 |
+
+The server reads all of the directories first. Then it runs, each time, the check with the lowest price: the bytes of its sections that are still unread, divided by its failure rate. That rate is (failures + 1) / (runs + 2) over recent uploads, and is kept across restarts.
+
+## What's proved
+- **The order of the checks can't change the verdict.** Whatever the failure rates and section sizes are, a file whose sections are well formed gets through the checks exactly when it meets all eight conditions above. Parsing the sections, adding up the PIXL parts and rejecting a malformed section are only tested.
+- **The next check has the lowest price** of those that are left. Working out a price is only tested.
+- **A request holds only bytes of the file that no earlier request held,** and none of them twice. That an upload makes all of its requests this way, and ends with every byte, is only tested.
+- **A pointer that leads outside the file is refused with its offset, and no loop is followed,** since every part that is accepted is inside the file and shares no byte with another. That every pointer is reached, and that a loop is reported as one with the right offsets, is tested against a plain model.
+- **A file is only moved to its public name** after its checks have found no failure, and the step that collects the rest of it has succeeded.
+
+The rest is only tested. That includes the checksums, uploads that race for a name, and that a crash, a power failure or a full disk never publishes a part of a file or loses a confirmed one. The scripts in test/ run the built programs on 144 MB files, and on the deepest and widest files that the format allows. By hand, over loopback, a 16 GiB file took 18 s and under 6 MB of the server's memory.
