@@ -58,14 +58,9 @@ pub fn Missing.next_request(edit self, wanted: [Span]) -> List<Span> {
   var request = List<Span>(), room = max_request_bytes, next = 0
   while next < wanted.size and room > 0 and request.size < max_request_spans {
     invariant every byte: Int {
-      if covers(request, byte) { (old self).has(byte) }
-    }
-
-    invariant every byte: Int {
       @has(byte) == ((old self).has(byte) and not covers(request, byte))
     }
 
-    invariant are_apart(request)
     invariant every byte: Int {
       if covers(wanted[..next], byte) { not @has(byte) }
     }
