@@ -4,6 +4,7 @@ import server/scenarios {
   checkpoint, count_files_containing, kill, power_loss, read_file_bytes, run_command, send_sigterm,
   set_disk_fault, start, wait, write_bytes, write_file,
 }
+import /share/plate { Kind, Pointer }
 import /share/span { Span }
 import ./plates { Builder, Photo, pointer }
 import ./send/main as sender
@@ -148,6 +149,38 @@ test "damage to a directory or a section is found" {
     file[at] ^= 1
     expect upload("dune", file).reply.starts_with("REJECTED damaged ")
     expect published("dune") is none
+  })
+}
+
+// Returns a good file that has every kind of part, and the pointers in its root directory.
+fn file_with_every_kind() -> (List<u8>, List<Pointer>) {
+  photo = Photo {}
+  var builder = Builder()
+  var pointers = photo.add_descriptions(edit builder)
+  pointers.push(builder.add(:other, "an unknown tag's contents"))
+  for strip in photo.pixels.chunks(1_800) { pointers.push(builder.add(:pixels, strip)) }
+  nested = builder.add(:other, "x")
+  pointers.push(builder.add_directory([nested]))
+  (builder.finish(pointers), pointers)
+}
+
+test "damage at either end of any kind of part is named, with the part's pointer" {
+  with_server(() => {
+    (file, pointers) = file_with_every_kind()
+    expect Kind.all.all(kind => pointers.any(part => part.kind == kind))
+
+    root_offset = file.size - 24 * pointers.size
+    for index, part in pointers {
+      for at in [part.offset, part.offset + part.size - 1] {
+        var damaged = copy file
+        damaged[Int(at)] ^= 1
+        expect upload("dune", damaged).reply
+          == "REJECTED damaged the part at offset {part.offset} doesn't match the checksum in the pointer at offset {root_offset + 24 * index}"
+        expect published("dune") is none
+      }
+    }
+
+    expect upload("dune", file).reply == "PUBLISHED dune"
   })
 }
 

@@ -58,6 +58,16 @@ pub data Photo {
   pixels: List<u8> = List.filled_by(3_600, i => u8.wrap(i)),
 }
 
+// Adds the four descriptions, and returns pointers to them.
+pub fn Photo.add_descriptions(self, edit builder: Builder) -> List<Pointer> {
+  [
+    builder.add(:dimensions, @dimensions),
+    builder.add(:color, @color),
+    builder.add(:credits, @credits),
+    builder.add(:preview, @preview),
+  ]
+}
+
 // The descriptions are on both sides of the pixels, some in a directory of their own, and no
 // pointer leads to the padding.
 pub fn Photo.file(self) -> List<u8> {

@@ -80,6 +80,12 @@ def wide():
     return plate.finish(pointers)
 
 
+def damaged_exif():
+    plate = Plate()
+    file = plate.finish(plate.image() + [plate.add(b"EXIF", b"camera=Leica")])
+    return file.replace(b"Leica", b"Laica")
+
+
 def largest_descriptions():
     plate = Plate()
     return plate.finish(plate.image(MIB))
@@ -101,6 +107,7 @@ def main():
             expect("deepest", deep(10_000), "PUBLISHED")
             expect("too-deep", deep(10_001), "REJECTED bad-pointer")
             expect("widest", wide(), "PUBLISHED")
+            expect("damaged-exif", damaged_exif(), "REJECTED damaged")
 
             file = largest_descriptions()
             with ThreadPoolExecutor(50) as pool:
