@@ -17,7 +17,7 @@
 - A file with several faults is told about one. Which one can depend on the order of the checks.
 - Two pointers to the same directory or section are an `overlap`. It's a `pointer-loop` if a directory's pointer leads back into one on the way to it.
 - Bytes that no pointer leads to are allowed, and are published as they were sent, with no checksum.
-- Damage is noticed when the damaged part's last byte arrives, so damaged pixels can't be rejected early.
+- After the checks, the rest of a file is asked for from front to back. Damage is reported at the end of the request that has the damaged part's last byte, so pixels that are all in one part can't be rejected early.
 - Of several uploads with one name, the first to finish gets it. A name is never freed, unless the operator removes the file.
 - An upload that's cut off starts again from nothing. That happens after 60 s of silence, and about 4 s after SIGTERM.
 - After `ERROR storage` or no verdict at all, the file may have been published. A second try then gets `name-taken`.

@@ -184,6 +184,29 @@ test "damage at either end of any kind of part is named, with the part's pointer
   })
 }
 
+test "nothing more is asked for once a damaged strip of pixels has arrived" {
+  with_server(() => {
+    // A directory follows each of the 150 strips, so that they take three requests of up to 64
+    // ranges. The root lists them from last to first.
+    photo = Photo {}
+    var builder = Builder(), strips = List<Pointer>()
+    var pointers = photo.add_descriptions(edit builder)
+    for pixels in photo.pixels.chunks(24) {
+      strip = builder.add(:pixels, pixels)
+      strips.push(strip)
+      pointers.push(builder.add_directory([strip]))
+    }
+
+    var file = builder.finish(pointers.reversed())
+    (index, strips_sent) = each((0, 64), (63, 64), (64, 128), (149, 150))
+    file[Int(strips[index].offset)] ^= 1
+
+    client = upload("dune", file)
+    expect client.reply.starts_with("REJECTED damaged the part at offset {strips[index].offset} ")
+    expect client.bytes_sent() == file.size - 24 * (150 - strips_sent)
+  })
+}
+
 test "a file that's too short or too long is rejected at once" {
   with_server(() => {
     expect send("bo", "UPLOAD dune 100000\n") == "SEND 0+32"

@@ -26,13 +26,16 @@ class Plate:
 
     def image(self, description_size=100):
         """Adds the five sections of a good image, and returns pointers to them."""
+        pixels = self.add(b"PIXL", random.randbytes(SIDE * SIDE))
+        return [pixels] + self.descriptions(SIDE, description_size)
+
+    def descriptions(self, side, description_size=100):
         credits = b"creator=Ann\ncopyright=2027\n".ljust(description_size, b"\n")
         color = b"\x01\x04Gray".ljust(description_size - 2, b"\0") + b"\xff\xff"
         rows = (description_size - 4) // 36
         preview = struct.pack(">HH", 36, rows) + b"\xff".ljust(36 * rows, b"\0")
         return [
-            self.add(b"PIXL", random.randbytes(SIDE * SIDE)),
-            self.add(b"DIMS", struct.pack(">IIBB", SIDE, SIDE, 1, 8)),
+            self.add(b"DIMS", struct.pack(">IIBB", side, side, 1, 8)),
             self.add(b"COLR", color),
             self.add(b"CRED", credits),
             self.add(b"PREV", preview),
@@ -44,7 +47,7 @@ class Plate:
 
 
 def upload(name, file):
-    """Returns the verdict, after checking that no byte was asked for twice."""
+    """Returns the verdict and the number of bytes sent, none of which was asked for twice."""
     asked = bytearray(len(file))
     with socket.create_connection(("127.0.0.1", PORT), timeout=120) as server:
         server.sendall(f"UPLOAD {name} {len(file)}\n".encode())
@@ -62,7 +65,7 @@ def upload(name, file):
     if word == "PUBLISHED":
         with open(f"data/published/{name}", "rb") as published:
             assert published.read() == file, f"{name} was published with other bytes"
-    return line
+    return line, asked.count(1)
 
 
 def deep(pointer_count):
@@ -86,6 +89,14 @@ def damaged_exif():
     return file.replace(b"Leica", b"Laica")
 
 
+def damaged_first_strip():
+    """Returns 64 MB of pixels in eight strips, of which the first is damaged."""
+    plate = Plate()
+    strips = [plate.add(b"PIXL", bytes(8 * SIDE * SIDE)) for _ in range(8)]
+    plate.bytes[32] ^= 1
+    return plate.finish(strips + plate.descriptions(8 * SIDE))
+
+
 def largest_descriptions():
     plate = Plate()
     return plate.finish(plate.image(MIB))
@@ -93,9 +104,10 @@ def largest_descriptions():
 
 def expect(name, file, verdict):
     began = time.monotonic()
-    reply = upload(name, file)
+    reply, bytes_sent = upload(name, file)
     assert reply.startswith(verdict), f"{name}: {reply}"
     print(f"{name}: {time.monotonic() - began:.2f} s")
+    return bytes_sent
 
 
 def main():
@@ -109,9 +121,13 @@ def main():
             expect("widest", wide(), "PUBLISHED")
             expect("damaged-exif", damaged_exif(), "REJECTED damaged")
 
+            # Besides the probing, it costs one request.
+            verdict = "REJECTED damaged the part at offset 32 "
+            assert expect("damaged-strip", damaged_first_strip(), verdict) < 16 * MIB + 1_000
+
             file = largest_descriptions()
             with ThreadPoolExecutor(50) as pool:
-                replies = list(pool.map(lambda n: upload(f"crowd-{n}", file), range(50)))
+                replies = list(pool.map(lambda n: upload(f"crowd-{n}", file)[0], range(50)))
             assert replies == [f"PUBLISHED crowd-{n}\n" for n in range(50)], replies
         finally:
             server.terminate()
