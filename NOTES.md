@@ -22,6 +22,6 @@
 - An upload that's cut off starts again from nothing. That happens after 60 s of silence, and about 4 s after SIGTERM.
 - After `ERROR storage` or no verdict at all, the file may have been published. A second try then gets `name-taken`.
 - A file that's larger than the disk's free space gets `no-room` at once. Space isn't reserved, so uploads that run together can still fill the disk, and get `storage`.
-- A malformed section counts as a failure of the check that it was read for. A check's counts are halved when it has run 1,000 times, and aren't reset when the policy changes.
+- A malformed section counts as a failure of the check that it was read for, but an upload with a damaged description, or one that's cut off during its checks, isn't counted at all. A check's counts are halved when it has run 1,000 times, and aren't reset when the policy changes.
 - An upload goes on even if the checks' counts can't be saved.
 - Published files get the server's umask, so that a web server can read them. Unfinished ones are private.

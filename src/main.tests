@@ -1,4 +1,5 @@
 // These tests run the real main on a simulated network, disk and clock.
+import json { Json }
 import tasks
 import server/scenarios {
   checkpoint, count_files_containing, kill, power_loss, read_file_bytes, run_command, send_sigterm,
@@ -6,6 +7,7 @@ import server/scenarios {
 }
 import /share/plate { Kind, Pointer }
 import /share/span { Span }
+import ./checks { Check }
 import ./plates { Builder, Photo, pointer }
 import ./send/main as sender
 
@@ -108,6 +110,36 @@ test "a check that keeps failing moves to the front, and stays there after a pow
     start([])
     expect upload("dune", bad).bytes_sent() == 176 + 70
     expect upload("dune", Photo {}.file()).reply == "PUBLISHED dune"
+  })
+}
+
+data SavedTally is Json { runs: Int, failures: Int }
+
+// Returns the saved numbers of runs and failures.
+fn saved_tally(check: Check) -> (Int, Int) {
+  row = scenarios.stored_rows("tallies").first_where(row => row.key == check.name)
+    else return (0, 0)
+  tally = json.decode<SavedTally>(row.value) catch _ { panic("that's no tally") }
+  (tally.runs, tally.failures)
+}
+
+test "each check that runs is counted once, in a good upload as in a bad one" {
+  with_server(() => {
+    (photo, passed, failed): (Photo, List<Check>, Check?) = each(
+      (Photo {}, copy Check.all, none),
+      (Photo { dimensions: plates.dimensions(120, 10) }, [:dimensions], :shape),
+      (
+        Photo { credits: List.filled(27, u8(255)) },
+        [:dimensions, :shape, :depth, :pixels],
+        :credits,
+      ),
+    )
+
+    _ = upload("dune", photo.file())
+    for check in Check.all {
+      expected = if check == failed { (1, 1) } else if passed.has(check) { (1, 0) } else { (0, 0) }
+      expect saved_tally(check) == expected
+    }
   })
 }
 
