@@ -102,14 +102,20 @@ fn Layout.follow(edit self, pointer: Pointer, at: Size) {
   span = Span { start: Size(pointer.offset), end: Size(pointer.offset + pointer.size) }
   part = Part { kind: pointer.kind, span, checksum: pointer.checksum, pointer_at: at }
 
-  if span.start < header_size { fail Rejection.overlap(at, span.start) }
-  if @parts.first_where(other => other.span.overlaps(span)) is some(other) {
+  if @shared_byte(span) is some(byte) {
     if @loop_target(part) is some(directory) { fail Rejection.pointer_loop(at, directory) }
-    fail Rejection.overlap(at, max(span.start, other.span.start))
+    fail Rejection.overlap(at, byte)
   }
 
   if @problem_with(part) is some(problem) { fail Rejection.bad_pointer(at, problem) }
   @parts.push(part)
+}
+
+// Returns a byte of the span that the header or a part already uses.
+fn Layout.shared_byte(self, span: Span) -> Size? {
+  if span.start < header_size { return span.start }
+  other = try @parts.first_where(part => part.span.overlaps(span))
+  max(span.start, other.span.start)
 }
 
 // If `part` is a directory that leads back into one on the way to it, returns that one's offset.

@@ -43,6 +43,11 @@ test "a directory that points to itself is a loop" {
   expect walk_file(file_with([pointer(:directory, 60, 24)])) fails :pointer_loop(36, 36)
 }
 
+test "a loop is named as one even if it takes in the header too" {
+  expect walk_file(file_with([pointer(:directory, 8, 48)])) fails :pointer_loop(36, 36)
+  expect walk_file(file_with([pointer(:directory, 8, 24)])) fails :overlap(36, 8)
+}
+
 test "a loop through several directories names the pointer that closes it" {
   var builder = Builder()
   third = builder.add_directory([pointer(:directory, 80, 24)])
