@@ -24,6 +24,55 @@ pub type Layout { pub readonly file_size: Size, pub readonly parts: List<Part> =
     }
   }
 
+// Whether the pointer at offset `at` is in `directory`, or is reached by way of it. Each part's own
+// pointer is in a part that comes before it.
+spec fn is_reached_through(parts: [Part], at: Int, directory: Part) -> Bool {
+  decreases parts.size
+
+  any i in 0..parts.size {
+    parts[i].span.has(at)
+      and (parts[i] == directory or is_reached_through(parts[..i], parts[i].pointer_at, directory))
+  }
+}
+
+// Whether the pointer leads to at least one of these bytes.
+spec fn leads_into(pointer: Pointer, start: Int, end: Int) -> Bool {
+  max(pointer.offset, start) < min(pointer.offset + pointer.size, end)
+}
+
+spec fn Layout.leads_outside(self, pointer: Pointer) -> Bool {
+  pointer.offset + pointer.size > @file_size
+}
+
+// Whether the pointer at offset `at` leads back into `directory`, which is on the way to it.
+spec fn Layout.loops_to(self, pointer: Pointer, at: Int, directory: Part) -> Bool {
+  pointer.kind is :directory
+    and is_reached_through(@parts, at, directory)
+    and leads_into(pointer, directory.span.start, directory.span.end)
+}
+
+// Whether the format, as README.md words it, allows this pointer beside those that came before it.
+spec fn Layout.allows(self, pointer: Pointer) -> Bool {
+  pointer.size > 0
+    and header_size <= pointer.offset
+    and not @leads_outside(pointer)
+    and not (any part in @parts { leads_into(pointer, part.span.start, part.span.end) })
+    and match pointer.kind {
+      :directory => pointer.size % 24 == 0
+      :dimensions | :color | :credits | :preview =>
+        pointer.size <= 1 << 20 and not (any part in @parts { part.kind == pointer.kind })
+      :pixels | :other => true
+    }
+}
+
+// Whether this is the part that the pointer leads to.
+spec fn Part.is_target_of(self, pointer: Pointer) -> Bool {
+  @kind == pointer.kind
+    and @span.start == pointer.offset
+    and @span.end == pointer.offset + pointer.size
+    and @checksum == pointer.checksum
+}
+
 // `read_all` returns the bytes of each of some directories. It's given a whole level of the tree at
 // a time, so that a wide tree takes few round trips.
 pub fn walk<E>(
@@ -84,9 +133,35 @@ fn Layout.follow_all(edit self, directory: Part, bytes: [u8]) {
 
 // Adds the part that the pointer at offset `at` leads to.
 fn Layout.follow(edit self, pointer: Pointer, at: Size) {
-  // A pointer that leads outside the file is refused as such, with its offset.
-  claim if pointer.offset + pointer.size > old @file_size {
-    fails Rejection.pointer_outside(offset, _, _, _) and offset == at
+  // A pointer is followed exactly if the format allows it.
+  claim succeeds == (old self).allows(pointer)
+  claim @file_size == old @file_size
+  claim if succeeds {
+    @parts.last() is some(part)
+      and @parts == old @parts + [part]
+      and part.is_target_of(pointer)
+      and part.pointer_at == at
+  }
+
+  // One that leads outside the file is refused as such, with its offset, and no other is.
+  claim if (old self).leads_outside(pointer) {
+    fails Rejection.pointer_outside(named, offset, size, end)
+      and (named, offset, size, end) == (at, pointer.offset, pointer.size, @file_size)
+  } else {
+    never fails Rejection.pointer_outside(_, _, _, _)
+  }
+
+  // Any other that loops is refused as a loop, with its offset and that of a directory on the loop.
+  claim every directory in old @parts {
+    if (old self).loops_to(pointer, at, directory) and not (old self).leads_outside(pointer) {
+      fails Rejection.pointer_loop(_, _)
+    }
+  }
+
+  claim if fails Rejection.pointer_loop(named, start) {
+    named == at and any directory in old @parts {
+      (old self).loops_to(pointer, at, directory) and directory.span.start == start
+    }
   }
 
   // One that leads to a byte that has been reached before, as every loop does, is refused too.
@@ -120,10 +195,33 @@ fn Layout.shared_byte(self, span: Span) -> Size? {
 
 // If `part` is a directory that leads back into one on the way to it, returns that one's offset.
 fn Layout.loop_target(self, part: Part) -> Size? {
+  claim if result is some(start) {
+    part.kind is :directory and any directory in @parts {
+      is_reached_through(@parts, part.pointer_at, directory)
+        and directory.span.overlaps(part.span)
+        and directory.span.start == start
+    }
+  }
+
+  claim if result is none and part.kind is :directory {
+    every directory: Part {
+      if is_reached_through(@parts, part.pointer_at, directory) {
+        not directory.span.overlaps(part.span)
+      }
+    }
+  }
+
   if part.kind is not :directory { return none }
 
   var pointer_at = part.pointer_at
-  for earlier in reverse @parts {
+  for index, earlier in reverse @parts {
+    invariant every directory: Part {
+      if directory.span.overlaps(part.span) {
+        is_reached_through(@parts, part.pointer_at, directory)
+          == is_reached_through(@parts[..index], pointer_at, directory)
+      }
+    }
+
     if earlier.span.start <= pointer_at < earlier.span.end {
       if earlier.span.overlaps(part.span) { return earlier.span.start }
       pointer_at = earlier.pointer_at
