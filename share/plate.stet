@@ -20,7 +20,27 @@ pub table Kind | tag: Str {
 // Nothing about a pointer has been checked. `checksum` is the CRC-32 of what it leads to.
 pub data Pointer { kind: Kind, offset: u64, size: u64, checksum: u32 }
 
+spec fn kind_of(tag: [u8]) -> Kind {
+  if tag == "DIR ".bytes { return :directory }
+  if tag == "DIMS".bytes { return :dimensions }
+  if tag == "COLR".bytes { return :color }
+  if tag == "CRED".bytes { return :credits }
+  if tag == "PREV".bytes { return :preview }
+  if tag == "PIXL".bytes { :pixels } else { :other }
+}
+
+// Whether the file has this pointer at offset `at`.
+pub spec fn Pointer.is_at(self, file: [u8], at: Int) -> Bool {
+  0 <= at <= file.size - 24
+    and @kind == kind_of(file[at..at + 4])
+    and @offset == big_endian(file[at + 4..at + 12])
+    and @size == big_endian(file[at + 12..at + 20])
+    and @checksum == big_endian(file[at + 20..at + 24])
+}
+
 pub fn Pointer.parse(bytes: [u8]) -> Pointer? {
+  claim if result is some(pointer) { pointer.is_at(bytes, 0) } else { bytes.size < 24 }
+
   tag = try bytes.slice(0, 4)
   Pointer {
     kind: Kind.all.first_where(kind => kind.tag.bytes == tag) else :other,

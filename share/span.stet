@@ -5,6 +5,11 @@ pub fn Span.size(self) -> Size { @end - @start }
 
 pub spec fn Span.has(self, byte: Int) -> Bool { @start <= byte < @end }
 
+// Whether these are the bytes that the file has in this span.
+pub spec fn Span.holds(self, file: [u8], bytes: [u8]) -> Bool {
+  @end <= file.size and bytes == file[@start..@end]
+}
+
 pub fn Span.overlaps(self, other: Span) -> Bool { @start < other.end and other.start < @end }
 
 // Cuts the span into pieces of `max_size` bytes, of which the last may be shorter.

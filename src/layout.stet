@@ -1,4 +1,6 @@
 // Follows a file's pointers, to find where all of its parts are.
+part layout_rules
+
 import /share/plate { Kind, Pointer, header_size, pointer_size }
 import /share/span { Span }
 import ./rejection { Rejection }
@@ -24,55 +26,6 @@ pub type Layout { pub readonly file_size: Size, pub readonly parts: List<Part> =
     }
   }
 
-// Whether the pointer at offset `at` is in `directory`, or is reached by way of it. Each part's own
-// pointer is in a part that comes before it.
-spec fn is_reached_through(parts: [Part], at: Int, directory: Part) -> Bool {
-  decreases parts.size
-
-  any i in 0..parts.size {
-    parts[i].span.has(at)
-      and (parts[i] == directory or is_reached_through(parts[..i], parts[i].pointer_at, directory))
-  }
-}
-
-// Whether the pointer leads to at least one of these bytes.
-spec fn leads_into(pointer: Pointer, start: Int, end: Int) -> Bool {
-  max(pointer.offset, start) < min(pointer.offset + pointer.size, end)
-}
-
-spec fn Layout.leads_outside(self, pointer: Pointer) -> Bool {
-  pointer.offset + pointer.size > @file_size
-}
-
-// Whether the pointer at offset `at` leads back into `directory`, which is on the way to it.
-spec fn Layout.loops_to(self, pointer: Pointer, at: Int, directory: Part) -> Bool {
-  pointer.kind is :directory
-    and is_reached_through(@parts, at, directory)
-    and leads_into(pointer, directory.span.start, directory.span.end)
-}
-
-// Whether the format, as README.md words it, allows this pointer beside those that came before it.
-spec fn Layout.allows(self, pointer: Pointer) -> Bool {
-  pointer.size > 0
-    and header_size <= pointer.offset
-    and not @leads_outside(pointer)
-    and not (any part in @parts { leads_into(pointer, part.span.start, part.span.end) })
-    and match pointer.kind {
-      :directory => pointer.size % 24 == 0
-      :dimensions | :color | :credits | :preview =>
-        pointer.size <= 1 << 20 and not (any part in @parts { part.kind == pointer.kind })
-      :pixels | :other => true
-    }
-}
-
-// Whether this is the part that the pointer leads to.
-spec fn Part.is_target_of(self, pointer: Pointer) -> Bool {
-  @kind == pointer.kind
-    and @span.start == pointer.offset
-    and @span.end == pointer.offset + pointer.size
-    and @checksum == pointer.checksum
-}
-
 // `read_all` returns the bytes of each of some directories. It's given a whole level of the tree at
 // a time, so that a wide tree takes few round trips.
 pub fn walk<E>(
@@ -80,6 +33,12 @@ pub fn walk<E>(
   header: [u8],
   read_all: fn([Part]) -> List<List<u8>> fails E | Rejection,
 ) -> Layout {
+  // **No pointer is missed.** So none in a file that gets through leads outside it, or loops.
+  claim if succeeds { result.file_size == file_size }
+  claim every file: List<u8> {
+    if succeeds and is_walking(file, header) { result.describes(file) }
+  }
+
   root = Pointer.parse(header.strip_prefix(plate.magic) else fail Rejection.not_a_plate)
     else fail Rejection.not_a_plate
   if root.kind is not :directory {
@@ -89,6 +48,18 @@ pub fn walk<E>(
   var layout = Layout { file_size }, visited = 0, pointer_count = 0
   layout.follow(root, plate.magic.size)
   while visited < layout.parts.size {
+    invariant visited <= layout.parts.size and layout.has_followed(8)
+    invariant every file: List<u8> {
+      if is_walking(file, header) { layout.is_in(file) }
+    }
+
+    invariant every file: List<u8> {
+      if is_walking(file, header) {
+        every part in layout.parts[..visited] { layout.has_followed_all(part) }
+      }
+    }
+
+    spec before = layout
     directories = layout.parts[visited..].filter(part => part.kind is :directory)
     visited = layout.parts.size
 
@@ -103,7 +74,20 @@ pub fn walk<E>(
       }
     }
 
-    for index, bytes in read_all(directories) { layout.follow_all(directories[index], bytes) }
+    for index, bytes in read_level(directories, read_all) {
+      invariant before.parts.is_prefix_of(layout.parts)
+      invariant every file: List<u8> {
+        if is_walking(file, header) { layout.is_in(file) }
+      }
+
+      invariant every file: List<u8> {
+        if is_walking(file, header) {
+          every part in directories[..index] { layout.has_followed_all(part) }
+        }
+      }
+
+      layout.follow_all(directories[index], bytes)
+    }
   }
 
   for kind in descriptions {
@@ -111,6 +95,14 @@ pub fn walk<E>(
   }
 
   layout
+}
+
+// Claims can't name the calls of a parameter, so they name this one's.
+fn read_level<E>(
+  directories: [Part],
+  read_all: fn([Part]) -> List<List<u8>> fails E | Rejection,
+) -> List<List<u8>> {
+  read_all(directories)
 }
 
 // Returns one of the descriptions.
@@ -125,7 +117,23 @@ pub fn Layout.pixel_bytes(self) -> Size {
 fn Layout.find(self, kind: Kind) -> Part? { @parts.first_where(part => part.kind == kind) }
 
 fn Layout.follow_all(edit self, directory: Part, bytes: [u8]) {
+  proved require @parts.has(directory) and directory.kind is :directory
+  claim (old @parts).is_prefix_of(@parts) and @file_size == old @file_size
+  claim if succeeds and bytes.size == directory.span.size() { @has_followed_all(directory) }
+  claim every file: List<u8> {
+    if (old self).is_in(file) and directory.span.holds(file, bytes) { @is_in(file) }
+  }
+
   for start in 0..bytes.size by pointer_size {
+    invariant (old @parts).is_prefix_of(@parts) and @file_size == old @file_size
+    invariant every at: Int {
+      if directory.has_pointer(at) and at < directory.span.start + start { @has_followed(at) }
+    }
+
+    invariant every file: List<u8> {
+      if (old self).is_in(file) and directory.span.holds(file, bytes) { @is_in(file) }
+    }
+
     pointer = Pointer.parse(bytes[start..]) else panic("a directory holds whole pointers")
     @follow(pointer, directory.span.start + start)
   }
@@ -136,6 +144,7 @@ fn Layout.follow(edit self, pointer: Pointer, at: Size) {
   // A pointer is followed exactly if the format allows it.
   claim succeeds == (old self).allows(pointer)
   claim @file_size == old @file_size
+  claim if fails { @parts == old @parts }
   claim if succeeds {
     @parts.last() is some(part)
       and @parts == old @parts + [part]
