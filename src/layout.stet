@@ -14,7 +14,6 @@ pub const max_description_size = 1 << 20
 // A directory or a section, and the offset of the pointer that leads to it.
 pub data Part { kind: Kind, span: Span, checksum: u32, pointer_at: Size }
 
-// A directory comes before the parts that it points to.
 pub type Layout { pub readonly file_size: Size, pub readonly parts: List<Part> = [] }
   // Every part is inside the file, and no byte is in two of them, so no directory is reached twice.
   claim every part in @parts {
@@ -25,6 +24,8 @@ pub type Layout { pub readonly file_size: Size, pub readonly parts: List<Part> =
       @parts[j].span.end <= @parts[i].span.start or @parts[i].span.end <= @parts[j].span.start
     }
   }
+  // A part's pointer is the header's, or is in a directory that comes before the part.
+  claim every i in 0..@parts.size { reaches(@parts[..i], @parts[i].pointer_at) }
 
 // `read_all` returns the bytes of each of some directories. It's given a whole level of the tree at
 // a time, so that a wide tree takes few round trips.
@@ -37,6 +38,16 @@ pub fn walk<E>(
   claim if succeeds { result.file_size == file_size }
   claim every file: List<u8> {
     if succeeds and is_walking(file, header) { result.describes(file) }
+  }
+
+  // **A file is only refused for a fault that it has,** unless a directory can't be read. A pointer
+  // that leads outside or loops is named as such, with its offset.
+  claim every file: List<u8> {
+    if fails Rejection(rejection) and read_level never failed and is_walking(file, header) {
+      has_bad_header(file, rejection) or any reached: Layout {
+        reached.file_size == file_size and reached.shows_fault(file, rejection)
+      }
+    }
   }
 
   root = Pointer.parse(header.strip_prefix(plate.magic) else fail Rejection.not_a_plate)
@@ -59,14 +70,22 @@ pub fn walk<E>(
       }
     }
 
+    invariant every part in layout.parts[visited..] { layout.has_followed_none(part) }
+    invariant pointer_count == pointers_in(layout.parts[..visited])
+
     spec before = layout
+    spec counted = pointer_count
     directories = layout.parts[visited..].filter(part => part.kind is :directory)
     visited = layout.parts.size
 
     // The pointers are counted before they're fetched, so a file can't ask for much memory.
-    for directory in directories {
+    for _index, directory in directories {
+      invariant pointer_count == counted + directories[.._index].sum(part => part.span.size() / 24)
+
       pointer_count += directory.span.size() / pointer_size
       if pointer_count > max_pointers {
+        prove pointers_in(layout.parts) == counted + directories.sum(part => part.span.size() / 24)
+        prove pointers_in(layout.parts) > max_pointers
         fail Rejection.bad_pointer(
           directory.pointer_at,
           "takes the file past {max_pointers} pointers",
@@ -76,6 +95,8 @@ pub fn walk<E>(
 
     for index, bytes in read_level(directories, read_all) {
       invariant before.parts.is_prefix_of(layout.parts)
+      invariant every part in directories[index..] { layout.has_followed_none(part) }
+      invariant every part in layout.parts[visited..] { layout.has_followed_none(part) }
       invariant every file: List<u8> {
         if is_walking(file, header) { layout.is_in(file) }
       }
@@ -88,6 +109,10 @@ pub fn walk<E>(
 
       layout.follow_all(directories[index], bytes)
     }
+  }
+
+  prove every file: List<u8> {
+    if is_walking(file, header) { layout.describes(file) }
   }
 
   for kind in descriptions {
@@ -117,15 +142,30 @@ pub fn Layout.pixel_bytes(self) -> Size {
 fn Layout.find(self, kind: Kind) -> Part? { @parts.first_where(part => part.kind == kind) }
 
 fn Layout.follow_all(edit self, directory: Part, bytes: [u8]) {
-  proved require @parts.has(directory) and directory.kind is :directory
+  require bytes.size == directory.span.size()
+  proved require @parts.has(directory)
+    and directory.kind is :directory
+    and @has_followed_none(directory)
+  claim every part in @parts[old @parts.size..] { directory.span.has(part.pointer_at) }
+  claim every file: List<u8> {
+    if fails rejection and (old self).is_in(file) and directory.span.holds(file, bytes) {
+      @shows_fault(file, rejection)
+    }
+  }
+
   claim (old @parts).is_prefix_of(@parts) and @file_size == old @file_size
-  claim if succeeds and bytes.size == directory.span.size() { @has_followed_all(directory) }
+  claim if succeeds { @has_followed_all(directory) }
   claim every file: List<u8> {
     if (old self).is_in(file) and directory.span.holds(file, bytes) { @is_in(file) }
   }
 
   for start in 0..bytes.size by pointer_size {
     invariant (old @parts).is_prefix_of(@parts) and @file_size == old @file_size
+    invariant every part in @parts[old @parts.size..] {
+      directory.span.start <= part.pointer_at < directory.span.start + start
+        and directory.span.has(part.pointer_at)
+    }
+
     invariant every at: Int {
       if directory.has_pointer(at) and at < directory.span.start + start { @has_followed(at) }
     }
@@ -135,12 +175,21 @@ fn Layout.follow_all(edit self, directory: Part, bytes: [u8]) {
     }
 
     pointer = Pointer.parse(bytes[start..]) else panic("a directory holds whole pointers")
+    prove every file: List<u8> {
+      if directory.span.holds(file, bytes) { pointer.is_at(file, directory.span.start + start) }
+    }
+
+    prove reaches(@parts, directory.span.start + start)
+      and not @has_followed(directory.span.start + start)
+
     @follow(pointer, directory.span.start + start)
   }
 }
 
 // Adds the part that the pointer at offset `at` leads to.
 fn Layout.follow(edit self, pointer: Pointer, at: Size) {
+  proved require reaches(@parts, at)
+
   // A pointer is followed exactly if the format allows it.
   claim succeeds == (old self).allows(pointer)
   claim @file_size == old @file_size
@@ -152,26 +201,7 @@ fn Layout.follow(edit self, pointer: Pointer, at: Size) {
       and part.pointer_at == at
   }
 
-  // One that leads outside the file is refused as such, with its offset, and no other is.
-  claim if (old self).leads_outside(pointer) {
-    fails Rejection.pointer_outside(named, offset, size, end)
-      and (named, offset, size, end) == (at, pointer.offset, pointer.size, @file_size)
-  } else {
-    never fails Rejection.pointer_outside(_, _, _, _)
-  }
-
-  // Any other that loops is refused as a loop, with its offset and that of a directory on the loop.
-  claim every directory in old @parts {
-    if (old self).loops_to(pointer, at, directory) and not (old self).leads_outside(pointer) {
-      fails Rejection.pointer_loop(_, _)
-    }
-  }
-
-  claim if fails Rejection.pointer_loop(named, start) {
-    named == at and any directory in old @parts {
-      (old self).loops_to(pointer, at, directory) and directory.span.start == start
-    }
-  }
+  claim if fails rejection { (old self).is_right_refusal(pointer, at, rejection) }
 
   // One that leads to a byte that has been reached before, as every loop does, is refused too.
   claim every part in old @parts {

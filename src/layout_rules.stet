@@ -45,6 +45,23 @@ spec fn Layout.allows(self, pointer: Pointer) -> Bool {
     }
 }
 
+// Whether this is the right way to refuse the pointer at offset `at`. One that leads outside the
+// file or loops is named as such, and no other is.
+spec fn Layout.is_right_refusal(self, pointer: Pointer, at: Int, rejection: Rejection) -> Bool {
+  if @leads_outside(pointer) {
+    rejection is :pointer_outside(named, offset, size, end)
+      and (named, offset, size, end) == (at, pointer.offset, pointer.size, @file_size)
+  } else if any directory in @parts { @loops_to(pointer, at, directory) } {
+    rejection is :pointer_loop(named, start) and named == at and any directory in @parts {
+      @loops_to(pointer, at, directory) and directory.span.start == start
+    }
+  } else {
+    rejection is :overlap(named, _) | :bad_pointer(named, _)
+      and named == at
+      and not @allows(pointer)
+  }
+}
+
 // Whether this is the part that the pointer leads to.
 spec fn Part.is_target_of(self, pointer: Pointer) -> Bool {
   @kind == pointer.kind
@@ -61,8 +78,8 @@ spec fn Part.has_pointer(self, at: Int) -> Bool {
 }
 
 // Whether the header or one of the directories has a pointer at offset `at`.
-spec fn Layout.reaches(self, at: Int) -> Bool {
-  at == 8 or any part in @parts { part.has_pointer(at) }
+spec fn reaches(parts: [Part], at: Int) -> Bool {
+  at == 8 or any part in parts { part.has_pointer(at) }
 }
 
 spec fn Layout.has_followed(self, at: Int) -> Bool {
@@ -75,19 +92,56 @@ spec fn Layout.has_followed_all(self, directory: Part) -> Bool {
   }
 }
 
+spec fn Layout.has_followed_none(self, directory: Part) -> Bool {
+  every part in @parts { not directory.span.has(part.pointer_at) }
+}
+
+spec fn pointers_in(parts: [Part]) -> Int {
+  parts.filter(part => part.kind is :directory).sum(part => part.span.size() / 24)
+}
+
 spec fn Part.is_in(self, file: [u8]) -> Bool {
   any pointer: Pointer { pointer.is_at(file, @pointer_at) and @is_target_of(pointer) }
 }
 
-// Whether a pointer of the file leads to each part, from the header or one of the directories.
+// Whether each part is what its pointer in the file leads to.
 spec fn Layout.is_in(self, file: [u8]) -> Bool {
-  every part in @parts { @reaches(part.pointer_at) and part.is_in(file) }
+  every part in @parts { part.is_in(file) }
 }
 
 // Whether the layout has a part for each pointer of the file, and no other parts.
 pub spec fn Layout.describes(self, file: [u8]) -> Bool {
   @is_in(file) and every at: Int {
-    if @reaches(at) { @has_followed(at) }
+    if reaches(@parts, at) { @has_followed(at) }
+  }
+}
+
+// Whether these parts lead to a pointer in the file that has to be refused in this way.
+spec fn Layout.shows_bad_pointer(self, file: [u8], rejection: Rejection) -> Bool {
+  any pointer: Pointer, at: Size {
+    reaches(@parts, at)
+      and not @has_followed(at)
+      and pointer.is_at(file, at)
+      and @is_right_refusal(pointer, at, rejection)
+  }
+}
+
+// Whether these parts, which are some of the file's, show that it has the fault that's named.
+spec fn Layout.shows_fault(self, file: [u8], rejection: Rejection) -> Bool {
+  @is_in(file)
+    and (@shows_bad_pointer(file, rejection)
+      or (rejection is :bad_pointer(_, _) and pointers_in(@parts) > 10_000)
+      or (rejection is :missing_section(kind)
+        and descriptions.has(kind)
+        and @describes(file)
+        and every part in @parts { part.kind != kind }))
+}
+
+spec fn has_bad_header(file: [u8], rejection: Rejection) -> Bool {
+  match rejection {
+    :not_a_plate => not "PLATE01\n".bytes.is_prefix_of(file)
+    :bad_pointer(8, _) => any root: Pointer { root.is_at(file, 8) and root.kind is not :directory }
+    else => false
   }
 }
 
