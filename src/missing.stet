@@ -3,9 +3,16 @@
 import /share/protocol { max_request_bytes, max_request_spans }
 import /share/span { Span }
 
-pub type Missing { gaps: List<Span> }
+// It can't be copied, since a copy would give out the same bytes again.
+pub unique type Missing { gaps: List<Span> }
   claim every i in 0..@gaps.size {
     every j in 0..i { @gaps[j].end <= @gaps[i].start }
+  }
+  // No byte goes missing again.
+  claim every method {
+    every byte: Int {
+      if @has(byte) { (old self).has(byte) }
+    }
   }
 
 pub spec fn covers(spans: [Span], byte: Int) -> Bool {

@@ -72,6 +72,13 @@ fn Transfer.fetch(edit self, edit connection: listener.Connection, wanted: [Span
 
 // Makes one request and reads the answer. Returns false if there was nothing to ask for.
 fn Transfer.request_next(edit self, edit connection: listener.Connection, wanted: [Span]) -> Bool {
+  // All that it sends is one line, with the ranges that it has just cut out of the missing bytes.
+  claim never uses network except [listener.Connection.send, listener.Connection.read_exact]
+  claim listener.Connection.send.calls.size <= 1
+  claim before listener.Connection.send(_, line) {
+    last Missing.next_request returned spans and line == protocol.request_line(spans).bytes
+  }
+
   request = @missing.next_request(wanted)
   if request.is_empty() { return false }
 

@@ -6,6 +6,7 @@ import /share/protocol { Offer }
 import /share/span { Span }
 import ./folders { Folders }
 import ./layout
+import ./missing { Missing }
 import ./policy { Policy }
 import ./probe
 import ./rejection { Rejection }
@@ -19,6 +20,15 @@ pub data NoRoom {}
 
 // Publishes the file, or fails with the reason that it can't.
 pub fn run(edit connection: listener.Connection, site: Site, offer: Offer) {
+  // **No byte is asked for twice.** An upload has one `Missing`, which begins as the whole file,
+  // and it has no other way to ask for anything.
+  claim before Missing.new(file) {
+    Missing.new never called and file.start == 0 and file.end == offer.size
+  }
+
+  claim never uses network except [Transfer.request_next]
+  claim never uses Missing.next_request except [Transfer.request_next]
+
   if offer.size < plate.header_size { fail Rejection.not_a_plate }
   if offer.size > site.policy.max_file_bytes {
     fail Rejection.too_large(offer.size, site.policy.max_file_bytes)
