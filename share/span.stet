@@ -15,7 +15,9 @@ pub fn Span.overlaps(self, other: Span) -> Bool { @start < other.end and other.s
 // Cuts the span into pieces of `max_size` bytes, of which the last may be shorter.
 pub fn Span.pieces(self, max_size: Size) -> Pieces { Pieces { start: @start, end: @end, max_size } }
 
-pub type Pieces { start: Size, end: Size, max_size: Size } where max_size > 0
+// The bytes from `start` to `end` are still to come.
+pub type Pieces { pub readonly start: Size, pub readonly end: Size, max_size: Size }
+  where max_size > 0
 
 pub Pieces is Iterator {
   fn next(edit self) -> Span? {

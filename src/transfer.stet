@@ -7,7 +7,7 @@ import /share/plate
 import /share/protocol
 import /share/span { Span }
 import ./layout { Layout, Part }
-import ./missing { Missing }
+import ./missing { Missing, covers }
 import ./rejection { Rejection }
 
 // How much of a file is in memory at once, as it's copied.
@@ -79,15 +79,89 @@ fn Transfer.request_next(edit self, edit connection: listener.Connection, wanted
     last Missing.next_request returned spans and line == protocol.request_line(spans).bytes
   }
 
+  // The draft gets the bytes that stop being missing, and no others. If the client answers with
+  // those ranges of a file, each is written where that file has it.
+  claim never uses files except [io.File.write_at]
+  claim if succeeds {
+    every byte: Int {
+      was_written(byte) == ((old @missing).has(byte) and not @missing.has(byte))
+    }
+  }
+
+  claim every file: List<u8> {
+    if succeeds
+        and last Missing.next_request returned spans
+        and is_answer(old connection.consumed, connection.consumed, spans, file) {
+      writes_are_from(file)
+    }
+  }
+
   request = @missing.next_request(wanted)
   if request.is_empty() { return false }
 
   connection.send(protocol.request_line(request))
-  for span in request {
-    for chunk in span.pieces(chunk_size) {
-      @draft.write_at(chunk.start, connection.read_exact(chunk.size()))
+  for index, span in request {
+    invariant every byte: Int { was_written(byte) == covers(request[..index], byte) }
+    invariant every file: List<u8> {
+      if is_answer(old connection.consumed, connection.consumed, request[..index], file) {
+        writes_are_from(file)
+      }
     }
+
+    @store(edit connection, span)
   }
 
   true
+}
+
+// Copies the connection's next bytes to this span of the draft.
+fn Transfer.store(self, edit connection: listener.Connection, span: Span) {
+  claim before io.File.write_at(file, _, _) { file.name == @draft.name }
+  claim if succeeds {
+    every byte: Int { was_written(byte) == span.has(byte) }
+  }
+
+  claim if succeeds {
+    (old connection.consumed).is_prefix_of(connection.consumed)
+      and connection.consumed.size == old connection.consumed.size + span.size()
+  }
+
+  claim every file: List<u8> {
+    if succeeds and span.holds(file, connection.consumed[old connection.consumed.size..]) {
+      writes_are_from(file)
+    }
+  }
+
+  for chunk in span.pieces(chunk_size) {
+    invariant span.start <= _rest.start <= span.end and _rest.end == span.end
+    invariant (old connection.consumed).is_prefix_of(connection.consumed)
+    invariant connection.consumed.size == old connection.consumed.size + _rest.start - span.start
+    invariant every byte: Int { was_written(byte) == (span.start <= byte < _rest.start) }
+    invariant every file: List<u8> {
+      if span.end <= file.size
+          and connection.consumed[old connection.consumed.size..] == file[span.start.._rest.start] {
+        writes_are_from(file)
+      }
+    }
+
+    @draft.write_at(chunk.start, connection.read_exact(chunk.size()))
+  }
+}
+
+spec fn was_written(byte: Int) -> Bool {
+  any io.File.write_at(_, at, data) returned _ { at <= byte < at + data.size }
+}
+
+// Whether each write so far has put this file's bytes where the file has them.
+spec fn writes_are_from(file: [u8]) -> Bool {
+  every io.File.write_at(_, at, data) returned _ { appears_at(file, data, at) }
+}
+
+// Whether what has been received has grown by just these spans of the file, in order.
+spec fn is_answer(before: [u8], after: [u8], spans: [Span], file: [u8]) -> Bool {
+  span = spans.last() else return after == before
+  cut = after.size - (span.end - span.start)
+  cut >= 0
+    and span.holds(file, after[cut..])
+    and is_answer(before, after[..cut], spans[..spans.size - 1], file)
 }

@@ -44,6 +44,9 @@ pub fn run(edit connection: listener.Connection, site: Site, offer: Offer) {
 
 // Fills the draft: first the directories, then what the checks need, and only then the rest.
 fn receive(edit connection: listener.Connection, policy: Policy, size: Size, draft: io.File) {
+  // Only the answers to requests are written to the draft.
+  claim never uses files except [files.read, Transfer.request_next, state.record]
+
   var transfer = Transfer(Span { start: 0, end: size }, draft)
   header = transfer.read_header(edit connection)
   found = layout.walk(size, header, parts => transfer.read_parts(edit connection, parts))
