@@ -61,54 +61,19 @@ pub fn walk<E>(
   while visited < layout.parts.size {
     invariant visited <= layout.parts.size and layout.has_followed(8)
     invariant every file: List<u8> {
-      if is_walking(file, header) { layout.is_in(file) }
+      if is_walking(file, header) { layout.is_in(file) and layout.has_stopped_at(visited) }
     }
 
-    invariant every file: List<u8> {
-      if is_walking(file, header) {
-        every part in layout.parts[..visited] { layout.has_followed_all(part) }
-      }
-    }
+    invariant pointer_count == pointers_in(directories_in(layout.parts[..visited]))
 
-    invariant every part in layout.parts[visited..] { layout.has_followed_none(part) }
-    invariant pointer_count == pointers_in(layout.parts[..visited])
-
-    spec before = layout
-    spec counted = pointer_count
-    directories = layout.parts[visited..].filter(part => part.kind is :directory)
+    level_start = visited
     visited = layout.parts.size
+    directories = layout.directories_from(level_start)
+    prove pointers_in(directories_in(layout.parts)) == pointer_count + pointers_in(directories)
 
     // The pointers are counted before they're fetched, so a file can't ask for much memory.
-    for _index, directory in directories {
-      invariant pointer_count == counted + directories[.._index].sum(part => part.span.size() / 24)
-
-      pointer_count += directory.span.size() / pointer_size
-      if pointer_count > max_pointers {
-        prove pointers_in(layout.parts) == counted + directories.sum(part => part.span.size() / 24)
-        prove pointers_in(layout.parts) > max_pointers
-        fail Rejection.bad_pointer(
-          directory.pointer_at,
-          "takes the file past {max_pointers} pointers",
-        )
-      }
-    }
-
-    for index, bytes in read_level(directories, read_all) {
-      invariant before.parts.is_prefix_of(layout.parts)
-      invariant every part in directories[index..] { layout.has_followed_none(part) }
-      invariant every part in layout.parts[visited..] { layout.has_followed_none(part) }
-      invariant every file: List<u8> {
-        if is_walking(file, header) { layout.is_in(file) }
-      }
-
-      invariant every file: List<u8> {
-        if is_walking(file, header) {
-          every part in directories[..index] { layout.has_followed_all(part) }
-        }
-      }
-
-      layout.follow_all(directories[index], bytes)
-    }
+    count_pointers(edit pointer_count, directories)
+    layout.follow_level(level_start, read_level(directories, read_all))
   }
 
   prove every file: List<u8> {
@@ -120,6 +85,23 @@ pub fn walk<E>(
   }
 
   layout
+}
+
+fn count_pointers(edit count: Int, directories: [Part]) {
+  claim if succeeds { count == old count + pointers_in(directories) }
+  claim if fails rejection {
+    rejection is :bad_pointer(_, _) and old count + pointers_in(directories) > 10_000
+  }
+
+  for directory in directories {
+    count += directory.span.size() / pointer_size
+    if count > max_pointers {
+      fail Rejection.bad_pointer(
+        directory.pointer_at,
+        "takes the file past {max_pointers} pointers",
+      )
+    }
+  }
 }
 
 // Claims can't name the calls of a parameter, so they name this one's.
@@ -141,22 +123,60 @@ pub fn Layout.pixel_bytes(self) -> Size {
 
 fn Layout.find(self, kind: Kind) -> Part? { @parts.first_where(part => part.kind == kind) }
 
-fn Layout.follow_all(edit self, directory: Part, bytes: [u8]) {
-  require bytes.size == directory.span.size()
-  proved require @parts.has(directory)
-    and directory.kind is :directory
-    and @has_followed_none(directory)
-  claim every part in @parts[old @parts.size..] { directory.span.has(part.pointer_at) }
+fn Layout.directories_from(self, first: Size) -> List<Part> {
+  @parts[first..].filter(part => part.kind is :directory)
+}
+
+// Follows the pointers in the directories from part number `first` on, given the bytes of each.
+fn Layout.follow_level(edit self, first: Size, contents: [List<u8>]) {
+  require first <= @parts.size
+
+  claim (old @parts).is_prefix_of(@parts) and @file_size == old @file_size
   claim every file: List<u8> {
-    if fails rejection and (old self).is_in(file) and directory.span.holds(file, bytes) {
-      @shows_fault(file, rejection)
+    if (old self).is_in(file)
+        and (old self).has_stopped_at(first)
+        and are_from(file, directories_in((old @parts)[first..]), contents) {
+      if fails rejection {
+        @shows_fault(file, rejection)
+      } else {
+        @is_in(file) and @has_stopped_at(old @parts.size)
+      }
     }
   }
 
+  directories = @directories_from(first)
+  for index, bytes in contents {
+    invariant (old @parts).is_prefix_of(@parts)
+      and @file_size == old @file_size
+      and index <= directories.size
+    invariant if (old self).has_stopped_at(first) {
+      every part in directories[index..] { @has_followed_none(part) }
+    }
+
+    invariant every part in @parts[old @parts.size..] { @has_followed_none(part) }
+    invariant every part in directories[..index] { @has_followed_all(part) }
+    invariant every file: List<u8> {
+      if (old self).is_in(file) and are_from(file, directories, contents) { @is_in(file) }
+    }
+
+    @follow_all(directories[index], bytes)
+  }
+}
+
+fn Layout.follow_all(edit self, directory: Part, bytes: [u8]) {
+  require bytes.size == directory.span.size()
+  proved require @parts.has(directory) and directory.kind is :directory
+
   claim (old @parts).is_prefix_of(@parts) and @file_size == old @file_size
+  claim every part in @parts[old @parts.size..] { directory.span.has(part.pointer_at) }
   claim if succeeds { @has_followed_all(directory) }
   claim every file: List<u8> {
-    if (old self).is_in(file) and directory.span.holds(file, bytes) { @is_in(file) }
+    if (old self).is_in(file) and directory.span.holds(file, bytes) {
+      @is_in(file)
+        and if fails rejection and (old self).has_followed_none(directory) {
+          @shows_fault(file, rejection)
+        }
+    }
   }
 
   for start in 0..bytes.size by pointer_size {
@@ -180,7 +200,9 @@ fn Layout.follow_all(edit self, directory: Part, bytes: [u8]) {
     }
 
     prove reaches(@parts, directory.span.start + start)
-      and not @has_followed(directory.span.start + start)
+    prove if (old self).has_followed_none(directory) {
+      not @has_followed(directory.span.start + start)
+    }
 
     @follow(pointer, directory.span.start + start)
   }

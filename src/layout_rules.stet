@@ -96,9 +96,16 @@ spec fn Layout.has_followed_none(self, directory: Part) -> Bool {
   every part in @parts { not directory.span.has(part.pointer_at) }
 }
 
-spec fn pointers_in(parts: [Part]) -> Int {
-  parts.filter(part => part.kind is :directory).sum(part => part.span.size() / 24)
+// Whether the pointers in the first `count` parts have been followed, and no later ones have.
+spec fn Layout.has_stopped_at(self, count: Int) -> Bool {
+  every i, part in @parts {
+    if i < count { @has_followed_all(part) } else { @has_followed_none(part) }
+  }
 }
+
+spec fn directories_in(parts: [Part]) -> [Part] { parts.filter(part => part.kind is :directory) }
+
+spec fn pointers_in(directories: [Part]) -> Int { directories.sum(part => part.span.size() / 24) }
 
 spec fn Part.is_in(self, file: [u8]) -> Bool {
   any pointer: Pointer { pointer.is_at(file, @pointer_at) and @is_target_of(pointer) }
@@ -130,7 +137,7 @@ spec fn Layout.shows_bad_pointer(self, file: [u8], rejection: Rejection) -> Bool
 spec fn Layout.shows_fault(self, file: [u8], rejection: Rejection) -> Bool {
   @is_in(file)
     and (@shows_bad_pointer(file, rejection)
-      or (rejection is :bad_pointer(_, _) and pointers_in(@parts) > 10_000)
+      or (rejection is :bad_pointer(_, _) and pointers_in(directories_in(@parts)) > 10_000)
       or (rejection is :missing_section(kind)
         and descriptions.has(kind)
         and @describes(file)
@@ -145,12 +152,15 @@ spec fn has_bad_header(file: [u8], rejection: Rejection) -> Bool {
   }
 }
 
+// Whether `contents` has the bytes of each of these parts of the file.
+pub spec fn are_from(file: [u8], parts: [Part], contents: [List<u8>]) -> Bool {
+  contents.size == parts.size
+    and every i in 0..parts.size { parts[i].span.holds(file, contents[i]) }
+}
+
 // Whether the header, and every directory that has been read so far, came from this file.
 pub spec fn is_walking(file: [u8], header: [u8]) -> Bool {
   header.size == 32
     and header.is_prefix_of(file)
-    and every read_level(directories, _) returned contents {
-      contents.size == directories.size
-        and every i in 0..contents.size { directories[i].span.holds(file, contents[i]) }
-    }
+    and every read_level(directories, _) returned contents { are_from(file, directories, contents) }
 }
