@@ -24,6 +24,12 @@ claim before io.rename_new(_, _, _) inside upload.run {
     and io.File.sync returned _
 }
 
+// Nothing is missing then, and every request has been answered in full.
+claim before io.rename_new(_, _, _) inside upload.run {
+  transfer.Transfer.request_next never failed
+    and any transfer.Transfer.collect(done, _, _) returned _ { done.is_complete() }
+}
+
 // Checks image files as they're uploaded, and publishes those that pass.
 data Options is cli.Cli {
   listen: net.Address,  // where clients connect

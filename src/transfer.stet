@@ -14,12 +14,27 @@ import ./rejection { Rejection }
 const chunk_size = 64 << 10
 
 pub type Transfer { whole: Span, draft: read io.File, missing: Missing }
+  claim every byte: Int {
+    if @missing.has(byte) { @whole.has(byte) }
+  }
+
+pub spec fn Transfer.is_complete(self) -> Bool {
+  every byte: Int { not @missing.has(byte) }
+}
+
+spec fn Transfer.has_all(self, span: Span) -> Bool {
+  every byte: Int {
+    if span.has(byte) { not @missing.has(byte) }
+  }
+}
 
 pub fn Transfer.new(whole: Span, draft: io.File) -> Transfer {
   Transfer { whole, draft, missing: Missing(whole) }
 }
 
 pub fn Transfer.read_header(edit self, edit connection: listener.Connection) -> List<u8> {
+  claim if succeeds { Transfer.request_next never failed }
+
   header = Span { start: 0, end: plate.header_size }
   @fetch(edit connection, [header])
   @read(header)
@@ -31,6 +46,8 @@ pub fn Transfer.read_parts(
   edit connection: listener.Connection,
   parts: [Part],
 ) -> List<List<u8>> {
+  claim if succeeds { Transfer.request_next never failed }
+
   @fetch(edit connection, parts.map(part => part.span))
   parts.map(part => {
     bytes = @read(part.span)
@@ -42,6 +59,9 @@ pub fn Transfer.read_parts(
 // Gets the rest of the file in order. Each part's checksum is tested as soon as its last byte is
 // in.
 pub fn Transfer.collect(edit self, edit connection: listener.Connection, layout: Layout) {
+  claim if succeeds { @is_complete() }
+  claim if succeeds { Transfer.request_next never failed }
+
   for part in layout.parts.sorted_by(part => part.span.start) {
     var checksum: u32 = 0
     for chunk in part.span.pieces(chunk_size) {
@@ -60,18 +80,44 @@ fn confirm(part: Part, checksum: u32) {
 }
 
 fn Transfer.read(self, span: Span) -> List<u8> {
+  // Nothing is judged before it has arrived.
+  proved require @has_all(span)
+
   @draft.read_exact(span.start, span.size()) else fail @draft.error(:changed)
 }
 
 // Gets whichever of these bytes haven't arrived yet.
 fn Transfer.fetch(edit self, edit connection: listener.Connection, wanted: [Span]) {
+  claim if succeeds {
+    every span in wanted { @has_all(span) }
+  }
+
+  claim if succeeds { Transfer.request_next never failed }
+
   for batch in wanted.chunks(protocol.max_request_spans) {
-    while @request_next(edit connection, batch) {}
+    invariant every span in wanted {
+      @has_all(span) or any later in _rest.remaining() { later.has(span) }
+    }
+
+    spec before = @missing
+    while @request_next(edit connection, batch) {
+      invariant every byte: Int {
+        if @missing.has(byte) { before.has(byte) }
+      }
+    }
   }
 }
 
 // Makes one request and reads the answer. Returns false if there was nothing to ask for.
 fn Transfer.request_next(edit self, edit connection: listener.Connection, wanted: [Span]) -> Bool {
+  claim every byte: Int {
+    if @missing.has(byte) { (old @missing).has(byte) }
+  }
+
+  claim if succeeds and not result {
+    every span in wanted { @has_all(span) }
+  }
+
   // All that it sends is one line, with the ranges that it has just cut out of the missing bytes.
   claim never uses network except [listener.Connection.send, listener.Connection.read_exact]
   claim listener.Connection.send.calls.size <= 1

@@ -5,10 +5,11 @@ import /share/plate
 import /share/protocol { Offer }
 import /share/span { Span }
 import ./folders { Folders }
-import ./layout
+import ./history { History }
+import ./layout { Layout }
 import ./missing { Missing }
 import ./policy { Policy }
-import ./probe
+import ./probe { Findings }
 import ./rejection { Rejection }
 import ./state
 import ./transfer { Transfer }
@@ -47,15 +48,32 @@ fn receive(edit connection: listener.Connection, policy: Policy, size: Size, dra
   // Only the answers to requests are written to the draft.
   claim never uses files except [files.read, Transfer.request_next, state.record]
 
-  var transfer = Transfer(Span { start: 0, end: size }, draft)
-  header = transfer.read_header(edit connection)
-  found = layout.walk(size, header, parts => transfer.read_parts(edit connection, parts))
+  claim if succeeds { Transfer.request_next never failed }
 
-  history = state.current_history()
-  findings =
-    probe.run(policy, found, history, part => transfer.read_parts(edit connection, [part])[0])
+  var transfer = Transfer(Span { start: 0, end: size }, draft)
+  found = find_parts(edit transfer, edit connection, size)
+  findings = run_checks(edit transfer, edit connection, policy, found, state.current_history())
   state.record(findings)
   if findings.failure is some(failure) { fail failure.rejection }
 
   transfer.collect(edit connection, found)
+}
+
+fn find_parts(edit transfer: Transfer, edit connection: listener.Connection, size: Size) -> Layout {
+  claim if succeeds { Transfer.request_next never failed }
+
+  header = transfer.read_header(edit connection)
+  layout.walk(size, header, parts => transfer.read_parts(edit connection, parts))
+}
+
+fn run_checks(
+  edit transfer: Transfer,
+  edit connection: listener.Connection,
+  policy: Policy,
+  found: Layout,
+  history: History,
+) -> Findings {
+  claim if succeeds { Transfer.request_next never failed }
+
+  probe.run(policy, found, history, part => transfer.read_parts(edit connection, [part])[0])
 }
