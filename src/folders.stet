@@ -28,6 +28,15 @@ pub fn Folders.has_room_for(self, size: Size) -> Bool {
 
 // Calls `fill` with an empty file, and publishes that durably unless `fill` fails.
 pub fn Folders.publish<E>(self, name: Name, fill: fn(io.File) fails E | Rejection | io.Error) {
+  // What's renamed is the draft that was synced, and its new name is synced too.
+  claim before io.rename_new(from, _, is_durable) {
+    is_durable and any io.create_new(path, _) returned draft {
+      path == from and any io.File.sync(synced) returned _ { synced.name == draft.name }
+    }
+  }
+
+  claim if succeeds { io.rename_new returned _ }
+
   file_changes.with_temp_folder_in(@incoming, (folder, _) => {
     draft: Path = "{@incoming}/{folder}/draft"
     file = io.create_new(draft, none)

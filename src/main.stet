@@ -30,6 +30,9 @@ claim before io.rename_new(_, _, _) inside upload.run {
     and any transfer.Transfer.collect(done, _, _) returned _ { done.is_complete() }
 }
 
+// Nothing is written after the sync.
+claim before transfer.Transfer.request_next inside upload.run { io.File.sync never called }
+
 // Checks image files as they're uploaded, and publishes those that pass.
 data Options is cli.Cli {
   listen: net.Address,  // where clients connect

@@ -26,6 +26,9 @@ pub fn handle_connection(edit connection: listener.Connection, site: Site) {
 }
 
 fn verdict_on(edit connection: listener.Connection, site: Site, offer: Offer) -> Text {
+  // A client is only told that its file is published once it has its public name.
+  claim if succeeds and result.starts_with("PUBLISHED") { io.rename_new returned _ }
+
   upload.run(edit connection, site, offer) catch e {
     match e {
       Rejection(rejection) => {

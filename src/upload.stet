@@ -30,6 +30,8 @@ pub fn run(edit connection: listener.Connection, site: Site, offer: Offer) {
   claim never uses network except [Transfer.request_next]
   claim never uses Missing.next_request except [Transfer.request_next]
 
+  claim if succeeds { io.rename_new returned _ }
+
   if offer.size < plate.header_size { fail Rejection.not_a_plate }
   if offer.size > site.policy.max_file_bytes {
     fail Rejection.too_large(offer.size, site.policy.max_file_bytes)
