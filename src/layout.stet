@@ -1,6 +1,7 @@
 // Follows a file's pointers, to find where all of its parts are.
 part layout_rules
 
+import crc
 import /share/plate { Kind, Pointer, header_size, pointer_size }
 import /share/span { Span }
 import ./rejection { Rejection }

@@ -152,6 +152,18 @@ spec fn has_bad_header(file: [u8], rejection: Rejection) -> Bool {
   }
 }
 
+// Whether the file's bytes in this part match the checksum in its pointer.
+pub spec fn Part.is_intact(self, file: [u8]) -> Bool {
+  @span.end <= file.size and crc.crc32_of(0, file[@span.start..@span.end]) == @checksum
+}
+
+// Whether the rejection names one of these parts, which is damaged in the file.
+pub spec fn names_damage(rejection: Rejection, parts: [Part], file: [u8]) -> Bool {
+  rejection is :damaged(at, offset) and any part in parts {
+    part.pointer_at == at and part.span.start == offset and not part.is_intact(file)
+  }
+}
+
 // Whether `contents` has the bytes of each of these parts of the file.
 pub spec fn are_from(file: [u8], parts: [Part], contents: [List<u8>]) -> Bool {
   contents.size == parts.size

@@ -6,7 +6,7 @@ import server/listener
 import /share/plate
 import /share/protocol
 import /share/span { Span }
-import ./layout { Layout, Part }
+import ./layout { Layout, Part, are_from, names_damage }
 import ./missing { Missing, covers }
 import ./rejection { Rejection }
 
@@ -28,12 +28,24 @@ spec fn Transfer.has_all(self, span: Span) -> Bool {
   }
 }
 
+// Whether all that has been read back from the draft so far agrees with this file. No byte is read
+// before it's written, or written twice, so this holds for the client's file if the disk works.
+pub spec fn draft_holds(file: [u8]) -> Bool {
+  every io.File.read_exact(_, at, _) returned got {
+    if got is some(bytes) { appears_at(file, bytes, at) }
+  }
+}
+
 pub fn Transfer.new(whole: Span, draft: io.File) -> Transfer {
   Transfer { whole, draft, missing: Missing(whole) }
 }
 
 pub fn Transfer.read_header(edit self, edit connection: listener.Connection) -> List<u8> {
   claim if succeeds { Transfer.request_next never failed }
+
+  claim every file: List<u8> {
+    if succeeds and draft_holds(file) { result.size == 32 and result.is_prefix_of(file) }
+  }
 
   header = Span { start: 0, end: plate.header_size }
   @fetch(edit connection, [header])
@@ -48,12 +60,32 @@ pub fn Transfer.read_parts(
 ) -> List<List<u8>> {
   claim if succeeds { Transfer.request_next never failed }
 
+  claim every file: List<u8> {
+    if succeeds and draft_holds(file) {
+      are_from(file, parts, result) and every part in parts { part.is_intact(file) }
+    }
+  }
+
+  claim every file: List<u8> {
+    if fails Rejection(rejection) and draft_holds(file) { names_damage(rejection, parts, file) }
+  }
+
   @fetch(edit connection, parts.map(part => part.span))
-  parts.map(part => {
+  var contents = List<List<u8>>()
+  for _index, part in parts {
+    invariant every file: List<u8> {
+      if draft_holds(file) {
+        are_from(file, parts[.._index], contents)
+          and every done in parts[.._index] { done.is_intact(file) }
+      }
+    }
+
     bytes = @read(part.span)
     confirm(part, crc.crc32(0, bytes))
-    bytes
-  })
+    contents.push(bytes)
+  }
+
+  contents
 }
 
 // Gets the rest of the file in order. Each part's checksum is tested as soon as its last byte is
@@ -62,17 +94,64 @@ pub fn Transfer.collect(edit self, edit connection: listener.Connection, layout:
   claim if succeeds { @is_complete() }
   claim if succeeds { Transfer.request_next never failed }
 
-  for part in layout.parts.sorted_by(part => part.span.start) {
-    var checksum: u32 = 0
-    for chunk in part.span.pieces(chunk_size) {
-      while @missing.overlaps(chunk) { _ = @request_next(edit connection, [@whole]) }
-      checksum = crc.crc32(checksum, @read(chunk))
+  // **Every part's checksum is tested,** whatever its tag, and only real damage is refused.
+  claim every file: List<u8> {
+    if succeeds and draft_holds(file) {
+      every part in layout.parts { part.is_intact(file) }
+    }
+  }
+
+  claim every file: List<u8> {
+    if fails Rejection(rejection) and draft_holds(file) {
+      names_damage(rejection, layout.parts, file)
+    }
+  }
+
+  parts = layout.parts.sorted_by(part => part.span.start)
+  for _index, part in parts {
+    invariant every file: List<u8> {
+      if draft_holds(file) {
+        every done in parts[.._index] { done.is_intact(file) }
+      }
     }
 
-    confirm(part, checksum)
+    confirm(part, @collect_span(edit connection, part.span))
   }
 
   @fetch(edit connection, [@whole])  // There may be bytes after the last part.
+}
+
+// Goes on through the file until all of this span has arrived, and returns its checksum.
+fn Transfer.collect_span(edit self, edit connection: listener.Connection, span: Span) -> u32 {
+  claim if succeeds { Transfer.request_next never failed }
+  claim every file: List<u8> {
+    if succeeds and draft_holds(file) {
+      span.end <= file.size and result == crc.crc32_of(0, file[span.start..span.end])
+    }
+  }
+
+  var checksum: u32 = 0
+  for chunk in span.pieces(chunk_size) {
+    invariant span.start <= _rest.start <= span.end and _rest.end == span.end
+    invariant if _rest.start == span.start { checksum == 0 }
+    invariant every file: List<u8> {
+      if draft_holds(file) and _rest.start > span.start {
+        _rest.start <= file.size and checksum == crc.crc32_of(0, file[span.start.._rest.start])
+      }
+    }
+
+    while @missing.overlaps(chunk) { _ = @request_next(edit connection, [@whole]) }
+    bytes = @read(chunk)
+    prove every earlier: List<u8> {
+      crc.crc32_of(crc.crc32_of(0, earlier), bytes) == crc.crc32_of(0, earlier + bytes)
+    } by {
+      crc.crc32_of_concatenation(0, earlier, bytes)
+    }
+
+    checksum = crc.crc32(checksum, bytes)
+  }
+
+  checksum
 }
 
 fn confirm(part: Part, checksum: u32) {
