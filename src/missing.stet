@@ -35,7 +35,17 @@ pub fn Missing.new(file: Span) -> Missing {
   Missing { gaps: [file] }
 }
 
-pub fn Missing.overlaps(self, span: Span) -> Bool { @gaps.any(gap => gap.overlaps(span)) }
+pub fn Missing.overlaps(self, span: Span) -> Bool {
+  claim result == any byte: Int { span.has(byte) and @has(byte) }
+
+  prove every gap in @gaps {
+    if gap.overlaps(span) {
+      span.has(max(gap.start, span.start)) and @has(max(gap.start, span.start))
+    }
+  }
+
+  @gaps.any(gap => gap.overlaps(span))
+}
 
 // Removes and returns as many of the wanted bytes as fit in one request. It returns no spans once
 // none of them is missing.

@@ -107,6 +107,17 @@ pub fn Transfer.collect(edit self, edit connection: listener.Connection, layout:
     }
   }
 
+  // Nothing more is asked for once the file has arrived as far as the end of a damaged part.
+  claim before Transfer.request_next(now, _, _) {
+    every file: List<u8> {
+      if draft_holds(file) {
+        every part in layout.parts {
+          part.is_intact(file) or any byte in 0..part.span.end { now.missing.has(byte) }
+        }
+      }
+    }
+  }
+
   parts = layout.parts.sorted_by(part => part.span.start)
   for _index, part in parts {
     invariant every file: List<u8> {
@@ -129,6 +140,8 @@ fn Transfer.collect_span(edit self, edit connection: listener.Connection, span: 
       span.end <= file.size and result == crc.crc32_of(0, file[span.start..span.end])
     }
   }
+
+  claim before Transfer.request_next(now, _, _) { not now.has_all(span) }
 
   var checksum: u32 = 0
   for chunk in span.pieces(chunk_size) {
