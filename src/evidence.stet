@@ -1,4 +1,6 @@
 // What the sections that have been read so far say about an image.
+part evidence_rules
+
 import /share/plate { Kind }
 import ./rejection { Rejection }
 
@@ -33,6 +35,14 @@ pub fn Evidence.has(self, kind: Kind) -> Bool {
 
 // Takes in one of the four descriptions, and fails if it's malformed.
 pub fn Evidence.add(edit self, kind: Kind, bytes: [u8]) {
+  // It takes exactly the well-formed ones, and learns just what they say.
+  claim if succeeds { @agrees_with(kind, bytes) }
+  claim every whole: Evidence {
+    if whole.agrees_with(kind, bytes) and extends(whole, old self) {
+      succeeds and extends(whole, self)
+    }
+  }
+
   match kind {
     :dimensions => @dimensions = parse_dimensions(bytes)
     :color => @color = parse_color(bytes)
@@ -45,6 +55,11 @@ pub fn Evidence.add(edit self, kind: Kind, bytes: [u8]) {
 fn malformed(kind: Kind, problem: Str) -> Rejection { :bad_section(kind, problem) }
 
 fn parse_dimensions(bytes: [u8]) -> Dimensions {
+  claim if succeeds { holds_dimensions(bytes, result) }
+  claim every held: Dimensions {
+    if holds_dimensions(bytes, held) { succeeds and result == held }
+  }
+
   (some(width), some(height), [_, _, _, _, _, _, _, _, channels, bits]) =
     (bytes.be32(0), bytes.be32(4), bytes) else fail malformed(:dimensions, "isn't 10 bytes long")
   if width == 0 or height == 0 or channels == 0 or bits == 0 {
@@ -55,13 +70,20 @@ fn parse_dimensions(bytes: [u8]) -> Dimensions {
 }
 
 fn parse_color(bytes: [u8]) -> Color {
+  claim if succeeds { holds_color(bytes, result) }
+  claim every held: Color {
+    if holds_color(bytes, held) { succeeds and result == held }
+  }
+
   [channels, name_size, ..] = bytes else fail malformed(:color, "is cut short")
   name = bytes.slice(2, 2 + Int(name_size)) else fail malformed(:color, "is cut short")
   space = to_label(name) else fail malformed(:color, "has a name that isn't printable ASCII")
 
   curve = bytes[2 + name.size..]
   if curve.size % 2 != 0 { fail malformed(:color, "is cut short") }
-  levels = curve.chunks(2).filter_map(level => level.be16(0))
+  levels = List.filled_by(curve.size / 2, i => u16(curve[2 * i]) * 256 + curve[2 * i + 1])
+  prove levels.size == curve.size / 2
+  prove every i in 0..levels.size { levels[i] == level(curve, i) }
   if not levels.is_sorted() or levels.first() == levels.last() {
     fail malformed(:color, "has a tone curve that doesn't rise steadily")
   }
@@ -70,6 +92,11 @@ fn parse_color(bytes: [u8]) -> Color {
 }
 
 fn parse_credits(bytes: [u8]) -> List<Label> {
+  claim if succeeds { holds_credits(bytes, result) }
+  claim every held: List<Label> {
+    if holds_credits(bytes, held) { succeeds and result == held }
+  }
+
   text = bytes.utf8() else fail malformed(:credits, "isn't UTF-8")
   var filled_in = List<Label>()
   for line in text.split('\n') {
@@ -85,6 +112,11 @@ fn parse_credits(bytes: [u8]) -> List<Label> {
 
 // Returns the difference between the preview's brightest and darkest pixels.
 fn parse_contrast(bytes: [u8]) -> u8 {
+  claim if succeeds { holds_contrast(bytes, result) }
+  claim every held: u8 {
+    if holds_contrast(bytes, held) { succeeds and result == held }
+  }
+
   (some(width), some(height)) =
     (bytes.be16(0), bytes.be16(2)) else fail malformed(:preview, "is cut short")
   grays = bytes[4..]

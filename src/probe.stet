@@ -1,7 +1,7 @@
 // Runs the checks, the most revealing first, and reads each section only when a check needs it.
 import /share/plate { Kind }
 import ./checks { Check, passes }
-import ./evidence { Evidence }
+import ./evidence { Evidence, extends }
 import ./history { History, Tally }
 import ./layout { Layout, Part }
 import ./policy { Policy }
@@ -12,15 +12,6 @@ pub data Failure { check: Check, rejection: Rejection }
 
 // `passed` is in the order that the checks ran, and `evidence` is what was read for them.
 pub data Findings { passed: List<Check>, failure: Failure?, evidence: Evidence }
-
-// Whether `whole` says all that `part` does.
-spec fn extends(whole: Evidence, part: Evidence) -> Bool {
-  whole.pixel_bytes == part.pixel_bytes
-    and (part.dimensions is none or whole.dimensions == part.dimensions)
-    and (part.color is none or whole.color == part.color)
-    and (part.credits is none or whole.credits == part.credits)
-    and (part.preview_contrast is none or whole.preview_contrast == part.preview_contrast)
-}
 
 // Stops at the first check that fails. `read` returns a section's bytes.
 pub fn run<E>(
