@@ -27,6 +27,12 @@ pub type Layout { pub readonly file_size: Size, pub readonly parts: List<Part> =
   }
   // A part's pointer is the header's, or is in a directory that comes before the part.
   claim every i in 0..@parts.size { reaches(@parts[..i], @parts[i].pointer_at) }
+  // No description comes twice.
+  claim every i, part in @parts {
+    every j in 0..i {
+      @parts[j].kind != part.kind or not descriptions.has(part.kind)
+    }
+  }
 
 // `read_all` returns the bytes of each of some directories. It's given a whole level of the tree at
 // a time, so that a wide tree takes few round trips.

@@ -3,15 +3,43 @@ import /share/plate { Kind }
 import ./checks { Check, passes }
 import ./evidence { Evidence, extends }
 import ./history { History, Tally }
-import ./layout { Layout, Part }
+import ./layout { Layout, Part, descriptions }
 import ./policy { Policy }
 import ./rejection { Rejection }
 
 // A malformed section counts as a failure of the check that it was read for.
 pub data Failure { check: Check, rejection: Rejection }
 
-// `passed` is in the order that the checks ran, and `evidence` is what was read for them.
-pub data Findings { passed: List<Check>, failure: Failure?, evidence: Evidence }
+// `passed` is in the order that the checks ran.
+pub data Findings { passed: List<Check>, failure: Failure? }
+
+// Whether this is all that the file's parts say about the image. No evidence is, if a description
+// is malformed.
+spec fn is_evidence_of(whole: Evidence, layout: Layout, file: [u8]) -> Bool {
+  whole.pixel_bytes == layout.parts.sum(part => if part.kind is :pixels {
+    part.span.end - part.span.start
+  } else {
+    0
+  })
+    and every part in layout.parts {
+      if descriptions.has(part.kind) {
+        part.span.end <= file.size
+          and whole.agrees_with(part.kind, file[part.span.start..part.span.end])
+      }
+    }
+}
+
+// Whether the file's descriptions are well formed, and pass every check. No order comes into it.
+pub spec fn meets_policy(policy: Policy, layout: Layout, file: [u8]) -> Bool {
+  any whole: Evidence {
+    is_evidence_of(whole, layout, file) and every check: Check { passes(check, policy, whole) }
+  }
+}
+
+// Whether every section that has been read so far came from this file.
+pub spec fn is_probing(file: [u8]) -> Bool {
+  every read_section(part, _) returned bytes { part.span.holds(file, bytes) }
+}
 
 // Stops at the first check that fails. `read` returns a section's bytes.
 pub fn run<E>(
@@ -20,39 +48,77 @@ pub fn run<E>(
   history: History,
   read: fn(Part) -> List<u8> fails E | Rejection,
 ) -> Findings {
-  // **Order doesn't matter.** Whatever the history and the sizes are, and whatever is in the
-  // sections that weren't read, no failure is found exactly when the whole file passes every check.
-  // A malformed section is left out, since no order gets through the checks without reading it.
-  claim if succeeds and result.failure?.rejection is not some(:bad_section(_, _)) {
-    every whole: Evidence {
-      if extends(whole, result.evidence) {
-        (result.failure is none) == every check: Check { passes(check, policy, whole) }
-      }
+  // **Order doesn't matter.** Whatever the history and the sizes are, no failure is found exactly
+  // when the file meets the policy, even where that turns on a section that wasn't read.
+  claim every file: List<u8> {
+    if succeeds and is_probing(file) {
+      (result.failure is none) == meets_policy(policy, layout, file)
     }
   }
+
+  // The check that's blamed is one that the file doesn't pass.
+  claim every file: List<u8>, whole: Evidence {
+    if succeeds
+        and result.failure is some(failure)
+        and is_probing(file)
+        and is_evidence_of(whole, layout, file) {
+      failure.rejection is :failed_check(named, _)
+        and named == failure.check
+        and not passes(named, policy, whole)
+    }
+  }
+
+  claim fails == read_section failed _
 
   var evidence = Evidence { pixel_bytes: layout.pixel_bytes() }
   var passed = List<Check>()
   while most_revealing(passed, layout, history, evidence) is some(check) {
     invariant every done in passed { passes(done, policy, evidence) }
+    invariant evidence.pixel_bytes == layout.pixel_bytes()
+    invariant every file: List<u8> {
+      if is_probing(file) { is_partial(evidence, layout, file) }
+    }
 
     for kind in check.needs {
+      invariant evidence.pixel_bytes == layout.pixel_bytes()
+      invariant every file: List<u8> {
+        if is_probing(file) { is_partial(evidence, layout, file) }
+      }
+
       if evidence.has(kind) { continue }
-      bytes = read(layout.section(kind))
+      bytes = read_section(layout.section(kind), read)
       evidence.add(kind, bytes) catch rejection {
-        return Findings { passed, failure: Failure { check, rejection }, evidence }
+        return Findings { passed, failure: Failure { check, rejection } }
       }
     }
 
     if check.problem(policy, evidence) is some(problem) {
       rejection = Rejection.failed_check(check, problem)
-      return Findings { passed, failure: Failure { check, rejection }, evidence }
+      return Findings { passed, failure: Failure { check, rejection } }
     }
 
     passed.push(check)
   }
 
-  Findings { passed, failure: none, evidence }
+  Findings { passed, failure: none }
+}
+
+// Whether the evidence so far is right about this file, though it may not be all.
+spec fn is_partial(evidence: Evidence, layout: Layout, file: [u8]) -> Bool {
+  (every whole: Evidence {
+    if is_evidence_of(whole, layout, file) { extends(whole, evidence) }
+  })
+    and every part in layout.parts {
+      if evidence.has(part.kind) {
+        part.span.end <= file.size
+          and evidence.agrees_with(part.kind, file[part.span.start..part.span.end])
+      }
+    }
+}
+
+// Claims can't name the calls of a parameter, so they name this one's.
+fn read_section<E>(part: Part, read: fn(Part) -> List<u8> fails E | Rejection) -> List<u8> {
+  read(part)
 }
 
 // Returns the check to run next, or none if they've all passed.
