@@ -47,13 +47,17 @@ pub fn walk<E>(
     if succeeds and is_walking(file, header) { result.describes(file) }
   }
 
+  claim if succeeds {
+    every kind in descriptions {
+      any part in result.parts { part.kind == kind }
+    }
+  }
+
   // **A file is only refused for a fault that it has,** unless a directory can't be read. A pointer
   // that leads outside or loops is named as such, with its offset.
   claim every file: List<u8> {
     if fails Rejection(rejection) and read_level never failed and is_walking(file, header) {
-      has_bad_header(file, rejection) or any reached: Layout {
-        reached.file_size == file_size and reached.shows_fault(file, rejection)
-      }
+      has_fault(file, file_size, rejection)
     }
   }
 
@@ -76,7 +80,7 @@ pub fn walk<E>(
     level_start = visited
     visited = layout.parts.size
     directories = layout.directories_from(level_start)
-    prove pointers_in(directories_in(layout.parts)) == pointer_count + pointers_in(directories)
+    proof pointers_add_up(layout.parts, level_start)
 
     // The pointers are counted before they're fetched, so a file can't ask for much memory.
     count_pointers(edit pointer_count, directories)

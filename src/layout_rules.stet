@@ -107,6 +107,13 @@ spec fn directories_in(parts: [Part]) -> [Part] { parts.filter(part => part.kind
 
 spec fn pointers_in(directories: [Part]) -> Int { directories.sum(part => part.span.size() / 24) }
 
+proof fn pointers_add_up(parts: [Part], cut: Size) {
+  claim if cut <= parts.size {
+    pointers_in(directories_in(parts))
+      == pointers_in(directories_in(parts[..cut])) + pointers_in(directories_in(parts[cut..]))
+  }
+}
+
 spec fn Part.is_in(self, file: [u8]) -> Bool {
   any pointer: Pointer { pointer.is_at(file, @pointer_at) and @is_target_of(pointer) }
 }
@@ -149,6 +156,13 @@ spec fn has_bad_header(file: [u8], rejection: Rejection) -> Bool {
     :not_a_plate => not "PLATE01\n".bytes.is_prefix_of(file)
     :bad_pointer(8, _) => any root: Pointer { root.is_at(file, 8) and root.kind is not :directory }
     else => false
+  }
+}
+
+// Whether the file's header or pointers have the fault that the rejection names.
+pub spec fn has_fault(file: [u8], file_size: Int, rejection: Rejection) -> Bool {
+  has_bad_header(file, rejection) or any reached: Layout {
+    reached.file_size == file_size and reached.shows_fault(file, rejection)
   }
 }
 

@@ -70,6 +70,8 @@ pub fn Transfer.read_parts(
     if fails Rejection(rejection) and draft_holds(file) { names_damage(rejection, parts, file) }
   }
 
+  claim if fails Rejection(rejection) { rejection is :damaged(_, _) }
+
   @fetch(edit connection, parts.map(part => part.span))
   var contents = List<List<u8>>()
   for _index, part in parts {

@@ -6,13 +6,13 @@ import /share/protocol { Offer }
 import /share/span { Span }
 import ./folders { Folders }
 import ./history { History }
-import ./layout { Layout }
+import ./layout { Layout, are_from, has_fault, names_damage }
 import ./missing { Missing }
 import ./policy { Policy }
-import ./probe { Findings }
+import ./probe { Findings, meets_policy }
 import ./rejection { Rejection }
 import ./state
-import ./transfer { Transfer }
+import ./transfer { Transfer, draft_holds }
 
 pub data Site { policy: Policy, folders: Folders }
 
@@ -30,6 +30,11 @@ pub fn run(edit connection: listener.Connection, site: Site, offer: Offer) {
   claim never uses network except [Transfer.request_next]
   claim never uses Missing.next_request except [Transfer.request_next]
 
+  // The file is published only if `receive` has taken it, under the site's policy.
+  claim before io.rename_new {
+    any receive(_, policy, size, _) returned _ { policy == site.policy and size == offer.size }
+  }
+
   claim if succeeds { io.rename_new returned _ }
 
   if offer.size < plate.header_size { fail Rejection.not_a_plate }
@@ -45,12 +50,40 @@ pub fn run(edit connection: listener.Connection, site: Site, offer: Offer) {
   )
 }
 
+// Whether the site takes a file that has these parts. No order of the checks comes into it.
+spec fn is_acceptable(policy: Policy, found: Layout, file: [u8]) -> Bool {
+  (every part in found.parts { part.is_intact(file) }) and meets_policy(policy, found, file)
+}
+
 // Fills the draft: first the directories, then what the checks need, and only then the rest.
 fn receive(edit connection: listener.Connection, policy: Policy, size: Size, draft: io.File) {
   // Only the answers to requests are written to the draft.
   claim never uses files except [files.read, Transfer.request_next, state.record]
 
   claim if succeeds { Transfer.request_next never failed }
+
+  // **The verdict depends only on the file and the policy.** A file that gets through is
+  // acceptable, and one whose parts were found is only rejected if it isn't.
+  claim every file: List<u8> {
+    if succeeds and draft_holds(file) {
+      any find_parts returned found {
+        found.file_size == size and found.describes(file) and is_acceptable(policy, found, file)
+      }
+    }
+  }
+
+  claim every file: List<u8> {
+    if fails Rejection(_) and draft_holds(file) {
+      every find_parts returned found { not is_acceptable(policy, found, file) }
+    }
+  }
+
+  // Otherwise the rejection names a fault in its pointers, or a damaged directory.
+  claim every file: List<u8> {
+    if fails Rejection(rejection) and find_parts never returned _ and draft_holds(file) {
+      rejection is :damaged(_, _) or has_fault(file, size, rejection)
+    }
+  }
 
   var transfer = Transfer(Span { start: 0, end: size }, draft)
   found = find_parts(edit transfer, edit connection, size)
@@ -62,7 +95,28 @@ fn receive(edit connection: listener.Connection, policy: Policy, size: Size, dra
 }
 
 fn find_parts(edit transfer: Transfer, edit connection: listener.Connection, size: Size) -> Layout {
+  claim never uses state.current_history
   claim if succeeds { Transfer.request_next never failed }
+  claim if succeeds { result.file_size == size }
+
+  claim every file: List<u8> {
+    if succeeds and draft_holds(file) { result.describes(file) }
+  }
+
+  claim every file: List<u8> {
+    if fails Rejection(rejection) and draft_holds(file) {
+      rejection is :damaged(_, _) or has_fault(file, size, rejection)
+    }
+  }
+
+  // Those rest on the walk being given the draft's own bytes.
+  claim every layout.read_level(parts, _) returned contents {
+    every file: List<u8> {
+      if draft_holds(file) { are_from(file, parts, contents) }
+    }
+  }
+
+  claim if fails Rejection(rejection) and layout.read_level failed _ { rejection is :damaged(_, _) }
 
   header = transfer.read_header(edit connection)
   layout.walk(size, header, parts => transfer.read_parts(edit connection, parts))
@@ -76,6 +130,25 @@ fn run_checks(
   history: History,
 ) -> Findings {
   claim if succeeds { Transfer.request_next never failed }
+
+  claim every file: List<u8> {
+    if succeeds and draft_holds(file) {
+      (result.failure is none) == meets_policy(policy, found, file)
+    }
+  }
+
+  claim every file: List<u8> {
+    if fails Rejection(rejection) and draft_holds(file) {
+      names_damage(rejection, found.parts, file)
+    }
+  }
+
+  // Those rest on the checks being given the draft's own bytes.
+  claim every probe.read_section(part, _) returned bytes {
+    every file: List<u8> {
+      if draft_holds(file) { part.span.holds(file, bytes) }
+    }
+  }
 
   probe.run(policy, found, history, part => transfer.read_parts(edit connection, [part])[0])
 }
