@@ -125,6 +125,9 @@ fn read_level<E>(
 
 // Returns one of the descriptions.
 pub fn Layout.section(self, kind: Kind) -> Part {
+  claim @parts.has(result) and result.kind == kind
+  claim if descriptions.has(kind) { result.span.size() == @bytes_in(kind) }
+
   @find(kind) else panic("`walk` refuses a file that lacks a description")
 }
 

@@ -103,6 +103,10 @@ spec fn Layout.has_stopped_at(self, count: Int) -> Bool {
   }
 }
 
+pub spec fn Layout.bytes_in(self, kind: Kind) -> Int {
+  @parts.sum(part => if part.kind == kind { part.span.end - part.span.start } else { 0 })
+}
+
 spec fn directories_in(parts: [Part]) -> [Part] { parts.filter(part => part.kind is :directory) }
 
 spec fn pointers_in(directories: [Part]) -> Int { directories.sum(part => part.span.size() / 24) }

@@ -16,17 +16,12 @@ pub data Findings { passed: List<Check>, failure: Failure? }
 // Whether this is all that the file's parts say about the image. No evidence is, if a description
 // is malformed.
 spec fn is_evidence_of(whole: Evidence, layout: Layout, file: [u8]) -> Bool {
-  whole.pixel_bytes == layout.parts.sum(part => if part.kind is :pixels {
-    part.span.end - part.span.start
-  } else {
-    0
-  })
-    and every part in layout.parts {
-      if descriptions.has(part.kind) {
-        part.span.end <= file.size
-          and whole.agrees_with(part.kind, file[part.span.start..part.span.end])
-      }
+  whole.pixel_bytes == layout.bytes_in(:pixels) and every part in layout.parts {
+    if descriptions.has(part.kind) {
+      part.span.end <= file.size
+        and whole.agrees_with(part.kind, file[part.span.start..part.span.end])
     }
+  }
 }
 
 // Whether the file's descriptions are well formed, and pass every check. No order comes into it.
@@ -70,6 +65,19 @@ pub fn run<E>(
 
   claim fails == read_section failed _
 
+  // Each check is chosen by its price just before it runs, and only its own sections are read.
+  claim before Check.problem(check, _, _) {
+    last most_revealing returned some(next) and next == check
+  }
+
+  claim before read_section(part, _) {
+    last most_revealing returned some(next) and next.needs.has(part.kind)
+  }
+
+  claim before most_revealing(_, used_layout, used_history, _) {
+    identical(used_layout, layout) and identical(used_history, history)
+  }
+
   var evidence = Evidence { pixel_bytes: layout.pixel_bytes() }
   var passed = List<Check>()
   while most_revealing(passed, layout, history, evidence) is some(check) {
@@ -80,6 +88,7 @@ pub fn run<E>(
     }
 
     for kind in check.needs {
+      invariant every done in passed { passes(done, policy, evidence) }
       invariant evidence.pixel_bytes == layout.pixel_bytes()
       invariant every file: List<u8> {
         if is_probing(file) { is_partial(evidence, layout, file) }
@@ -139,7 +148,14 @@ fn most_revealing(passed: [Check], layout: Layout, history: History, evidence: E
 // The bytes that a check costs for each failure that it finds. A section that has been read is
 // free.
 fn price(check: Check, layout: Layout, history: History, evidence: Evidence) -> i128 {
-  cost =
-    check.needs.sum(kind => if evidence.has(kind) { 0 } else { layout.section(kind).span.size() })
+  spec tally = history.get(check) else Tally {}
+  spec unread = check.needs.sum(kind => if evidence.has(kind) { 0 } else { layout.bytes_in(kind) })
+  claim result == unread * (tally.runs + 2) / (tally.failures + 1)
+
+  var cost: Size = 0
+  for kind in check.needs {
+    if not evidence.has(kind) { cost += layout.section(kind).span.size() }
+  }
+
   (history.get(check) else Tally {}).bytes_per_failure(cost)
 }

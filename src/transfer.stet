@@ -47,6 +47,10 @@ pub fn Transfer.read_header(edit self, edit connection: listener.Connection) -> 
     if succeeds and draft_holds(file) { result.size == 32 and result.is_prefix_of(file) }
   }
 
+  claim before Transfer.request_next(_, _, wanted) {
+    every span in wanted { span.end <= 32 }
+  }
+
   header = Span { start: 0, end: plate.header_size }
   @fetch(edit connection, [header])
   @read(header)
@@ -71,6 +75,12 @@ pub fn Transfer.read_parts(
   }
 
   claim if fails Rejection(rejection) { rejection is :damaged(_, _) }
+
+  claim before Transfer.request_next(_, _, wanted) {
+    every span in wanted {
+      any part in parts { part.span == span }
+    }
+  }
 
   @fetch(edit connection, parts.map(part => part.span))
   var contents = List<List<u8>>()
@@ -188,6 +198,10 @@ fn Transfer.fetch(edit self, edit connection: listener.Connection, wanted: [Span
 
   claim if succeeds { Transfer.request_next never failed }
 
+  claim before Transfer.request_next(_, _, batch) {
+    every span in batch { wanted.has(span) }
+  }
+
   for batch in wanted.chunks(protocol.max_request_spans) {
     invariant every span in wanted {
       @has_all(span) or any later in _rest.remaining() { later.has(span) }
@@ -216,7 +230,9 @@ fn Transfer.request_next(edit self, edit connection: listener.Connection, wanted
   claim never uses network except [listener.Connection.send, listener.Connection.read_exact]
   claim listener.Connection.send.calls.size <= 1
   claim before listener.Connection.send(_, line) {
-    last Missing.next_request returned spans and line == protocol.request_line(spans).bytes
+    last Missing.next_request(_, asked) returned spans
+      and asked == wanted
+      and line == protocol.request_line(spans).bytes
   }
 
   // The draft gets the bytes that stop being missing, and no others. If the client answers with

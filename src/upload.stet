@@ -85,6 +85,16 @@ fn receive(edit connection: listener.Connection, policy: Policy, size: Size, dra
     }
   }
 
+  // **A bad file fails early.** Until every check has passed, only the header, the directories and
+  // the descriptions are asked for.
+  claim before Transfer.collect {
+    last run_checks returned findings and findings.failure is none
+  }
+
+  claim before Transfer.read_parts(_, _, parts) {
+    every part in parts { part.kind is not :pixels | :other }
+  }
+
   var transfer = Transfer(Span { start: 0, end: size }, draft)
   found = find_parts(edit transfer, edit connection, size)
   findings = run_checks(edit transfer, edit connection, policy, found, state.current_history())
