@@ -113,6 +113,42 @@ test "a check that keeps failing moves to the front, and stays there after a pow
   })
 }
 
+test "whichever section is read first, a malformed or damaged description is refused" {
+  with_server(() => {
+    // Each of these photos fails a check on its own section, until that section is read first.
+    (trainer, first_size) = each(
+      (Photo { dimensions: plates.dimensions(9, 9) }, 10),
+      (Photo { credits: copy "creator=Ann\ncopyleft=20277\n".bytes }, 27),
+      (Photo { color: plates.color("CMYK") }, 70),
+      (Photo { preview: plates.preview(0) }, 204),
+    )
+
+    for _ in 0..24 { _ = upload("dune", trainer.file()) }
+    expect upload("dune", trainer.file()).bytes_sent() == 176 + first_size
+
+    (file, pointers) = file_with_every_kind()
+    for description in pointers[..4] {
+      var damaged = copy file
+      damaged[Int(description.offset)] ^= 1
+      expect upload("dune", damaged).reply
+        .starts_with("REJECTED damaged the part at offset {description.offset} ")
+    }
+
+    malformed = [
+      (Photo { dimensions: List.filled(10, u8(0)) }, "DIMS"),
+      (Photo { credits: List.filled(27, u8(255)) }, "CRED"),
+      (Photo { color: List.filled(70, u8(0)) }, "COLR"),
+      (Photo { preview: List.filled(204, u8(0)) }, "PREV"),
+    ]
+
+    for (photo, tag) in malformed {
+      expect upload("dune", photo.file()).reply.starts_with("REJECTED bad-section the {tag} ")
+    }
+
+    expect upload("dune", file).reply == "PUBLISHED dune"
+  })
+}
+
 data SavedTally is Json { runs: Int, failures: Int }
 
 // Returns the saved numbers of runs and failures.
