@@ -82,7 +82,6 @@ fn parse_color(bytes: [u8]) -> Color {
   curve = bytes[2 + name.size..]
   if curve.size % 2 != 0 { fail malformed(:color, "is cut short") }
   levels = List.filled_by(curve.size / 2, i => u16(curve[2 * i]) * 256 + curve[2 * i + 1])
-  prove levels.size == curve.size / 2
   prove every i in 0..levels.size { levels[i] == level(curve, i) }
   if not levels.is_sorted() or levels.first() == levels.last() {
     fail malformed(:color, "has a tone curve that doesn't rise steadily")

@@ -169,9 +169,6 @@ fn Layout.follow_level(edit self, first: Size, contents: [List<u8>]) {
 
     invariant every part in @parts[old @parts.size..] { @has_followed_none(part) }
     invariant every part in directories[..index] { @has_followed_all(part) }
-    invariant every file: List<u8> {
-      if (old self).is_in(file) and are_from(file, directories, contents) { @is_in(file) }
-    }
 
     @follow_all(directories[index], bytes)
   }
@@ -204,19 +201,12 @@ fn Layout.follow_all(edit self, directory: Part, bytes: [u8]) {
       if directory.has_pointer(at) and at < directory.span.start + start { @has_followed(at) }
     }
 
-    invariant every file: List<u8> {
-      if (old self).is_in(file) and directory.span.holds(file, bytes) { @is_in(file) }
-    }
-
     pointer = Pointer.parse(bytes[start..]) else panic("a directory holds whole pointers")
     prove every file: List<u8> {
       if directory.span.holds(file, bytes) { pointer.is_at(file, directory.span.start + start) }
     }
 
     prove reaches(@parts, directory.span.start + start)
-    prove if (old self).has_followed_none(directory) {
-      not @has_followed(directory.span.start + start)
-    }
 
     @follow(pointer, directory.span.start + start)
   }

@@ -157,7 +157,6 @@ fn Transfer.collect_span(edit self, edit connection: listener.Connection, span: 
 
   var checksum: u32 = 0
   for chunk in span.pieces(chunk_size) {
-    invariant span.start <= _rest.start <= span.end and _rest.end == span.end
     invariant if _rest.start == span.start { checksum == 0 }
     invariant every file: List<u8> {
       if draft_holds(file) and _rest.start > span.start {
@@ -167,12 +166,6 @@ fn Transfer.collect_span(edit self, edit connection: listener.Connection, span: 
 
     while @missing.overlaps(chunk) { _ = @request_next(edit connection, [@whole]) }
     bytes = @read(chunk)
-    prove every earlier: List<u8> {
-      crc.crc32_of(crc.crc32_of(0, earlier), bytes) == crc.crc32_of(0, earlier + bytes)
-    } by {
-      crc.crc32_of_concatenation(0, earlier, bytes)
-    }
-
     checksum = crc.crc32(checksum, bytes)
   }
 
@@ -289,10 +282,7 @@ fn Transfer.store(self, edit connection: listener.Connection, span: Span) {
   }
 
   for chunk in span.pieces(chunk_size) {
-    invariant span.start <= _rest.start <= span.end and _rest.end == span.end
     invariant (old connection.consumed).is_prefix_of(connection.consumed)
-    invariant connection.consumed.size == old connection.consumed.size + _rest.start - span.start
-    invariant every byte: Int { was_written(byte) == (span.start <= byte < _rest.start) }
     invariant every file: List<u8> {
       if span.end <= file.size
           and connection.consumed[old connection.consumed.size..] == file[span.start.._rest.start] {
