@@ -87,6 +87,11 @@ fn receive(edit connection: listener.Connection, policy: Policy, size: Size, dra
 
   // **A bad file fails early.** Until every check has passed, only the header, the directories and
   // the descriptions are asked for.
+  claim never uses Transfer.request_next except [
+    Transfer.read_header,
+    Transfer.read_parts,
+    Transfer.collect,
+  ]
   claim before Transfer.collect {
     last run_checks returned findings and findings.failure is none
   }
@@ -104,6 +109,7 @@ fn receive(edit connection: listener.Connection, policy: Policy, size: Size, dra
   transfer.collect(edit connection, found)
 }
 
+// This and `run_checks` are functions of their own so that each proof has only one loop to follow.
 fn find_parts(edit transfer: Transfer, edit connection: listener.Connection, size: Size) -> Layout {
   claim never uses state.current_history
   claim if succeeds { Transfer.request_next never failed }
