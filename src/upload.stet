@@ -37,6 +37,12 @@ pub fn run(edit connection: listener.Connection, site: Site, offer: Offer) {
 
   claim if succeeds { io.rename_new returned _ }
 
+  // It makes one draft, so the one that's filled and checked is the one that's renamed.
+  claim before io.create_new { io.create_new never called }
+  claim before Transfer.new(_, filled) {
+    any io.create_new returned draft { draft.name == filled.name }
+  }
+
   if offer.size < plate.header_size { fail Rejection.not_a_plate }
   if offer.size > site.policy.max_file_bytes {
     fail Rejection.too_large(offer.size, site.policy.max_file_bytes)
