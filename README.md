@@ -76,10 +76,14 @@ A policy is a JSON object with any of these settings, such as `{"min_side": 2000
 The server reads all of the directories first. Then it runs, each time, the check with the lowest price: the bytes of its sections that are still unread, divided by its failure rate. That rate is (failures + 1) / (runs + 2) over recent uploads, and is kept across restarts.
 
 ## What's proved
-- **The order of the checks can't change the verdict.** Whatever the failure rates and section sizes are, a file whose sections are well formed gets through the checks exactly when it meets all eight conditions above. Parsing the sections, adding up the PIXL parts and rejecting a malformed section are only tested.
-- **The next check has the lowest price** of those that are left. Working out a price is only tested.
-- **A request holds only bytes of the file that no earlier request held,** and none of them twice. That an upload makes all of its requests this way, and ends with every byte, is only tested.
-- **A pointer that leads outside the file is refused with its offset, and no loop is followed,** since every part that is accepted is inside the file and shares no byte with another. That every pointer is reached, and that a loop is reported as one with the right offsets, is tested against a plain model.
-- **A file is only moved to its public name** after its checks have found no failure, and the step that collects the rest of it has succeeded.
+The proofs judge a file by the bytes that are read back from the server's draft of it, so they trust the disk to return what was written. They don't say that an upload ever ends, or that it can't panic.
 
-The rest is only tested. That includes the checksums, uploads that race for a name, and that a crash, a power failure or a full disk never publishes a part of a file or loses a confirmed one. The scripts in test/ run the built programs on 144 MB files, and on the deepest and widest files that the format allows. By hand, over loopback, a 16 GiB file took 18 s and under 6 MB of the server's memory.
+- **The order of the checks can't change the verdict.** Whatever the failure rates are, a file whose parts have been found gets through only if every part matches its checksum, its four descriptions are well formed, and it meets all eight conditions above. If all of that is true, it isn't rejected for its contents. So a file with a malformed or damaged description is refused in every order. The refusals for a file's size or name are only tested.
+- **No pointer is missed, and none is refused without a fault.** In a file that gets through, every pointer leads to a part of its own inside the file, so none loops. When the server comes to a pointer that leads outside the file, or else back into a directory on the way to it, it refuses it as just that, with its offset. While its parts are being found, a file is only rejected for a fault that its header or pointers really have, or for a damaged directory. That a file is refused for a bad header, or for having over 10,000 pointers, is only tested.
+- **No byte is asked for twice, and none that the file doesn't have.** An upload has one record of the bytes that are missing, and each request is cut out of that.
+- **A bad file fails early.** Until every check has passed, only the header, the directories and the descriptions are asked for. Each check has the lowest price of those that are left, rounded down to a byte, and only its own sections are read for it. Once the rest is being collected, nothing more is asked for after the file has arrived as far as the end of a damaged part. The failure rates and the unread sections that go into a price are only tested. So is asking for the rest from front to back.
+- **A published file is whole, and is what was sent.** Each answer is written to the draft at the offsets that were asked for. The draft is only renamed once the file has got through, no byte is missing, every request has been answered in full, and it has been synced since its last write. A client is only told `PUBLISHED` after that rename. That the new name is the one that was offered is only tested.
+
+The proofs stop at a request's ranges and at a rejection's kind and offsets. Putting those into words, and reading the client's first line, are only tested. So are uploads that race for a name, and that a crash, a power failure or a full disk never publishes a part of a file or loses a confirmed one. The limits on a name and on a policy's settings are checked at run time, as they're read.
+
+The scripts in test/ run the built programs on 144 MB files, and on the deepest and widest files that the format allows. By hand, over loopback, a 16 GiB file took 18 s and under 6 MB of the server's memory.
