@@ -206,8 +206,6 @@ fn Layout.follow_all(edit self, directory: Part, bytes: [u8]) {
       if directory.span.holds(file, bytes) { pointer.is_at(file, directory.span.start + start) }
     }
 
-    prove reaches(@parts, directory.span.start + start)
-
     @follow(pointer, directory.span.start + start)
   }
 }

@@ -282,7 +282,12 @@ fn Transfer.store(self, edit connection: listener.Connection, span: Span) {
   }
 
   for chunk in span.pieces(chunk_size) {
+    // The connection and the draft advance together. Without this the proof needs a long search.
     invariant (old connection.consumed).is_prefix_of(connection.consumed)
+      and span.start <= _rest.start <= span.end
+      and _rest.end == span.end
+      and connection.consumed.size == old connection.consumed.size + _rest.start - span.start
+
     invariant every file: List<u8> {
       if span.end <= file.size
           and connection.consumed[old connection.consumed.size..] == file[span.start.._rest.start] {
