@@ -24,4 +24,4 @@
 - A file that's larger than the disk's free space gets `no-room` at once. Space isn't reserved, so uploads that run together can still fill the disk, and get `storage`.
 - A malformed section counts as a failure of the check that it was read for, but an upload with a damaged description, or one that's cut off during its checks, isn't counted at all. A check's counts are halved when it has run 1,000 times, and aren't reset when the policy changes.
 - An upload goes on even if the checks' counts can't be saved.
-- Published files get the server's umask, so that a web server can read them. Unfinished ones are private.
+- Published files, and the folders that the server makes on the way to them, get the server's umask, so that a web server can read them. A folder that's already there keeps its mode. Unfinished files are private.

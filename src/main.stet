@@ -51,6 +51,8 @@ fn main() {
     Policy {}
   }
 
+  // If the store made this folder, it would be private, and hide the published files inside it.
+  io.make_folders(data)
   with saved_state.Store = database.open_in("{data}/tallies") {
     site = Site { policy, folders: folders.open(data) }
     database.upkeep().run(() => serve(options.listen, site))
