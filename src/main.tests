@@ -210,6 +210,13 @@ test "a bad pointer is named once just the header and the directory have been se
   })
 }
 
+test "a header whose pointer leads to itself is a loop" {
+  with_server(() => {
+    expect upload("dune", plate.header(pointer(:directory, 8, 24))).reply
+      == "REJECTED pointer-loop the pointer at offset 8 loops back to the header"
+  })
+}
+
 test "damage to a directory or a section is found" {
   with_server(() => {
     var file = Photo {}.file()
