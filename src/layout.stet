@@ -232,6 +232,13 @@ fn Layout.follow(edit self, pointer: Pointer, at: Size) {
     if part.span.has(pointer.offset) { fails }
   }
 
+  // One that would bring a reader back to itself, or to the file's first pointer, is called a loop.
+  claim if pointer.kind is :directory
+      and not (old self).leads_outside(pointer)
+      and (leads_into(pointer, at, at + 1) or leads_into(pointer, 8, 9)) {
+    fails :pointer_loop(named, _) and named == at
+  }
+
   if i128(pointer.offset) + pointer.size > @file_size {
     fail Rejection.pointer_outside(at, pointer.offset, pointer.size, @file_size)
   }

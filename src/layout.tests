@@ -105,9 +105,9 @@ test "a directory with too many pointers is refused before it's read" {
 // ## Any graph of directories, against a plain model
 
 // A file has four directories of three pointers each, and the first is the root. A pointer leads to
-// a directory, past the end, or to a byte of its own.
+// a directory, to the header's pointer, past the end, or to a byte of its own.
 type Slot = Int where 0 <= it < 4
-type Link = directory(Slot) | outside | leaf
+type Link = directory(Slot) | header | outside | leaf
 type Graph = [[Link; 3]; 4]
 
 const graph_file_size = 400
@@ -120,6 +120,7 @@ fn graph_file(graph: Graph) -> List<u8> {
     for index, link in links {
       target = match link {
         :directory(other) => pointer(:directory, u64(slot_offset(other)), 72)
+        :header => pointer(:directory, 8, 24)
         :outside => pointer(:pixels, graph_file_size, 1)
         :leaf => pointer(:pixels, u64(slot_offset(4) + 3 * slot + index), 1)
       }
@@ -156,7 +157,8 @@ fn rejection_of(file: [u8]) -> Rejection {
 
 test "only a tree gets through, and a rejection names a pointer with that fault" (graph: Graph) {
   slots = reached(graph, 0, 4)
-  is_tree = Set.of(slots).size == slots.size and not slots.any(slot => graph[slot].has(:outside))
+  is_tree = Set.of(slots).size == slots.size
+    and not slots.any(slot => graph[slot].any(link => link is :header | :outside))
 
   // These files have no descriptions, which is noticed only once every pointer has been followed.
   rejection = rejection_of(graph_file(graph))
@@ -164,6 +166,7 @@ test "only a tree gets through, and a rejection names a pointer with that fault"
   match rejection {
     :missing_section(_) => {}
     :pointer_outside(at, _, _, _) => expect link_at(graph, at).1 == :outside
+    :pointer_loop(at, 0) => expect link_at(graph, at).1 == :header
     :pointer_loop(at, directory) => {
       (slot, :directory(target)) = link_at(graph, at) else panic("that's no directory")
       expect slot_offset(target) == directory and reached(graph, target, 4).has(slot)
