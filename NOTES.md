@@ -15,7 +15,7 @@
 
 ## Other rules
 - A file with several faults is told about one. Which one can depend on the order of the checks.
-- Two pointers to the same directory or section are an `overlap`, and so is one into the header. It's a `pointer-loop` if a directory's pointer leads back into one on the way to it.
+- Two pointers to the same directory or section are an `overlap`, and so is one into the header. It's a `pointer-loop` if a `DIR ` pointer leads back into the header, or into a directory on the way to it.
 - Bytes that no pointer leads to are allowed, and are published as they were sent, with no checksum.
 - After the checks, the rest of a file is asked for from front to back. Damage is reported at the end of the request that has the damaged part's last byte, so pixels that are all in one part can't be rejected early.
 - Of several uploads with one name, the first to finish gets it. A name is never freed, unless the operator removes the file.

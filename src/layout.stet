@@ -248,7 +248,11 @@ fn Layout.follow(edit self, pointer: Pointer, at: Size) {
   part = Part { kind: pointer.kind, span, checksum: pointer.checksum, pointer_at: at }
 
   if @shared_byte(span) is some(byte) {
-    if @loop_target(part) is some(directory) { fail Rejection.pointer_loop(at, directory) }
+    if @loop_target(part) is some(target) {
+      prove @loops_to(pointer, at, target)
+      fail Rejection.pointer_loop(at, target)
+    }
+
     fail Rejection.overlap(at, byte)
   }
 
@@ -263,18 +267,20 @@ fn Layout.shared_byte(self, span: Span) -> Size? {
   max(span.start, other.span.start)
 }
 
-// If `part` is a directory that leads back into one on the way to it, returns that one's offset.
+// If `part` is a directory that leads back into one on the way to it, or into the header, where
+// every way begins, returns the offset of that.
 fn Layout.loop_target(self, part: Part) -> Size? {
   claim if result is some(start) {
-    part.kind is :directory and any directory in @parts {
-      is_reached_through(@parts, part.pointer_at, directory)
-        and directory.span.overlaps(part.span)
-        and directory.span.start == start
-    }
+    part.kind is :directory
+      and ((start == 0 and part.span.start < header_size) or any directory in @parts {
+        is_reached_through(@parts, part.pointer_at, directory)
+          and directory.span.overlaps(part.span)
+          and directory.span.start == start
+      })
   }
 
   claim if result is none and part.kind is :directory {
-    every directory: Part {
+    part.span.start >= header_size and every directory: Part {
       if is_reached_through(@parts, part.pointer_at, directory) {
         not directory.span.overlaps(part.span)
       }
@@ -298,7 +304,7 @@ fn Layout.loop_target(self, part: Part) -> Size? {
     }
   }
 
-  none
+  if part.span.start < header_size { 0 } else { none }
 }
 
 fn Layout.problem_with(self, part: Part) -> Text? {

@@ -43,9 +43,9 @@ test "a directory that points to itself is a loop" {
   expect walk_file(file_with([pointer(:directory, 60, 24)])) fails :pointer_loop(36, 36)
 }
 
-test "a loop is named as one even if it takes in the header too" {
+test "a directory that takes in the header is a loop" {
   expect walk_file(file_with([pointer(:directory, 8, 48)])) fails :pointer_loop(36, 36)
-  expect walk_file(file_with([pointer(:directory, 8, 24)])) fails :overlap(36, 8)
+  expect walk_file(file_with([pointer(:directory, 8, 24)])) fails :pointer_loop(36, 0)
 }
 
 test "a loop through several directories names the pointer that closes it" {

@@ -24,11 +24,15 @@ spec fn Layout.leads_outside(self, pointer: Pointer) -> Bool {
   pointer.offset + pointer.size > @file_size
 }
 
-// Whether the pointer at offset `at` leads back into `directory`, which is on the way to it.
-spec fn Layout.loops_to(self, pointer: Pointer, at: Int, directory: Part) -> Bool {
+// Whether the pointer at offset `at` leads back into the header, or into a directory on the way to
+// it, which begins at `target`.
+spec fn Layout.loops_to(self, pointer: Pointer, at: Int, target: Int) -> Bool {
   pointer.kind is :directory
-    and is_reached_through(@parts, at, directory)
-    and leads_into(pointer, directory.span.start, directory.span.end)
+    and ((target == 0 and leads_into(pointer, 0, 32)) or any directory in @parts {
+      directory.span.start == target
+        and is_reached_through(@parts, at, directory)
+        and leads_into(pointer, directory.span.start, directory.span.end)
+    })
 }
 
 // Whether the format, as README.md words it, allows this pointer beside those that came before it.
@@ -51,10 +55,8 @@ spec fn Layout.is_right_refusal(self, pointer: Pointer, at: Int, rejection: Reje
   if @leads_outside(pointer) {
     rejection is :pointer_outside(named, offset, size, end)
       and (named, offset, size, end) == (at, pointer.offset, pointer.size, @file_size)
-  } else if any directory in @parts { @loops_to(pointer, at, directory) } {
-    rejection is :pointer_loop(named, start) and named == at and any directory in @parts {
-      @loops_to(pointer, at, directory) and directory.span.start == start
-    }
+  } else if any target: Int { @loops_to(pointer, at, target) } {
+    rejection is :pointer_loop(named, target) and named == at and @loops_to(pointer, at, target)
   } else {
     rejection is :overlap(named, _) | :bad_pointer(named, _)
       and named == at

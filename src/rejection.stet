@@ -7,7 +7,7 @@ pub type Rejection =
   | too_large(size: Size, limit: Size)
   | not_a_plate
   | pointer_outside(at: Size, offset: u64, size: u64, file_size: Size)
-  | pointer_loop(at: Size, directory: Size)
+  | pointer_loop(at: Size, target: Size)  // `target` is a directory's offset, or the header's
   | overlap(at: Size, shared_byte: Size)
   | bad_pointer(at: Size, problem: Text)
   | missing_section(Kind)
@@ -26,6 +26,7 @@ pub fn Rejection.explain(self) -> (Text, Text) {
       "pointer-outside",
       "the pointer at offset {at} leads to {size} bytes at offset {offset}, but the file ends at {file_size}",
     )
+    :pointer_loop(at, 0) => ("pointer-loop", "the pointer at offset {at} loops back to the header")
     :pointer_loop(at, directory) => (
       "pointer-loop",
       "the pointer at offset {at} loops back to the directory at offset {directory}",
