@@ -414,3 +414,17 @@ test "the client prints the verdict, and its exit code tells a rejection from an
     expect run_command("thin.plate --to 127.0.0.1:8090", program: "send").exit_code == 1
   })
 }
+
+test "the client prints an error that the server sent in the middle of an answer" {
+  with_server(() => {
+    write_file("dune.plate", List.filled(2 << 20, u8(7)))
+    scenarios.listen_at("server", 7070)
+    client = scenarios.start_command("dune.plate --to 127.0.0.1:7070", program: "send")
+    expect send("server", "") == "UPLOAD dune.plate 2097152"
+
+    _ = write_bytes("server", "SEND 0+2097152\nERROR stopping the server is shutting down\n", 0s)
+    scenarios.close("server")
+    expect client.wait_for_exit(10s) == 1
+    expect client.stdout().starts_with("ERROR stopping the server is shutting down\n")
+  })
+}
