@@ -415,16 +415,39 @@ test "the client prints the verdict, and its exit code tells a rejection from an
   })
 }
 
-test "the client prints an error that the server sent in the middle of an answer" {
-  with_server(() => {
-    write_file("dune.plate", List.filled(2 << 20, u8(7)))
-    scenarios.listen_at("server", 7070)
-    client = scenarios.start_command("dune.plate --to 127.0.0.1:7070", program: "send")
-    expect send("server", "") == "UPLOAD dune.plate 2097152"
+// Runs the client against a server that asks for `size` bytes, says `last_words` after `delay`, and
+// hangs up. Returns what the client printed, and its exit code.
+fn hang_up_on_client(size: Size, delay: Duration?, last_words: Str) -> (Text, Int?) {
+  write_file("dune.plate", List.filled(size, u8(7)))
+  scenarios.listen_at("server", 7070)
+  client = scenarios.start_command("dune.plate --to 127.0.0.1:7070", program: "send")
+  expect send("server", "") == "UPLOAD dune.plate {size}"
 
-    _ = write_bytes("server", "SEND 0+2097152\nERROR stopping the server is shutting down\n", 0s)
-    scenarios.close("server")
-    expect client.wait_for_exit(10s) == 1
-    expect client.stdout().starts_with("ERROR stopping the server is shutting down\n")
+  request = "SEND 0+{size}\n"
+  if delay is some(time) {
+    _ = write_bytes("server", request, 0s)
+    wait(time)
+    _ = write_bytes("server", last_words, 0s)
+  } else {
+    _ = write_bytes("server", request + last_words, 0s)
+  }
+
+  scenarios.close("server")
+  exit_code = client.wait_for_exit(10s)
+  (client.stdout(), exit_code)
+}
+
+test "the client prints the server's last line, however much of its answer it has sent" {
+  with_server(() => {
+    (line, code) = each(("ERROR stopping goodbye\n", 1), ("REJECTED damaged goodbye\n", 3))
+    (output, exit_code) = hang_up_on_client(each(32, 100_000, 2 << 20), each(none, 0s, 5s), line)
+    expect output.starts_with(line) and exit_code == code
+  })
+}
+
+test "the client prints no verdict if the server hangs up without one" {
+  with_server(() => {
+    last_words = each("", "PUBLISHED dune.pl", "SEND 0+1\n")
+    expect hang_up_on_client(each(32, 2 << 20), each(none, 5s), last_words) == ("", 1)
   })
 }
