@@ -432,6 +432,7 @@ fn hang_up_on_client(size: Size, delay: Duration?, last_words: Str) -> (Text, In
     _ = write_bytes("server", request + last_words, 0s)
   }
 
+  wait(100ms)  // Like the real server, it lets its line arrive before it resets the connection.
   scenarios.close("server")
   exit_code = client.wait_for_exit(10s)
   (client.stdout(), exit_code)
