@@ -42,7 +42,7 @@ A connection carries one file. The client sends the line `UPLOAD NAME SIZE`, whe
 | `REJECTED CODE SENTENCE` | The site won't take this file. CODE is a check's name, or `too-large`, `name-taken`, `not-a-plate`, `pointer-outside`, `pointer-loop`, `overlap`, `bad-pointer`, `missing-section`, `bad-section` or `damaged` |
 | `ERROR CODE SENTENCE` | There's no verdict. CODE is `bad-request`, or else `busy`, `no-room`, `storage`, `timeout` or `stopping`, after which it's worth trying again |
 
-Any line but `SEND` ends the connection.
+Any line but `SEND` ends the connection. An `ERROR` may come in the middle of an answer, so a client should read while it sends.
 
 ## The plate format
 Numbers are big-endian. A file begins with `PLATE01`, a line feed, and a pointer to a directory. A pointer takes 24 bytes: a tag of 4 bytes, and then the offset (8), size (8) and CRC-32 (4) of the part that it leads to.

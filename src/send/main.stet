@@ -4,6 +4,7 @@ import io
 import net
 import printf
 import settings
+import tasks
 import server/listener
 import /share/protocol { Name, Offer }
 
@@ -54,9 +55,21 @@ fn upload(edit connection: listener.Connection, file: io.File, offer: Offer) -> 
     for span in request {
       for chunk in span.pieces(chunk_size) {
         bytes = file.read_exact(chunk.start, chunk.size()) else fail file.error(:changed)
-        connection.send(bytes)
+        connection.send_while_reading(bytes, max_reply_size) catch reason {
+          return (last_words(connection) else fail reason, bytes_sent)
+        }
+
         bytes_sent += bytes.size
       }
     }
   }
+}
+
+// Returns the line that the server sent before it hung up in the middle of an answer, if it did.
+// The connection can't read once a write has failed, but the line may still be in its socket.
+fn last_words(connection: listener.Connection) -> Text? {
+  var unread = copy connection.buffered()
+  _ = tasks.limit_waits(1s, () => Net.read(connection.socket, edit unread, max_reply_size))
+  (line, some(_)) = unread.cut('\n') else return none
+  if line.starts_with("SEND ") { none } else { line.utf8_lossy() }
 }
