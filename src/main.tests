@@ -352,6 +352,27 @@ test "an upload that's cut off leaves nothing behind, and can be made again" {
   })
 }
 
+// Sends an upload's last byte this long after SIGTERM, on a disk that's slow but works.
+fn finish_during_shutdown(delay: Duration) -> Text {
+  _ = nearly_finished("ann")
+  set_disk_fault(:slow(100ms), optional: true)
+  (_, verdict) = tasks.all(
+    () => send_sigterm(),
+    () => {
+      _ = tasks.sleep(delay)
+      send("ann", "g")
+    },
+  )
+
+  verdict
+}
+
+test "a shutdown that interrupts the last sync isn't blamed on the disk" {
+  with_server(() => {
+    expect finish_during_shutdown(3_350ms) == "ERROR stopping the server is shutting down"
+  })
+}
+
 test "a full disk is reported before anything is sent, or as soon as it fills" {
   with_server(() => {
     _ = nearly_finished("ann")
