@@ -373,6 +373,18 @@ test "a shutdown that interrupts the last sync isn't blamed on the disk" {
   })
 }
 
+test "whenever a shutdown catches an upload, its client is told what became of the file" {
+  with_server(() => {
+    verdict = finish_during_shutdown(50ms + 100ms * each(0..36))
+    if published("dune") is some(file) {
+      expect verdict == "PUBLISHED dune" and file == marked_file()
+    } else {
+      expect verdict == "ERROR stopping the server is shutting down"
+      expect count_files_containing("markmark") == 0
+    }
+  })
+}
+
 test "a full disk is reported before anything is sent, or as soon as it fills" {
   with_server(() => {
     _ = nearly_finished("ann")
