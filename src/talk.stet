@@ -37,6 +37,8 @@ fn verdict_on(edit connection: listener.Connection, site: Site, offer: Offer) ->
       }
       upload.NoRoom(_) => return "ERROR no-room the server's disk has no room for the file"
       io.Error(error) => {
+        // Only a shutdown cancels an upload, and it doesn't cancel the rename.
+        if error.reason is :canceled { fail listener.EndReason.draining }
         Log.line("can't store {offer.name}: {error}")
         return "ERROR storage the server's disk failed, so the file may not be published"
       }
