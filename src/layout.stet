@@ -61,6 +61,15 @@ pub fn walk<E>(
     }
   }
 
+  // A directory that couldn't be read is one of the file's, so any damage to it is a fault too.
+  claim every read_level(directories, _) failed _ {
+    every file: List<u8>, rejection: Rejection {
+      if is_walking(file, header) and names_damage(rejection, directories, file) {
+        has_fault(file, file_size, rejection)
+      }
+    }
+  }
+
   root = Pointer.parse(header.strip_prefix(plate.magic) else fail Rejection.not_a_plate)
     else fail Rejection.not_a_plate
   if root.kind is not :directory {

@@ -150,6 +150,7 @@ spec fn Layout.shows_bad_pointer(self, file: [u8], rejection: Rejection) -> Bool
 spec fn Layout.shows_fault(self, file: [u8], rejection: Rejection) -> Bool {
   @is_in(file)
     and (@shows_bad_pointer(file, rejection)
+      or names_damage(rejection, directories_in(@parts), file)
       or (rejection is :bad_pointer(_, _) and pointers_in(directories_in(@parts)) > 10_000)
       or (rejection is :missing_section(kind)
         and descriptions.has(kind)
@@ -165,7 +166,7 @@ spec fn has_bad_header(file: [u8], rejection: Rejection) -> Bool {
   }
 }
 
-// Whether the file's header or pointers have the fault that the rejection names.
+// Whether the file's header or directories have the fault that the rejection names.
 pub spec fn has_fault(file: [u8], file_size: Int, rejection: Rejection) -> Bool {
   has_bad_header(file, rejection) or any reached: Layout {
     reached.file_size == file_size and reached.shows_fault(file, rejection)

@@ -87,7 +87,7 @@ fn receive(edit connection: listener.Connection, policy: Policy, size: Size, dra
   // Otherwise the rejection names a fault in its pointers, or a damaged directory.
   claim every file: List<u8> {
     if fails Rejection(rejection) and find_parts never returned _ and draft_holds(file) {
-      rejection is :damaged(_, _) or has_fault(file, size, rejection)
+      has_fault(file, size, rejection)
     }
   }
 
@@ -126,9 +126,7 @@ fn find_parts(edit transfer: Transfer, edit connection: listener.Connection, siz
   }
 
   claim every file: List<u8> {
-    if fails Rejection(rejection) and draft_holds(file) {
-      rejection is :damaged(_, _) or has_fault(file, size, rejection)
-    }
+    if fails Rejection(rejection) and draft_holds(file) { has_fault(file, size, rejection) }
   }
 
   // Those rest on the walk being given the draft's own bytes.
@@ -138,7 +136,11 @@ fn find_parts(edit transfer: Transfer, edit connection: listener.Connection, siz
     }
   }
 
-  claim if fails Rejection(rejection) and layout.read_level failed _ { rejection is :damaged(_, _) }
+  claim every file: List<u8> {
+    if fails Rejection(rejection) and layout.read_level failed _ and draft_holds(file) {
+      any layout.read_level(parts, _) failed _ { names_damage(rejection, parts, file) }
+    }
+  }
 
   header = transfer.read_header(edit connection)
   layout.walk(size, header, parts => transfer.read_parts(edit connection, parts))
