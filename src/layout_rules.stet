@@ -24,6 +24,11 @@ spec fn Layout.leads_outside(self, pointer: Pointer) -> Bool {
   pointer.offset + pointer.size > @file_size
 }
 
+spec fn Layout.leads_into_used(self, pointer: Pointer) -> Bool {
+  leads_into(pointer, 0, 32)
+    or any part in @parts { leads_into(pointer, part.span.start, part.span.end) }
+}
+
 // Whether the pointer at offset `at` leads back into the header, or into a directory on the way to
 // it, which begins at `target`.
 spec fn Layout.loops_to(self, pointer: Pointer, at: Int, target: Int) -> Bool {
@@ -38,9 +43,8 @@ spec fn Layout.loops_to(self, pointer: Pointer, at: Int, target: Int) -> Bool {
 // Whether the format, as README.md words it, allows this pointer beside those that came before it.
 spec fn Layout.allows(self, pointer: Pointer) -> Bool {
   pointer.size > 0
-    and header_size <= pointer.offset
     and not @leads_outside(pointer)
-    and not (any part in @parts { leads_into(pointer, part.span.start, part.span.end) })
+    and not @leads_into_used(pointer)
     and match pointer.kind {
       :directory => pointer.size % 24 == 0
       :dimensions | :color | :credits | :preview =>
@@ -50,17 +54,20 @@ spec fn Layout.allows(self, pointer: Pointer) -> Bool {
 }
 
 // Whether this is the right way to refuse the pointer at offset `at`. One that leads outside the
-// file or loops is named as such, and no other is.
+// file, loops or overlaps is named as such, and no other is.
 spec fn Layout.is_right_refusal(self, pointer: Pointer, at: Int, rejection: Rejection) -> Bool {
   if @leads_outside(pointer) {
     rejection is :pointer_outside(named, offset, size, end)
       and (named, offset, size, end) == (at, pointer.offset, pointer.size, @file_size)
   } else if any target: Int { @loops_to(pointer, at, target) } {
     rejection is :pointer_loop(named, target) and named == at and @loops_to(pointer, at, target)
-  } else {
-    rejection is :overlap(named, _) | :bad_pointer(named, _)
+  } else if @leads_into_used(pointer) {
+    rejection is :overlap(named, byte)
       and named == at
-      and not @allows(pointer)
+      and leads_into(pointer, byte, byte + 1)
+      and (byte < 32 or any part in @parts { part.span.has(byte) })
+  } else {
+    rejection is :bad_pointer(named, _) and named == at and not @allows(pointer)
   }
 }
 
