@@ -102,9 +102,7 @@ fn receive(edit connection: listener.Connection, policy: Policy, size: Size, dra
     last run_checks returned findings and findings.failure is none
   }
 
-  claim before Transfer.read_parts(_, _, parts) {
-    every part in parts { part.kind is not :pixels | :other }
-  }
+  claim never uses Transfer.read_parts except [find_parts, run_checks]
 
   var transfer = Transfer(Span { start: 0, end: size }, draft)
   found = find_parts(edit transfer, edit connection, size)
@@ -120,6 +118,10 @@ fn find_parts(edit transfer: Transfer, edit connection: listener.Connection, siz
   claim never uses state.current_history
   claim if succeeds { Transfer.request_next never failed }
   claim if succeeds { result.file_size == size }
+
+  claim before Transfer.read_parts(_, _, parts) {
+    every part in parts { part.kind is :directory }
+  }
 
   claim every file: List<u8> {
     if succeeds and draft_holds(file) { result.describes(file) }
@@ -164,6 +166,13 @@ fn run_checks(
   claim every file: List<u8> {
     if fails Rejection(rejection) and draft_holds(file) {
       names_damage(rejection, found.parts, file)
+    }
+  }
+
+  // Nothing is fetched but the sections of the check whose turn it is.
+  claim before Transfer.read_parts(_, _, parts) {
+    last probe.most_revealing returned some(next) and every part in parts {
+      next.needs.has(part.kind) and part.kind is not :pixels | :other
     }
   }
 
