@@ -4,6 +4,7 @@ import net
 import tasks
 import server/listener
 import /share/protocol { Offer }
+import ./missing { Missing }
 import ./rejection { Rejection }
 import ./upload { Site }
 
@@ -17,6 +18,19 @@ pub const options: listener.Options = listener.Options {
 const bad_request = "ERROR bad-request expected UPLOAD NAME SIZE, where NAME is up to 200 letters, digits, dots, dashes and underscores, and doesn't begin with a dot or a dash\n"
 
 pub fn handle_connection(edit connection: listener.Connection, site: Site) {
+  // All that it sends is one upload's requests and verdict, or else that the first line is bad.
+  claim never uses network except [
+    listener.Connection.read_line,
+    listener.Connection.send,
+    verdict_on,
+  ]
+  claim before verdict_on { verdict_on never called }
+  claim before listener.Connection.send(_, line) {
+    line == bad_request.bytes
+      or (last Missing.next_request returned spans and line == protocol.request_line(spans).bytes)
+      or (last verdict_on returned verdict and line == "{verdict}\n".bytes)
+  }
+
   connection.mark_idle()  // A shutdown doesn't wait for a client that hasn't offered anything.
   line = connection.read_line(protocol.max_line_size)
   offer = Offer.parse(line) else return connection.send(bad_request)
