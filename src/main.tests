@@ -179,6 +179,18 @@ test "each check that runs is counted once, in a good upload as in a bad one" {
   })
 }
 
+test "an upload goes on if the checks' counts can't be saved" {
+  with_server(() => {
+    since = checkpoint()
+    set_disk_fault(:error)
+    _ = nearly_finished("ann")
+    expect since.was_logged("can't save the checks' tallies")
+
+    set_disk_fault(:ok)
+    expect send("ann", "g") == "PUBLISHED dune"
+  })
+}
+
 test "uploads that run at once are all counted" {
   with_server(() => {
     bad = Photo { dimensions: plates.dimensions(9, 9) }.file()
