@@ -1,9 +1,13 @@
 # Notes
 
 ## Open questions
-- **Who may upload?** SPEC.md has no accounts, so there's no sign-in. Anyone who can reach the port can publish, take a name and fill the disk, and can sway the order of the checks, though never a verdict.
+- **Who may upload?** SPEC.md has no accounts, so there's no sign-in. Anyone who can reach the port can publish, take a name, fill the disk, keep others out with idle uploads for a minute at a time, and sway the order of the checks, though never a verdict.
 - **What does publishing mean?** Here the file appears, whole, in a folder that the site can serve. This server has no way to download or remove one.
-- **Which checks does the site have?** SPEC.md names only dimensions and the color description. The others, and all of their default limits, are this program's choices.
+- **Which checks does the site have?** SPEC.md names only dimensions and the color description. The others, and all of their default limits, are this program's choices. None ties a color space to its channels, so `sRGB` with one channel passes.
+- **Should bytes that aren't the image be limited?** Bytes that no pointer leads to, and parts with unknown tags, are published, so a small image can carry 16 GiB of anything. Damage to the former can't be noticed. They could be capped or refused.
+- **Should a name or disk space be held for an upload?** Neither is, so that an idle client can't hold them. But an upload that loses a race for its name sends the whole file before it hears so, and uploads that run together can fill the disk. Testing the name before each request would cut the first short.
+- **Does damage count as a check's failure?** It doesn't here, so a description that often arrives damaged isn't read any sooner for that. It could be counted as a malformed one is.
+- **Should damaged counts stop the server?** It exits with 4 if data/tallies is damaged, although that only holds the checks' counts. It could start them afresh, as it does once the operator removes that folder.
 
 ## Rules that must always hold
 1. Whether my file is accepted never depends on the order of the checks.
