@@ -1,12 +1,7 @@
 # Notes
 
 ## Open questions
-- **Who may upload?** SPEC.md has no accounts, so there's no sign-in. Anyone who can reach the port can publish, take a name, fill the disk, keep others out with idle uploads for a minute at a time, and sway the order of the checks, though never a verdict.
-- **What does publishing mean?** Here the file appears, whole, in a folder that the site can serve. This server has no way to download or remove one.
-- **Which checks does the site have?** SPEC.md names only dimensions and the color description. The others, and all of their default limits, are this program's choices. None ties a color space to its channels, so `sRGB` with one channel passes.
-- **Should bytes that aren't the image be limited?** Bytes that no pointer leads to, and parts with unknown tags, are published, so a small image can carry 16 GiB of anything. Damage to the former can't be noticed. They could be capped or refused.
-- **Should a name or disk space be held for an upload?** Neither is, so that an idle client can't hold them. But an upload that loses a race for its name sends the whole file before it hears so, and uploads that run together can fill the disk. Testing the name before each request would cut the first short.
-- **Does damage count as a check's failure?** It doesn't here, so a description that often arrives damaged isn't read any sooner for that. It could be counted as a malformed one is.
+- **Should an upload hear at once that it has lost its name?** It sends the whole file first. Testing the name before each request would cut that short.
 - **Should damaged counts stop the server?** It exits with 4 if data/tallies is damaged, although that only holds the checks' counts. It could start them afresh, as it does once the operator removes that folder.
 
 ## Rules that must always hold
@@ -18,9 +13,12 @@
 6. Once I'm told that my file is published, no crash loses it and no other upload replaces it.
 
 ## Other rules
+- There's no sign-in. Anyone who can reach the port can publish, take a name, fill the disk, keep others out with idle uploads for a minute at a time, and sway the order of the checks, though never a verdict.
+- Publishing means that the file appears, whole, in a folder that the site can serve. This server has no way to download or remove one.
+- The site has README.md's eight checks, with its defaults. None ties a color space to a number of channels.
 - A file with several faults is told about one. Which one can depend on the order of the checks.
 - Two pointers to the same directory or section are an `overlap`, and so is one into the header. It's a `pointer-loop` if a `DIR ` pointer leads back into the header, or into a directory on the way to it.
-- Bytes that no pointer leads to are allowed, and are published as they were sent, with no checksum.
+- Parts with unknown tags, and bytes that no pointer leads to, are limited only by `max_file_bytes`. The latter are published as they were sent, with no checksum.
 - After the checks, the rest of a file is asked for from front to back. Damage is reported at the end of the request that has the damaged part's last byte, so pixels that are all in one part can't be rejected early.
 - Of several uploads with one name, the first to finish gets it. A name is never freed, unless the operator removes the file.
 - An upload that's cut off starts again from nothing. That happens after 60 s of silence, and about 4 s after SIGTERM.

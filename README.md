@@ -73,6 +73,8 @@ A policy is a JSON object with any of these settings, such as `{"min_side": 2000
 | credits | CRED | every field in `required_credits` is filled in | creator, copyright |
 | preview | PREV | its darkest and brightest grays differ by `min_preview_contrast` or more | 16 |
 
+A color space isn't tied to a number of channels, so `sRGB` with one channel passes.
+
 The server reads all of the directories first. Then it runs, each time, the check with the lowest price: the bytes of its sections that are still unread, divided by its failure rate. That rate is (failures + 1) / (runs + 2) over recent uploads, and is kept across restarts.
 
 ## What's proved
