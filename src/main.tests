@@ -320,6 +320,30 @@ test "of several uploads with one name, exactly one is published" {
   })
 }
 
+const name_taken = "REJECTED name-taken a file with that name is already published"
+
+// Publishes another good file as "dune", on a connection of its own.
+fn lose_name() {
+  var rival = Upload("rival", "dune", rival_file())
+  expect rival.finish() == "PUBLISHED dune"
+}
+
+fn rival_file() -> List<u8> { Photo { pixels: List.filled(3_600, u8(7)) }.file() }
+
+test "an upload that loses its name during its first request sends only the header" {
+  with_server(() => {
+    var client = Upload("ann", "dune", Photo {}.file())
+    expect client.reply == "SEND 0+32"
+    lose_name()
+
+    expect client.finish() == name_taken
+    expect client.bytes_sent() == 32
+    expect published("dune") == rival_file()
+    expect count_files_containing(plate.magic) == 1
+    expect Check.all.all(check => saved_tally(check) == (1, 0))
+  })
+}
+
 // The pixels of such a file are easy to find on the disk.
 fn marked_file() -> List<u8> { Photo { pixels: copy "mark".repeat(900).bytes }.file() }
 
