@@ -271,20 +271,26 @@ test "damage at either end of any kind of part is named, with the part's pointer
   })
 }
 
+// Returns a good file, and the pointers to its 150 strips of pixels. A directory follows each
+// strip, so that they take three requests of up to 64 ranges. The root lists them from last to
+// first.
+fn striped_file() -> (List<u8>, List<Pointer>) {
+  photo = Photo {}
+  var builder = Builder(), strips = List<Pointer>()
+  var pointers = photo.add_descriptions(edit builder)
+  for pixels in photo.pixels.chunks(24) {
+    strip = builder.add(:pixels, pixels)
+    strips.push(strip)
+    pointers.push(builder.add_directory([strip]))
+  }
+
+  (builder.finish(pointers.reversed()), strips)
+}
+
 test "nothing more is asked for once a damaged strip of pixels has arrived" {
   with_server(() => {
-    // A directory follows each of the 150 strips, so that they take three requests of up to 64
-    // ranges. The root lists them from last to first.
-    photo = Photo {}
-    var builder = Builder(), strips = List<Pointer>()
-    var pointers = photo.add_descriptions(edit builder)
-    for pixels in photo.pixels.chunks(24) {
-      strip = builder.add(:pixels, pixels)
-      strips.push(strip)
-      pointers.push(builder.add_directory([strip]))
-    }
-
-    var file = builder.finish(pointers.reversed())
+    (intact, strips) = striped_file()
+    var file = copy intact
     (index, strips_sent) = each((0, 64), (63, 64), (64, 128), (149, 150))
     file[Int(strips[index].offset)] ^= 1
 
@@ -341,6 +347,82 @@ test "an upload that loses its name during its first request sends only the head
     expect published("dune") == rival_file()
     expect count_files_containing(plate.magic) == 1
     expect Check.all.all(check => saved_tally(check) == (1, 0))
+  })
+}
+
+test "whichever request an upload holds when it loses its name, that's its last" {
+  with_server(() => {
+    // The header and the directories take five requests, the descriptions four and the pixels
+    // three.
+    answered = each(0..12)
+    var client = Upload("ann", "dune", striped_file().0)
+    for _ in 0..answered { client.answer() }
+    lose_name()
+
+    client.answer()
+    expect client.reply == name_taken
+    expect (client.bytes_sent() == client.file.size) == (answered == 11)
+    expect published("dune") == rival_file()
+    expect count_files_containing(plate.magic) == 1
+
+    runs = if answered < 9 { 1 } else { 2 }
+    expect Check.all.all(check => saved_tally(check) == (runs, 0))
+  })
+}
+
+fn damaged_at(offset: Size) -> List<u8> {
+  var file = Photo {}.file()
+  file[offset] ^= 1
+  file
+}
+
+test "a fault in the answer that's under way is reported, though the name is lost" {
+  with_server(() => {
+    // Each fault is in the answer that follows this many others.
+    (file, answered, verdict, runs) = each(
+      (damaged_at(0), 0, "not-a-plate the file doesn't begin with a plate's header", 1),
+      (
+        damaged_at(4_093),
+        1,
+        "damaged the part at offset 3998 doesn't match the checksum in the pointer at offset 8",
+        1,
+      ),
+      (Photo { color: [1] }.file(), 3, "bad-section the COLR section is cut short", 1),
+      (
+        Photo { color: plates.color("CMYK") }.file(),
+        5,
+        "color the color space is CMYK, but the site takes sRGB, Adobe RGB, Display P3, ProPhoto RGB, Gray",
+        1,
+      ),
+      (
+        damaged_at(2_000),
+        7,
+        "damaged the part at offset 306 doesn't match the checksum in the pointer at offset 3998",
+        2,
+      ),
+    )
+
+    var client = Upload("ann", "dune", file)
+    for _ in 0..answered { client.answer() }
+    lose_name()
+
+    client.answer()
+    expect client.reply == "REJECTED {verdict}"
+    expect Check.all.all(check => saved_tally(check) == (runs, 0))
+  })
+}
+
+test "an upload goes on if its rival hangs up, or another name is published" {
+  with_server(() => {
+    var client = Upload("ann", "dune", striped_file().0)
+    for _ in 0..9 { client.answer() }
+
+    _ = nearly_finished("rival")
+    scenarios.close("rival")
+    expect upload("mesa", rival_file()).reply == "PUBLISHED mesa"
+
+    expect client.finish() == "PUBLISHED dune"
+    expect published("dune") == client.file
   })
 }
 

@@ -6,6 +6,7 @@ import server/listener
 import /share/plate
 import /share/protocol
 import /share/span { Span }
+import ./folders { Folders }
 import ./layout { Layout, Part, are_from, names_damage }
 import ./missing { Missing, covers }
 import ./rejection { Rejection }
@@ -227,6 +228,10 @@ fn Transfer.request_next(edit self, edit connection: listener.Connection, wanted
       and asked == wanted
       and line == protocol.request_line(spans).bytes
   }
+
+  // **A lost name ends the requests.** Each goes out only if the name has just been seen to be
+  // free.
+  claim before listener.Connection.send { last Folders.is_published returned false }
 
   // The draft gets the bytes that stop being missing, and no others. If the client answers with
   // those ranges of a file, each is written where that file has it.

@@ -30,6 +30,11 @@ pub fn run(edit connection: listener.Connection, site: Site, offer: Offer) {
   claim never uses network except [Transfer.request_next]
   claim never uses Missing.next_request except [Transfer.request_next]
 
+  // The name that each request looks for is the one that was offered.
+  claim before Folders.is_published(looked_in, name) {
+    looked_in == site.folders and name == offer.name
+  }
+
   // The file is published only if `receive` has taken it, under the site's policy.
   claim before io.rename_new {
     any receive(_, policy, size, _) returned _ { policy == site.policy and size == offer.size }
