@@ -1,7 +1,7 @@
 # Notes
 
 ## Open questions
-- **Should an upload hear at once that it has lost its name?** It sends the whole file first. Testing the name before each request would cut that short.
+- **Are the checks counted if the name is lost during the last request for a description?** They aren't here, whether that answer passes or fails them, since the name was lost before they finished. They could be, as they do finish.
 - **Should damaged counts stop the server?** It exits with 4 if data/tallies is damaged, although that only holds the checks' counts. It could start them afresh, as it does once the operator removes that folder.
 
 ## Rules that must always hold
@@ -11,6 +11,7 @@
 4. If my file fails a check, I hear why before I've sent the bulk of it. The check that costs the fewest bytes for each failure that it finds goes first.
 5. A published file passed every check and is exactly what I sent. Nobody sees a part of one.
 6. Once I'm told that my file is published, no crash loses it and no other upload replaces it.
+7. Once my name has been published by someone else, I'm asked for nothing beyond the request that's already under way.
 
 ## Other rules
 - There's no sign-in. Anyone who can reach the port can publish, take a name, fill the disk, keep others out with idle uploads for a minute at a time, and sway the order of the checks, though never a verdict.
@@ -20,10 +21,11 @@
 - Two pointers to the same directory or section are an `overlap`, and so is one into the header. It's a `pointer-loop` if a `DIR ` pointer leads back into the header, or into a directory on the way to it.
 - Parts with unknown tags, and bytes that no pointer leads to, are limited only by `max_file_bytes`. The latter are published as they were sent, with no checksum.
 - After the checks, the rest of a file is asked for from front to back. Damage is reported at the end of the request that has the damaged part's last byte, so pixels that are all in one part can't be rejected early.
-- Of several uploads with one name, the first to finish gets it. A name is never freed, unless the operator removes the file.
+- No name is held, so of several uploads with one name, the first to finish gets it. A name is never freed, unless the operator removes the file.
+- An upload that loses its name answers the request that it holds, and hears of any fault that's found in that answer. Otherwise it gets `name-taken`, and leaves nothing behind. Directories are judged a level of the tree at a time, so a fault in a level that needs more requests isn't found.
 - An upload that's cut off starts again from nothing. That happens after 60 s of silence, and about 4 s after SIGTERM.
 - After `ERROR storage` or no verdict at all, the file may have been published. A second try then gets `name-taken`.
 - A file that's larger than the disk's free space gets `no-room` at once. Space isn't reserved, so uploads that run together can still fill the disk, and get `storage`.
-- A malformed section counts as a failure of the check that it was read for, but an upload with a damaged description, or one that's cut off during its checks, isn't counted at all. A check's counts are halved when it has run 1,000 times, and aren't reset when the policy changes.
+- A malformed section counts as a failure of the check that it was read for, but an upload with a damaged description, or one that's cut off or loses its name before its checks have finished, isn't counted at all. A check's counts are halved when it has run 1,000 times, and aren't reset when the policy changes.
 - An upload goes on even if the checks' counts can't be saved.
 - Published files, and the folders that the server makes on the way to them, get the server's umask, so that a web server can read them. A folder that's already there keeps its mode. Unfinished files are private.

@@ -4,7 +4,7 @@ import crc
 import io
 import server/listener
 import /share/plate
-import /share/protocol
+import /share/protocol { Name }
 import /share/span { Span }
 import ./folders { Folders }
 import ./layout { Layout, Part, are_from, names_damage }
@@ -14,7 +14,14 @@ import ./rejection { Rejection }
 // How much of a file is in memory at once, as it's copied.
 const chunk_size = 64 << 10
 
-pub type Transfer { whole: Span, draft: read io.File, missing: Missing }
+// `name` is what the file is to be published as, in `folders`.
+pub type Transfer {
+  whole: Span,
+  draft: read io.File,
+  missing: Missing,
+  folders: read Folders,
+  name: read Name,
+}
   claim every byte: Int {
     if @missing.has(byte) { @whole.has(byte) }
   }
@@ -37,8 +44,13 @@ pub spec fn draft_holds(file: [u8]) -> Bool {
   }
 }
 
-pub fn Transfer.new(whole: Span, draft: io.File) -> Transfer {
-  Transfer { whole, draft, missing: Missing(whole) }
+// Whether the rejection says that the name is taken, and it has been seen to be.
+pub spec fn is_lost_name(rejection: Rejection) -> Bool {
+  rejection is :name_taken and Folders.is_published returned true
+}
+
+pub fn Transfer.new(whole: Span, draft: io.File, folders: Folders, name: Name) -> Transfer {
+  Transfer { whole, draft, missing: Missing(whole), folders, name }
 }
 
 pub fn Transfer.read_header(edit self, edit connection: listener.Connection) -> List<u8> {
@@ -72,10 +84,12 @@ pub fn Transfer.read_parts(
   }
 
   claim every file: List<u8> {
-    if fails Rejection(rejection) and draft_holds(file) { names_damage(rejection, parts, file) }
+    if fails Rejection(rejection) and draft_holds(file) {
+      names_damage(rejection, parts, file) or is_lost_name(rejection)
+    }
   }
 
-  claim if fails Rejection(rejection) { rejection is :damaged(_, _) }
+  claim if fails Rejection(rejection) { rejection is :damaged(_, _) or is_lost_name(rejection) }
 
   claim before Transfer.request_next(_, _, wanted) {
     every span in wanted {
@@ -116,7 +130,7 @@ pub fn Transfer.collect(edit self, edit connection: listener.Connection, layout:
 
   claim every file: List<u8> {
     if fails Rejection(rejection) and draft_holds(file) {
-      names_damage(rejection, layout.parts, file)
+      names_damage(rejection, layout.parts, file) or is_lost_name(rejection)
     }
   }
 
@@ -210,7 +224,8 @@ fn Transfer.fetch(edit self, edit connection: listener.Connection, wanted: [Span
   }
 }
 
-// Makes one request and reads the answer. Returns false if there was nothing to ask for.
+// Makes one request and reads the answer, unless another upload has taken the name. Returns false
+// if there was nothing to ask for.
 fn Transfer.request_next(edit self, edit connection: listener.Connection, wanted: [Span]) -> Bool {
   claim every byte: Int {
     if @missing.has(byte) { (old @missing).has(byte) }
@@ -235,7 +250,7 @@ fn Transfer.request_next(edit self, edit connection: listener.Connection, wanted
 
   // The draft gets the bytes that stop being missing, and no others. If the client answers with
   // those ranges of a file, each is written where that file has it.
-  claim never uses files except [io.File.write_at]
+  claim never uses files except [io.File.write_at, Folders.is_published]
   claim if succeeds {
     every byte: Int {
       was_written(byte) == ((old @missing).has(byte) and not @missing.has(byte))
@@ -252,6 +267,7 @@ fn Transfer.request_next(edit self, edit connection: listener.Connection, wanted
 
   request = @missing.next_request(wanted)
   if request.is_empty() { return false }
+  if @folders.is_published(@name) { fail Rejection.name_taken }
 
   connection.send(protocol.request_line(request))
   for index, span in request {

@@ -12,7 +12,7 @@ import ./policy { Policy }
 import ./probe { Findings, meets_policy }
 import ./rejection { Rejection }
 import ./state
-import ./transfer { Transfer, draft_holds }
+import ./transfer { Transfer, draft_holds, is_lost_name }
 
 pub data Site { policy: Policy, folders: Folders }
 
@@ -37,7 +37,9 @@ pub fn run(edit connection: listener.Connection, site: Site, offer: Offer) {
 
   // The file is published only if `receive` has taken it, under the site's policy.
   claim before io.rename_new {
-    any receive(_, policy, size, _) returned _ { policy == site.policy and size == offer.size }
+    any receive(_, used_site, used_offer, _) returned _ {
+      used_site == site and used_offer == offer
+    }
   }
 
   claim if succeeds { io.rename_new returned _ }
@@ -55,10 +57,7 @@ pub fn run(edit connection: listener.Connection, site: Site, offer: Offer) {
 
   if site.folders.is_published(offer.name) { fail Rejection.name_taken }
   if not site.folders.has_room_for(offer.size) { fail NoRoom {} }
-  site.folders.publish(
-    offer.name,
-    draft => receive(edit connection, site.policy, offer.size, draft),
-  )
+  site.folders.publish(offer.name, draft => receive(edit connection, site, offer, draft))
 }
 
 // Whether the site takes a file that has these parts. No order of the checks comes into it.
@@ -67,32 +66,35 @@ spec fn is_acceptable(policy: Policy, found: Layout, file: [u8]) -> Bool {
 }
 
 // Fills the draft: first the directories, then what the checks need, and only then the rest.
-fn receive(edit connection: listener.Connection, policy: Policy, size: Size, draft: io.File) {
+fn receive(edit connection: listener.Connection, site: Site, offer: Offer, draft: io.File) {
   // Only the answers to requests are written to the draft.
   claim never uses files except [files.read, Transfer.request_next, state.record]
 
   claim if succeeds { Transfer.request_next never failed }
 
   // **The verdict depends only on the file and the policy.** A file that gets through is
-  // acceptable, and one whose parts were found is only rejected if it isn't.
+  // acceptable, and one whose parts were found is only rejected if it isn't, or has lost its name.
   claim every file: List<u8> {
     if succeeds and draft_holds(file) {
       any find_parts returned found {
-        found.file_size == size and found.describes(file) and is_acceptable(policy, found, file)
+        found.file_size == offer.size
+          and found.describes(file)
+          and is_acceptable(site.policy, found, file)
       }
     }
   }
 
   claim every file: List<u8> {
-    if fails Rejection(_) and draft_holds(file) {
-      every find_parts returned found { not is_acceptable(policy, found, file) }
+    if fails Rejection(rejection) and draft_holds(file) {
+      is_lost_name(rejection)
+        or every find_parts returned found { not is_acceptable(site.policy, found, file) }
     }
   }
 
   // Otherwise the rejection names a fault in its pointers, or a damaged directory.
   claim every file: List<u8> {
     if fails Rejection(rejection) and find_parts never returned _ and draft_holds(file) {
-      has_fault(file, size, rejection)
+      has_fault(file, offer.size, rejection) or is_lost_name(rejection)
     }
   }
 
@@ -109,10 +111,13 @@ fn receive(edit connection: listener.Connection, policy: Policy, size: Size, dra
 
   claim never uses Transfer.read_parts except [find_parts, run_checks]
 
-  var transfer = Transfer(Span { start: 0, end: size }, draft)
-  found = find_parts(edit transfer, edit connection, size)
-  findings = run_checks(edit transfer, edit connection, policy, found, state.current_history())
-  state.record(findings)
+  var transfer = Transfer(Span { start: 0, end: offer.size }, draft, site.folders, offer.name)
+  found = find_parts(edit transfer, edit connection, offer.size)
+  findings = run_checks(edit transfer, edit connection, site.policy, found, state.current_history())
+
+  // Checks aren't counted if the name was lost before they finished, even during their last
+  // request.
+  if not site.folders.is_published(offer.name) { state.record(findings) }
   if findings.failure is some(failure) { fail failure.rejection }
 
   transfer.collect(edit connection, found)
@@ -133,7 +138,9 @@ fn find_parts(edit transfer: Transfer, edit connection: listener.Connection, siz
   }
 
   claim every file: List<u8> {
-    if fails Rejection(rejection) and draft_holds(file) { has_fault(file, size, rejection) }
+    if fails Rejection(rejection) and draft_holds(file) {
+      has_fault(file, size, rejection) or is_lost_name(rejection)
+    }
   }
 
   // Those rest on the walk being given the draft's own bytes.
@@ -144,7 +151,10 @@ fn find_parts(edit transfer: Transfer, edit connection: listener.Connection, siz
   }
 
   claim every file: List<u8> {
-    if fails Rejection(rejection) and layout.read_level failed _ and draft_holds(file) {
+    if fails Rejection(rejection)
+        and not is_lost_name(rejection)
+        and layout.read_level failed _
+        and draft_holds(file) {
       any layout.read_level(parts, _) failed _ { names_damage(rejection, parts, file) }
     }
   }
@@ -170,7 +180,7 @@ fn run_checks(
 
   claim every file: List<u8> {
     if fails Rejection(rejection) and draft_holds(file) {
-      names_damage(rejection, found.parts, file)
+      names_damage(rejection, found.parts, file) or is_lost_name(rejection)
     }
   }
 
