@@ -529,6 +529,46 @@ test "whatever fails, a file is published whole or not at all, and a confirmed o
   })
 }
 
+// The files that the store has while it's stopped.
+const tally_files: List<Text> = ["state.0", "state.1", "state.end", "state.repeats", "state.room"]
+
+// Overwrites each file of the counts with as many x's.
+fn overwrite_counts() {
+  for name in tally_files {
+    path = "data/tallies/{name}"
+    if read_file_bytes(path) is some(bytes) { write_file(path, "x".repeat(bytes.size)) }
+  }
+}
+
+const discarded = "the checks' counts are damaged, so they're being discarded"
+
+test "damaged counts are discarded once, and fresh ones are saved" {
+  with_server(() => {
+    // These put the color check first, which a new server doesn't.
+    first = upload("dune", Photo {}.file())
+    for _ in 0..9 {
+      _ = upload("print", Photo { color: plates.color("CMYK") }.file())
+    }
+
+    send_sigterm()
+    overwrite_counts()
+
+    damaged_start = checkpoint()
+    start([])
+    expect damaged_start.was_logged(discarded)
+    expect published("dune") == first.file
+    expect upload("dune", rival_file()).reply == name_taken
+
+    second = upload("mesa", rival_file())
+    expect second.reply == "PUBLISHED mesa" and second.sent == first.sent
+
+    next_start = checkpoint()
+    start([])
+    expect not next_start.was_logged(discarded)
+    expect Check.all.all(check => saved_tally(check) == (1, 0))
+  })
+}
+
 test "a line that isn't an offer closes the connection" {
   with_server(() => {
     line = each("HELLO", "UPLOAD ../dune 5", "a".repeat(5_000))
