@@ -569,6 +569,143 @@ test "damaged counts are discarded once, and fresh ones are saved" {
   })
 }
 
+type Damage = overwritten | zeroed | flipped | cut_short | emptied | removed
+
+fn Damage.apply(self, path: Str) {
+  var bytes = read_file_bytes(path) else panic("the store has no {path}")
+  match self {
+    :overwritten => bytes = List.filled(bytes.size, u8('x'))
+    :zeroed => bytes = List.filled(bytes.size, u8(0))
+    :flipped => bytes[min(100, bytes.size / 2)] ^= 1
+    :cut_short => bytes.truncate(min(100, bytes.size / 2))
+    :emptied => bytes.clear()
+    :removed => return scenarios.remove_file(path)
+  }
+
+  write_file(path, bytes)
+}
+
+// Checks that "dune" is as `lose_name` left it, and that another upload is published and counted.
+fn expect_service() {
+  expect published("dune") == rival_file()
+  (runs, _) = saved_tally(:color)
+  expect upload("mesa", Photo {}.file()).reply == "PUBLISHED mesa"
+
+  since = checkpoint()
+  start([])
+  expect not since.was_logged(discarded)
+  expect saved_tally(:color) == (runs + 1, 0)
+}
+
+test "however the counts are damaged, the server starts, and keeps what was published" {
+  with_server(() => {
+    lose_name()
+    send_sigterm()
+    damage = each(Damage.all)
+    for name in each(tally_files.map(name => List.filled(1, name)) + [tally_files]) {
+      damage.apply("data/tallies/{name}")
+    }
+
+    start([])
+    expect_service()
+  })
+}
+
+test "counts that the store can still read aren't discarded" {
+  with_server(() => {
+    lose_name()
+    send_sigterm()
+    Damage.overwritten.apply("data/tallies/{each("state.end", "state.repeats", "state.room")}")
+
+    since = checkpoint()
+    start([])
+    expect not since.was_logged(discarded)
+    expect Check.all.all(check => saved_tally(check) == (1, 0))
+  })
+}
+
+test "whatever fails while counts are being discarded, the next start opens the data" {
+  with_server(() => {
+    lose_name()
+    send_sigterm()
+    overwrite_counts()
+
+    // The store's log tells the operator to set DATA_THERE, which refuses a store that's missing.
+    settings = each(List<Text>(), ["DATA_THERE=1"])
+    simulate(() => start(settings))
+
+    power_loss()
+    start([])
+    expect saved_tally(:color) == (0, 0)
+    expect_service()
+  })
+}
+
+fn start_another() -> scenarios.HostProcess { scenarios.start_command("--listen 127.0.0.1:8090") }
+
+fn read_counts() -> List<List<u8>?> {
+  tally_files.map(name => read_file_bytes("data/tallies/{name}"))
+}
+
+test "any other failure to open the data stops the server, and discards nothing" {
+  with_server(() => {
+    lose_name()
+    send_sigterm()
+
+    // A folder takes the place of one of the store's files.
+    (name, code) = each(("state.0", 2), ("state.1", 1))
+    scenarios.remove_file("data/tallies/{name}")
+    write_file("data/tallies/{name}/note", "keep")
+
+    counts = read_counts()
+    expect start_another().wait_for_exit(10s) == code
+    expect read_counts() == counts
+  })
+}
+
+test "with DATA_THERE set, counts that are missing still stop the server" {
+  with_server(() => {
+    send_sigterm()
+    for name in tally_files { scenarios.remove_file("data/tallies/{name}") }
+    expect run_command("DATA_THERE=1 --listen 127.0.0.1:8090").exit_code == 2
+  })
+}
+
+test "a second server disturbs nothing, whatever has become of the first one's counts" {
+  with_server(() => {
+    _ = nearly_finished("ann")
+    if each(true, false) {
+      overwrite_counts()
+    } else {
+      for name in tally_files { scenarios.remove_file("data/tallies/{name}") }
+    }
+
+    counts = read_counts()
+    expect start_another().wait_for_exit(10s) == 3
+    expect read_counts() == counts
+
+    expect send("ann", "g") == "PUBLISHED dune"
+    expect published("dune") == marked_file()
+  })
+}
+
+test "of several servers that start together on damaged counts, one discards them and serves" {
+  with_server(() => {
+    send_sigterm()
+    overwrite_counts()
+
+    servers = simulate(only: [], () => {
+      started = tasks.map_index(3, _ => start_another())
+      wait(5s)
+      started
+    })
+
+    expect servers.count(server => server.exit_code() == 3) == 2
+    expect servers.count(server => server.stdout().starts_with("listening")) == 1
+    expect servers.count(server => server.stderr().contains(discarded)) == 1
+  })
+}
+
 test "a line that isn't an offer closes the connection" {
   with_server(() => {
     line = each("HELLO", "UPLOAD ../dune 5", "a".repeat(5_000))
