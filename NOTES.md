@@ -2,7 +2,6 @@
 
 ## Open questions
 - **Are the checks counted if the name is lost during the last request for a description?** They aren't here, whether that answer passes or fails them, since the name was lost before they finished. They could be, as they do finish.
-- **Should damaged counts stop the server?** It exits with 4 if data/tallies is damaged, although that only holds the checks' counts. It could start them afresh, as it does once the operator removes that folder.
 
 ## Rules that must always hold
 1. Whether my file is accepted never depends on the order of the checks.
@@ -12,6 +11,8 @@
 5. A published file passed every check and is exactly what I sent. Nobody sees a part of one.
 6. Once I'm told that my file is published, no crash loses it and no other upload replaces it.
 7. Once my name has been published by someone else, I'm asked for nothing beyond the request that's already under way.
+8. Damaged counts never keep the server from starting, and never cost a published file.
+9. Two servers never serve one data folder.
 
 ## Other rules
 - There's no sign-in. Anyone who can reach the port can publish, take a name, fill the disk, keep others out with idle uploads for a minute at a time, and sway the order of the checks, though never a verdict.
@@ -27,5 +28,7 @@
 - After `ERROR storage` or no verdict at all, the file may have been published. A second try then gets `name-taken`.
 - A file that's larger than the disk's free space gets `no-room` at once. Space isn't reserved, so uploads that run together can still fill the disk, and get `storage`.
 - A malformed section counts as a failure of the check that it was read for, but an upload with a damaged description, or one that's cut off or loses its name before its checks have finished, isn't counted at all. A check's counts are halved when it has run 1,000 times, and aren't reset when the policy changes.
-- An upload goes on even if the checks' counts can't be saved.
+- An upload goes on even if the checks' counts can't be saved. Counts that are damaged while the server runs are only discarded at its next start.
+- Counts are only discarded if the store refuses them as damaged. Any other failure to open the data stops the server, and discards nothing. With `DATA_THERE=1`, damaged counts are discarded too, but missing ones stop it.
+- data/tallies.damaged exists while the counts are being discarded. A start that finds it discards them again.
 - Published files, and the folders that the server makes on the way to them, get the server's umask, so that a web server can read them. A folder that's already there keeps its mode. Unfinished files are private.

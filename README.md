@@ -13,6 +13,8 @@ Start the server. `--data DIR` chooses its folder, and `--policy FILE` changes w
 
     tmp/main --listen 127.0.0.1:7070
 
+Only data/published needs a backup. The checks' counts, in data/tallies, need none, since they never change a verdict. If they're damaged, the server says so on standard error, discards them and starts with fresh ones. `BACKUP_SENT=none` in its environment stops the log's reminder to back them up. A second server on the same folder exits with 3.
+
 In another terminal:
 
     $ tmp/sample tmp/print.plate --color CMYK
@@ -88,6 +90,7 @@ The proofs judge a file by the bytes that are read back from the server's draft 
 - **A bad file fails early.** Until every check has passed, only the header, the directories and the descriptions are asked for. Each check has the lowest price of those that are left, rounded down to a byte, and only its own sections are read for it. Once the rest is being collected, nothing more is asked for after the file has arrived as far as the end of a damaged part. The failure rates and the unread sections that go into a price are only tested. So is asking for the rest from front to back.
 - **A lost name ends the requests.** Before each request the server looks for the name that was offered, and only asks if that isn't published. That it looks in the right folder, that the client then hears `name-taken`, and what's counted are only tested.
 - **A published file is whole, and is what was sent.** Each answer is written to the draft at the offsets that were asked for. The draft is only renamed once the file has got through, no byte is missing, every request has been answered in full, and it has been synced since its last write. A client is only told `PUBLISHED` after that rename. That the new name is the one that was offered is only tested.
+- **Only damaged counts are discarded.** Opening the counts removes nothing but their folder and a marker, and only if the store has said that it's damaged, or the marker of an unfinished discard is there. The data folder is locked first. That the server then starts, even after a crash, that those paths hold no published file, and that the lock keeps a second server out are only tested.
 
 The proofs stop at a request's ranges, and at the kind and offsets of a bad pointer or a damaged directory. Putting those into words, naming the right check or section in any other rejection, reading the client's first line, and which `ERROR` is sent are only tested. So are uploads that race for a name, and that a crash, a power failure or a full disk never publishes a part of a file or loses a confirmed one. The client program and the files' permissions are only tested too. The limits on a name and on a policy's settings are checked at run time, as they're read.
 

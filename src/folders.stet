@@ -1,5 +1,6 @@
 // Where files are kept. An upload is put together in DATA/incoming, and one rename moves it to
 // DATA/published, so that folder never holds a part of a file.
+import error
 import file_changes
 import io
 import unix { FileInfo }
@@ -8,8 +9,15 @@ import ./rejection { Rejection }
 
 pub type Folders { incoming: Path, published: Path }
 
-// Creates the folders, and removes the uploads that a crash left unfinished. Open the store first,
-// whose lock keeps a second server from removing the uploads that this one has in progress.
+// Keeps any other server out of the data folder until the result is dropped.
+pub fn lock(data: Path) -> io.Lock {
+  io.lock("{data}/", 0s) catch io.Error { reason: :busy, .. } {
+    fail error.failed("another server is using the data folder", :busy, :system)
+  }
+}
+
+// Creates the folders, and removes the uploads that a crash left unfinished. Take the lock first,
+// which keeps a second server from removing the uploads that this one has in progress.
 pub fn open(data: Path) -> Folders {
   io.make_folders("{data}/published")
   io.remove_tree("{data}/incoming")

@@ -33,6 +33,10 @@ claim before io.rename_new(_, _, _) inside upload.run {
 // Nothing is written after the sync.
 claim before transfer.Transfer.request_next inside upload.run { io.File.sync never called }
 
+// **One server.** Neither the counts nor the drafts are touched until the data folder is locked.
+claim before state.open(data) { folders.lock(data) returned _ }
+claim before folders.open(data) { folders.lock(data) returned _ }
+
 // Checks image files as they're uploaded, and publishes those that pass.
 data Options is cli.Cli {
   listen: net.Address,  // where clients connect
@@ -40,8 +44,8 @@ data Options is cli.Cli {
   policy: cli.File?,    // a JSON file that says what the site accepts
 }
 
-// The exit code is 2 for a bad option or policy, 3 if the data is in use, 4 if it's damaged, and 1
-// for any other failure.
+// The exit code is 2 for a bad option or policy, 3 if the data is in use, and 1 for any other
+// failure.
 fn main() {
   options = cli.read<Options>("server")
   data: Path = options.data?.path() else "data"
@@ -53,7 +57,8 @@ fn main() {
 
   // If the store made this folder, it would be private, and hide the published files inside it.
   io.make_folders(data)
-  with saved_state.Store = database.open_in("{data}/tallies") {
+  _lock = folders.lock(data)
+  with saved_state.Store = state.open(data) {
     site = Site { policy, folders: folders.open(data) }
     database.upkeep().run(() => serve(options.listen, site))
   }
