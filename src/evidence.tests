@@ -29,19 +29,27 @@ test "malformed dimensions are rejected" {
 
 test "a tone curve has to rise, and never fall" {
   curve = each("", "\0\x01", "\0\x01\0\x01", "\0\0\x01\0\0\x7f")
-  expect problem(:color, "\x01\x04Gray{curve}").contains("tone curve")
+  expect problem(:color, "\x01\x04Gray{curve}")
+    == "the COLR section has a tone curve that doesn't rise steadily"
 }
 
-expect problem(:color, each("\x03", "\x03\x05sRGB", "\x03\x01a\0\0\x01")).contains("cut short")
-expect problem(:color, each("\x03\x02a\n\0\0\0\x01", "\x03\0\0\0\0\x01")).contains("printable")
-expect problem(:credits, [255]).contains("UTF-8")
-expect problem(:credits, "creator").contains("no =")
-expect problem(:credits, "=Ann").contains("printable")
+expect problem(:color, each("\x03", "\x03\x05sRGB", "\x03\x01a\0\0\x01"))
+  == "the COLR section is cut short"
+
+expect problem(:color, each("\x03\x02a\n\0\0\0\x01", "\x03\0\0\0\0\x01"))
+  == "the COLR section has a name that isn't printable ASCII"
+
+expect problem(:credits, [255]) == "the CRED section isn't UTF-8"
+expect problem(:credits, "creator") == "the CRED section has a line with no ="
+expect problem(:credits, "=Ann") == "the CRED section has a name that isn't printable ASCII"
 expect problem(:credits, "a=b\n".repeat(1_000)) == "none"
-expect problem(:credits, "a=b\n".repeat(1_001)).contains("over 1000")
-expect problem(:preview, [0, 1, 0]).contains("cut short")
-expect problem(:preview, [0, 2, 0, 2, 1, 2, 3]).contains("each pixel")
-expect problem(:preview, [0, 0, 0, 2]).contains("no pixels")
+expect problem(:credits, "a=b\n".repeat(1_001)) == "the CRED section has over 1000 fields"
+expect problem(:preview, [0, 1, 0]) == "the PREV section is cut short"
+
+expect problem(:preview, [0, 2, 0, 2, 1, 2, 3])
+  == "the PREV section doesn't have a byte for each pixel"
+
+expect problem(:preview, [0, 0, 0, 2]) == "the PREV section has no pixels"
 
 test "any bytes are either read or rejected" (bytes: List<u8>) {
   kind = each(Kind.dimensions, Kind.color, Kind.credits, Kind.preview)

@@ -149,6 +149,20 @@ test "whichever section is read first, a malformed or damaged description is ref
   })
 }
 
+test "a malformed section is named, with what's wrong with it" {
+  with_server(() => {
+    (photo, sentence) = each(
+      (
+        Photo { credits: concat([Photo {}.credits, "créateur=Ann\n"]) },
+        "the CRED section has a name that isn't printable ASCII",
+      ),
+      (Photo { preview: [0, 0, 0, 0] }, "the PREV section has no pixels"),
+    )
+
+    expect upload("dune", photo.file()).reply == "REJECTED bad-section {sentence}"
+  })
+}
+
 data SavedTally is Json { runs: Int, failures: Int }
 
 // Returns the saved numbers of runs and failures.
