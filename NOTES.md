@@ -13,6 +13,7 @@
 7. Once my name has been published by someone else, I'm asked for nothing beyond the request that's already under way.
 8. Damaged counts never keep the server from starting, and never cost a published file.
 9. Two servers never serve one data folder.
+10. If I'm told that a section is malformed, that section is.
 
 ## Other rules
 - There's no sign-in. Anyone who can reach the port can publish, take a name, fill the disk, keep others out with idle uploads for a minute at a time, and sway the order of the checks, though never a verdict.

@@ -86,12 +86,13 @@ The proofs judge a file by the bytes that are read back from the server's draft 
 
 - **The order of the checks can't change the verdict.** Whatever the failure rates are, a file whose parts have been found gets through only if every part matches its checksum, its four descriptions are well formed, and it meets all eight conditions above. If all of that is true, it isn't rejected for its contents. So a file with a malformed or damaged description is refused in every order. The refusals for a file's size, and for its name at the offer or the rename, are only tested.
 - **No pointer is missed, and none is refused without a fault.** In a file that gets through, every pointer leads to a part of its own inside the file, so none loops. When the server comes to a pointer that leads outside the file, or else to a directory that overlaps the header or one on the way to it, it refuses it as just that, with its offset. While its parts are being found, a file is only rejected for a fault that its header or pointers really have, for a directory that really is damaged, or for a name that has been seen to be taken. That a file is refused for a bad header, or for having over 10,000 pointers, is only tested.
+- **A section that's called malformed is.** A `bad-section` rejection names one of the file's four descriptions, whose bytes break the format above. What it says is wrong with them is only tested.
 - **No byte is asked for twice, and none that the file doesn't have.** An upload has one record of the bytes that are missing, and each request is cut out of that.
 - **A bad file fails early.** Until every check has passed, only the header, the directories and the descriptions are asked for. Each check has the lowest price of those that are left, rounded down to a byte, and only its own sections are read for it. Once the rest is being collected, nothing more is asked for after the file has arrived as far as the end of a damaged part. The failure rates and the unread sections that go into a price are only tested. So is asking for the rest from front to back.
 - **A lost name ends the requests.** Before each request the server looks for the name that was offered, and only asks if that isn't published. That it looks in the right folder, that the client then hears `name-taken`, and what's counted are only tested.
 - **A published file is whole, and is what was sent.** Each answer is written to the draft at the offsets that were asked for. The draft is only renamed once the file has got through, no byte is missing, every request has been answered in full, and it has been synced since its last write. A client is only told `PUBLISHED` after that rename. That the new name is the one that was offered is only tested.
 - **Only damaged counts are discarded.** Opening the counts removes nothing but their folder and a marker, and only if the store has said that it's damaged, or the marker of an unfinished discard is there. The data folder is locked first. That the server then starts, even after a crash, that those paths hold no published file, and that the lock keeps a second server out are only tested.
 
-The proofs stop at a request's ranges, and at the kind and offsets of a bad pointer or a damaged directory. Putting those into words, naming the right check or section in any other rejection, reading the client's first line, and which `ERROR` is sent are only tested. So are uploads that race for a name, and that a crash, a power failure or a full disk never publishes a part of a file or loses a confirmed one. The client program and the files' permissions are only tested too. The limits on a name and on a policy's settings are checked at run time, as they're read.
+The proofs stop at a request's ranges, at the kind and offsets of a bad pointer or a damaged directory, and at the kind of a malformed section. Putting those into words, naming the right check or part in any other rejection, reading the client's first line, and which `ERROR` is sent are only tested. So are uploads that race for a name, and that a crash, a power failure or a full disk never publishes a part of a file or loses a confirmed one. The client program and the files' permissions are only tested too. The limits on a name and on a policy's settings are checked at run time, as they're read.
 
 The scripts in test/ run the built programs on 144 MB files, and on the deepest and widest files that the format allows. By hand, over loopback, a 16 GiB file took 18 s and under 6 MB of the server's memory.

@@ -43,6 +43,11 @@ pub fn Evidence.add(edit self, kind: Kind, bytes: [u8]) {
     }
   }
 
+  // A refusal names this section, and no other.
+  claim if fails rejection {
+    rejection is :bad_section(named, _) and named == kind and is_malformed(kind, bytes)
+  }
+
   match kind {
     :dimensions => @dimensions = parse_dimensions(bytes)
     :color => @color = parse_color(bytes)

@@ -14,6 +14,10 @@ pub spec fn Evidence.agrees_with(self, kind: Kind, bytes: [u8]) -> Bool {
   }
 }
 
+pub spec fn is_malformed(kind: Kind, bytes: [u8]) -> Bool {
+  every image: Evidence { not image.agrees_with(kind, bytes) }
+}
+
 // Whether `whole` says all that `part` does.
 pub spec fn extends(whole: Evidence, part: Evidence) -> Bool {
   whole.pixel_bytes == part.pixel_bytes

@@ -1,7 +1,7 @@
 // Runs the checks, the most revealing first, and reads each section only when a check needs it.
 import /share/plate { Kind }
 import ./checks { Check, passes }
-import ./evidence { Evidence, extends }
+import ./evidence { Evidence, extends, is_malformed }
 import ./history { History, Tally }
 import ./layout { Layout, Part, descriptions }
 import ./policy { Policy }
@@ -28,6 +28,15 @@ spec fn is_evidence_of(whole: Evidence, layout: Layout, file: [u8]) -> Bool {
 pub spec fn meets_policy(policy: Policy, layout: Layout, file: [u8]) -> Bool {
   any whole: Evidence {
     is_evidence_of(whole, layout, file) and every check: Check { passes(check, policy, whole) }
+  }
+}
+
+// Whether the file has a description of this kind, which is malformed.
+pub spec fn has_malformed(kind: Kind, layout: Layout, file: [u8]) -> Bool {
+  descriptions.has(kind) and any part in layout.parts {
+    part.kind == kind
+      and part.span.end <= file.size
+      and is_malformed(kind, file[part.span.start..part.span.end])
   }
 }
 
@@ -60,6 +69,16 @@ pub fn run<E>(
       failure.rejection is :failed_check(named, _)
         and named == failure.check
         and not passes(named, policy, whole)
+    }
+  }
+
+  // The section that's blamed is one that's malformed.
+  claim every file: List<u8> {
+    if succeeds
+        and result.failure is some(failure)
+        and failure.rejection is :bad_section(kind, _)
+        and is_probing(file) {
+      has_malformed(kind, layout, file)
     }
   }
 

@@ -9,7 +9,7 @@ import ./history { History }
 import ./layout { Layout, are_from, has_fault, names_damage }
 import ./missing { Missing }
 import ./policy { Policy }
-import ./probe { Findings, meets_policy }
+import ./probe { Findings, has_malformed, meets_policy }
 import ./rejection { Rejection }
 import ./state
 import ./transfer { Transfer, draft_holds, is_lost_name }
@@ -98,6 +98,13 @@ fn receive(edit connection: listener.Connection, site: Site, offer: Offer, draft
     }
   }
 
+  // **A section that's called malformed is.**
+  claim every file: List<u8> {
+    if fails Rejection(rejection) and rejection is :bad_section(kind, _) and draft_holds(file) {
+      any find_parts returned found { found.describes(file) and has_malformed(kind, found, file) }
+    }
+  }
+
   // **A bad file fails early.** Until every check has passed, only the header, the directories and
   // the descriptions are asked for.
   claim never uses Transfer.request_next except [
@@ -181,6 +188,15 @@ fn run_checks(
   claim every file: List<u8> {
     if fails Rejection(rejection) and draft_holds(file) {
       names_damage(rejection, found.parts, file) or is_lost_name(rejection)
+    }
+  }
+
+  claim every file: List<u8> {
+    if succeeds
+        and result.failure is some(failure)
+        and failure.rejection is :bad_section(kind, _)
+        and draft_holds(file) {
+      has_malformed(kind, found, file)
     }
   }
 
