@@ -1,7 +1,7 @@
 # Notes
 
 ## Open questions
-- **Are the checks counted if the name is lost during the last request for a description?** They aren't here, whether that answer passes or fails them, since the name was lost before they finished. They could be, as they do finish.
+- **Should a resumed upload that ends in `ERROR storage` lose what was kept before?** It does here, since only a hang-up, a timeout or a shutdown keeps anything, and a draft can't be trusted after a failed sync. So a disk that fills partway costs the whole upload.
 
 ## Rules that must always hold
 1. Whether my file is accepted never depends on the order of the checks.
@@ -14,6 +14,9 @@
 8. Damaged counts never keep the server from starting, and never cost a published file.
 9. Two servers never serve one data folder.
 10. If I'm told that a section is malformed, that section is.
+11. If I offer a digest and hear `PUBLISHED`, the published file has that digest. It's never a mix of two files.
+12. My file is never rejected because of what was kept, and never published unless it passes the policy now in force.
+13. When I resume, I'm not asked again for a byte that was kept.
 
 ## Other rules
 - There's no sign-in. Anyone who can reach the port can publish, take a name, fill the disk, keep others out with idle uploads for a minute at a time, and sway the order of the checks, though never a verdict.
@@ -25,10 +28,16 @@
 - After the checks, the rest of a file is asked for from front to back. Damage is reported at the end of the request that has the damaged part's last byte, so pixels that are all in one part can't be rejected early.
 - No name is held, so of several uploads with one name, the first to finish gets it. A name is never freed, unless the operator removes the file.
 - An upload that loses its name answers the request that it holds, and hears of any fault that's found in that answer. Otherwise it gets `name-taken`, and leaves nothing behind. Directories are judged a level of the tree at a time, so a fault in a level that needs more requests isn't found.
-- An upload that's cut off starts again from nothing. That happens after 60 s of silence, and about 4 s after SIGTERM.
-- After `ERROR storage` or no verdict at all, the file may have been published. A second try then gets `name-taken`.
+- An upload is cut off after 60 s of silence, and about 4 s after SIGTERM. A shutdown then waits for the disk to save what's to be kept.
+- After `ERROR storage` or no verdict at all, the file may have been published. A second try then gets `PUBLISHED` if it has the digest, and otherwise `name-taken`.
+- A file that's already published with the offered size and digest isn't checked again, whatever the policy is now, though `too-large` comes first. It's read in full for each such offer, and synced before the answer.
+- `busy` comes before `name-taken`. An upload is in progress until the server has seen it end and has saved what it keeps, so a retry after a connection that died silently can hear `busy` for a minute.
+- The digest is tested last, so `wrong-digest` takes the place of `name-taken` if the name was lost during the last request.
+- A resumed upload hears `stale` even if the fault is in the bytes that it has just sent. One that brings no new bytes doesn't put off their expiry, which goes by the wall clock.
+- Anyone who knows a file's name, size and digest can make its upload hear `busy` or `stale`, and anyone can push kept uploads out with their own. Neither changes a verdict.
+- Kept bytes that can't be removed are logged, and left until the next start.
 - A file that's larger than the disk's free space gets `no-room` at once. Space isn't reserved, so uploads that run together can still fill the disk, and get `storage`.
-- A malformed section counts as a failure of the check that it was read for, but an upload with a damaged description, or one that's cut off or loses its name before its checks have finished, isn't counted at all. A check's counts are halved when it has run 1,000 times, and aren't reset when the policy changes.
+- A malformed section counts as a failure of the check that it was read for, but an upload with a damaged description, or one that's cut off or loses its name before its checks have finished, even during their last request, isn't counted at all. A check's counts are halved when it has run 1,000 times, and aren't reset when the policy changes.
 - An upload goes on even if the checks' counts can't be saved. Counts that are damaged while the server runs are only discarded at its next start.
 - Counts are only discarded if the store refuses them as damaged. Any other failure to open the data stops the server, and discards nothing. With `DATA_THERE=1`, damaged counts are discarded too, but missing ones stop it.
 - data/tallies.damaged exists while the counts are being discarded. A start that finds it discards them again.
