@@ -1,4 +1,5 @@
 // The lines that a client and the server exchange. README.md describes the conversation.
+import ./digest { Digest }
 import ./span { Span }
 
 pub const max_line_size = 4_096
@@ -17,14 +18,24 @@ fn is_name(text: Str) -> Bool {
 }
 
 // A client's first line.
-pub data Offer { name: Name, size: Size }
+pub data Offer { name: Name, size: Size, digest: Digest? = none }
 
 pub fn Offer.parse(line: [u8]) -> Offer? {
-  ["UPLOAD", name, size] = (try line.utf8()).words().list() else return none
-  Offer { name: try Name.of(name), size: try parse_size(size) }
+  words = (try line.utf8()).words().list()
+  ["UPLOAD", name, size, ..] = words else return none
+  digest: Digest? = match words[3..] {
+    [] => none
+    [word] => try Digest.of(word)
+    else => return none
+  }
+
+  Offer { name: try Name.of(name), size: try parse_size(size), digest }
 }
 
-pub fn Offer.line(self) -> Text { "UPLOAD {@name} {@size}\n" }
+pub fn Offer.line(self) -> Text {
+  digest = @digest else return "UPLOAD {@name} {@size}\n"
+  "UPLOAD {@name} {@size} {digest}\n"
+}
 
 pub fn request_line(spans: [Span]) -> Text {
   ranges = spans.map(span => "{span.start}+{span.size()}")

@@ -11,6 +11,16 @@ test "a size is just digits" {
   expect Offer.parse("UPLOAD a {size}") is none
 }
 
+test "a digest is 64 lowercase hex digits, and nothing follows it" {
+  digest = "0123456789abcdef".repeat(4)
+  offer = Offer { name: "a", size: 1, digest }
+  expect Offer.parse("UPLOAD a 1 {digest}") == offer
+  expect offer.line() == "UPLOAD a 1 {digest}\n"
+
+  rest = each(copy digest[1..], "{digest}0", "A{digest[1..]}", "g{digest[1..]}", "{digest} a")
+  expect Offer.parse("UPLOAD a 1 {rest}") is none
+}
+
 expect request_line([Span { start: 0, end: 32 }, Span { start: 40, end: 41 }]) == "SEND 0+32 40+1\n"
 expect parse_request(each("PUBLISHED a", "SEND 1", "SEND 1+0", "SEND 1+-1")) is none
 

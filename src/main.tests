@@ -1,5 +1,7 @@
 // These tests run the real main on a simulated network, disk and clock.
+import codec
 import json { Json }
+import sha256
 import tasks
 import server/scenarios {
   checkpoint, count_files_containing, kill, power_loss, read_file_bytes, run_command, send_sigterm,
@@ -722,7 +724,14 @@ test "of several servers that start together on damaged counts, one discards the
 
 test "a line that isn't an offer closes the connection" {
   with_server(() => {
-    line = each("HELLO", "UPLOAD ../dune 5", "a".repeat(5_000))
+    line = each(
+      "HELLO",
+      "UPLOAD ../dune 5",
+      "a".repeat(5_000),
+      "UPLOAD dune 5000 {"a".repeat(63)}",
+      "UPLOAD dune 5000 {"a".repeat(63)}A",
+      "UPLOAD dune 5000 {"a".repeat(64)} more",
+    )
     reply = write_bytes("stranger", "{line}\n", 1s)
     expect reply.bytes().starts_with("ERROR bad-request ")
     expect reply.is_closed()
@@ -760,10 +769,11 @@ test "the client prints the verdict, and its exit code tells a rejection from an
 // Runs the client against a server that asks for `size` bytes, says `last_words` after `delay`, and
 // hangs up. Returns what the client printed, and its exit code.
 fn hang_up_on_client(size: Size, delay: Duration?, last_words: Str) -> (Text, Int?) {
-  write_file("dune.plate", List.filled(size, u8(7)))
+  file = List.filled(size, u8(7))
+  write_file("dune.plate", file)
   scenarios.listen_at("server", 7070)
   client = scenarios.start_command("dune.plate --to 127.0.0.1:7070", program: "send")
-  expect send("server", "") == "UPLOAD dune.plate {size}"
+  expect send("server", "") == "UPLOAD dune.plate {size} {sha256_hex(file)}"
 
   request = "SEND 0+{size}\n"
   if delay is some(time) {
@@ -792,5 +802,59 @@ test "the client prints no verdict if the server hangs up without one" {
   with_server(() => {
     last_words = each("", "PUBLISHED dune.pl", "SEND 0+1\n")
     expect hang_up_on_client(each(32, 2 << 20), each(none, 5s), last_words) == ("", 1)
+  })
+}
+
+// ## Offers with a digest
+
+fn sha256_hex(file: [u8]) -> Text { codec.hex(sha256.sha256(file)) }
+
+// Offers `file`, with the digest of `claimed`.
+fn offer_as(connection: Str, name: Str, file: [u8], claimed: [u8]) -> Upload {
+  reply = send(connection, "UPLOAD {name} {file.size} {sha256_hex(claimed)}\n")
+  Upload { connection, file, reply }
+}
+
+fn offer(connection: Str, name: Str, file: [u8]) -> Upload {
+  offer_as(connection, name, file, file)
+}
+
+fn upload_with_digest(name: Str, file: [u8]) -> Upload {
+  var client = offer(name, name, file)
+  _ = client.finish()
+  client
+}
+
+// The file with another byte in its padding, which no checksum covers.
+fn changed(file: [u8]) -> List<u8> { concat([file[..file.size - 1], "!"]) }
+
+test "an upload with a digest gets the same requests and verdict as one without" {
+  file = each(striped_file().0, Photo { color: plates.color("CMYK") }.file(), damaged_at(2_000))
+  with_server(() => {
+    first = upload_with_digest("dune", file)
+    expect (published("dune") == file) == (first.reply == "PUBLISHED dune")
+
+    // The counts go too, since they decide the order of the requests.
+    send_sigterm()
+    overwrite_counts()
+    if published("dune") is not none { scenarios.remove_file("data/published/dune") }
+    start([])
+
+    second = upload("dune", file)
+    expect first.reply == second.reply and first.sent == second.sent
+  })
+}
+
+test "a file that doesn't match its digest is rejected for that, unless it has another fault" {
+  with_server(() => {
+    (file, verdict) = each(
+      (changed(marked_file()), "wrong-digest the file doesn't match the digest that was offered"),
+      (damaged_at(2_000), "damaged "),
+      (Photo { color: plates.color("CMYK") }.file(), "color "),
+    )
+
+    var client = offer_as("ann", "dune", file, marked_file())
+    expect client.finish().starts_with("REJECTED {verdict}")
+    expect count_files_containing(plate.magic) == 0
   })
 }

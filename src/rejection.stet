@@ -14,6 +14,7 @@ pub type Rejection =
   | damaged(at: Size, offset: Size)
   | bad_section(kind: Kind, problem: Text)
   | failed_check(check: Check, problem: Text)
+  | wrong_digest
 
 // Returns a word for programs to match, and a sentence for the photographer.
 pub fn Rejection.explain(self) -> (Text, Text) {
@@ -43,5 +44,6 @@ pub fn Rejection.explain(self) -> (Text, Text) {
     )
     :bad_section(kind, problem) => ("bad-section", "the {kind.tag} section {problem}")
     :failed_check(check, problem) => (check.name, problem)
+    :wrong_digest => ("wrong-digest", "the file doesn't match the digest that was offered")
   }
 }

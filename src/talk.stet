@@ -15,7 +15,7 @@ pub const options: listener.Options = listener.Options {
   limits: tasks.Limits { cpu: :per_slice(10s), memory: 16 << 20 },
 }
 
-const bad_request = "ERROR bad-request expected UPLOAD NAME SIZE, where NAME is up to 200 letters, digits, dots, dashes and underscores, and doesn't begin with a dot or a dash\n"
+const bad_request = "ERROR bad-request expected UPLOAD NAME SIZE, where NAME is up to 200 letters, digits, dots, dashes and underscores, and doesn't begin with a dot or a dash, and then at most a SHA-256 in 64 lowercase hex digits\n"
 
 pub fn handle_connection(edit connection: listener.Connection, site: Site) {
   // All that it sends is one upload's requests and verdict, or else that the first line is bad.

@@ -1,6 +1,7 @@
 // One upload, from the offer to the published file.
 import io
 import server/listener
+import /share/digest { digest_of }
 import /share/plate
 import /share/protocol { Offer }
 import /share/span { Span }
@@ -57,7 +58,15 @@ pub fn run(edit connection: listener.Connection, site: Site, offer: Offer) {
 
   if site.folders.is_published(offer.name) { fail Rejection.name_taken }
   if not site.folders.has_room_for(offer.size) { fail NoRoom {} }
-  site.folders.publish(offer.name, draft => receive(edit connection, site, offer, draft))
+  site.folders.publish(offer.name, draft => {
+    receive(edit connection, site, offer, draft)
+    if offer.digest is not none and not is_as_offered(draft, offer) { fail Rejection.wrong_digest }
+  })
+}
+
+// Whether the file has the offer's size and digest.
+fn is_as_offered(file: io.File, offer: Offer) -> Bool {
+  file.size() == offer.size and digest_of(file) == offer.digest
 }
 
 // Whether the site takes a file that has these parts. No order of the checks comes into it.

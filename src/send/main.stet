@@ -6,6 +6,7 @@ import printf
 import settings
 import tasks
 import server/listener
+import /share/digest { digest_of }
 import /share/protocol { Name, Offer }
 
 // The server may be silent for a long time at the end, while it syncs a large file.
@@ -29,7 +30,7 @@ fn main() -> u8 {
   name = Name.of(options.name else last_name(options.file.text()))
     else fail cli.invalid("send", "the server can't use that name, so give another with --name")
   file = io.open(options.file.path())
-  offer = Offer { name, size: file.size() }
+  offer = Offer { name, size: file.size(), digest: digest_of(file) }
 
   socket = net.connect(options.to.host, options.to.port)
   var connection = listener.wrap_outgoing(socket.id(), patience)
