@@ -4,7 +4,8 @@ import error
 import file_changes
 import io
 import unix { FileInfo }
-import /share/protocol { Name }
+import /share/digest { digest_of }
+import /share/protocol { Name, Offer }
 import ./rejection { Rejection }
 
 pub type Folders { incoming: Path, published: Path }
@@ -26,6 +27,24 @@ pub fn open(data: Path) -> Folders {
 }
 
 pub fn Folders.is_published(self, name: Name) -> Bool { io.exists("{@published}/{name}") }
+
+// Whether the very file that's offered is published under its name, and safely on disk. Without a
+// digest, there's no telling.
+pub fn Folders.has_published(self, offer: Offer) -> Bool {
+  if offer.digest is none { return false }
+  path: Path = "{@published}/{offer.name}"
+  if io.stat(path)?.kind != :file or not is_as_offered(io.open(path), offer) { return false }
+
+  // Whoever put it there may not have synced it yet, or may have been killed first.
+  io.sync(path)
+  io.sync_parent(path)
+  true
+}
+
+// Whether the file has the offer's size and digest.
+pub fn is_as_offered(file: io.File, offer: Offer) -> Bool {
+  file.size() == offer.size and digest_of(file) == offer.digest
+}
 
 // Nothing is reserved, so a client can't hold space that it never fills. If the system doesn't say
 // how much is free, the writes will find out.

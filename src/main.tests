@@ -858,3 +858,54 @@ test "a file that doesn't match its digest is rejected for that, unless it has a
     expect count_files_containing(plate.magic) == 0
   })
 }
+
+test "a file that's published already is confirmed, however it got there, and no other file is" {
+  with_server(() => {
+    file = Photo {}.file()
+    match each(0..3) {
+      0 => _ = upload_with_digest("dune", file)
+      1 => _ = upload("dune", file)
+      else => write_file("data/published/dune", file)
+    }
+
+    tally = saved_tally(:color)
+    expect offer("ann", "dune", file).reply == "PUBLISHED dune"
+    expect Upload("bo", "dune", file).reply == name_taken
+    expect offer("cy", "dune", changed(file)).reply == name_taken
+    expect offer_as("di", "dune", file[1..], file).reply == name_taken
+    expect saved_tally(:color) == tally and published("dune") == file
+  })
+}
+
+test "a name that's taken by something other than a file is just taken" {
+  with_server(() => {
+    write_file("data/published/dune/note", "keep")
+    expect offer("ann", "dune", Photo {}.file()).reply == name_taken
+  })
+}
+
+test "an upload that loses its name to the same file hears that it's published" {
+  with_server(() => {
+    var client = offer("ann", "dune", striped_file().0)
+    for _ in 0..each(0, 8, 11) { client.answer() }
+    is_same = each(true, false)
+    expect upload("dune", if is_same { copy client.file } else { rival_file() }).reply
+      == "PUBLISHED dune"
+
+    client.answer()
+    expect client.reply == if is_same { "PUBLISHED dune" } else { name_taken }
+  })
+}
+
+test "whatever failed before, a retry that's told that its file is published can rely on it" {
+  with_server(() => {
+    file = Photo {}.file()
+    _ = simulate(() => upload_with_digest("dune", file).reply)
+    verdict = upload_with_digest("dune", file).reply
+    expect not verdict.starts_with("REJECTED")
+
+    power_loss()
+    start([])
+    expect published("dune") == file or (published("dune") is none and verdict != "PUBLISHED dune")
+  })
+}

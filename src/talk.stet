@@ -4,6 +4,7 @@ import net
 import tasks
 import server/listener
 import /share/protocol { Offer }
+import ./folders
 import ./missing { Missing }
 import ./rejection { Rejection }
 import ./upload { Site }
@@ -41,7 +42,9 @@ pub fn handle_connection(edit connection: listener.Connection, site: Site) {
 
 fn verdict_on(edit connection: listener.Connection, site: Site, offer: Offer) -> Text {
   // A client is only told that its file is published once it has its public name.
-  claim if succeeds and result.starts_with("PUBLISHED") { io.rename_new returned _ }
+  claim if succeeds and result.starts_with("PUBLISHED") {
+    io.rename_new returned _ or folders.Folders.has_published returned true
+  }
 
   upload.run(edit connection, site, offer) catch e {
     match e {

@@ -1,11 +1,10 @@
 // One upload, from the offer to the published file.
 import io
 import server/listener
-import /share/digest { digest_of }
 import /share/plate
 import /share/protocol { Offer }
 import /share/span { Span }
-import ./folders { Folders }
+import ./folders { Folders, is_as_offered }
 import ./history { History }
 import ./layout { Layout, are_from, has_fault, names_damage }
 import ./missing { Missing }
@@ -20,8 +19,19 @@ pub data Site { policy: Policy, folders: Folders }
 // The disk can't hold the file just now, which is no fault of the file's.
 pub data NoRoom {}
 
-// Publishes the file, or fails with the reason that it can't.
+// Returns once the file is published, by this upload or another, or fails with the reason that it
+// can't be.
 pub fn run(edit connection: listener.Connection, site: Site, offer: Offer) {
+  claim never uses network except [attempt]
+  claim before attempt { attempt never called }
+
+  attempt(edit connection, site, offer) catch Rejection.name_taken {
+    if not site.folders.has_published(offer) { fail Rejection.name_taken }
+  }
+}
+
+// Publishes the file, or fails with the reason that it can't.
+fn attempt(edit connection: listener.Connection, site: Site, offer: Offer) {
   // **No byte is asked for twice.** An upload has one `Missing`, which begins as the whole file,
   // and it has no other way to ask for anything.
   claim before Missing.new(file) {
@@ -62,11 +72,6 @@ pub fn run(edit connection: listener.Connection, site: Site, offer: Offer) {
     receive(edit connection, site, offer, draft)
     if offer.digest is not none and not is_as_offered(draft, offer) { fail Rejection.wrong_digest }
   })
-}
-
-// Whether the file has the offer's size and digest.
-fn is_as_offered(file: io.File, offer: Offer) -> Bool {
-  file.size() == offer.size and digest_of(file) == offer.digest
 }
 
 // Whether the site takes a file that has these parts. No order of the checks comes into it.
