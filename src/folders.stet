@@ -1,14 +1,13 @@
 // Where files are kept. An upload is put together in DATA/incoming, and one rename moves it to
 // DATA/published, so that folder never holds a part of a file.
 import error
-import file_changes
 import io
 import unix { FileInfo }
 import /share/digest { digest_of }
 import /share/protocol { Name, Offer }
 import ./rejection { Rejection }
 
-pub type Folders { incoming: Path, published: Path }
+pub type Folders { pub readonly incoming: Path, published: Path }
 
 // Keeps any other server out of the data folder until the result is dropped.
 pub fn lock(data: Path) -> io.Lock {
@@ -53,27 +52,29 @@ pub fn Folders.has_room_for(self, size: Size) -> Bool {
   space.total == 0 or size <= space.available
 }
 
-// Calls `fill` with an empty file, and publishes that durably unless `fill` fails.
-pub fn Folders.publish<E>(self, name: Name, fill: fn(io.File) fails E | Rejection | io.Error) {
+// Calls `fill` with the file at `draft`, and publishes that durably unless `fill` fails.
+pub fn Folders.publish<E>(
+  self,
+  name: Name,
+  draft: Path,
+  fill: fn(io.File) fails E | Rejection | io.Error,
+) {
   // What's renamed is the draft that was synced, and its new name is synced too.
   claim before io.rename_new(from, _, is_durable) {
-    is_durable and any io.create_new(path, _) returned draft {
-      path == from and any io.File.sync(synced) returned _ { synced.name == draft.name }
+    is_durable and any io.create_new(path, _) returned opened {
+      path == from and any io.File.sync(synced) returned _ { synced.name == opened.name }
     }
   }
 
   claim if succeeds { io.rename_new returned _ }
 
-  file_changes.with_temp_folder_in(@incoming, (folder, _) => {
-    draft: Path = "{@incoming}/{folder}/draft"
-    file = io.create_new(draft, none)
-    fill(file)
-    file.sync()
-    file.close()
+  file = io.create_new(draft, none)
+  fill(file)
+  file.sync()
+  file.close()
 
-    // Another upload may have taken the name since this one began.
-    io.rename_new(draft, "{@published}/{name}") catch io.Error { reason: :exists, .. } {
-      fail Rejection.name_taken
-    }
-  })
+  // Another upload may have taken the name since this one began.
+  io.rename_new(draft, "{@published}/{name}") catch io.Error { reason: :exists, .. } {
+    fail Rejection.name_taken
+  }
 }

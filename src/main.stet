@@ -10,6 +10,7 @@ import server/saved_state
 import ./folders
 import ./probe
 import ./policy { Policy }
+import ./shelf { Shelf, Uploads }
 import ./state { database }
 import ./talk
 import ./transfer
@@ -60,7 +61,7 @@ fn main() {
   _lock = folders.lock(data)
   with saved_state.Store = state.open(data) {
     site = Site { policy, folders: folders.open(data) }
-    database.upkeep().run(() => serve(options.listen, site))
+    with Uploads = Shelf() { database.upkeep().run(() => serve(options.listen, site)) }
   }
 }
 

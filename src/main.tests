@@ -909,3 +909,35 @@ test "whatever failed before, a retry that's told that its file is published can
     expect published("dune") == file or (published("dune") is none and verdict != "PUBLISHED dune")
   })
 }
+
+test "an offer that's in progress is busy, and no other is" {
+  with_server(() => {
+    var first = offer("ann", "dune", striped_file().0)
+    for _ in 0..each(0, 10) { first.answer() }
+
+    for connection in ["bo", "cy"] {
+      expect offer(connection, "dune", first.file).reply.starts_with("ERROR busy ")
+    }
+
+    expect offer("other-name", "mesa", first.file).reply == "SEND 0+32"
+    expect offer_as("other-size", "dune", first.file[1..], first.file).reply == "SEND 0+32"
+    expect offer("other-digest", "dune", changed(first.file)).reply == "SEND 0+32"
+    expect Upload("no-digest", "dune", first.file).reply == "SEND 0+32"
+
+    expect first.finish() == "PUBLISHED dune" and published("dune") == first.file
+    expect offer("di", "dune", first.file).reply == "PUBLISHED dune"
+    expect Check.all.all(check => saved_tally(check) == (1, 0))
+  })
+}
+
+test "of several offers of one file at once, one is taken up" {
+  with_server(() => {
+    replies = simulate(
+      only: [],
+      () => tasks.map_index(3, i => offer("client-{i}", "dune", Photo {}.file()).reply),
+    )
+
+    expect replies.count(reply => reply == "SEND 0+32") == 1
+    expect replies.count(reply => reply.starts_with("ERROR busy ")) == 2
+  })
+}

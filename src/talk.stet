@@ -7,6 +7,7 @@ import /share/protocol { Offer }
 import ./folders
 import ./missing { Missing }
 import ./rejection { Rejection }
+import ./shelf
 import ./upload { Site }
 
 pub const options: listener.Options = listener.Options {
@@ -52,6 +53,7 @@ fn verdict_on(edit connection: listener.Connection, site: Site, offer: Offer) ->
         (code, sentence) = rejection.explain()
         return "REJECTED {code} {sentence}"
       }
+      shelf.Busy(_) => return "ERROR busy the same file is already being uploaded"
       upload.NoRoom(_) => return "ERROR no-room the server's disk has no room for the file"
       io.Error(error) => {
         // Only a shutdown cancels an upload, and it doesn't cancel the rename.

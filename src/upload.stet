@@ -4,6 +4,7 @@ import server/listener
 import /share/plate
 import /share/protocol { Offer }
 import /share/span { Span }
+import ./drafts
 import ./folders { Folders, is_as_offered }
 import ./history { History }
 import ./layout { Layout, are_from, has_fault, names_damage }
@@ -58,9 +59,10 @@ fn attempt(edit connection: listener.Connection, site: Site, offer: Offer) {
   // It makes one draft, so the one that's filled and checked is the one that's renamed.
   claim before io.create_new { io.create_new never called }
   claim before Transfer.new(_, filled) {
-    any io.create_new returned draft { draft.name == filled.name }
+    any io.create_new returned opened { opened.name == filled.name }
   }
 
+  draft = drafts.begin(site.folders, offer)
   if offer.size < plate.header_size { fail Rejection.not_a_plate }
   if offer.size > site.policy.max_file_bytes {
     fail Rejection.too_large(offer.size, site.policy.max_file_bytes)
@@ -68,9 +70,9 @@ fn attempt(edit connection: listener.Connection, site: Site, offer: Offer) {
 
   if site.folders.is_published(offer.name) { fail Rejection.name_taken }
   if not site.folders.has_room_for(offer.size) { fail NoRoom {} }
-  site.folders.publish(offer.name, draft => {
-    receive(edit connection, site, offer, draft)
-    if offer.digest is not none and not is_as_offered(draft, offer) { fail Rejection.wrong_digest }
+  site.folders.publish(offer.name, draft.prepare(), file => {
+    receive(edit connection, site, offer, file)
+    if offer.digest is not none and not is_as_offered(file, offer) { fail Rejection.wrong_digest }
   })
 }
 
