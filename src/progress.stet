@@ -1,0 +1,62 @@
+// How far an upload has got. That's saved beside its draft, so that it can be resumed.
+import bytes { Bytes }
+import crc
+import io
+import tasks
+import /share/protocol { Offer }
+import /share/span { Span }
+
+// This has room for a gap beside each of the parts that a file may have.
+const max_saved_size = 1 << 20
+
+// The draft has every byte of the offered file but those in `missing`, which are in order.
+pub data Progress is Bytes { offer: Offer, missing: List<Span>, last_byte_at: Moment }
+  where every i in 1..missing.size { missing[i - 1].end <= missing[i].start }
+    and every gap in missing { gap.end <= offer.size }
+
+pub fn Progress.missing_bytes(self) -> Size { @missing.sum(gap => gap.size()) }
+
+// Where the last byte that has arrived ends.
+fn Progress.kept_end(self) -> Size {
+  if @missing.last() is some(gap) and gap.end == @offer.size { gap.start } else { @offer.size }
+}
+
+// The checksum keeps damage from changing an upload's size or age, which could push out others.
+fn Progress.encode(self) -> List<u8> {
+  body = bytes.encode(self)
+  concat([crc.crc32(0, body).be_bytes(), body])
+}
+
+fn decode(saved: [u8]) -> Progress? {
+  if try saved.be32(0) != crc.crc32(0, saved[4..]) { return none }
+  bytes.try_decode<Progress>(saved[4..])
+}
+
+pub fn draft_path(folder: Path) -> Path { "{folder}/draft" }
+
+fn saved_path(folder: Path) -> Path { "{folder}/progress" }
+
+// Syncs the draft first, so that nothing is called kept until it's on the disk. A shutdown waits.
+pub fn Progress.save(self, folder: Path, draft: io.File) {
+  tasks.uncanceled(forever, () => {
+    draft.sync()
+    io.save(saved_path(folder), @encode())
+  })
+}
+
+// Returns none if nothing was saved in the folder, or it can't be used. The draft's own bytes
+// aren't looked at.
+pub fn load(folder: Path) -> Progress? {
+  tasks.uncanceled(forever, () => read(folder)) catch _ { none }
+}
+
+fn read(folder: Path) -> Progress? {
+  // Reading a pipe would never end, and a link mustn't be published.
+  for path in [saved_path(folder), draft_path(folder)] {
+    if io.stat_no_follow(path)?.kind != :file { return none }
+  }
+
+  saved = try decode(io.read(saved_path(folder), max_saved_size))
+  size = io.open_to_write(draft_path(folder), create: false).size()
+  if saved.kept_end() <= size <= saved.offer.size { saved } else { none }
+}
