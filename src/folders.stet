@@ -1,5 +1,5 @@
-// Where files are kept. An upload is put together in DATA/incoming, and one rename moves it to
-// DATA/published, so that folder never holds a part of a file.
+// Where files are kept. An upload is put together in DATA/incoming, or in DATA/kept if it has a
+// digest. One rename moves it to DATA/published, so that folder never holds a part of a file.
 import error
 import io
 import unix { FileInfo }
@@ -7,7 +7,7 @@ import /share/digest { digest_of }
 import /share/protocol { Name, Offer }
 import ./rejection { Rejection }
 
-pub type Folders { pub readonly incoming: Path, published: Path }
+pub type Folders { pub readonly incoming: Path, pub readonly kept: Path, published: Path }
 
 // Keeps any other server out of the data folder until the result is dropped.
 pub fn lock(data: Path) -> io.Lock {
@@ -22,7 +22,7 @@ pub fn open(data: Path) -> Folders {
   io.make_folders("{data}/published")
   io.remove_tree("{data}/incoming")
   io.make_private_folders("{data}/incoming")
-  Folders { incoming: "{data}/incoming", published: "{data}/published" }
+  Folders { incoming: "{data}/incoming", kept: "{data}/kept", published: "{data}/published" }
 }
 
 pub fn Folders.is_published(self, name: Name) -> Bool { io.exists("{@published}/{name}") }
@@ -52,7 +52,8 @@ pub fn Folders.has_room_for(self, size: Size) -> Bool {
   space.total == 0 or size <= space.available
 }
 
-// Calls `fill` with the file at `draft`, and publishes that durably unless `fill` fails.
+// Calls `fill` with the file at `draft`, which is created if it's missing, and publishes that
+// durably unless `fill` fails.
 pub fn Folders.publish<E>(
   self,
   name: Name,
@@ -61,14 +62,14 @@ pub fn Folders.publish<E>(
 ) {
   // What's renamed is the draft that was synced, and its new name is synced too.
   claim before io.rename_new(from, _, is_durable) {
-    is_durable and any io.create_new(path, _) returned opened {
+    is_durable and any io.open_to_write(path, _, _) returned opened {
       path == from and any io.File.sync(synced) returned _ { synced.name == opened.name }
     }
   }
 
   claim if succeeds { io.rename_new returned _ }
 
-  file = io.create_new(draft, none)
+  file = io.open_to_write(draft, durable: false)
   fill(file)
   file.sync()
   file.close()

@@ -8,6 +8,7 @@ import server/scenarios {
   set_disk_fault, start, wait, write_bytes, write_file,
 }
 import /share/plate { Kind, Pointer }
+import /share/protocol
 import /share/span { Span }
 import ./checks { Check }
 import ./plates { Builder, Photo, pointer }
@@ -939,5 +940,140 @@ test "of several offers of one file at once, one is taken up" {
 
     expect replies.count(reply => reply == "SEND 0+32") == 1
     expect replies.count(reply => reply.starts_with("ERROR busy ")) == 2
+  })
+}
+
+// ## Resuming
+
+// A good file whose pixels take several of the server's chunks of 64 KiB. They begin at offset 306.
+fn master(mark: Str = "mark") -> List<u8> {
+  Photo { dimensions: plates.dimensions(400, 250), pixels: copy mark.repeat(75_000).bytes }.file()
+}
+
+const chunk = 64 << 10
+
+// Restarts the server with room for such files, and with these other settings.
+fn start_with(settings: Str = "", min_side: Int = 10) {
+  others = if settings == "" { "" } else { ", {settings}" }
+  write_file("policy.json", "\{\"min_side\": {min_side}{others}}")
+  start([])
+}
+
+// Answers until it's asked for pixels, and sends this many of them.
+fn Upload.send_pixels(edit self, count: Size) {
+  while @request()[0].size() < 1_000 { @answer() }
+  from = @request()[0].start
+  expect send(@connection, @file[from..from + count]) == ""
+}
+
+fn Upload.request(self) -> List<Span> {
+  protocol.parse_request(@reply) else panic("{@reply} is no request")
+}
+
+fn Upload.hang_up(self) {
+  scenarios.close(@connection)
+  wait(100ms)
+}
+
+// Cuts the file off just after its first chunk of pixels.
+fn cut(name: Str, file: [u8]) {
+  var client = offer(name, name, file)
+  client.send_pixels(chunk + 100)
+  client.hang_up()
+}
+
+// The request for the rest of a master, of which this many chunks were kept.
+fn rest_after(chunks: Size) -> Text {
+  "SEND {306 + chunks * chunk}+{300_007 - chunks * chunk} 300494+7"
+}
+
+test "an upload that's cut off again and again is only asked for the rest, and is counted once" {
+  with_server(() => {
+    start_with()
+    file = master()
+    cut("dune", file)
+
+    var second = offer("ann", "dune", file)
+    expect second.reply == rest_after(1)
+    second.send_pixels(2 * chunk)
+    wait(61s)
+    expect send("ann", "").starts_with("ERROR timeout ")
+
+    third = offer("bo", "dune", file)
+    expect third.reply == rest_after(3)
+    third.hang_up()
+    expect count_files_containing(sha256_hex(file)) == 1
+
+    var last = offer("cy", "dune", file)
+    expect last.reply == rest_after(3)
+    expect last.finish() == "PUBLISHED dune" and published("dune") == file
+    expect count_files_containing(sha256_hex(file)) == 0 and count_files_containing("markmark") == 1
+    expect Check.all.all(check => saved_tally(check) == (1, 0))
+  })
+}
+
+test "whichever request an upload is cut off at, it's resumed if it had passed its checks" {
+  with_server(() => {
+    // The checks take nine requests, and the pixels three.
+    answered = each(0..12)
+    var first = offer("ann", "dune", striped_file().0)
+    for _ in 0..answered { first.answer() }
+    first.hang_up()
+    expect (count_files_containing(plate.magic) == 1) == (answered >= 9)
+
+    var second = offer("bo", "dune", first.file)
+    expect second.reply == if answered >= 9 { first.reply } else { "SEND 0+32" }
+    if answered >= 9 { second.sent = first.sent }
+    expect second.finish() == "PUBLISHED dune" and published("dune") == first.file
+    expect second.bytes_sent() == first.file.size
+  })
+}
+
+test "any other offer starts from nothing" {
+  with_server(() => {
+    start_with()
+    file = master()
+    cut("dune", file)
+    expect offer("other-name", "mesa", file).reply == "SEND 0+32"
+    expect offer_as("other-size", "dune", file[1..], file).reply == "SEND 0+32"
+    expect offer("other-digest", "dune", changed(file)).reply == "SEND 0+32"
+    expect Upload("no-digest", "dune", file).reply == "SEND 0+32"
+    expect offer("same", "dune", file).reply == rest_after(1)
+  })
+}
+
+const stale = "ERROR stale what was kept can't be used, so offer the file again"
+
+test "what a liar left makes the real file stale, and its next try is published" {
+  with_server(() => {
+    start_with()
+    file = master()
+    var liar = offer_as("liar", "dune", master("fake"), file)
+    liar.send_pixels(chunk)
+    liar.hang_up()
+
+    expect upload_with_digest("dune", file).reply == stale
+    expect count_files_containing(plate.magic) == 0
+
+    retry = upload_with_digest("dune", file)
+    expect retry.reply == "PUBLISHED dune" and retry.bytes_sent() == file.size
+    expect published("dune") == file
+  })
+}
+
+test "a full disk leaves what was kept at the offer, but not once it has failed the upload" {
+  with_server(() => {
+    start_with()
+    file = master()
+    cut("dune", file)
+    set_disk_fault(:full)
+    expect upload_with_digest("dune", file).reply.starts_with("ERROR no-room ")
+
+    set_disk_fault(:ok)
+    var client = offer("ann", "dune", file)
+    expect client.reply == rest_after(1)
+    set_disk_fault(:full)
+    expect client.finish().starts_with("ERROR storage ")
+    expect count_files_containing(plate.magic) == 0
   })
 }

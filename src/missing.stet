@@ -29,11 +29,15 @@ pub spec fn are_apart(spans: [Span]) -> Bool {
 
 pub spec fn Missing.has(self, byte: Int) -> Bool { covers(@gaps, byte) }
 
-pub fn Missing.new(file: Span) -> Missing {
-  claim every byte: Int { result.has(byte) == file.has(byte) }
+pub fn Missing.new(gaps: List<Span>) -> Missing {
+  require every i in 1..gaps.size { gaps[i - 1].end <= gaps[i].start }
 
-  Missing { gaps: [file] }
+  claim every byte: Int { result.has(byte) == covers(gaps, byte) }
+
+  Missing { gaps }
 }
+
+pub fn Missing.spans(self) -> List<Span> { @gaps }
 
 pub fn Missing.overlaps(self, span: Span) -> Bool {
   claim result == any byte: Int { span.has(byte) and @has(byte) }

@@ -1,7 +1,7 @@
 fn span(start: Size, end: Size) -> Span { Span { start, end } }
 
 test "a request goes around what has been asked for" {
-  var missing = Missing(span(0, 100))
+  var missing = Missing([span(0, 100)])
   expect missing.next_request([span(40, 50), span(10, 20)]) == [span(40, 50), span(10, 20)]
   expect not missing.overlaps(span(10, 20))
   expect missing.overlaps(span(10, 21))
@@ -11,14 +11,14 @@ test "a request goes around what has been asked for" {
 
 test "a request stops at 16 MiB" {
   whole = span(0, (16 << 20) + 1)
-  var missing = Missing(whole)
+  var missing = Missing([whole])
   expect missing.next_request([whole]) == [span(0, 16 << 20)]
   expect missing.next_request([whole]) == [span(16 << 20, whole.end)]
 }
 
 test "a request stops at 64 ranges" {
   wanted = List.filled_by(65, i => span(2 * i, 2 * i + 1))
-  var missing = Missing(span(0, 200))
+  var missing = Missing([span(0, 200)])
   expect missing.next_request(wanted) == wanted[..64]
   expect missing.next_request(wanted) == wanted[64..]
 }

@@ -37,7 +37,7 @@ pub fn draft_path(folder: Path) -> Path { "{folder}/draft" }
 fn saved_path(folder: Path) -> Path { "{folder}/progress" }
 
 // Syncs the draft first, so that nothing is called kept until it's on the disk. A shutdown waits.
-pub fn Progress.save(self, folder: Path, draft: io.File) {
+fn Progress.save(self, folder: Path, draft: io.File) {
   tasks.uncanceled(forever, () => {
     draft.sync()
     io.save(saved_path(folder), @encode())
@@ -59,4 +59,40 @@ fn read(folder: Path) -> Progress? {
   saved = try decode(io.read(saved_path(folder), max_saved_size))
   size = io.open_to_write(draft_path(folder), create: false).size()
   if saved.kept_end() <= size <= saved.offer.size { saved } else { none }
+}
+
+// Follows an upload that has passed its checks, and so is collected from front to back. It has all
+// of the file but the bytes of `start.missing` from `arrived_to` on.
+pub type Keeper {
+  folder: Path,
+  start: Progress,
+  arrived_to: Size = 0,
+  last_byte_at: Moment,
+  unsaved_bytes: Size,
+}
+
+// `saved` is what the upload was resumed from, if it was.
+pub fn Keeper.new(folder: Path, offer: Offer, missing: List<Span>, saved: Progress?) -> Keeper {
+  start = Progress { offer, missing, last_byte_at: saved?.last_byte_at else Clock.now() }
+  unsaved_bytes = if saved is none { offer.size - start.missing_bytes() } else { 0 }
+  Keeper { folder, start, last_byte_at: start.last_byte_at, unsaved_bytes }
+}
+
+// Call this once the chunk has been written to the draft.
+pub fn Keeper.add(edit self, chunk: Span) {
+  @arrived_to = chunk.end
+  @last_byte_at = Clock.now()
+  @unsaved_bytes += chunk.size()
+}
+
+pub fn Keeper.save(edit self, draft: io.File) {
+  if @unsaved_bytes == 0 { return }
+  missing = from_offset(@start.missing, @arrived_to)
+  Progress { offer: @start.offer, missing, last_byte_at: @last_byte_at }.save(@folder, draft)
+  @unsaved_bytes = 0
+}
+
+// Returns the gaps without their bytes before `offset`.
+fn from_offset(gaps: [Span], offset: Size) -> List<Span> {
+  gaps.filter(gap => gap.end > offset).map(gap => Span { ..gap, start: max(gap.start, offset) })
 }

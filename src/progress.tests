@@ -38,3 +38,6 @@ test "the most gaps that a file can have are saved in a size that can be loaded"
     List.filled_by(layout.max_pointers + 2, i => span((1 << 55) + 2 * i, (1 << 55) + 2 * i + 1))
   expect progress_of(1 << 56, gaps).encode().size <= max_saved_size
 }
+
+expect from_offset([span(0, 10), span(20, 30), span(40, 50)], 25) == [span(25, 30), span(40, 50)]
+expect from_offset([span(0, 10), span(20, 30)], each(10, 20)) == [span(20, 30)]

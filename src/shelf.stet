@@ -1,24 +1,39 @@
-// Which uploads with a digest are in progress.
+// Which uploads with a digest are in progress, and which have been cut off and are kept.
 must only panic explicitly
 
 import /share/protocol { Offer }
 
-pub shared port Uploads = Shelf { begin, end }
+pub shared port Uploads = Shelf { begin, end, keep }
 
 // An upload with the same name, size and digest is in progress.
 pub data Busy {}
 
-// Each upload has the id of its draft.
-pub type Shelf { in_progress: Map<Offer, Text> = Map() }
+// `id` names the draft's folder.
+pub data Kept { offer: Offer, id: Text, last_byte_at: Moment }
+
+// An upload in progress has the id of its draft, and isn't in `kept`.
+pub type Shelf { in_progress: Map<Offer, Text> = Map(), kept: List<Kept> = [] }
 
 pub fn Shelf.new() -> Shelf { Shelf {} }
 
-fn Shelf.begin(edit self, offer: Offer, id: Text) fails Busy {
+// Returns the id of the draft that was kept for this offer, or else `new_id`.
+fn Shelf.begin(edit self, offer: Offer, new_id: Text) -> Text fails Busy {
+  if offer.digest is none { return new_id }
   if @in_progress.has(offer) { fail Busy {} }
-  if offer.digest is not none { @in_progress[offer] = id }
+
+  index = @kept.find_last_where(upload => upload.offer == offer)
+  id = if index is some(found) { @kept.remove(found).id } else { new_id }
+  @in_progress[offer] = id
+  id
 }
 
 // This is safe to repeat, even once the offer has been made again.
 fn Shelf.end(edit self, offer: Offer, id: Text) {
   if @in_progress.get(offer) == id { _ = @in_progress.swap_remove(offer) }
+}
+
+// Ends an upload whose draft stays on the disk.
+fn Shelf.keep(edit self, upload: Kept) {
+  @end(upload.offer, upload.id)
+  @kept.push(upload)
 }

@@ -8,6 +8,7 @@ import ./folders
 import ./missing { Missing }
 import ./rejection { Rejection }
 import ./shelf
+import ./transfer
 import ./upload { Site }
 
 pub const options: listener.Options = listener.Options {
@@ -54,6 +55,7 @@ fn verdict_on(edit connection: listener.Connection, site: Site, offer: Offer) ->
         return "REJECTED {code} {sentence}"
       }
       shelf.Busy(_) => return "ERROR busy the same file is already being uploaded"
+      transfer.Stale(_) => return "ERROR stale what was kept can't be used, so offer the file again"
       upload.NoRoom(_) => return "ERROR no-room the server's disk has no room for the file"
       io.Error(error) => {
         // Only a shutdown cancels an upload, and it doesn't cancel the rename.

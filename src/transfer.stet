@@ -2,6 +2,7 @@
 // it's read back from there, so what was checked is what gets published.
 import crc
 import io
+import tasks
 import server/listener
 import /share/plate
 import /share/protocol { Name }
@@ -9,18 +10,25 @@ import /share/span { Span }
 import ./folders { Folders }
 import ./layout { Layout, Part, are_from, names_damage }
 import ./missing { Missing, covers }
+import ./progress { Keeper, Progress }
 import ./rejection { Rejection }
 
 // How much of a file is in memory at once, as it's copied.
 const chunk_size = 64 << 10
 
-// `name` is what the file is to be published as, in `folders`.
+// What was kept of a resumed upload can't be used.
+pub data Stale {}
+
+// `name` is what the file is to be published as, in `folders`. A resumed upload `is_rejudging`
+// until it has passed its checks again.
 pub type Transfer {
   whole: Span,
   draft: read io.File,
   missing: Missing,
   folders: read Folders,
   name: read Name,
+  is_rejudging: Bool,
+  keeper: Keeper? = none,
 }
   claim every byte: Int {
     if @missing.has(byte) { @whole.has(byte) }
@@ -49,8 +57,28 @@ pub spec fn is_lost_name(rejection: Rejection) -> Bool {
   rejection is :name_taken and Folders.is_published returned true
 }
 
-pub fn Transfer.new(whole: Span, draft: io.File, folders: Folders, name: Name) -> Transfer {
-  Transfer { whole, draft, missing: Missing(whole), folders, name }
+pub fn Transfer.new(
+  whole: Span,
+  draft: io.File,
+  folders: Folders,
+  name: Name,
+  kept: Progress?,
+) -> Transfer {
+  missing = Missing(if kept is some(progress) { progress.missing } else { [whole] })
+  Transfer { whole, draft, missing, folders, name, is_rejudging: kept is not none }
+}
+
+pub fn Transfer.missing_spans(self) -> List<Span> { @missing.spans() }
+
+// Call this between the checks and `collect`. The keeper is told of all that arrives from here on.
+pub fn Transfer.pass_checks(edit self, take keeper: Keeper?) {
+  @is_rejudging = false
+  @keeper = keeper
+}
+
+// Saves what has arrived, if this upload is one that can be resumed.
+pub fn Transfer.save(edit self) {
+  if edit @keeper is some(keeper) { keeper.save(@draft) }
 }
 
 pub fn Transfer.read_header(edit self, edit connection: listener.Connection) -> List<u8> {
@@ -179,6 +207,8 @@ fn Transfer.collect_span(edit self, edit connection: listener.Connection, span: 
       }
     }
 
+    // A resumed upload reads all that was kept, with no request to wait for.
+    if not tasks.yield_now() { fail listener.EndReason.draining }
     while @missing.overlaps(chunk) { _ = @request_next(edit connection, [@whole]) }
     bytes = @read(chunk)
     checksum = crc.crc32(checksum, bytes)
@@ -269,6 +299,9 @@ fn Transfer.request_next(edit self, edit connection: listener.Connection, wanted
   if request.is_empty() { return false }
   if @folders.is_published(@name) { fail Rejection.name_taken }
 
+  // All that the checks read was kept, so only a pointer that has rotted leads to a missing byte.
+  if @is_rejudging { fail Stale {} }
+
   connection.send(protocol.request_line(request))
   for index, span in request {
     invariant every byte: Int { was_written(byte) == covers(request[..index], byte) }
@@ -285,8 +318,8 @@ fn Transfer.request_next(edit self, edit connection: listener.Connection, wanted
 }
 
 // Copies the connection's next bytes to this span of the draft.
-fn Transfer.store(self, edit connection: listener.Connection, span: Span) {
-  claim before io.File.write_at(file, _, _) { file.name == @draft.name }
+fn Transfer.store(edit self, edit connection: listener.Connection, span: Span) {
+  claim before io.File.write_at(file, _, _) { file.name == old @draft.name }
   claim if succeeds {
     every byte: Int { was_written(byte) == span.has(byte) }
   }
@@ -317,6 +350,7 @@ fn Transfer.store(self, edit connection: listener.Connection, span: Span) {
     }
 
     @draft.write_at(chunk.start, connection.read_exact(chunk.size()))
+    if edit @keeper is some(keeper) { keeper.add(chunk) }
   }
 }
 

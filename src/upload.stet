@@ -4,7 +4,7 @@ import server/listener
 import /share/plate
 import /share/protocol { Offer }
 import /share/span { Span }
-import ./drafts
+import ./drafts { Draft }
 import ./folders { Folders, is_as_offered }
 import ./history { History }
 import ./layout { Layout, are_from, has_fault, names_damage }
@@ -13,7 +13,7 @@ import ./policy { Policy }
 import ./probe { Findings, has_malformed, meets_policy }
 import ./rejection { Rejection }
 import ./state
-import ./transfer { Transfer, draft_holds, is_lost_name }
+import ./transfer { Stale, Transfer, draft_holds, is_lost_name }
 
 pub data Site { policy: Policy, folders: Folders }
 
@@ -31,12 +31,36 @@ pub fn run(edit connection: listener.Connection, site: Site, offer: Offer) {
   }
 }
 
-// Publishes the file, or fails with the reason that it can't.
+// Publishes the file, or else decides whether its draft is kept.
 fn attempt(edit connection: listener.Connection, site: Site, offer: Offer) {
-  // **No byte is asked for twice.** An upload has one `Missing`, which begins as the whole file,
-  // and it has no other way to ask for anything.
-  claim before Missing.new(file) {
-    Missing.new never called and file.start == 0 and file.end == offer.size
+  claim never uses network except [publish]
+  claim before publish { publish never called }
+
+  draft = drafts.begin(site.folders, offer)
+  publish(edit connection, site, offer, draft) catch e {
+    match e {
+      Rejection(:name_taken | :too_large(_, _)) | Stale(_) => {}
+      Rejection(_) => if draft.kept is not none { fail Stale {} }
+      NoRoom(_) => draft.keep()
+      listener.EndReason(reason) => if reason is :closed | :aborted | :idle | :draining {
+        draft.keep()
+      }
+      io.Error(error) => if error.reason is :canceled { draft.keep() }  // That's a shutdown.
+    }
+
+    fail e
+  }
+}
+
+// Publishes the file, or fails with the reason that it can't.
+fn publish(edit connection: listener.Connection, site: Site, offer: Offer, draft: Draft) {
+  // **No byte is asked for twice.** An upload has one `Missing`, which begins as the whole file or
+  // as what wasn't kept, and it has no other way to ask for anything.
+  claim before Missing.new(gaps) {
+    Missing.new never called and match draft.kept {
+      some(kept) => gaps == kept.missing
+      none => gaps is [file] and file.start == 0 and file.end == offer.size
+    }
   }
 
   claim never uses network except [Transfer.request_next]
@@ -49,29 +73,28 @@ fn attempt(edit connection: listener.Connection, site: Site, offer: Offer) {
 
   // The file is published only if `receive` has taken it, under the site's policy.
   claim before io.rename_new {
-    any receive(_, used_site, used_offer, _) returned _ {
+    any receive(_, used_site, used_offer, _, _) returned _ {
       used_site == site and used_offer == offer
     }
   }
 
   claim if succeeds { io.rename_new returned _ }
 
-  // It makes one draft, so the one that's filled and checked is the one that's renamed.
-  claim before io.create_new { io.create_new never called }
+  // It opens one draft, so the one that's filled and checked is the one that's renamed.
+  claim before io.open_to_write { io.open_to_write never called }
   claim before Transfer.new(_, filled) {
-    any io.create_new returned opened { opened.name == filled.name }
+    any io.open_to_write returned opened { opened.name == filled.name }
   }
 
-  draft = drafts.begin(site.folders, offer)
   if offer.size < plate.header_size { fail Rejection.not_a_plate }
   if offer.size > site.policy.max_file_bytes {
     fail Rejection.too_large(offer.size, site.policy.max_file_bytes)
   }
 
   if site.folders.is_published(offer.name) { fail Rejection.name_taken }
-  if not site.folders.has_room_for(offer.size) { fail NoRoom {} }
+  if not site.folders.has_room_for(draft.missing_bytes()) { fail NoRoom {} }
   site.folders.publish(offer.name, draft.prepare(), file => {
-    receive(edit connection, site, offer, file)
+    receive(edit connection, site, offer, draft, file)
     if offer.digest is not none and not is_as_offered(file, offer) { fail Rejection.wrong_digest }
   })
 }
@@ -82,9 +105,15 @@ spec fn is_acceptable(policy: Policy, found: Layout, file: [u8]) -> Bool {
 }
 
 // Fills the draft: first the directories, then what the checks need, and only then the rest.
-fn receive(edit connection: listener.Connection, site: Site, offer: Offer, draft: io.File) {
+fn receive(
+  edit connection: listener.Connection,
+  site: Site,
+  offer: Offer,
+  draft: Draft,
+  opened: io.File,
+) {
   // Only the answers to requests are written to the draft.
-  claim never uses files except [files.read, Transfer.request_next, state.record]
+  claim never uses files except [files.read, Transfer.request_next, Transfer.save, state.record]
 
   claim if succeeds { Transfer.request_next never failed }
 
@@ -134,16 +163,23 @@ fn receive(edit connection: listener.Connection, site: Site, offer: Offer, draft
 
   claim never uses Transfer.read_parts except [find_parts, run_checks]
 
-  var transfer = Transfer(Span { start: 0, end: offer.size }, draft, site.folders, offer.name)
+  whole = Span { start: 0, end: offer.size }
+  var transfer = Transfer(whole, opened, site.folders, offer.name, draft.kept)
   found = find_parts(edit transfer, edit connection, offer.size)
   findings = run_checks(edit transfer, edit connection, site.policy, found, state.current_history())
 
   // Checks aren't counted if the name was lost before they finished, even during their last
-  // request.
-  if not site.folders.is_published(offer.name) { state.record(findings) }
+  // request. Nor are they counted again when an upload is resumed.
+  if draft.kept is none and not site.folders.is_published(offer.name) { state.record(findings) }
   if findings.failure is some(failure) { fail failure.rejection }
 
-  transfer.collect(edit connection, found)
+  transfer.pass_checks(draft.keeper(transfer.missing_spans()))
+  transfer.collect(edit connection, found) catch e {
+    if e is not Rejection(_) { transfer.save() }
+    fail e
+  }
+
+  transfer.save()  // A shutdown can still come while the file is hashed.
 }
 
 // This and `run_checks` are functions of their own so that each proof has only one loop to follow.
