@@ -3,7 +3,7 @@
 import codec
 import io
 import tasks
-import /share/protocol { Offer }
+import /share/protocol { Name, Offer }
 import /share/span { Span }
 import ./folders { Folders }
 import ./progress { Keeper, Progress }
@@ -29,7 +29,7 @@ pub fn Draft.missing_bytes(self) -> Size { @kept?.missing_bytes() else @offer.si
 // Returns the path for the draft's file, which only exists if it's being resumed.
 pub fn Draft.prepare(self) -> Path {
   if @kept is none {
-    remove_folder(@offer, @folder)  // What was kept in it couldn't be read.
+    io.remove_tree(@folder, durable: false)  // It may hold kept bytes that couldn't be read.
     io.make_private_folders(@folder, durable: @offer.digest is not none)
   }
 
@@ -53,14 +53,52 @@ fn Draft.saved_progress(self) -> Progress? {
   if saved.offer == @offer { saved } else { none }
 }
 
-fn discard(offer: Offer, id: Text, folder: Path) {
-  Uploads.end(offer, id)
-  tasks.uncanceled(forever, () => remove_folder(offer, folder)) catch e {
-    Log.line("can't remove an unfinished upload: {e}")
+// Finds what was kept when the server last ran, and removes whatever else is in that folder. Take
+// the data folder's lock first. It can't fail, so no damage there keeps the server from starting.
+pub fn find_kept(folders: Folders) -> List<Kept> {
+  ids = io.list_names(folders.kept) catch _ {
+    remove_or_log(folders.kept)
+    return []
+  }
+
+  var found = List<Kept>()
+  for id in ids {
+    folder: Path = "{folders.kept}/{id}"
+    if progress.load(folder) is some(saved) and not is_name_lost(folders, saved.offer.name) {
+      found.push(Kept { offer: saved.offer, id, last_byte_at: saved.last_byte_at })
+    } else {
+      remove_or_log(folder)
+    }
+  }
+
+  found
+}
+
+// Removes what's kept for this name, if it has been published. Call it as each upload ends, since
+// that may have published the name, or have been kept after another did.
+pub fn remove_if_published(folders: Folders, name: Name) {
+  if Uploads.has_named(name) and is_name_lost(folders, name) {
+    remove_kept(folders, Uploads.take_named(name))
   }
 }
 
-// A power failure mustn't bring back a folder that the next start would keep.
-fn remove_folder(offer: Offer, folder: Path) {
-  if io.exists(folder) { io.remove_tree(folder, durable: offer.digest is not none) }
+// If the disk can't say, the bytes stay until they expire. A resume looks for the name again.
+fn is_name_lost(folders: Folders, name: Name) -> Bool {
+  as_cleanup(() => folders.is_published(name)) catch _ { false }
+}
+
+fn remove_kept(folders: Folders, uploads: [Kept]) {
+  for upload in uploads { remove_or_log("{folders.kept}/{upload.id}") }
+}
+
+fn discard(offer: Offer, id: Text, folder: Path) {
+  Uploads.end(offer, id)
+  remove_or_log(folder, durable: offer.digest is not none)
+}
+
+// Unless that's `durable`, a power failure could bring back a folder for the next start to keep.
+fn remove_or_log(path: Path, durable: Bool = true) {
+  tasks.uncanceled(forever, () => if io.exists(path) { io.remove_tree(path, durable) }) catch e {
+    Log.line("can't remove an unfinished upload: {e}")
+  }
 }

@@ -7,6 +7,7 @@ import settings
 import tasks
 import server/listener
 import server/saved_state
+import ./drafts
 import ./folders
 import ./probe
 import ./policy { Policy }
@@ -37,6 +38,7 @@ claim before transfer.Transfer.request_next inside upload.run { io.File.sync nev
 // **One server.** Neither the counts nor the drafts are touched until the data folder is locked.
 claim before state.open(data) { folders.lock(data) returned _ }
 claim before folders.open(data) { folders.lock(data) returned _ }
+claim before drafts.find_kept { folders.lock returned _ }
 
 // Checks image files as they're uploaded, and publishes those that pass.
 data Options is cli.Cli {
@@ -61,7 +63,9 @@ fn main() {
   _lock = folders.lock(data)
   with saved_state.Store = state.open(data) {
     site = Site { policy, folders: folders.open(data) }
-    with Uploads = Shelf() { database.upkeep().run(() => serve(options.listen, site)) }
+    with Uploads = Shelf(drafts.find_kept(site.folders)) {
+      database.upkeep().run(() => serve(options.listen, site))
+    }
   }
 }
 

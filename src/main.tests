@@ -1077,3 +1077,115 @@ test "a full disk leaves what was kept at the offer, but not once it has failed 
     expect count_files_containing(plate.magic) == 0
   })
 }
+
+test "what's kept outlasts a shutdown, a kill and a power failure" {
+  with_server(() => {
+    start_with()
+    file = master()
+    cut("dune", file)
+    match each(0..3) {
+      0 => send_sigterm()
+      1 => kill()
+      else => power_loss()
+    }
+
+    start([])
+    var client = offer("ann", "dune", file)
+    expect client.reply == rest_after(1)
+    expect client.finish() == "PUBLISHED dune" and published("dune") == file
+    expect count_files_containing(plate.magic) == 1
+    expect Check.all.all(check => saved_tally(check) == (1, 0))
+  })
+}
+
+test "a shutdown keeps what has arrived, however slow the disk is" {
+  with_server(() => {
+    start_with()
+    var client = offer("ann", "dune", master())
+    client.send_pixels(2 * chunk)
+    set_disk_fault(:slow(each(100ms, 3s)))
+    since = checkpoint()
+    send_sigterm()
+    expect since.exit_codes() == [0]
+    expect send("ann", "").starts_with("ERROR stopping ")
+
+    set_disk_fault(:ok)
+    start([])
+    expect offer("bo", "dune", master()).reply == rest_after(2)
+  })
+}
+
+test "a shutdown that comes after the last byte leaves nothing to send again" {
+  with_server(() => {
+    var client = offer("ann", "dune", Photo {}.file())
+    for _ in 0..7 { client.answer() }
+    set_disk_fault(:slow(100ms), optional: true)
+    delay = 2_850ms + 100ms * each(0..6)
+    _ = tasks.all(
+      () => send_sigterm(),
+      () => {
+        _ = tasks.sleep(delay)
+        _ = send("ann", concat([client.file[306..3_913], "padding"]))
+      },
+    )
+
+    set_disk_fault(:ok)
+    start([])
+    expect offer("bo", "dune", client.file).reply == "PUBLISHED dune"
+  })
+}
+
+test "kept bytes are judged under the policy that's now in force, before anything is asked for" {
+  with_server(() => {
+    start_with()
+    file = master()
+    cut("dune", file)
+
+    (settings, min_side, first, second) = each(
+      ("", 5_000, stale, "REJECTED dimensions "),
+      (`"color_spaces": ["Gray"]`, 10, stale, "REJECTED color "),
+      (`"max_file_bytes": 1000`, 10, "REJECTED too-large ", "REJECTED too-large "),
+    )
+
+    start_with(settings, min_side)
+    expect offer("ann", "dune", file).reply.starts_with(first)
+    expect count_files_containing(plate.magic) == 0
+    expect Check.all.all(check => saved_tally(check) == (1, 0))
+    expect upload_with_digest("dune", file).reply.starts_with(second)
+  })
+}
+
+test "what's kept is removed when anyone publishes its name, and nothing else is" {
+  with_server(() => {
+    start_with()
+    cut("mesa", master("mesa"))
+    cut("dune", master())
+    var running = offer("ann", "dune", master("also"))
+    running.send_pixels(chunk)
+
+    file = changed(master("last"))
+    rival = if each(true, false) { upload("dune", file) } else { upload_with_digest("dune", file) }
+    expect rival.reply == "PUBLISHED dune" and rival.bytes_sent() == file.size
+    expect published("dune") == file
+    expect count_files_containing("markmark") == 0
+
+    running.hang_up()
+    expect count_files_containing("alsoalso") == 0
+    expect offer("bo", "mesa", master("mesa")).reply == rest_after(1)
+  })
+}
+
+test "what's kept for a name that was published behind the server's back is removed" {
+  with_server(() => {
+    start_with()
+    cut("dune", master())
+    write_file("data/published/dune", rival_file())
+    if each(true, false) {
+      start([])
+    } else {
+      expect offer("ann", "dune", master()).reply == name_taken
+    }
+
+    expect count_files_containing("markmark") == 0
+  })
+}

@@ -1,9 +1,9 @@
 // Which uploads with a digest are in progress, and which have been cut off and are kept.
 must only panic explicitly
 
-import /share/protocol { Offer }
+import /share/protocol { Name, Offer }
 
-pub shared port Uploads = Shelf { begin, end, keep }
+pub shared port Uploads = Shelf { begin, end, keep, has_named, take_named }
 
 // An upload with the same name, size and digest is in progress.
 pub data Busy {}
@@ -14,7 +14,7 @@ pub data Kept { offer: Offer, id: Text, last_byte_at: Moment }
 // An upload in progress has the id of its draft, and isn't in `kept`.
 pub type Shelf { in_progress: Map<Offer, Text> = Map(), kept: List<Kept> = [] }
 
-pub fn Shelf.new() -> Shelf { Shelf {} }
+pub fn Shelf.new(kept: List<Kept>) -> Shelf { Shelf { kept } }
 
 // Returns the id of the draft that was kept for this offer, or else `new_id`.
 fn Shelf.begin(edit self, offer: Offer, new_id: Text) -> Text fails Busy {
@@ -36,4 +36,13 @@ fn Shelf.end(edit self, offer: Offer, id: Text) {
 fn Shelf.keep(edit self, upload: Kept) {
   @end(upload.offer, upload.id)
   @kept.push(upload)
+}
+
+fn Shelf.has_named(self, name: Name) -> Bool { @kept.any(upload => upload.offer.name == name) }
+
+// Returns the kept uploads that have this name, whose folders the caller has to remove.
+fn Shelf.take_named(edit self, name: Name) -> List<Kept> {
+  named = @kept.filter(upload => upload.offer.name == name)
+  @kept.retain(upload => upload.offer.name != name)
+  named
 }

@@ -26,9 +26,13 @@ pub fn run(edit connection: listener.Connection, site: Site, offer: Offer) {
   claim never uses network except [attempt]
   claim before attempt { attempt never called }
 
-  attempt(edit connection, site, offer) catch Rejection.name_taken {
-    if not site.folders.has_published(offer) { fail Rejection.name_taken }
+  attempt(edit connection, site, offer) catch e {
+    drafts.remove_if_published(site.folders, offer.name)
+    if e is Rejection(:name_taken) and site.folders.has_published(offer) { return }
+    fail e
   }
+
+  drafts.remove_if_published(site.folders, offer.name)
 }
 
 // Publishes the file, or else decides whether its draft is kept.
