@@ -1189,3 +1189,105 @@ test "what's kept for a name that was published behind the server's back is remo
     expect count_files_containing("markmark") == 0
   })
 }
+
+// The paths of the files in data/kept.
+fn kept_files() -> List<Text> {
+  scenarios.main_host()
+    .edit_disk(disk => disk.files.keys().filter(path => path.contains("data/kept/")))
+}
+
+test "however what's kept is damaged, the server starts, and the file is published in two tries" {
+  with_server(() => {
+    start_with()
+    file = master()
+    cut("dune", file)
+    paths = kept_files()
+    expect paths.size == 2
+
+    is_running = each(true, false)
+    if not is_running { send_sigterm() }
+    damage = each(Damage.all)
+    for path in each([paths[0]], [paths[1]], paths) { damage.apply(path) }
+    if not is_running { start([]) }
+
+    var verdict = upload_with_digest("dune", file).reply
+    if verdict == stale { verdict = upload_with_digest("dune", file).reply }
+    expect verdict == "PUBLISHED dune" and published("dune") == file
+    expect kept_files() == []
+  })
+}
+
+test "a kept draft that has rotted in any one place is never published, and never rejected" {
+  with_server(() => {
+    start_with()
+    file = master()
+    cut("dune", file)
+    path = kept_files().first_where(path => path.ends_with("draft")) else panic("no draft")
+    var draft = read_file_bytes(path) else panic("no draft")
+
+    // The header's pointer has no checksum, and this one leads to pixels that are missing.
+    (at, bytes, is_asked) = each(
+      (0, copy "x".bytes, false),
+      (8, pointer(:directory, 200_000, 96).encode(), false),
+      (40, copy "x".bytes, false),
+      (draft.size - 1, copy "x".bytes, false),
+      (1_000, copy "x".bytes, true),
+    )
+
+    for index, byte in bytes { draft[at + index] = byte }
+    write_file(path, draft)
+    client = upload_with_digest("dune", file)
+    expect client.reply == stale and (client.bytes_sent() > 0) == is_asked
+    expect kept_files() == [] and published("dune") is none
+  })
+}
+
+test "the server starts whatever else is in the place of what's kept" {
+  with_server(() => {
+    send_sigterm()
+    write_file(each("data/kept", "data/kept/stray", "data/kept/a/progress/b"), "litter")
+    start([])
+    expect count_files_containing("litter") == 0
+    expect upload_with_digest("dune", Photo {}.file()).reply == "PUBLISHED dune"
+  })
+}
+
+// This runs many times, with a crash, a power loss, a full disk or a failed sync at each step.
+test "whatever fails as an upload is cut off and resumed, the right file is published in the end" {
+  with_server(() => {
+    file = striped_file().0
+    var first = offer("ann", "dune", file)
+    for _ in 0..10 { first.answer() }
+    verdict = simulate(() => {
+      first.hang_up()
+      upload_with_digest("dune", file).reply
+    })
+
+    expect not verdict.starts_with("REJECTED") and verdict != stale
+
+    power_loss()
+    start([])
+    expect published("dune") == file or (published("dune") is none and verdict != "PUBLISHED dune")
+    expect upload_with_digest("dune", file).reply == "PUBLISHED dune"
+    expect published("dune") == file and kept_files() == []
+  })
+}
+
+test "a power failure in the middle of the pixels loses no more than their last 64 MiB" {
+  set_time_limit(120s)
+  with_server(() => {
+    start_with()
+    pixels = List.filled(72_000_000, u8(7))
+    file = Photo { dimensions: plates.dimensions(6_000, 4_000), pixels }.file()
+    var first = offer("ann", "dune", file)
+    while first.bytes_sent() < 64 << 20 { first.answer() }
+    first.send_pixels(1 << 20)
+    power_loss()
+    start([])
+
+    arrived_to = 306 + (65 << 20)
+    var second = offer("bo", "dune", file)
+    expect arrived_to - (64 << 20) <= second.request()[0].start <= arrived_to
+    expect second.finish() == "PUBLISHED dune" and published("dune") == file
+  })
+}

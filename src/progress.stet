@@ -9,6 +9,9 @@ import /share/span { Span }
 // This has room for a gap beside each of the parts that a file may have.
 const max_saved_size = 1 << 20
 
+// A crash may lose 64 MiB, which includes whatever arrives while this much is being saved.
+const save_interval = 32 << 20
+
 // The draft has every byte of the offered file but those in `missing`, which are in order.
 pub data Progress is Bytes { offer: Offer, missing: List<Span>, last_byte_at: Moment }
   where every i in 1..missing.size { missing[i - 1].end <= missing[i].start }
@@ -79,13 +82,16 @@ pub fn Keeper.new(folder: Path, offer: Offer, missing: List<Span>, saved: Progre
 }
 
 // Call this once the chunk has been written to the draft.
-pub fn Keeper.add(edit self, chunk: Span) {
+pub fn Keeper.add(edit self, chunk: Span, draft: io.File) {
   @arrived_to = chunk.end
   @last_byte_at = Clock.now()
   @unsaved_bytes += chunk.size()
+  if @unsaved_bytes >= save_interval { @save(draft) }
 }
 
 pub fn Keeper.save(edit self, draft: io.File) {
+  claim never uses files except [io.File.sync, io.save]
+
   if @unsaved_bytes == 0 { return }
   missing = from_offset(@start.missing, @arrived_to)
   Progress { offer: @start.offer, missing, last_byte_at: @last_byte_at }.save(@folder, draft)

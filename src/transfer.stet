@@ -280,7 +280,7 @@ fn Transfer.request_next(edit self, edit connection: listener.Connection, wanted
 
   // The draft gets the bytes that stop being missing, and no others. If the client answers with
   // those ranges of a file, each is written where that file has it.
-  claim never uses files except [io.File.write_at, Folders.is_published]
+  claim never uses files except [io.File.write_at, Folders.is_published, Keeper.save]
   claim if succeeds {
     every byte: Int {
       was_written(byte) == ((old @missing).has(byte) and not @missing.has(byte))
@@ -350,7 +350,7 @@ fn Transfer.store(edit self, edit connection: listener.Connection, span: Span) {
     }
 
     @draft.write_at(chunk.start, connection.read_exact(chunk.size()))
-    if edit @keeper is some(keeper) { keeper.add(chunk) }
+    if edit @keeper is some(keeper) { keeper.add(chunk, @draft) }
   }
 }
 
