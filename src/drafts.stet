@@ -17,7 +17,7 @@ pub unique type Draft { offer: Offer, id: Text, folder: Path, pub readonly kept:
 // Fails if the same offer is in progress. It changes nothing on the disk.
 pub fn begin(folders: Folders, offer: Offer) -> Draft {
   new_id = codec.hex(Random.bytes(16))
-  id = Uploads.begin(offer, new_id)
+  id = Uploads.begin(offer, new_id, Clock.now())
   parent = if offer.digest is none { folders.incoming } else { folders.kept }
   var draft = Draft { offer, id, folder: "{parent}/{id}" }
   if id != new_id { draft.kept = draft.saved_progress() }
@@ -41,11 +41,13 @@ pub fn Draft.keeper(self, missing: List<Span>) -> Keeper? {
   if @offer.digest is none { none } else { Keeper(@folder, @offer, missing, @kept) }
 }
 
-// Ends the upload, and keeps whatever it has saved.
-pub fn Draft.keep(take self) {
+// Ends the upload, and keeps whatever it has saved, as far as the limits allow.
+pub fn Draft.keep(take self, folders: Folders) {
   saved = @saved_progress() else return
-  Uploads.keep(Kept { offer: @offer, id: @id, last_byte_at: saved.last_byte_at })
+  upload = Kept { offer: @offer, id: @id, last_byte_at: saved.last_byte_at }
+  surplus = Uploads.keep(upload, Clock.now())
   @cancel_cleanup()
+  remove_kept(folders, surplus)
 }
 
 fn Draft.saved_progress(self) -> Progress? {
@@ -74,6 +76,13 @@ pub fn find_kept(folders: Folders) -> List<Kept> {
   found
 }
 
+// Removes what has expired or doesn't fit.
+pub fn trim(folders: Folders) { remove_kept(folders, Uploads.trim(Clock.now())) }
+
+pub fn trim_until_canceled(folders: Folders) {
+  while tasks.sleep(5s) is :woke { trim(folders) }
+}
+
 // Removes what's kept for this name, if it has been published. Call it as each upload ends, since
 // that may have published the name, or have been kept after another did.
 pub fn remove_if_published(folders: Folders, name: Name) {
@@ -87,8 +96,11 @@ fn is_name_lost(folders: Folders, name: Name) -> Bool {
   as_cleanup(() => folders.is_published(name)) catch _ { false }
 }
 
-fn remove_kept(folders: Folders, uploads: [Kept]) {
-  for upload in uploads { remove_or_log("{folders.kept}/{upload.id}") }
+// The last removal syncs the folder for them all.
+fn remove_kept(folders: Folders, ids: [Text]) {
+  for index, id in ids {
+    remove_or_log("{folders.kept}/{id}", durable: index == ids.size - 1)
+  }
 }
 
 fn discard(offer: Offer, id: Text, folder: Path) {

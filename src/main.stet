@@ -63,7 +63,8 @@ fn main() {
   _lock = folders.lock(data)
   with saved_state.Store = state.open(data) {
     site = Site { policy, folders: folders.open(data) }
-    with Uploads = Shelf(drafts.find_kept(site.folders)) {
+    with Uploads = Shelf(site.policy, drafts.find_kept(site.folders)) {
+      drafts.trim(site.folders)
       database.upkeep().run(() => serve(options.listen, site))
     }
   }
@@ -77,6 +78,7 @@ fn serve(address: net.Address, site: Site) {
     port => Console.line("listening on {address.line_with_port(port)}"),
     connection => talk.handle_connection(edit connection, site),
     talk.send_goodbye,
+    background: () => drafts.trim_until_canceled(site.folders),
   )
   if not has_listened { tasks.quit(1) }
 }

@@ -4,8 +4,8 @@ import json { Json }
 import sha256
 import tasks
 import server/scenarios {
-  checkpoint, count_files_containing, kill, power_loss, read_file_bytes, run_command, send_sigterm,
-  set_disk_fault, start, wait, write_bytes, write_file,
+  becomes_true, checkpoint, count_files_containing, kill, power_loss, read_file_bytes, run_command,
+  send_sigterm, set_disk_fault, start, wait, write_bytes, write_file,
 }
 import /share/plate { Kind, Pointer }
 import /share/protocol
@@ -1289,5 +1289,103 @@ test "a power failure in the middle of the pixels loses no more than their last 
     var second = offer("bo", "dune", file)
     expect arrived_to - (64 << 20) <= second.request()[0].start <= arrived_to
     expect second.finish() == "PUBLISHED dune" and published("dune") == file
+  })
+}
+
+// Whether an offer of the master under this name is resumed. It's then left as it was.
+fn is_kept(name: Str) -> Bool {
+  client = offer("peek", name, master())
+  client.hang_up()
+  expect client.reply == rest_after(1) or client.reply == "SEND 0+32"
+  client.reply == rest_after(1)
+}
+
+test "kept uploads that don't fit go, oldest first, whether the limit is old or new" {
+  with_server(() => {
+    (limit, expected) = each((601_002, "bc"), (601_001, "c"), (300_500, ""))
+    is_new = each(true, false)
+    start_with(if is_new { "" } else { "\"max_kept_bytes\": {limit}" })
+    for name in ["a", "b", "c"] { cut(name, master()) }
+    if is_new { start_with("\"max_kept_bytes\": {limit}") }
+
+    expect count_files_containing("markmark") == expected.size
+    expect ["a", "b", "c"].all(name => is_kept(name) == expected.contains(name))
+  })
+}
+
+test "kept bytes expire on time, and then leave the disk by themselves" {
+  with_server(() => {
+    start_with(`"keep_seconds": 2`)
+    cut("dune", master())
+    if each(true, false) {
+      wait(3s)
+      expect not is_kept("dune")
+    }
+
+    expect becomes_true(60s, () => count_files_containing("markmark") == 0)
+  })
+}
+
+test "the time runs from the last byte, through a timeout, a restart and an offer that brings none" {
+  with_server(() => {
+    start_with(`"keep_seconds": 200`)
+    var client = offer("ann", "dune", master())
+    client.send_pixels(0)
+    wait(40s)
+    client.send_pixels(chunk)
+    wait(100s)
+    start([])
+    wait(70s)
+    expect is_kept("dune")
+    wait(25s)
+    expect not is_kept("dune")
+  })
+}
+
+test "by default an upload is kept for a day, and with 0 seconds not at all" {
+  with_server(() => {
+    start_with()
+    cut("dune", master())
+    scenarios.move_clock(24h - 1m)
+    expect is_kept("dune")
+    scenarios.move_clock(1m)
+    expect not is_kept("dune")
+
+    start_with(`"keep_seconds": 0`)
+    cut("dune", master())
+    expect count_files_containing("markmark") == 0 and not is_kept("dune")
+  })
+}
+
+test "an upload in progress doesn't expire, isn't displaced and displaces nothing" {
+  with_server(() => {
+    start_with(`"keep_seconds": 20, "max_kept_bytes": 400000`)
+    cut("dune", master())
+    var resumed = offer("ann", "dune", master())
+    cut("mesa", master())
+    expect is_kept("mesa")
+
+    wait(40s)
+    expect resumed.reply == rest_after(1)
+    expect resumed.finish() == "PUBLISHED dune" and published("dune") == master()
+  })
+}
+
+test "uploads that are cut off at once stay within the limit, and those that are kept resume" {
+  with_server(() => {
+    file = striped_file().0
+    start_with("\"max_kept_bytes\": {2 * file.size}")
+    var clients = List.filled_by(3, i => offer("client-{i}", "dune-{i}", file))
+    for edit client in clients {
+      for _ in 0..10 { client.answer() }
+    }
+
+    simulate(only: [], () => tasks.each_index(3, i => clients[i].hang_up()))
+    wait(1s)
+    expect count_files_containing(plate.magic) == 2
+
+    retries = tasks.map_index(3, i => upload_with_digest("dune-{i}", file))
+    expect retries.map(retry => retry.bytes_sent() == file.size) == [true, false, false]
+    expect retries.all(retry => retry.reply.starts_with("PUBLISHED ")) and kept_files() == []
   })
 }

@@ -11,4 +11,6 @@ pub data Policy is Json {
   color_spaces: List<Label> = ["sRGB", "Adobe RGB", "Display P3", "ProPhoto RGB", "Gray"],
   required_credits: List<Label> = ["creator", "copyright"],
   min_preview_contrast: u8 = 16,
+  keep_seconds: Size = 86_400,  // how long an upload that was cut off can be resumed
+  max_kept_bytes: Size = 64 << 30,
 } where min_side <= max_side, "min_side is above max_side"

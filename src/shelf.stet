@@ -1,9 +1,11 @@
-// Which uploads with a digest are in progress, and which have been cut off and are kept.
+// Which uploads with a digest are in progress, and which have been cut off and are kept. A method
+// that stops keeping some returns their ids, and its caller removes them from the disk.
 must only panic explicitly
 
 import /share/protocol { Name, Offer }
+import ./policy { Policy }
 
-pub shared port Uploads = Shelf { begin, end, keep, has_named, take_named }
+pub shared port Uploads = Shelf { begin, end, keep, trim, has_named, take_named }
 
 // An upload with the same name, size and digest is in progress.
 pub data Busy {}
@@ -11,17 +13,29 @@ pub data Busy {}
 // `id` names the draft's folder.
 pub data Kept { offer: Offer, id: Text, last_byte_at: Moment }
 
-// An upload in progress has the id of its draft, and isn't in `kept`.
-pub type Shelf { in_progress: Map<Offer, Text> = Map(), kept: List<Kept> = [] }
+data Limits { time: Duration, bytes: Size }
 
-pub fn Shelf.new(kept: List<Kept>) -> Shelf { Shelf { kept } }
+// Whether the upload could be kept if it were the only one. The clock may have gone back, so a time
+// of 0 needs its own test.
+fn Limits.allows(self, upload: Kept, now: Moment) -> Bool {
+  @time > 0s and now - upload.last_byte_at < @time and upload.offer.size <= @bytes
+}
+
+// An upload in progress has the id of its draft, and isn't in `kept`, which has the oldest first.
+pub type Shelf { limits: Limits, in_progress: Map<Offer, Text> = Map(), kept: List<Kept> }
+
+// Call `trim` next, since the limits may have changed.
+pub fn Shelf.new(policy: Policy, found: List<Kept>) -> Shelf {
+  limits = Limits { time: Duration.from_seconds(policy.keep_seconds), bytes: policy.max_kept_bytes }
+  Shelf { limits, kept: found.sorted_by(upload => upload.last_byte_at) }
+}
 
 // Returns the id of the draft that was kept for this offer, or else `new_id`.
-fn Shelf.begin(edit self, offer: Offer, new_id: Text) -> Text fails Busy {
+fn Shelf.begin(edit self, offer: Offer, new_id: Text, now: Moment) -> Text fails Busy {
   if offer.digest is none { return new_id }
   if @in_progress.has(offer) { fail Busy {} }
 
-  index = @kept.find_last_where(upload => upload.offer == offer)
+  index = @kept.find_last_where(upload => upload.offer == offer and @limits.allows(upload, now))
   id = if index is some(found) { @kept.remove(found).id } else { new_id }
   @in_progress[offer] = id
   id
@@ -32,17 +46,41 @@ fn Shelf.end(edit self, offer: Offer, id: Text) {
   if @in_progress.get(offer) == id { _ = @in_progress.swap_remove(offer) }
 }
 
-// Ends an upload whose draft stays on the disk.
-fn Shelf.keep(edit self, upload: Kept) {
+// Ends an upload whose draft stays on the disk, unless it's among those that are returned.
+fn Shelf.keep(edit self, upload: Kept, now: Moment) -> List<Text> {
   @end(upload.offer, upload.id)
-  @kept.push(upload)
+  index = @kept.find_where(other => other.last_byte_at > upload.last_byte_at) else @kept.size
+  @kept.insert(index, upload)
+  @trim(now)
+}
+
+// Gives up the uploads that the limits rule out, and then the oldest until the rest fit.
+fn Shelf.trim(edit self, now: Moment) -> List<Text> {
+  limits = @limits
+  var ids = @kept.filter(upload => not limits.allows(upload, now)).map(upload => upload.id)
+  @kept.retain(upload => limits.allows(upload, now))
+
+  surplus = count_surplus(@kept, limits.bytes)
+  ids.append(@kept[..surplus].map(upload => upload.id))
+  @kept.remove_range(0, surplus)
+  ids
+}
+
+// How many of the first uploads have to go for the rest to fit.
+fn count_surplus(uploads: [Kept], max_bytes: Size) -> Size {
+  var count = uploads.size, room = max_bytes
+  while count > 0 and uploads[count - 1].offer.size <= room {
+    count -= 1
+    room -= uploads[count].offer.size
+  }
+
+  count
 }
 
 fn Shelf.has_named(self, name: Name) -> Bool { @kept.any(upload => upload.offer.name == name) }
 
-// Returns the kept uploads that have this name, whose folders the caller has to remove.
-fn Shelf.take_named(edit self, name: Name) -> List<Kept> {
-  named = @kept.filter(upload => upload.offer.name == name)
+fn Shelf.take_named(edit self, name: Name) -> List<Text> {
+  ids = @kept.filter(upload => upload.offer.name == name).map(upload => upload.id)
   @kept.retain(upload => upload.offer.name != name)
-  named
+  ids
 }

@@ -45,11 +45,12 @@ fn attempt(edit connection: listener.Connection, site: Site, offer: Offer) {
     match e {
       Rejection(:name_taken | :too_large(_, _)) | Stale(_) => {}
       Rejection(_) => if draft.kept is not none { fail Stale {} }
-      NoRoom(_) => draft.keep()
+      NoRoom(_) => draft.keep(site.folders)
       listener.EndReason(reason) => if reason is :closed | :aborted | :idle | :draining {
-        draft.keep()
+        draft.keep(site.folders)
       }
-      io.Error(error) => if error.reason is :canceled { draft.keep() }  // That's a shutdown.
+      // That's a shutdown.
+      io.Error(error) => if error.reason is :canceled { draft.keep(site.folders) }
     }
 
     fail e
