@@ -1389,3 +1389,66 @@ test "uploads that are cut off at once stay within the limit, and those that are
     expect retries.all(retry => retry.reply.starts_with("PUBLISHED ")) and kept_files() == []
   })
 }
+
+// ## The client's retries
+
+// Runs the client against a server that gives each try one of these replies, after asking for 10
+// bytes. Each try has to come 5 s after the last.
+fn run_tries(retries: Int, replies: [Str]) -> scenarios.HostProcess {
+  write_file("dune.plate", List.filled(100, u8(7)))
+  scenarios.listen_at("server", 7070)
+  client =
+    scenarios.start_command("dune.plate --to 127.0.0.1:7070 --retries {retries}", program: "send")
+  var ended_at: Int? = none
+  for reply in replies {
+    expect send("server", "").starts_with("UPLOAD dune.plate 100 ")
+    if ended_at is some(time) { expect 5_000 <= checkpoint().at - time <= 5_400 }
+    expect send("server", "SEND 0+10\n").size == 10
+    ended_at = checkpoint().at
+    _ = write_bytes("server", reply, 0s)
+    wait(100ms)
+    scenarios.close("server")
+  }
+
+  expect client.wait_for_exit(1s) is not none
+  client
+}
+
+test "the client tries again after a lost connection or an error, and totals what it sent" {
+  with_server(() => {
+    code = each("busy", "no-room", "storage", "timeout", "stopping", "stale")
+    client = run_tries(each(2, 5), ["", "ERROR {code} sorry\n", "PUBLISHED dune.plate\n"])
+    expect client.stdout() == "PUBLISHED dune.plate\nsent 30 of 100 bytes\n"
+    expect client.exit_code() == 0 and client.stderr().lines().size == 2
+  })
+}
+
+test "the client stops at a rejection, a bad request or its last try, whose code it exits with" {
+  with_server(() => {
+    (retries, last, code, failures) = each(
+      (3, "REJECTED color no\n", 3, 1),
+      (3, "ERROR bad-request no\n", 1, 2),
+      (3, "HELLO\n", 1, 2),
+      (1, "ERROR busy no\n", 1, 2),
+      (1, "", 1, 2),
+    )
+
+    client = run_tries(retries, ["ERROR busy no\n", last])
+    expect client.stdout() == if last == "" { "" } else { "{last}sent 20 of 100 bytes\n" }
+    expect client.exit_code() == code and client.stderr().lines().size == failures
+  })
+}
+
+test "the client tries again until the server is up" {
+  with_server(() => {
+    write_file("dune.plate", Photo {}.file())
+    send_sigterm()
+    client = scenarios.start_command("dune.plate --to 127.0.0.1:8090 --retries 3", program: "send")
+    wait(7s)
+
+    // `start` would stop the client too.
+    _ = scenarios.start_command("--listen 127.0.0.1:8090 --policy policy.json")
+    expect client.wait_for_exit(10s) == 0 and client.stderr().lines().size == 2
+    expect published("dune.plate") == Photo {}.file()
+  })
+}
