@@ -43,7 +43,7 @@ for name in a b c d; do cmp good.plate "data/published/$name"; done
 printf 'damage' | dd of=good.plate bs=1 seek=100000000 conv=notrunc 2> /dev/null
 expect_upload good.plate 3 'REJECTED damaged the part at offset 32 *'
 [ "$(ls data/published | wc -l)" -eq 4 ] || fail 'a rejected file was published'
-[ -z "$(ls -A data/incoming)" ] || fail 'a draft was left behind'
+[ -z "$(find data/incoming data/kept -mindepth 1)" ] || fail 'a draft was left behind'
 
 code=0
 timeout 20 "$PROGRAM" --listen 127.0.0.1:0 2> /dev/null || code=$?
