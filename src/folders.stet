@@ -52,25 +52,17 @@ pub fn Folders.has_room_for(self, size: Size) -> Bool {
   space.total == 0 or size <= space.available
 }
 
-// Calls `fill` with the file at `draft`, which is created if it's missing, and publishes that
-// durably unless `fill` fails.
-pub fn Folders.publish<E>(
-  self,
-  name: Name,
-  draft: Path,
-  fill: fn(io.File) fails E | Rejection | io.Error,
-) {
+// Publishes the file, which is open at `draft`, durably.
+pub fn Folders.publish(self, name: Name, draft: Path, take file: io.File) {
   // What's renamed is the draft that was synced, and its new name is synced too.
   claim before io.rename_new(from, _, is_durable) {
-    is_durable and any io.open_to_write(path, _, _) returned opened {
-      path == from and any io.File.sync(synced) returned _ { synced.name == opened.name }
-    }
+    is_durable
+      and from == draft
+      and any io.File.sync(synced) returned _ { synced.name == file.name }
   }
 
   claim if succeeds { io.rename_new returned _ }
 
-  file = io.open_to_write(draft, durable: false)
-  fill(file)
   file.sync()
   file.close()
 

@@ -32,8 +32,12 @@ claim before io.rename_new(_, _, _) inside upload.run {
     and any transfer.Transfer.collect(done, _, _) returned _ { done.is_complete() }
 }
 
-// Nothing is written after the sync.
-claim before transfer.Transfer.request_next inside upload.run { io.File.sync never called }
+// Nothing is written after the last sync, which `Folders.publish` makes.
+claim never uses io.rename_new except [folders.Folders.publish]
+
+claim before transfer.Transfer.request_next inside upload.run {
+  folders.Folders.publish never called
+}
 
 // **One server.** Neither the counts nor the drafts are touched until the data folder is locked.
 claim before state.open(data) { folders.lock(data) returned _ }

@@ -94,6 +94,8 @@ pub fn Keeper.save(edit self, draft: io.File) {
 
   if @unsaved_bytes == 0 { return }
   missing = from_offset(@start.missing, @arrived_to)
+
+  // allow(slow-guard): it goes through the gaps once for each save, which writes them all.
   Progress { offer: @start.offer, missing, last_byte_at: @last_byte_at }.save(@folder, draft)
   @unsaved_bytes = 0
 }

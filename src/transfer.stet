@@ -64,6 +64,8 @@ pub fn Transfer.new(
   name: Name,
   kept: Progress?,
 ) -> Transfer {
+  require if kept is some(progress) { whole.start == 0 and whole.end == progress.offer.size }
+
   missing = Missing(if kept is some(progress) { progress.missing } else { [whole] })
   Transfer { whole, draft, missing, folders, name, is_rejudging: kept is not none }
 }
@@ -281,6 +283,7 @@ fn Transfer.request_next(edit self, edit connection: listener.Connection, wanted
   // The draft gets the bytes that stop being missing, and no others. If the client answers with
   // those ranges of a file, each is written where that file has it.
   claim never uses files except [io.File.write_at, Folders.is_published, Keeper.save]
+  claim before store(_, _, draft, _) { draft.name == old @draft.name }
   claim if succeeds {
     every byte: Int {
       was_written(byte) == ((old @missing).has(byte) and not @missing.has(byte))
@@ -311,15 +314,15 @@ fn Transfer.request_next(edit self, edit connection: listener.Connection, wanted
       }
     }
 
-    @store(edit connection, span)
+    store(edit connection, span, @draft, edit @keeper)
   }
 
   true
 }
 
 // Copies the connection's next bytes to this span of the draft.
-fn Transfer.store(edit self, edit connection: listener.Connection, span: Span) {
-  claim before io.File.write_at(file, _, _) { file.name == old @draft.name }
+fn store(edit connection: listener.Connection, span: Span, draft: io.File, edit keeper: Keeper?) {
+  claim before io.File.write_at(file, _, _) { file.name == draft.name }
   claim if succeeds {
     every byte: Int { was_written(byte) == span.has(byte) }
   }
@@ -349,8 +352,8 @@ fn Transfer.store(edit self, edit connection: listener.Connection, span: Span) {
       }
     }
 
-    @draft.write_at(chunk.start, connection.read_exact(chunk.size()))
-    if edit @keeper is some(keeper) { keeper.add(chunk, @draft) }
+    draft.write_at(chunk.start, connection.read_exact(chunk.size()))
+    if edit keeper is some(active) { active.add(chunk, draft) }
   }
 }
 

@@ -91,6 +91,12 @@ fn publish(edit connection: listener.Connection, site: Site, offer: Offer, draft
     any io.open_to_write returned opened { opened.name == filled.name }
   }
 
+  claim before Folders.publish(_, _, renamed, synced) {
+    any io.open_to_write(path, _, _) returned opened {
+      path == renamed and opened.name == synced.name
+    }
+  }
+
   if offer.size < plate.header_size { fail Rejection.not_a_plate }
   if offer.size > site.policy.max_file_bytes {
     fail Rejection.too_large(offer.size, site.policy.max_file_bytes)
@@ -98,10 +104,12 @@ fn publish(edit connection: listener.Connection, site: Site, offer: Offer, draft
 
   if site.folders.is_published(offer.name) { fail Rejection.name_taken }
   if not site.folders.has_room_for(draft.missing_bytes()) { fail NoRoom {} }
-  site.folders.publish(offer.name, draft.prepare(), file => {
-    receive(edit connection, site, offer, draft, file)
-    if offer.digest is not none and not is_as_offered(file, offer) { fail Rejection.wrong_digest }
-  })
+
+  path = draft.prepare()
+  file = io.open_to_write(path, durable: false)
+  receive(edit connection, site, offer, draft, file)
+  if offer.digest is not none and not is_as_offered(file, offer) { fail Rejection.wrong_digest }
+  site.folders.publish(offer.name, path, file)
 }
 
 // Whether the site takes a file that has these parts. No order of the checks comes into it.
@@ -121,6 +129,9 @@ fn receive(
   claim never uses files except [files.read, Transfer.request_next, Transfer.save, state.record]
 
   claim if succeeds { Transfer.request_next never failed }
+  claim if succeeds {
+    last probe.run returned findings and findings.failure is none and Transfer.collect returned _
+  }
 
   // **The verdict depends only on the file and the policy.** A file that gets through is
   // acceptable, and one whose parts were found is only rejected if it isn't, or has lost its name.
@@ -234,6 +245,7 @@ fn run_checks(
   found: Layout,
   history: History,
 ) -> Findings {
+  claim if succeeds { last probe.run returned findings and findings == result }
   claim if succeeds { Transfer.request_next never failed }
 
   claim every file: List<u8> {
