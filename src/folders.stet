@@ -3,7 +3,7 @@
 import error
 import io
 import unix { FileInfo }
-import /share/digest { digest_of }
+import /share/digest { digest_of, is_digest_of }
 import /share/protocol { Name, Offer }
 import ./rejection { Rejection }
 
@@ -30,6 +30,16 @@ pub fn Folders.is_published(self, name: Name) -> Bool { io.exists("{@published}/
 // Whether the very file that's offered is published under its name, and safely on disk. Without a
 // digest, there's no telling.
 pub fn Folders.has_published(self, offer: Offer) -> Bool {
+  claim if succeeds and result {
+    any io.open(path) returned opened {
+      (any is_as_offered(read, matched) returned true {
+        read.name == opened.name and matched == offer
+      })
+        and io.sync(path) returned _
+        and io.sync_parent(path) returned _
+    }
+  }
+
   if offer.digest is none { return false }
   path: Path = "{@published}/{offer.name}"
   if io.stat(path)?.kind != :file or not is_as_offered(io.open(path), offer) { return false }
@@ -42,6 +52,16 @@ pub fn Folders.has_published(self, offer: Offer) -> Bool {
 
 // Whether the file has the offer's size and digest.
 pub fn is_as_offered(file: io.File, offer: Offer) -> Bool {
+  claim never uses files except [files.read]
+  claim every contents: List<u8> {
+    if succeeds and io.holds(file.name, contents) {
+      result
+        == (contents.size == offer.size
+          and offer.digest is some(digest)
+          and is_digest_of(digest, contents))
+    }
+  }
+
   file.size() == offer.size and digest_of(file) == offer.digest
 }
 

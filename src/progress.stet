@@ -5,6 +5,7 @@ import io
 import tasks
 import /share/protocol { Offer }
 import /share/span { Span }
+import ./missing { covers }
 
 // This has room for a gap beside each of the parts that a file may have.
 const max_saved_size = 1 << 20
@@ -41,6 +42,10 @@ fn saved_path(folder: Path) -> Path { "{folder}/progress" }
 
 // Syncs the draft first, so that nothing is called kept until it's on the disk. A shutdown waits.
 fn Progress.save(self, folder: Path, draft: io.File) {
+  claim before io.save {
+    any io.File.sync(synced) returned _ { synced.name == draft.name }
+  }
+
   tasks.uncanceled(forever, () => {
     draft.sync()
     io.save(saved_path(folder), @encode())
@@ -102,5 +107,9 @@ pub fn Keeper.save(edit self, draft: io.File) {
 
 // Returns the gaps without their bytes before `offset`.
 fn from_offset(gaps: [Span], offset: Size) -> List<Span> {
+  claim every byte: Int {
+    covers(result, byte) == (covers(gaps, byte) and byte >= offset)
+  }
+
   gaps.filter(gap => gap.end > offset).map(gap => Span { ..gap, start: max(gap.start, offset) })
 }

@@ -56,6 +56,18 @@ fn Shelf.keep(edit self, upload: Kept, now: Moment) -> List<Text> {
 
 // Gives up the uploads that the limits rule out, and then the oldest until the rest fit.
 fn Shelf.trim(edit self, now: Moment) -> List<Text> {
+  // **What's kept is within the limits.**
+  claim total_size(@kept) <= @limits.bytes
+  claim every upload in @kept { now - upload.last_byte_at < @limits.time }
+  claim if @limits.time <= 0s { @kept.is_empty() }
+
+  // Nothing is given up while they all are.
+  claim if @limits.time > 0s
+      and total_size(old @kept) <= @limits.bytes
+      and every upload in old @kept { now - upload.last_byte_at < @limits.time } {
+    result.is_empty() and @kept == old @kept
+  }
+
   limits = @limits
   var ids = @kept.filter(upload => not limits.allows(upload, now)).map(upload => upload.id)
   @kept.retain(upload => limits.allows(upload, now))
@@ -66,10 +78,17 @@ fn Shelf.trim(edit self, now: Moment) -> List<Text> {
   ids
 }
 
+spec fn total_size(uploads: [Kept]) -> Int { uploads.sum(upload => upload.offer.size) }
+
 // How many of the first uploads have to go for the rest to fit.
 fn count_surplus(uploads: [Kept], max_bytes: Size) -> Size {
+  claim result <= uploads.size and total_size(uploads[result..]) <= max_bytes
+  claim result == 0 or total_size(uploads[result - 1..]) > max_bytes
+
   var count = uploads.size, room = max_bytes
   while count > 0 and uploads[count - 1].offer.size <= room {
+    invariant count <= uploads.size and room == max_bytes - total_size(uploads[count..])
+
     count -= 1
     room -= uploads[count].offer.size
   }

@@ -24,7 +24,10 @@ pub data NoRoom {}
 // can't be.
 pub fn run(edit connection: listener.Connection, site: Site, offer: Offer) {
   claim never uses network except [attempt]
-  claim before attempt { attempt never called }
+  claim before attempt(_, _, attempted) { attempt never called and attempted == offer }
+  claim if succeeds {
+    attempt returned _ or any Folders.has_published(_, found) returned true { found == offer }
+  }
 
   attempt(edit connection, site, offer) catch e {
     drafts.remove_if_published(site.folders, offer.name)
@@ -38,7 +41,17 @@ pub fn run(edit connection: listener.Connection, site: Site, offer: Offer) {
 // Publishes the file, or else decides whether its draft is kept.
 fn attempt(edit connection: listener.Connection, site: Site, offer: Offer) {
   claim never uses network except [publish]
-  claim before publish { publish never called }
+  claim before publish(_, used_site, used_offer, _) {
+    publish never called and used_site == site and used_offer == offer
+  }
+
+  claim if succeeds { publish returned _ }
+
+  // **What was kept never gets a file rejected.** Neither of these turns on the file's bytes.
+  claim if fails Rejection(rejection) {
+    rejection is :name_taken | :too_large(_, _)
+      or every drafts.begin returned begun { begun.kept is none }
+  }
 
   draft = drafts.begin(site.folders, offer)
   publish(edit connection, site, offer, draft) catch e {
@@ -96,6 +109,15 @@ fn publish(edit connection: listener.Connection, site: Site, offer: Offer, draft
       path == renamed and opened.name == synced.name
     }
   }
+
+  // **A published file has the digest that was offered.** It's hashed once it has all arrived.
+  claim before Folders.publish(_, _, _, renamed) {
+    offer.digest is none or any is_as_offered(hashed, matched) returned true {
+      hashed.name == renamed.name and matched == offer
+    }
+  }
+
+  claim before receive { is_as_offered never called }
 
   if offer.size < plate.header_size { fail Rejection.not_a_plate }
   if offer.size > site.policy.max_file_bytes {
@@ -178,6 +200,19 @@ fn receive(
   }
 
   claim never uses Transfer.read_parts except [find_parts, run_checks]
+
+  // A resumed upload is asked for nothing until it has passed the checks again.
+  claim before listener.Connection.send { draft.kept is none or Transfer.pass_checks called }
+  claim before Transfer.pass_checks {
+    last run_checks returned findings and findings.failure is none
+  }
+
+  // Nothing is saved for a later try until the checks have passed, and a later try isn't counted.
+  claim before Draft.keeper {
+    last run_checks returned findings and findings.failure is none
+  }
+
+  claim before state.record { draft.kept is none }
 
   whole = Span { start: 0, end: offer.size }
   var transfer = Transfer(whole, opened, site.folders, offer.name, draft.kept)
