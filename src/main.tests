@@ -1078,6 +1078,19 @@ test "a full disk leaves what was kept at the offer, but not once it has failed 
   })
 }
 
+test "a resumed upload only needs room for the bytes that are missing" {
+  with_server(() => {
+    start_with()
+    cut("dune", master())
+    missing = 300_014 - chunk
+    (free, reply) = each((missing - 1, "ERROR no-room "), (missing, "SEND "))
+    scenarios.main_host().edit_disk(disk => { disk.free_bytes = free })
+    expect offer("ann", "dune", master()).reply.starts_with(reply)
+    expect offer("bo", "mesa", master()).reply.starts_with("ERROR no-room ")
+    expect count_files_containing("markmark") == 1
+  })
+}
+
 test "what's kept outlasts a shutdown, a kill and a power failure" {
   with_server(() => {
     start_with()
