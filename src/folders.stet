@@ -42,7 +42,9 @@ pub fn Folders.has_published(self, offer: Offer) -> Bool {
 
   if offer.digest is none { return false }
   path: Path = "{@published}/{offer.name}"
-  if io.stat(path)?.kind != :file or not is_as_offered(io.open(path), offer) { return false }
+  if io.stat_no_follow(path)?.kind != :file or not is_as_offered(io.open(path), offer) {
+    return false
+  }
 
   // Whoever put it there may not have synced it yet, or may have been killed first.
   io.sync(path)

@@ -1,5 +1,6 @@
 // These tests run the real main on a simulated network, disk and clock.
 import codec
+import file_details
 import json { Json }
 import sha256
 import tasks
@@ -880,7 +881,12 @@ test "a file that's published already is confirmed, however it got there, and no
 
 test "a name that's taken by something other than a file is just taken" {
   with_server(() => {
-    write_file("data/published/dune/note", "keep")
+    if each(true, false) {
+      write_file("data/published/dune/note", "keep")
+    } else {
+      file_details.make_symlink("/elsewhere", "data/published/dune")
+    }
+
     expect offer("ann", "dune", Photo {}.file()).reply == name_taken
   })
 }
