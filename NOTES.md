@@ -30,10 +30,10 @@
 - An upload that loses its name answers the request that it holds, and hears of any fault that's found in that answer. Otherwise it gets `name-taken`, and leaves nothing behind. Directories are judged a level of the tree at a time, so a fault in a level that needs more requests isn't found.
 - An upload is cut off after 60 s of silence, and about 4 s after SIGTERM. A shutdown then waits for the disk to save what's to be kept.
 - After `ERROR storage` or no verdict at all, the file may have been published. A second try then gets `PUBLISHED` if it has the digest, and otherwise `name-taken`.
-- A file that's already published with the offered size and digest isn't checked again, whatever the policy is now, though `too-large` comes first. It's read in full for each such offer, and synced before the answer.
+- A file that's already published with the offered size and digest isn't checked again, whatever the policy is now, though `too-large` comes first. It's read in full for each such offer, and synced before the answer. A link in its place is `name-taken`.
 - `busy` comes before `name-taken`. An upload is in progress until the server has seen it end and has saved what it keeps, so a retry after a connection that died silently can hear `busy` for a minute.
 - The digest is tested last, so `wrong-digest` takes the place of `name-taken` if the name was lost during the last request.
-- A resumed upload hears `stale` even if the fault is in the bytes that it has just sent. One that brings no new bytes doesn't put off their expiry, which goes by the wall clock.
+- A resumed upload hears `stale` even if the fault is in the bytes that it has just sent. One that brings no new bytes doesn't put off their expiry, which goes by the wall clock. After a crash, it runs from the last byte that was saved.
 - Anyone who knows a file's name, size and digest can make its upload hear `busy` or `stale`, and anyone can push kept uploads out with their own. Neither changes a verdict.
 - Kept bytes that can't be removed are logged, and left until the next start.
 - A file that's larger than the disk's free space gets `no-room` at once. Space isn't reserved, so uploads that run together can still fill the disk, and get `storage`.
@@ -41,4 +41,4 @@
 - An upload goes on even if the checks' counts can't be saved. Counts that are damaged while the server runs are only discarded at its next start.
 - Counts are only discarded if the store refuses them as damaged. Any other failure to open the data stops the server, and discards nothing. With `DATA_THERE=1`, damaged counts are discarded too, but missing ones stop it.
 - data/tallies.damaged exists while the counts are being discarded. A start that finds it discards them again.
-- Published files, and the folders that the server makes on the way to them, get the server's umask, so that a web server can read them. A folder that's already there keeps its mode. Unfinished files are private.
+- Published files, and the folders that the server makes on the way to them, get the server's umask, so that a web server can read them. For a resumed upload, that's the umask when it began. A folder that's already there keeps its mode. Unfinished files are private.

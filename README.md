@@ -1,6 +1,6 @@
 # Rejecting bad uploads early
 
-A TCP server that takes large image files, and asks for their most revealing parts first. It follows a file's pointers with range requests, and runs the site's checks in order of how often they fail for the bytes that they cost. A bad file is rejected with a reason, often after a few hundred bytes. A good one is collected, with no byte sent twice, and appears in data/published.
+A TCP server that takes large image files, and asks for their most revealing parts first. It follows a file's pointers with range requests, and runs the site's checks in order of how often they fail for the bytes that they cost. A bad file is rejected with a reason, often after a few hundred bytes. A good one is collected, with no byte sent twice, and appears in data/published. An upload that's cut off can be resumed.
 
 ## Running it
 Build the server, a client and a writer of sample files:
@@ -13,7 +13,7 @@ Start the server. `--data DIR` chooses its folder, and `--policy FILE` changes w
 
     tmp/main --listen 127.0.0.1:7070
 
-Only data/published needs a backup. The checks' counts, in data/tallies, need none, since they never change a verdict. If they're damaged, the server says so on standard error, discards them and starts with fresh ones. `BACKUP_SENT=none` in its environment stops the log's reminder to back them up. A second server on the same folder exits with 3.
+Only data/published needs a backup. Uploads that can be resumed are in data/kept, which is private, and may be damaged or emptied without harm. The checks' counts, in data/tallies, need none, since they never change a verdict. If they're damaged, the server says so on standard error, discards them and starts with fresh ones. `BACKUP_SENT=none` in its environment stops the log's reminder to back them up. A second server on the same folder exits with 3.
 
 In another terminal:
 
@@ -34,19 +34,37 @@ In another terminal:
 
 The client exits with 0 if the file is published, 3 if it's rejected, 2 for a bad option and 1 for any other failure.
 
+It always sends the file's digest, so running it again resumes the upload. With `--retries N` it tries up to N more times by itself, 5 seconds apart, after a failed or lost connection or any `ERROR` but `bad-request`. Each try that ends with neither `PUBLISHED` nor `REJECTED` gets a line on standard error. The server's last line and the exit code are the last try's, and `sent` totals them all. If the last try's connection fails, nothing is printed to standard output.
+
 ## The protocol
-A connection carries one file. The client sends the line `UPLOAD NAME SIZE`, where NAME is up to 200 letters, digits, dots, dashes and underscores, and doesn't begin with a dot or a dash. From then on it only answers the server's lines:
+A connection carries one file. The client sends the line `UPLOAD NAME SIZE` or `UPLOAD NAME SIZE DIGEST`, where NAME is up to 200 letters, digits, dots, dashes and underscores, and doesn't begin with a dot or a dash, and DIGEST is the whole file's SHA-256 in 64 lowercase hex digits. From then on it only answers the server's lines:
 
 | The server says | Meaning |
 |-|-|
 | `SEND 0+32 900+48` | Send these ranges (offset+length) as raw bytes, one after the other. A request has at most 64 ranges and 16 MiB |
 | `PUBLISHED NAME` | The file is published, and safely on disk |
-| `REJECTED CODE SENTENCE` | The site won't take this file. CODE is a check's name, or `too-large`, `name-taken`, `not-a-plate`, `pointer-outside`, `pointer-loop`, `overlap`, `bad-pointer`, `missing-section`, `bad-section` or `damaged` |
-| `ERROR CODE SENTENCE` | There's no verdict. CODE is `bad-request`, or else `busy`, `no-room`, `storage`, `timeout` or `stopping`, after which it's worth trying again |
+| `REJECTED CODE SENTENCE` | The site won't take this file. CODE is a check's name, or `too-large`, `name-taken`, `not-a-plate`, `pointer-outside`, `pointer-loop`, `overlap`, `bad-pointer`, `missing-section`, `bad-section`, `damaged` or `wrong-digest` |
+| `ERROR CODE SENTENCE` | There's no verdict. CODE is `bad-request`, or else `busy`, `no-room`, `stale`, `storage`, `timeout` or `stopping`, after which it's worth trying again |
 
 No name is held for an upload. If another publishes it first, `REJECTED name-taken` takes the place of the next `SEND`.
 
 Any line but `SEND` ends the connection. An `ERROR` may come in the middle of an answer, so a client should read while it sends.
+
+## Resuming
+An offer that has a digest differs in these ways:
+- A file that has no other fault, but doesn't match, hears `wrong-digest`.
+- It hears `PUBLISHED` in place of `name-taken` if the published file has that size and digest.
+- It hears `busy` while an upload with the same name, size and digest is in progress.
+- If it passes its checks, and is then cut off by a hang-up, a timeout or a shutdown, the server keeps what arrived, less the last 1 MiB at most. A crash or a power failure may lose the last 64 MiB. No other ending keeps anything.
+
+A later offer with the same name, size and digest is asked only for what's missing, from front to back, and only needs room for that. First the kept directories and descriptions are judged again, under the policy now in force, and aren't counted again. Wherever it would be rejected for its contents or its digest, the kept bytes are discarded and it hears `stale`, so its next try starts from nothing. If they can't be read, this try does. The server reads a whole file to hash it, and all that was kept before it asks for more, so it can be silent for that long.
+
+Kept bytes survive restarts, and hold no name. They're removed when that offer is rejected, or anyone publishes that name. The policy has two limits on them, which leave out uploads in progress:
+
+| Setting | Meaning | Default |
+|-|-|-|
+| `keep_seconds` | They expire this long after their last byte arrived, and leave the disk within a minute. 0 keeps nothing | 86400 |
+| `max_kept_bytes` | Kept uploads, each counted at its SIZE, total at most this. The oldest last byte goes first. One that alone exceeds it isn't kept, and displaces nothing | 64 GiB |
 
 ## The plate format
 Numbers are big-endian. A file begins with `PLATE01`, a line feed, and a pointer to a directory. A pointer takes 24 bytes: a tag of 4 bytes, and then the offset (8), size (8) and CRC-32 (4) of the part that it leads to.
@@ -84,15 +102,19 @@ The server reads all of the directories first. Then it runs, each time, the chec
 ## What's proved
 The proofs judge a file by the bytes that are read back from the server's draft of it, so they trust the disk to return what was written. They don't say that an upload ever ends, or that it can't panic.
 
-- **The order of the checks can't change the verdict.** Whatever the failure rates are, a file whose parts have been found gets through only if every part matches its checksum, its four descriptions are well formed, and it meets all eight conditions above. If all of that is true, it isn't rejected for its contents. So a file with a malformed or damaged description is refused in every order. The refusals for a file's size, and for its name at the offer or the rename, are only tested.
+- **The order of the checks can't change the verdict.** Whatever the failure rates are, a file whose parts have been found gets through only if every part matches its checksum, its four descriptions are well formed, and it meets all eight conditions above. If all of that is true, it isn't rejected for its contents, though it may be for its digest. So a file with a malformed or damaged description is refused in every order. The refusals for a file's size, and for its name at the offer or the rename, are only tested.
 - **No pointer is missed, and none is refused without a fault.** In a file that gets through, every pointer leads to a part of its own inside the file, so none loops. When the server comes to a pointer that leads outside the file, or else to a directory that overlaps the header or one on the way to it, it refuses it as just that, with its offset. While its parts are being found, a file is only rejected for a fault that its header or pointers really have, for a directory that really is damaged, or for a name that has been seen to be taken. That a file is refused for a bad header, or for having over 10,000 pointers, is only tested.
 - **A section that's called malformed is.** A `bad-section` rejection names one of the file's four descriptions, whose bytes break the format above. What it says is wrong with them is only tested.
-- **No byte is asked for twice, and none that the file doesn't have.** An upload has one record of the bytes that are missing, and each request is cut out of that.
+- **No byte is asked for twice, and none that the file doesn't have.** An upload has one record of the bytes that are missing, which begins as the whole file or as what was saved as missing, and each request is cut out of that.
 - **A bad file fails early.** Until every check has passed, only the header, the directories and the descriptions are asked for. Each check has the lowest price of those that are left, rounded down to a byte, and only its own sections are read for it. Once the rest is being collected, nothing more is asked for after the file has arrived as far as the end of a damaged part. The failure rates and the unread sections that go into a price are only tested. So is asking for the rest from front to back.
 - **A lost name ends the requests.** Before each request the server looks for the name that was offered, and only asks if that isn't published. That it looks in the right folder, that the client then hears `name-taken`, and what's counted are only tested.
-- **A published file is whole, and is what was sent.** Each answer is written to the draft at the offsets that were asked for. The draft is only renamed once the file has got through, no byte is missing, every request has been answered in full, and it has been synced since its last write. A client is only told `PUBLISHED` after that rename. That the new name is the one that was offered is only tested.
+- **A published file is whole, and is what was sent.** Each answer is written to the draft at the offsets that were asked for. The draft is only renamed once the file has got through, no byte is missing, every request has been answered in full, and it has been synced since its last write. A client is only told `PUBLISHED` after that rename, or once a file with its digest has been found and synced. That the new name is the one that was offered is only tested.
+- **A file that's published for a digest has it.** If the offer has one, the draft is only renamed once it has been read back whole, after its last request, and has the offered size and SHA-256. The same is true of a file that's found to be published already. That it's looked for under the offered name, and that a file that matches is then published, are only tested.
+- **What was kept never gets a file rejected, or past the checks.** A resumed upload is only rejected as `too-large` or `name-taken`. The rules above on what gets through hold for it too, under the policy now in force. It's asked for nothing until it has passed the checks again, and they aren't counted.
+- **A resumed upload isn't asked for a byte that was saved as kept.** The draft is synced before each such save. That what's saved is what had arrived, less the 1 MiB or 64 MiB, is only tested. So are which endings keep it, finding it again after a restart, and starting despite damage to it.
+- **Trimming leaves the kept uploads within both limits,** and gives up none if they're all within them. When it's done, which go first, and that they then leave the disk are only tested.
 - **Only damaged counts are discarded.** Opening the counts removes nothing but their folder and a marker, and only if the store has said that it's damaged, or the marker of an unfinished discard is there. The data folder is locked first. That the server then starts, even after a crash, that those paths hold no published file, and that the lock keeps a second server out are only tested.
 
-The proofs stop at a request's ranges, at the kind and offsets of a bad pointer or a damaged directory, and at the kind of a malformed section. Putting those into words, naming the right check or part in any other rejection, reading the client's first line, and which `ERROR` is sent are only tested. So are uploads that race for a name, and that a crash, a power failure or a full disk never publishes a part of a file or loses a confirmed one. The client program and the files' permissions are only tested too. The limits on a name and on a policy's settings are checked at run time, as they're read.
+The proofs stop at a request's ranges, at the kind and offsets of a bad pointer or a damaged directory, and at the kind of a malformed section. Putting those into words, naming the right check or part in any other rejection, reading the client's first line, and which `ERROR` is sent are only tested. So are uploads that race for a name or hear `busy`, and that a crash, a power failure or a full disk never publishes a part of a file or loses a confirmed one. The client program and the files' permissions are only tested too. The limits on a name and on a policy's settings are checked at run time, as they're read.
 
-The scripts in test/ run the built programs on 144 MB files, and on the deepest and widest files that the format allows. By hand, over loopback, a 16 GiB file took 18 s and under 6 MB of the server's memory.
+The scripts in test/ run the built programs on 144 MB files, and on the deepest and widest files that the format allows. By hand, over loopback, a 16 GiB file took 22 to 30 s without a digest, and 55 s with one, since each end hashes it. Resuming it at 95% took 41 s. The server's memory stayed under 6 MB.
