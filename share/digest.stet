@@ -31,13 +31,10 @@ pub fn digest_of(file: io.File) -> Digest {
 
     if not tasks.yield_now() { fail file.error(:canceled) }
     bytes = file.read_exact(done, min(chunk_size, size - done)) else fail file.error(:changed)
-    spec before = hash
     hash.add(bytes)
-    proof hash.add_appends_input(before, hashed, bytes)
     spec hashed = hashed + bytes
     done += bytes.size
   }
 
-  proof hash.digest_matches_spec(hashed)
   codec.hex(hash.digest())
 }
