@@ -111,7 +111,7 @@ The proofs judge a file by the bytes that are read back from the server's draft 
 - **A published file is whole, and is what was sent.** Each answer is written to the draft at the offsets that were asked for. The draft is only renamed once the file has got through, no byte is missing, every request has been answered in full, and it has been synced since its last write. A client is only told `PUBLISHED` after that rename, or once a file with its digest has been found and synced. That the new name is the one that was offered is only tested.
 - **A file that's published for a digest has it.** If the offer has one, the draft is only renamed once it has been read back whole, after its last request, and has the offered size and SHA-256. The same is true of a file that's found to be published already. That it's looked for under the offered name, and that a file that matches is then published, are only tested.
 - **What was kept never gets a file rejected, or past the checks.** A resumed upload is only rejected as `too-large` or `name-taken`. The rules above on what gets through hold for it too, under the policy now in force. It's asked for nothing until it has passed the checks again, and they aren't counted.
-- **A resumed upload isn't asked for a byte that was saved as kept.** The draft is synced before each such save. That what's saved is what had arrived, less the 1 MiB or 64 MiB, is only tested. So are which endings keep it, finding it again after a restart, and starting despite damage to it.
+- **A resumed upload isn't asked for a byte that was saved as kept.** The draft is synced before each such save. That what's saved is what had arrived, less the 1 MiB or 64 MiB, is only tested. So are which endings keep it, reading it back, even after a restart, and starting despite damage to it.
 - **Trimming leaves the kept uploads within both limits,** and gives up none if they're all within them. When it's done, which go first, and that they then leave the disk are only tested.
 - **Only damaged counts are discarded.** Opening the counts removes nothing but their folder and a marker, and only if the store has said that it's damaged, or the marker of an unfinished discard is there. The data folder is locked first. That the server then starts, even after a crash, that those paths hold no published file, and that the lock keeps a second server out are only tested.
 
