@@ -41,6 +41,13 @@ fn Upload.new(connection: Str, name: Str, file: [u8]) -> Upload {
 
 // Answers one request. In every test, it has to be for new bytes that the file has.
 fn Upload.answer(edit self) {
+  // A shutdown can end the upload before the client has begun its answer.
+  if @reply.cut('\n').1 is some(last_line) {
+    expect last_line.starts_with("ERROR stopping ")
+    @reply = copy last_line
+    return
+  }
+
   var bytes = List<u8>()
   for range in @reply.words().list()[1..] {
     [start, size] = range.split('+').filter_map(number => number.to_int()) else panic("no range")
