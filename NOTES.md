@@ -1,7 +1,7 @@
 # Notes
 
 ## Open questions
-- **Should a resumed upload that ends in `ERROR storage` lose what was kept before?** It does here, since only a hang-up, a timeout or a shutdown keeps anything, and a draft can't be trusted after a failed sync. So a disk that fills partway costs the whole upload.
+- **Should an upload that's under way at a reload be judged by the new policy?** It is here, since rule 12 lets nothing be published that the policy now in force refuses. So a stricter policy can reject a file that had passed its checks and was nearly sent, and a looser one can save a file whose checks hadn't finished.
 
 ## Rules that must always hold
 1. Whether my file is accepted never depends on the order of the checks.
@@ -17,6 +17,8 @@
 11. If I offer a digest and hear `PUBLISHED`, the published file has that digest. It's never a mix of two files.
 12. My file is never rejected because of what was kept, and never published unless it passes the policy now in force.
 13. When I resume, I'm not asked again for a byte that was kept.
+14. A bad policy file never stops my running server, and never changes any setting.
+15. After any number of reloads, a new offer is judged by the last valid file alone.
 
 ## Other rules
 - There's no sign-in. Anyone who can reach the port can publish, take a name, fill the disk, keep others out with idle uploads for a minute at a time, and sway the order of the checks, though never a verdict.
@@ -29,12 +31,17 @@
 - No name is held, so of several uploads with one name, the first to finish gets it. A name is never freed, unless the operator removes the file.
 - An upload that loses its name answers the request that it holds, and hears of any fault that's found in that answer. Otherwise it gets `name-taken`, and leaves nothing behind. Directories are judged a level of the tree at a time, so a fault in a level that needs more requests isn't found.
 - An upload is cut off after 60 s of silence, and about 4 s after SIGTERM. A shutdown then waits for the disk to save what's to be kept.
+- A resumed upload that ends in `ERROR storage` loses what was kept before, so a disk that fills partway costs the whole upload.
 - After `ERROR storage` or no verdict at all, the file may have been published. A second try then gets `PUBLISHED` if it has the digest, and otherwise `name-taken`.
 - A file that's already published with the offered size and digest isn't checked again, whatever the policy is now, though `too-large` comes first. It's read in full for each such offer, and synced before the answer. A link in its place is `name-taken`.
 - `busy` comes before `name-taken`. An upload is in progress until the server has seen it end and has saved what it keeps, so a retry after a connection that died silently can hear `busy` for a minute.
 - The digest is tested last, so `wrong-digest` takes the place of `name-taken` if the name was lost during the last request.
 - A resumed upload hears `stale` even if the fault is in the bytes that it has just sent. One that brings no new bytes doesn't put off their expiry, which goes by the wall clock. After a crash, it runs from the last byte that was saved.
 - Anyone who knows a file's name, size and digest can make its upload hear `busy` or `stale`, and anyone can push kept uploads out with their own. Neither changes a verdict.
+- An upload that the new policy rules out answers the request that it holds, and is rejected in place of its next request for the bulk, or of `PUBLISHED`. A lost name comes first if there's more to ask for. If it was resumed, it hears `stale`, unless it's `too-large`.
+- An upload is counted once, under the policy in force when its checks finish. A later rejection by a new policy isn't counted.
+- A new policy takes effect just before `policy reloaded`. That line waits for files that had passed the old one and were already being synced and renamed, so none appears after it. A rejection that was decided before the line may arrive after it.
+- Only an ordinary file, or a link to one, is reloaded, though a pipe can be read at the start. With no `--policy`, SIGHUP is answered with `policy not reloaded`. Signals that come together may share one reload.
 - Kept bytes that can't be removed are logged, and left until the next start.
 - A file that's larger than the disk's free space gets `no-room` at once. Space isn't reserved, so uploads that run together can still fill the disk, and get `storage`.
 - A malformed section counts as a failure of the check that it was read for, but an upload with a damaged description, or one that's cut off or loses its name before its checks have finished, even during their last request, isn't counted at all. A check's counts are halved when it has run 1,000 times, and aren't reset when the policy changes.
