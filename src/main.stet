@@ -8,14 +8,16 @@ import tasks
 import server/listener
 import server/saved_state
 import ./drafts
-import ./folders
+import ./folders { Folders }
+import ./in_force { Current, InForce }
 import ./probe
 import ./policy { Policy }
+import ./reload
 import ./shelf { Shelf, Uploads }
 import ./state { database }
 import ./talk
 import ./transfer
-import ./upload { Site }
+import ./upload
 
 // **Publishing.** A file gets its public name only after its checks have found no failure, the rest
 // of it has been collected, and it has been synced.
@@ -48,7 +50,7 @@ claim before drafts.find_kept { folders.lock returned _ }
 data Options is cli.Cli {
   listen: net.Address,  // where clients connect
   data: cli.File?,      // the folder for the server's files (data by default)
-  policy: cli.File?,    // a JSON file that says what the site accepts
+  policy: cli.File?,    // a JSON file that says what the site accepts, read again at SIGHUP
 }
 
 // The exit code is 2 for a bad option or policy, 3 if the data is in use, and 1 for any other
@@ -56,33 +58,34 @@ data Options is cli.Cli {
 fn main() {
   options = cli.read<Options>("server")
   data: Path = options.data?.path() else "data"
-  policy = if options.policy is some(file) {
-    settings.json_file<Policy>(file.path())
-  } else {
-    Policy {}
-  }
+  policy_file = options.policy?.path()
+  policy = if policy_file is some(file) { settings.json_file<Policy>(file) } else { Policy {} }
 
   // If the store made this folder, it would be private, and hide the published files inside it.
   io.make_folders(data)
   _lock = folders.lock(data)
   with saved_state.Store = state.open(data) {
-    site = Site { policy, folders: folders.open(data) }
-    with Uploads = Shelf(site.policy, drafts.find_kept(site.folders)) {
-      drafts.trim(site.folders)
-      database.upkeep().run(() => serve(options.listen, site))
+    opened = folders.open(data)
+    with Uploads = Shelf(policy, drafts.find_kept(opened)), InForce = Current(policy) {
+      drafts.trim(opened)
+      database.upkeep().run(() => serve(options.listen, opened, policy_file))
     }
   }
 }
 
-fn serve(address: net.Address, site: Site) {
+fn serve(address: net.Address, opened: Folders, policy_file: Path?) {
+  reload.catch_signal()
   has_listened = listener.serve(
     address.host,
     address.port,
     talk.options,
     port => Console.line("listening on {address.line_with_port(port)}"),
-    connection => talk.handle_connection(edit connection, site),
+    connection => talk.handle_connection(edit connection, opened),
     talk.send_goodbye,
-    background: () => drafts.trim_until_canceled(site.folders),
+    background: () => tasks.cancel_when(
+      () => drafts.trim_until_canceled(opened),
+      () => reload.on_signal_until_canceled(policy_file),
+    ),
   )
   if not has_listened { tasks.quit(1) }
 }

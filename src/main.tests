@@ -1416,6 +1416,115 @@ test "uploads that are cut off at once stay within the limit, and those that are
   })
 }
 
+// ## Reloading the policy
+
+fn send_sighup() { scenarios.reload_config([]) }
+
+// Sends SIGHUP, and returns the server's one line about it.
+fn signal_reload() -> Text {
+  since = checkpoint()
+  send_sighup()
+  expect becomes_true(60s, () => since.was_logged("reloaded"))
+  [line] = since.log_lines().filter(line => line.contains("reloaded")) else panic("not one line")
+  line
+}
+
+fn reload_with(policy: Str) {
+  write_file("policy.json", policy)
+  expect signal_reload() == "policy reloaded"
+}
+
+// The smallest good file that the default policy takes.
+fn full_size(space: Str = "sRGB") -> List<u8> {
+  Photo {
+    dimensions: plates.dimensions(1_000, 1_000, channels: 1),
+    color: plates.color(space, channels: 1),
+    pixels: List.filled(1_000_000, u8(7)),
+  }.file()
+}
+
+test "an edited policy does nothing until SIGHUP, and then judges each new offer" {
+  with_server(() => {
+    reload_with(`{}`)
+    expect upload("print", full_size("CMYK")).reply.starts_with("REJECTED color ")
+
+    write_file("policy.json", `{"color_spaces": ["CMYK"]}`)
+    wait(2m)
+    expect upload("print", full_size("CMYK")).reply.starts_with("REJECTED color ")
+
+    expect signal_reload() == "policy reloaded"
+    expect upload("print", full_size("CMYK")).reply == "PUBLISHED print"
+    expect upload("dune", full_size()).reply
+      == "REJECTED color the color space is sRGB, but the site takes CMYK"
+  })
+}
+
+test "settings that a reloaded file leaves out go back to their defaults" {
+  with_server(() => {
+    start_with(min_side: 5_000)
+    file = full_size()
+    expect upload("dune", file).reply.starts_with("REJECTED dimensions ")
+
+    reload_with("\{\"max_file_bytes\": {file.size - 1}}")
+    expect Upload("ann", "dune", file).reply.starts_with("REJECTED too-large ")
+
+    reload_with("\{\"max_file_bytes\": {file.size}}")
+    expect upload("dune", file).reply == "PUBLISHED dune"
+  })
+}
+
+test "a bad policy file changes nothing, and a later signal tries again" {
+  with_server(() => {
+    start_with(min_side: 5_000)
+    for (policy, reason) in [
+      (`{"min_side": `, "must be JSON"),
+      (`{"min_side": 1000, "min_sid": 5}`, "min_sid"),
+      (`{"min_side": 10, "max_side": 5}`, "min_side is above max_side"),
+      (`{"min_side": 10, "color_spaces": ["a\nb"]}`, "printable ASCII"),
+      ("", "empty"),
+    ] {
+      write_file("policy.json", policy)
+      expect_refusal(reason)
+    }
+
+    scenarios.remove_file("policy.json")
+    expect_refusal("no such file")
+
+    reload_with(`{}`)
+    expect upload("dune", full_size()).reply == "PUBLISHED dune"
+  })
+}
+
+// Checks that a reload fails for this reason, and leaves `min_side` at 5000.
+fn expect_refusal(reason: Str) {
+  line = signal_reload()
+  expect line.starts_with("policy not reloaded: ") and line.contains(reason)
+  expect upload("dune", full_size()).reply
+    == "REJECTED dimensions the image is 1000x1000, but each side must be 5000 to 100000 pixels"
+}
+
+test "a client that connected before a reload, and offers after it, gets the new policy" {
+  with_server(() => {
+    expect send("ann", "UPLOAD dune ") == ""
+    reload_with(`{"max_file_bytes": 99}`)
+    expect send("ann", "100\n").starts_with("REJECTED too-large ")
+  })
+}
+
+test "with no policy file, SIGHUP changes nothing" {
+  scenarios.run(main, settings: ["--listen", "127.0.0.1:8090"], () => {
+    since = checkpoint()
+    for _ in 0..3 {
+      expect signal_reload() == "policy not reloaded: the server was started without --policy"
+    }
+
+    expect upload("print", full_size("CMYK")).reply.starts_with("REJECTED color ")
+    expect upload("dune", full_size()).reply == "PUBLISHED dune"
+    send_sigterm()
+    expect since.exit_codes() == [0]
+  })
+}
+
 // ## The client's retries
 
 // Runs the client against a server that gives each try one of these replies, after asking for 10

@@ -4,12 +4,12 @@ import net
 import tasks
 import server/listener
 import /share/protocol { Offer }
-import ./folders
+import ./folders { Folders }
 import ./missing { Missing }
 import ./rejection { Rejection }
 import ./shelf
 import ./transfer
-import ./upload { Site }
+import ./upload
 
 pub const options: listener.Options = listener.Options {
   shutdown_timeout: 4s,
@@ -20,7 +20,7 @@ pub const options: listener.Options = listener.Options {
 
 const bad_request = "ERROR bad-request expected UPLOAD NAME SIZE, where NAME is up to 200 letters, digits, dots, dashes and underscores, and doesn't begin with a dot or a dash, and then at most a SHA-256 in 64 lowercase hex digits\n"
 
-pub fn handle_connection(edit connection: listener.Connection, site: Site) {
+pub fn handle_connection(edit connection: listener.Connection, folders: Folders) {
   // All that it sends is one upload's requests and verdict, or else that the first line is bad.
   claim never uses network except [
     listener.Connection.read_line,
@@ -37,18 +37,18 @@ pub fn handle_connection(edit connection: listener.Connection, site: Site) {
   connection.mark_idle()  // A shutdown doesn't wait for a client that hasn't offered anything.
   line = connection.read_line(protocol.max_line_size)
   offer = Offer.parse(line) else return connection.send(bad_request)
-  verdict = verdict_on(edit connection, site, offer)
+  verdict = verdict_on(edit connection, folders, offer)
   Log.line("upload {offer.name}: {verdict}")
   connection.send("{verdict}\n")
 }
 
-fn verdict_on(edit connection: listener.Connection, site: Site, offer: Offer) -> Text {
+fn verdict_on(edit connection: listener.Connection, folders: Folders, offer: Offer) -> Text {
   // A client is only told that its file is published once it has its public name.
   claim if succeeds and result.starts_with("PUBLISHED") {
-    io.rename_new returned _ or folders.Folders.has_published returned true
+    io.rename_new returned _ or Folders.has_published returned true
   }
 
-  upload.run(edit connection, site, offer) catch e {
+  upload.run(edit connection, folders, offer) catch e {
     match e {
       Rejection(rejection) => {
         (code, sentence) = rejection.explain()

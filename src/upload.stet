@@ -7,6 +7,7 @@ import /share/span { Span }
 import ./drafts { Draft }
 import ./folders { Folders, is_as_offered }
 import ./history { History }
+import ./in_force { InForce }
 import ./layout { Layout, are_from, has_fault, names_damage }
 import ./missing { Missing }
 import ./policy { Policy }
@@ -15,34 +16,32 @@ import ./rejection { Rejection }
 import ./state
 import ./transfer { Stale, Transfer, draft_holds, is_lost_name }
 
-pub data Site { policy: Policy, folders: Folders }
-
 // The disk can't hold the file just now, which is no fault of the file's.
 pub data NoRoom {}
 
 // Returns once the file is published, by this upload or another, or fails with the reason that it
 // can't be.
-pub fn run(edit connection: listener.Connection, site: Site, offer: Offer) {
+pub fn run(edit connection: listener.Connection, folders: Folders, offer: Offer) {
   claim never uses network except [attempt]
   claim before attempt(_, _, attempted) { attempt never called and attempted == offer }
   claim if succeeds {
     attempt returned _ or any Folders.has_published(_, found) returned true { found == offer }
   }
 
-  attempt(edit connection, site, offer) catch e {
-    drafts.remove_if_published(site.folders, offer.name)
-    if e is Rejection(:name_taken) and site.folders.has_published(offer) { return }
+  attempt(edit connection, folders, offer) catch e {
+    drafts.remove_if_published(folders, offer.name)
+    if e is Rejection(:name_taken) and folders.has_published(offer) { return }
     fail e
   }
 
-  drafts.remove_if_published(site.folders, offer.name)
+  drafts.remove_if_published(folders, offer.name)
 }
 
 // Publishes the file, or else decides whether its draft is kept.
-fn attempt(edit connection: listener.Connection, site: Site, offer: Offer) {
+fn attempt(edit connection: listener.Connection, folders: Folders, offer: Offer) {
   claim never uses network except [publish]
-  claim before publish(_, used_site, used_offer, _) {
-    publish never called and used_site == site and used_offer == offer
+  claim before publish(_, used_folders, used_offer, _) {
+    publish never called and used_folders == folders and used_offer == offer
   }
 
   claim if succeeds { publish returned _ }
@@ -53,17 +52,17 @@ fn attempt(edit connection: listener.Connection, site: Site, offer: Offer) {
       or every drafts.begin returned begun { begun.kept is none }
   }
 
-  draft = drafts.begin(site.folders, offer)
-  publish(edit connection, site, offer, draft) catch e {
+  draft = drafts.begin(folders, offer)
+  publish(edit connection, folders, offer, draft) catch e {
     match e {
       Rejection(:name_taken | :too_large(_, _)) | Stale(_) => {}
       Rejection(_) => if draft.kept is not none { fail Stale {} }
-      NoRoom(_) => draft.keep(site.folders)
+      NoRoom(_) => draft.keep(folders)
       listener.EndReason(reason) => if reason is :closed | :aborted | :idle | :draining {
-        draft.keep(site.folders)
+        draft.keep(folders)
       }
       // That's a shutdown.
-      io.Error(error) => if error.reason is :canceled { draft.keep(site.folders) }
+      io.Error(error) => if error.reason is :canceled { draft.keep(folders) }
     }
 
     fail e
@@ -71,7 +70,7 @@ fn attempt(edit connection: listener.Connection, site: Site, offer: Offer) {
 }
 
 // Publishes the file, or fails with the reason that it can't.
-fn publish(edit connection: listener.Connection, site: Site, offer: Offer, draft: Draft) {
+fn publish(edit connection: listener.Connection, folders: Folders, offer: Offer, draft: Draft) {
   // **No byte is asked for twice.** An upload has one `Missing`, which begins as the whole file or
   // as what wasn't kept, and it has no other way to ask for anything.
   claim before Missing.new(gaps) {
@@ -85,14 +84,12 @@ fn publish(edit connection: listener.Connection, site: Site, offer: Offer, draft
   claim never uses Missing.next_request except [Transfer.request_next]
 
   // The name that each request looks for is the one that was offered.
-  claim before Folders.is_published(looked_in, name) {
-    looked_in == site.folders and name == offer.name
-  }
+  claim before Folders.is_published(looked_in, name) { looked_in == folders and name == offer.name }
 
   // The file is published only if `receive` has taken it, under the site's policy.
   claim before io.rename_new {
-    any receive(_, used_site, used_offer, _, _) returned _ {
-      used_site == site and used_offer == offer
+    any receive(_, used_folders, _, used_offer, _, _) returned _ {
+      used_folders == folders and used_offer == offer
     }
   }
 
@@ -119,19 +116,20 @@ fn publish(edit connection: listener.Connection, site: Site, offer: Offer, draft
 
   claim before receive { is_as_offered never called }
 
+  policy = InForce.policy()
   if offer.size < plate.header_size { fail Rejection.not_a_plate }
-  if offer.size > site.policy.max_file_bytes {
-    fail Rejection.too_large(offer.size, site.policy.max_file_bytes)
+  if offer.size > policy.max_file_bytes {
+    fail Rejection.too_large(offer.size, policy.max_file_bytes)
   }
 
-  if site.folders.is_published(offer.name) { fail Rejection.name_taken }
-  if not site.folders.has_room_for(draft.missing_bytes()) { fail NoRoom {} }
+  if folders.is_published(offer.name) { fail Rejection.name_taken }
+  if not folders.has_room_for(draft.missing_bytes()) { fail NoRoom {} }
 
   path = draft.prepare()
   file = io.open_to_write(path, durable: false)
-  receive(edit connection, site, offer, draft, file)
+  receive(edit connection, folders, policy.value, offer, draft, file)
   if offer.digest is not none and not is_as_offered(file, offer) { fail Rejection.wrong_digest }
-  site.folders.publish(offer.name, path, file)
+  folders.publish(offer.name, path, file)
 }
 
 // Whether the site takes a file that has these parts. No order of the checks comes into it.
@@ -142,7 +140,8 @@ spec fn is_acceptable(policy: Policy, found: Layout, file: [u8]) -> Bool {
 // Fills the draft: first the directories, then what the checks need, and only then the rest.
 fn receive(
   edit connection: listener.Connection,
-  site: Site,
+  folders: Folders,
+  policy: Policy,
   offer: Offer,
   draft: Draft,
   opened: io.File,
@@ -162,7 +161,7 @@ fn receive(
       any find_parts returned found {
         found.file_size == offer.size
           and found.describes(file)
-          and is_acceptable(site.policy, found, file)
+          and is_acceptable(policy, found, file)
       }
     }
   }
@@ -170,7 +169,7 @@ fn receive(
   claim every file: List<u8> {
     if fails Rejection(rejection) and draft_holds(file) {
       is_lost_name(rejection)
-        or every find_parts returned found { not is_acceptable(site.policy, found, file) }
+        or every find_parts returned found { not is_acceptable(policy, found, file) }
     }
   }
 
@@ -215,13 +214,13 @@ fn receive(
   claim before state.record { draft.kept is none }
 
   whole = Span { start: 0, end: offer.size }
-  var transfer = Transfer(whole, opened, site.folders, offer.name, draft.kept)
+  var transfer = Transfer(whole, opened, folders, offer.name, draft.kept)
   found = find_parts(edit transfer, edit connection, offer.size)
-  findings = run_checks(edit transfer, edit connection, site.policy, found, state.current_history())
+  findings = run_checks(edit transfer, edit connection, policy, found, state.current_history())
 
   // Checks aren't counted if the name was lost before they finished, even during their last
   // request. Nor are they counted again when an upload is resumed.
-  if draft.kept is none and not site.folders.is_published(offer.name) { state.record(findings) }
+  if draft.kept is none and not folders.is_published(offer.name) { state.record(findings) }
   if findings.failure is some(failure) { fail failure.rejection }
 
   transfer.pass_checks(draft.keeper(transfer.missing_spans()))

@@ -1,0 +1,42 @@
+// Reads the policy file again at each SIGHUP.
+import io
+import net { Reload }
+import settings
+import tasks
+import ./in_force { InForce }
+import ./policy { Policy }
+
+// `settings.json_file` refuses anything larger, but unless it's told this, it reads it all first.
+const max_json_size = (1 << 30) - 1
+
+// From here on, SIGHUP doesn't end the process.
+pub fn catch_signal() { _ = Reload.wait(-1) }
+
+pub fn on_signal_until_canceled(file: Path?) {
+  var seen = 0
+  while Reload.wait(seen) is :again(total) {
+    seen = total
+    if file is some(path) {
+      reload(path)
+    } else {
+      Log.line("policy not reloaded: the server was started without --policy")
+    }
+  }
+}
+
+fn reload(file: Path) {
+  // Whatever the file holds, running out of memory on it ends only this call.
+  policy = tasks.isolated(() => read(file)) catch e { return Log.line("policy not reloaded: {e}") }
+
+  InForce.replace(Frozen.of(policy))
+  Log.line("policy reloaded")
+}
+
+fn read(file: Path) -> Policy {
+  // Reading a pipe could block the server forever.
+  if io.stat(file) is some(found) and found.kind != :file {
+    fail settings.invalid("--policy", "isn't an ordinary file")
+  }
+
+  settings.json_file<Policy>(file, max_json_size)
+}
