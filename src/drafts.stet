@@ -6,6 +6,7 @@ import tasks
 import /share/protocol { Name, Offer }
 import /share/span { Span }
 import ./folders { Folders }
+import ./policy { Policy }
 import ./progress { Keeper, Progress }
 import ./shelf { Kept, Uploads }
 
@@ -78,6 +79,11 @@ pub fn find_kept(folders: Folders) -> List<Kept> {
 
 // Removes what has expired or doesn't fit.
 pub fn trim(folders: Folders) { remove_kept(folders, Uploads.trim(Clock.now())) }
+
+// The limits change before this first waits. What they rule out is then removed.
+pub fn set_limits(folders: Folders, policy: Frozen<Policy>) {
+  remove_kept(folders, Uploads.set_limits(policy, Clock.now()))
+}
 
 pub fn trim_until_canceled(folders: Folders) {
   while tasks.sleep(5s) is :woke { trim(folders) }

@@ -84,7 +84,7 @@ fn serve(address: net.Address, opened: Folders, policy_file: Path?) {
     talk.send_goodbye,
     background: () => tasks.cancel_when(
       () => drafts.trim_until_canceled(opened),
-      () => reload.on_signal_until_canceled(policy_file),
+      () => reload.on_signal_until_canceled(policy_file, opened),
     ),
   )
   if not has_listened { tasks.quit(1) }

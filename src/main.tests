@@ -1525,6 +1525,63 @@ test "with no policy file, SIGHUP changes nothing" {
   })
 }
 
+test "new limits apply to what's already kept, and to what's cut off later" {
+  with_server(() => {
+    start_with()
+    for name in ["a", "b", "c"] { cut(name, master()) }
+
+    reload_with(`{"min_side": 10, "max_kept_bytes": 700000}`)
+    expect not is_kept("a") and is_kept("b")
+    expect count_files_containing("markmark") == 2
+
+    reload_with(`{"min_side": 10, "keep_seconds": 0}`)
+    expect kept_files() == []
+    cut("d", master())
+    expect kept_files() == []
+  })
+}
+
+test "a new time to keep uploads runs from their last byte, whether it's shorter or longer" {
+  with_server(() => {
+    start_with(`"keep_seconds": 100`)
+    cut("dune", master())
+    wait(30s)  // `cut` listens for 10 s after its last byte, which makes 40.
+    seconds = each(60, 200)
+    reload_with("\{\"min_side\": 10, \"keep_seconds\": {seconds}}")
+
+    wait(Duration.from_seconds(seconds - 45))
+    expect is_kept("dune")
+    expect becomes_true(15s, () => kept_files() == [])
+  })
+}
+
+test "a bad policy file's limits remove nothing" {
+  with_server(() => {
+    start_with()
+    cut("dune", master())
+    write_file("policy.json", `{"keep_seconds": 0, "max_kept_bytes": 0, "max_side": 5}`)
+    expect signal_reload().starts_with("policy not reloaded: ")
+    wait(1m)
+    expect is_kept("dune")
+  })
+}
+
+test "new limits leave an upload that has been resumed alone, until it's cut off" {
+  with_server(() => {
+    start_with()
+    cut("dune", master())
+    var resumed = offer("ann", "dune", master())
+    reload_with(`{"min_side": 10, "keep_seconds": 0, "max_kept_bytes": 0}`)
+    if each(true, false) {
+      expect resumed.finish() == "PUBLISHED dune" and published("dune") == master()
+    } else {
+      resumed.hang_up()
+    }
+
+    expect kept_files() == []
+  })
+}
+
 // ## The client's retries
 
 // Runs the client against a server that gives each try one of these replies, after asking for 10

@@ -3,6 +3,8 @@ import io
 import net { Reload }
 import settings
 import tasks
+import ./drafts
+import ./folders { Folders }
 import ./in_force { InForce }
 import ./policy { Policy }
 
@@ -12,23 +14,27 @@ const max_json_size = (1 << 30) - 1
 // From here on, SIGHUP doesn't end the process.
 pub fn catch_signal() { _ = Reload.wait(-1) }
 
-pub fn on_signal_until_canceled(file: Path?) {
+pub fn on_signal_until_canceled(file: Path?, folders: Folders) {
   var seen = 0
   while Reload.wait(seen) is :again(total) {
     seen = total
     if file is some(path) {
-      reload(path)
+      reload(path, folders)
     } else {
       Log.line("policy not reloaded: the server was started without --policy")
     }
   }
 }
 
-fn reload(file: Path) {
+fn reload(file: Path, folders: Folders) {
   // Whatever the file holds, running out of memory on it ends only this call.
-  policy = tasks.isolated(() => read(file)) catch e { return Log.line("policy not reloaded: {e}") }
+  policy = tasks.isolated(() => Frozen.of(read(file))) catch e {
+    return Log.line("policy not reloaded: {e}")
+  }
 
-  InForce.replace(Frozen.of(policy))
+  // There's no wait between these, so all of the settings change together.
+  InForce.replace(policy)
+  drafts.set_limits(folders, policy)
   Log.line("policy reloaded")
 }
 

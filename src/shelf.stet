@@ -5,7 +5,7 @@ must only panic explicitly
 import /share/protocol { Name, Offer }
 import ./policy { Policy }
 
-pub shared port Uploads = Shelf { begin, end, keep, trim, has_named, take_named }
+pub shared port Uploads = Shelf { begin, end, keep, trim, set_limits, has_named, take_named }
 
 // An upload with the same name, size and digest is in progress.
 pub data Busy {}
@@ -14,6 +14,10 @@ pub data Busy {}
 pub data Kept { offer: Offer, id: Text, last_byte_at: Moment }
 
 data Limits { time: Duration, bytes: Size }
+
+fn Limits.new(policy: Policy) -> Limits {
+  Limits { time: Duration.from_seconds(policy.keep_seconds), bytes: policy.max_kept_bytes }
+}
 
 // Whether the upload could be kept if it were the only one. The clock may have gone back, so a time
 // of 0 needs its own test.
@@ -26,8 +30,7 @@ pub type Shelf { limits: Limits, in_progress: Map<Offer, Text> = Map(), kept: Li
 
 // Call `trim` next, since the limits may have changed.
 pub fn Shelf.new(policy: Policy, found: List<Kept>) -> Shelf {
-  limits = Limits { time: Duration.from_seconds(policy.keep_seconds), bytes: policy.max_kept_bytes }
-  Shelf { limits, kept: found.sorted_by(upload => upload.last_byte_at) }
+  Shelf { limits: Limits(policy), kept: found.sorted_by(upload => upload.last_byte_at) }
 }
 
 // Returns the id of the draft that was kept for this offer, or else `new_id`.
@@ -51,6 +54,19 @@ fn Shelf.keep(edit self, upload: Kept, now: Moment) -> List<Text> {
   @end(upload.offer, upload.id)
   index = @kept.find_where(other => other.last_byte_at > upload.last_byte_at) else @kept.size
   @kept.insert(index, upload)
+  @trim(now)
+}
+
+fn Shelf.set_limits(edit self, policy: Frozen<Policy>, now: Moment) -> List<Text> {
+  // **A new policy's limits hold for what's already kept.**
+  claim total_size(@kept) <= policy.max_kept_bytes
+  claim every upload in @kept {
+    now - upload.last_byte_at < Duration.from_seconds(policy.keep_seconds)
+  }
+
+  claim if policy.keep_seconds == 0 { @kept.is_empty() }
+
+  @limits = Limits(policy.value)
   @trim(now)
 }
 
