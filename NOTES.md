@@ -38,7 +38,7 @@
 - The digest is tested last, so `wrong-digest` takes the place of `name-taken` if the name was lost during the last request.
 - A resumed upload hears `stale` even if the fault is in the bytes that it has just sent. One that brings no new bytes doesn't put off their expiry, which goes by the wall clock. After a crash, it runs from the last byte that was saved.
 - Anyone who knows a file's name, size and digest can make its upload hear `busy` or `stale`, and anyone can push kept uploads out with their own. Neither changes a verdict.
-- An upload that the new policy rules out answers the request that it holds, and is rejected in place of its next request for the bulk, or of `PUBLISHED`. A lost name comes first if there's more to ask for. If it was resumed, it hears `stale`, unless it's `too-large`.
+- An upload that the new policy rules out answers the request that it holds, and is rejected in place of its next request for the bulk, or of `PUBLISHED`. A lost name comes first, unless the reload comes while the file is hashed. If it was resumed, it hears `stale`, unless it's `too-large`.
 - An upload is counted once, under the policy in force when its checks finish. A later rejection by a new policy isn't counted.
 - A new policy takes effect just before `policy reloaded`. That line waits for files that had passed the old one and were already being synced and renamed, so none appears after it. A rejection that was decided before the line may arrive after it.
 - Only an ordinary file, or a link to one, is reloaded, though a pipe can be read at the start. With no `--policy`, SIGHUP is answered with `policy not reloaded`. Signals that come together may share one reload.

@@ -31,7 +31,7 @@ claim before io.rename_new(_, _, _) inside upload.run {
 // Nothing is missing then, and every request has been answered in full.
 claim before io.rename_new(_, _, _) inside upload.run {
   transfer.Transfer.request_next never failed
-    and any transfer.Transfer.collect(done, _, _) returned _ { done.is_complete() }
+    and any transfer.Transfer.collect(done, _, _, _) returned _ { done.is_complete() }
 }
 
 // Nothing is written after the last sync, which `Folders.publish` makes.

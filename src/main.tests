@@ -1582,6 +1582,107 @@ test "new limits leave an upload that has been resumed alone, until it's cut off
   })
 }
 
+const only_cmyk = `{"min_side": 10, "color_spaces": ["CMYK"]}`
+
+test "whichever request an upload holds, it outlasts a reload that still takes its file" {
+  with_server(() => {
+    file = striped_file().0
+    var client = if each(true, false) {
+      offer("ann", "dune", file)
+    } else {
+      Upload("ann", "dune", file)
+    }
+
+    for _ in 0..each(0..12) { client.answer() }
+    reload_with(only_cmyk)
+    reload_with(`{"min_side": 10, "color_spaces": ["sRGB", "CMYK"]}`)
+
+    expect client.finish() == "PUBLISHED dune" and published("dune") == file
+    expect client.bytes_sent() == file.size
+    expect Check.all.all(check => saved_tally(check) == (1, 0))
+  })
+}
+
+test "whichever request an upload holds, a reload that rules it out ends it before more pixels" {
+  with_server(() => {
+    // The checks take nine requests, and the pixels three.
+    answered = each(0..12)
+    (file, strips) = striped_file()
+    var client = offer("ann", "dune", file)
+    for _ in 0..answered { client.answer() }
+    reload_with(only_cmyk)
+
+    expect client.finish() == "REJECTED color the color space is sRGB, but the site takes CMYK"
+    strips_sent = if answered < 9 { 0 } else { min(64 * (answered - 8), 150) }
+    expect strips.count(strip => client.sent.any(span => span.start == Int(strip.offset)))
+      == strips_sent
+    expect count_files_containing(plate.magic) == 0
+    expect saved_tally(:dimensions) == (1, 0)
+    expect saved_tally(:color) == if answered < 9 { (1, 1) } else { (1, 0) }
+  })
+}
+
+test "each of a new policy's settings applies to an upload that has passed its checks" {
+  with_server(() => {
+    (settings, code) = each(
+      (`"min_side": 31`, "dimensions"),
+      (`"min_side": 10, "max_side": 39`, "dimensions"),
+      (`"min_side": 10, "max_aspect_ratio": 1`, "shape"),
+      (`"min_side": 10, "bit_depths": "EA=="`, "depth"),
+      (`"min_side": 10, "color_spaces": []`, "color"),
+      (`"min_side": 10, "required_credits": ["title"]`, "credits"),
+      (`"min_side": 10, "min_preview_contrast": 101`, "preview"),
+      (`"min_side": 10, "max_file_bytes": 4100`, "too-large"),
+    )
+
+    // It doesn't match its digest either, but that's tested last.
+    file = Photo { preview: plates.preview(100) }.file()
+    var client = offer_as("ann", "dune", file, changed(file))
+    for _ in 0..7 { client.answer() }
+    reload_with("\{{settings}}")
+    expect client.finish().starts_with("REJECTED {code} ")
+  })
+}
+
+test "a reload during the checks judges the file by the new policy alone, and never by a mix" {
+  with_server(() => {
+    // The old policy refuses only the color, which is read in the sixth request.
+    var client = Upload("ann", "print", Photo { color: plates.color("CMYK") }.file())
+    for _ in 0..each(0..6) { client.answer() }
+    (min_side, verdict, tally) =
+      each((10, "PUBLISHED print", (1, 0)), (31, "REJECTED dimensions ", (1, 1)))
+    reload_with("\{\"min_side\": {min_side}, \"color_spaces\": [\"CMYK\"]}")
+
+    expect client.finish().starts_with(verdict)
+    expect saved_tally(:dimensions) == tally and saved_tally(:color).1 == 0
+  })
+}
+
+test "a resumed upload that a reload rules out is stale, whether it's kept or under way" {
+  with_server(() => {
+    start_with()
+    cut("dune", master())
+    is_under_way = each(true, false)
+    if not is_under_way { reload_with(only_cmyk) }
+    var client = offer("ann", "dune", master())
+    if is_under_way { reload_with(only_cmyk) }
+
+    expect client.finish() == stale
+    expect count_files_containing(plate.magic) == 0
+    expect upload_with_digest("dune", master()).reply.starts_with("REJECTED color ")
+  })
+}
+
+test "an upload that a reload rules out still hears that its very file has been published" {
+  with_server(() => {
+    var client = offer("ann", "dune", striped_file().0)
+    for _ in 0..9 { client.answer() }
+    expect upload("dune", client.file).reply == "PUBLISHED dune"
+    reload_with(only_cmyk)
+    expect client.finish() == "PUBLISHED dune"
+  })
+}
+
 // ## The client's retries
 
 // Runs the client against a server that gives each try one of these replies, after asking for 10

@@ -10,8 +10,8 @@ import ./rejection { Rejection }
 // A malformed section counts as a failure of the check that it was read for.
 pub data Failure { check: Check, rejection: Rejection }
 
-// `passed` is in the order that the checks ran.
-pub data Findings { passed: List<Check>, failure: Failure? }
+// `passed` is in the order that the checks ran. If none failed, `evidence` is complete.
+pub data Findings { passed: List<Check>, failure: Failure?, evidence: Evidence }
 
 // Whether this is all that the file's parts say about the image. No evidence is, if a description
 // is malformed.
@@ -116,19 +116,19 @@ pub fn run<E>(
       if evidence.has(kind) { continue }
       bytes = read_section(layout.section(kind), read)
       evidence.add(kind, bytes) catch rejection {
-        return Findings { passed, failure: Failure { check, rejection } }
+        return Findings { passed, failure: Failure { check, rejection }, evidence }
       }
     }
 
     if check.problem(policy, evidence) is some(problem) {
       rejection = Rejection.failed_check(check, problem)
-      return Findings { passed, failure: Failure { check, rejection } }
+      return Findings { passed, failure: Failure { check, rejection }, evidence }
     }
 
     passed.push(check)
   }
 
-  Findings { passed, failure: none }
+  Findings { passed, failure: none, evidence }
 }
 
 // Whether the evidence so far is right about this file, though it may not be all.

@@ -7,7 +7,9 @@ import server/listener
 import /share/plate
 import /share/protocol { Name }
 import /share/span { Span }
+import ./evidence { Evidence }
 import ./folders { Folders }
+import ./in_force
 import ./layout { Layout, Part, are_from, names_damage }
 import ./missing { Missing, covers }
 import ./progress { Keeper, Progress }
@@ -146,8 +148,13 @@ pub fn Transfer.read_parts(
 }
 
 // Gets the rest of the file in order. Each part's checksum is tested as soon as its last byte is
-// in.
-pub fn Transfer.collect(edit self, edit connection: listener.Connection, layout: Layout) {
+// in. `image` is what passed the checks.
+pub fn Transfer.collect(
+  edit self,
+  edit connection: listener.Connection,
+  layout: Layout,
+  image: Evidence,
+) {
   claim if succeeds { @is_complete() }
   claim if succeeds { Transfer.request_next never failed }
 
@@ -183,14 +190,19 @@ pub fn Transfer.collect(edit self, edit connection: listener.Connection, layout:
       }
     }
 
-    confirm(part, @collect_span(edit connection, part.span))
+    confirm(part, @collect_span(edit connection, part.span, image))
   }
 
-  @fetch(edit connection, [@whole])  // There may be bytes after the last part.
+  while @request_rest(edit connection, image) {}  // There may be bytes after the last part.
 }
 
 // Goes on through the file until all of this span has arrived, and returns its checksum.
-fn Transfer.collect_span(edit self, edit connection: listener.Connection, span: Span) -> u32 {
+fn Transfer.collect_span(
+  edit self,
+  edit connection: listener.Connection,
+  span: Span,
+  image: Evidence,
+) -> u32 {
   claim if succeeds { Transfer.request_next never failed }
   claim every file: List<u8> {
     if succeeds and draft_holds(file) {
@@ -211,12 +223,23 @@ fn Transfer.collect_span(edit self, edit connection: listener.Connection, span: 
 
     // A resumed upload reads all that was kept, with no request to wait for.
     if not tasks.yield_now() { fail listener.EndReason.draining }
-    while @missing.overlaps(chunk) { _ = @request_next(edit connection, [@whole]) }
+    while @missing.overlaps(chunk) { _ = @request_rest(edit connection, image) }
     bytes = @read(chunk)
     checksum = crc.crc32(checksum, bytes)
   }
 
   checksum
+}
+
+// Asks for the next of the missing bytes, unless a new policy rules the file out. Returns false if
+// there are none.
+fn Transfer.request_rest(edit self, edit connection: listener.Connection, image: Evidence) -> Bool {
+  in_force.enforce(@whole.size(), image) catch rejection {
+    // A lost name comes first, since it may be this very file that's published.
+    fail if @folders.is_published(@name) { Rejection.name_taken } else { rejection }
+  }
+
+  @request_next(edit connection, [@whole])
 }
 
 fn confirm(part: Part, checksum: u32) {

@@ -88,7 +88,7 @@ fn publish(edit connection: listener.Connection, folders: Folders, offer: Offer,
 
   // The file is published only if `receive` has taken it, under the site's policy.
   claim before io.rename_new {
-    any receive(_, used_folders, _, used_offer, _, _) returned _ {
+    any receive(_, used_folders, used_offer, _, _) returned _ {
       used_folders == folders and used_offer == offer
     }
   }
@@ -116,32 +116,29 @@ fn publish(edit connection: listener.Connection, folders: Folders, offer: Offer,
 
   claim before receive { is_as_offered never called }
 
-  policy = InForce.policy()
   if offer.size < plate.header_size { fail Rejection.not_a_plate }
-  if offer.size > policy.max_file_bytes {
-    fail Rejection.too_large(offer.size, policy.max_file_bytes)
-  }
-
+  in_force.enforce_size(InForce.policy().value, offer.size)
   if folders.is_published(offer.name) { fail Rejection.name_taken }
   if not folders.has_room_for(draft.missing_bytes()) { fail NoRoom {} }
 
   path = draft.prepare()
   file = io.open_to_write(path, durable: false)
-  receive(edit connection, folders, policy.value, offer, draft, file)
+  receive(edit connection, folders, offer, draft, file)
   if offer.digest is not none and not is_as_offered(file, offer) { fail Rejection.wrong_digest }
   folders.publish(offer.name, path, file)
 }
 
 // Whether the site takes a file that has these parts. No order of the checks comes into it.
 spec fn is_acceptable(policy: Policy, found: Layout, file: [u8]) -> Bool {
-  (every part in found.parts { part.is_intact(file) }) and meets_policy(policy, found, file)
+  found.file_size <= policy.max_file_bytes
+    and (every part in found.parts { part.is_intact(file) })
+    and meets_policy(policy, found, file)
 }
 
 // Fills the draft: first the directories, then what the checks need, and only then the rest.
 fn receive(
   edit connection: listener.Connection,
   folders: Folders,
-  policy: Policy,
   offer: Offer,
   draft: Draft,
   opened: io.File,
@@ -158,10 +155,10 @@ fn receive(
   // acceptable, and one whose parts were found is only rejected if it isn't, or has lost its name.
   claim every file: List<u8> {
     if succeeds and draft_holds(file) {
-      any find_parts returned found {
+      last InForce.policy returned policy and any find_parts returned found {
         found.file_size == offer.size
           and found.describes(file)
-          and is_acceptable(policy, found, file)
+          and is_acceptable(policy.value, found, file)
       }
     }
   }
@@ -169,7 +166,9 @@ fn receive(
   claim every file: List<u8> {
     if fails Rejection(rejection) and draft_holds(file) {
       is_lost_name(rejection)
-        or every find_parts returned found { not is_acceptable(policy, found, file) }
+        or find_parts never returned _
+        or (last InForce.policy returned policy
+          and every find_parts returned found { not is_acceptable(policy.value, found, file) })
     }
   }
 
@@ -216,7 +215,7 @@ fn receive(
   whole = Span { start: 0, end: offer.size }
   var transfer = Transfer(whole, opened, folders, offer.name, draft.kept)
   found = find_parts(edit transfer, edit connection, offer.size)
-  findings = run_checks(edit transfer, edit connection, policy, found, state.current_history())
+  findings = judge(edit transfer, edit connection, found, state.current_history())
 
   // Checks aren't counted if the name was lost before they finished, even during their last
   // request. Nor are they counted again when an upload is resumed.
@@ -224,7 +223,7 @@ fn receive(
   if findings.failure is some(failure) { fail failure.rejection }
 
   transfer.pass_checks(draft.keeper(transfer.missing_spans()))
-  transfer.collect(edit connection, found) catch e {
+  transfer.collect(edit connection, found, findings.evidence) catch e {
     if e is not Rejection(_) { transfer.save() }
     fail e
   }
@@ -270,6 +269,21 @@ fn find_parts(edit transfer: Transfer, edit connection: listener.Connection, siz
 
   header = transfer.read_header(edit connection)
   layout.walk(size, header, parts => transfer.read_parts(edit connection, parts))
+}
+
+// Runs the checks under the policy in force. If that has been replaced by the time they end, they
+// run again, on the sections that are already in the draft and any others that they then need.
+fn judge(
+  edit transfer: Transfer,
+  edit connection: listener.Connection,
+  found: Layout,
+  history: History,
+) -> Findings {
+  loop {
+    policy = InForce.policy()
+    findings = run_checks(edit transfer, edit connection, policy.value, found, history)
+    if InForce.policy() == policy { return findings }
+  }
 }
 
 fn run_checks(
