@@ -1683,6 +1683,84 @@ test "an upload that a reload rules out still hears that its very file has been 
   })
 }
 
+// Reloads with a policy that takes no sRGB, and returns the names that are published as soon as the
+// server has said so.
+fn published_at_reload(names: [Text]) -> List<Text> {
+  write_file("policy.json", only_cmyk)
+  since = checkpoint()
+  send_sighup()
+  while not since.was_logged("policy reloaded") { _ = tasks.sleep(1ms) }
+  names.filter(name => published(name) is not none)
+}
+
+test "however late a reload catches an upload, no file that it rules out appears after its line" {
+  with_server(() => {
+    file = Photo {}.file()
+    var client = if each(true, false) {
+      offer("ann", "dune", file)
+    } else {
+      Upload("ann", "dune", file)
+    }
+
+    for _ in 0..7 { client.answer() }
+
+    set_disk_fault(:slow(1s))
+    delay = 500ms + 1s * each(0..8)
+    (verdict, names) = tasks.all(
+      () => client.finish(),
+      () => {
+        _ = tasks.sleep(delay)
+        published_at_reload(["dune"])
+      },
+    )
+
+    if names.is_empty() {
+      expect verdict.starts_with("REJECTED color ") and published("dune") is none
+    } else {
+      expect verdict == "PUBLISHED dune" and published("dune") == file
+    }
+  })
+}
+
+test "of uploads that race a reload, just those that are published by its line ever are" {
+  with_server(() => {
+    names: List<Text> = ["a", "b", "c"]
+    var clients = names.map(name => offer(name, name, Photo {}.file()))
+    for edit client in clients {
+      for _ in 0..7 { client.answer() }
+    }
+
+    set_disk_fault(:slow(10ms))
+    delay = 10ms * each(0..8)
+    (_, early) = simulate(
+      only: [],
+      () => tasks.all(
+        () => tasks.each(edit clients, (_, client) => { _ = client.finish() }),
+        () => {
+          _ = tasks.sleep(delay)
+          published_at_reload(names)
+        },
+      ),
+    )
+
+    for index, name in names {
+      verdict = if early.has(name) { "PUBLISHED " } else { "REJECTED color " }
+      expect clients[index].reply.starts_with(verdict)
+      expect (published(name) is not none) == early.has(name)
+    }
+  })
+}
+
+test "an upload that fails as it's being published doesn't hold up a reload" {
+  with_server(() => {
+    _ = nearly_finished("ann")
+    set_disk_fault(:error)
+    expect send("ann", "g").starts_with("ERROR storage ")
+    set_disk_fault(:ok)
+    reload_with(only_cmyk)
+  })
+}
+
 // ## The client's retries
 
 // Runs the client against a server that gives each try one of these replies, after asking for 10

@@ -35,7 +35,7 @@ fn reload(file: Path, folders: Folders) {
   // There's no wait between these, so all of the settings change together.
   InForce.replace(policy)
   drafts.set_limits(folders, policy)
-  Log.line("policy reloaded")
+  if in_force.wait_until_settled() { Log.line("policy reloaded") }
 }
 
 fn read(file: Path) -> Policy {

@@ -5,6 +5,7 @@ import /share/plate
 import /share/protocol { Offer }
 import /share/span { Span }
 import ./drafts { Draft }
+import ./evidence { Evidence }
 import ./folders { Folders, is_as_offered }
 import ./history { History }
 import ./in_force { InForce }
@@ -123,8 +124,9 @@ fn publish(edit connection: listener.Connection, folders: Folders, offer: Offer,
 
   path = draft.prepare()
   file = io.open_to_write(path, durable: false)
-  receive(edit connection, folders, offer, draft, file)
+  image = receive(edit connection, folders, offer, draft, file)
   if offer.digest is not none and not is_as_offered(file, offer) { fail Rejection.wrong_digest }
+  _hold = in_force.approve(offer.size, image)
   folders.publish(offer.name, path, file)
 }
 
@@ -136,13 +138,14 @@ spec fn is_acceptable(policy: Policy, found: Layout, file: [u8]) -> Bool {
 }
 
 // Fills the draft: first the directories, then what the checks need, and only then the rest.
+// Returns what the file's descriptions say.
 fn receive(
   edit connection: listener.Connection,
   folders: Folders,
   offer: Offer,
   draft: Draft,
   opened: io.File,
-) {
+) -> Evidence {
   // Only the answers to requests are written to the draft.
   claim never uses files except [files.read, Transfer.request_next, Transfer.save, state.record]
 
@@ -229,6 +232,7 @@ fn receive(
   }
 
   transfer.save()  // A shutdown can still come while the file is hashed.
+  findings.evidence
 }
 
 // This and `run_checks` are functions of their own so that each proof has only one loop to follow.
