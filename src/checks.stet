@@ -23,7 +23,7 @@ pub spec fn passes(check: Check, policy: Policy, image: Evidence) -> Bool {
     :shape => image.dimensions is some(size)
       and size.width <= size.height * policy.max_aspect_ratio
       and size.height <= size.width * policy.max_aspect_ratio
-    :depth => image.dimensions is some(size) and policy.bit_depths.has(size.bits)
+    :depth => image.dimensions is some(size) and policy.bit_depths.bits.has(size.bits)
     :pixels => image.dimensions is some(size)
       and 0 <= 8 * image.pixel_bytes - size.width * size.height * size.channels * size.bits < 8
     :color => image.color is some(color) and policy.color_spaces.has(color.space)
@@ -69,8 +69,8 @@ fn shape_problem(policy: Policy, size: Dimensions) -> Text? {
 }
 
 fn depth_problem(policy: Policy, size: Dimensions) -> Text? {
-  if policy.bit_depths.has(size.bits) { return none }
-  accepted = policy.bit_depths.map(bits => "{bits}").join(", ")
+  if policy.bit_depths.bits.has(size.bits) { return none }
+  accepted = policy.bit_depths.bits.map(bits => "{bits}").join(", ")
   "the image has {size.bits} bits per channel, but the site takes {accepted}"
 }
 

@@ -1628,7 +1628,7 @@ test "each of a new policy's settings applies to an upload that has passed its c
       (`"min_side": 31`, "dimensions"),
       (`"min_side": 10, "max_side": 39`, "dimensions"),
       (`"min_side": 10, "max_aspect_ratio": 1`, "shape"),
-      (`"min_side": 10, "bit_depths": "EA=="`, "depth"),
+      (`"min_side": 10, "bit_depths": [16]`, "depth"),
       (`"min_side": 10, "color_spaces": []`, "color"),
       (`"min_side": 10, "required_credits": ["title"]`, "credits"),
       (`"min_side": 10, "min_preview_contrast": 101`, "preview"),
