@@ -2,7 +2,7 @@
 must only panic explicitly
 
 import tasks
-import ./checks { Check }
+import ./checks { Check, passes }
 import ./evidence { Evidence }
 import ./policy { Policy }
 import ./rejection { Rejection }
@@ -27,11 +27,15 @@ pub fn Current.new(take policy: Policy) -> Current { Current { current: Frozen.o
 fn Current.policy(self) -> Frozen<Policy> { @current }
 
 fn Current.replace(edit self, take policy: Frozen<Policy>) {
+  claim @policy() == old policy
+
   @current = policy
   @first_id = @next_id
 }
 
 fn Current.hold(edit self) -> Hold {
+  claim @policy() == old @policy()
+
   id = @next_id
   @next_id += 1
   _ = @holds.add(id)
@@ -39,6 +43,8 @@ fn Current.hold(edit self) -> Hold {
 }
 
 fn Current.release(edit self, id: Int) {
+  claim @policy() == old @policy()
+
   _ = @holds.swap_remove(id)
   released.wake_all()
 }
@@ -48,6 +54,13 @@ fn Current.is_settled(self) -> Bool { @holds.all(id => id >= @first_id) }
 // Waits until no file is being published under an earlier policy. Returns false if it's canceled.
 pub fn wait_until_settled() -> Bool { released.wait_until(() => InForce.is_settled()) }
 
+// Whether the policy that was last looked up takes a file of this size, with these descriptions.
+pub spec fn is_taken(size: Size, image: Evidence) -> Bool {
+  last InForce.policy returned policy
+    and size <= policy.max_file_bytes
+    and every check: Check { passes(check, policy.value, image) }
+}
+
 pub fn enforce_size(policy: Policy, size: Size) {
   if size > policy.max_file_bytes { fail Rejection.too_large(size, policy.max_file_bytes) }
 }
@@ -55,6 +68,9 @@ pub fn enforce_size(policy: Policy, size: Size) {
 // Fails unless the policy that's now in force takes a file of this size, whose descriptions have
 // all been read into `image`. It never waits, so no reload comes in the middle.
 pub fn enforce(size: Size, image: Evidence) {
+  claim InForce.policy called and succeeds == is_taken(size, image)
+  claim if fails rejection { rejection is :too_large(_, _) | :failed_check(_, _) }
+
   policy = InForce.policy()
   enforce_size(policy.value, size)
   for check in Check.all {
@@ -66,6 +82,9 @@ pub fn enforce(size: Size, image: Evidence) {
 
 // Judges a file for the last time. Syncing and renaming it may wait, so keep the result until then.
 pub fn approve(size: Size, image: Evidence) -> Hold {
+  claim succeeds == is_taken(size, image)
+  claim before InForce.policy { InForce.hold called }
+
   hold = InForce.hold()
   enforce(size, image)
   hold

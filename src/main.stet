@@ -46,6 +46,10 @@ claim before state.open(data) { folders.lock(data) returned _ }
 claim before folders.open(data) { folders.lock(data) returned _ }
 claim before drafts.find_kept { folders.lock returned _ }
 
+// **One policy.** Only a reload changes it, or the limits on what's kept.
+claim never uses InForce.replace except [reload.reload]
+claim never uses Uploads.set_limits except [reload.reload]
+
 // Checks image files as they're uploaded, and publishes those that pass.
 data Options is cli.Cli {
   listen: net.Address,  // where clients connect

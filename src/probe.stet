@@ -31,6 +31,13 @@ pub spec fn meets_policy(policy: Policy, layout: Layout, file: [u8]) -> Bool {
   }
 }
 
+// Whether any policy at all can judge the file by this evidence alone.
+pub spec fn speaks_for(image: Evidence, layout: Layout, file: [u8]) -> Bool {
+  every policy: Policy {
+    meets_policy(policy, layout, file) == every check: Check { passes(check, policy, image) }
+  }
+}
+
 // Whether the file has a description of this kind, which is malformed.
 pub spec fn has_malformed(kind: Kind, layout: Layout, file: [u8]) -> Bool {
   descriptions.has(kind) and any part in layout.parts {
@@ -57,6 +64,12 @@ pub fn run<E>(
   claim every file: List<u8> {
     if succeeds and is_probing(file) {
       (result.failure is none) == meets_policy(policy, layout, file)
+    }
+  }
+
+  claim every file: List<u8> {
+    if succeeds and result.failure is none and is_probing(file) {
+      speaks_for(result.evidence, layout, file)
     }
   }
 

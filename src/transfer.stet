@@ -27,9 +27,9 @@ pub type Transfer {
   whole: Span,
   draft: read io.File,
   missing: Missing,
-  folders: read Folders,
-  name: read Name,
-  is_rejudging: Bool,
+  pub readonly folders: read Folders,
+  pub readonly name: read Name,
+  pub readonly is_rejudging: Bool,
   keeper: Keeper? = none,
 }
   claim every byte: Int {
@@ -39,6 +39,16 @@ pub type Transfer {
 pub spec fn Transfer.is_complete(self) -> Bool {
   every byte: Int { not @missing.has(byte) }
 }
+
+// Whether nothing differs but what has arrived.
+pub spec fn Transfer.is_same_upload(self, other: Transfer) -> Bool {
+  @whole == other.whole
+    and @folders == other.folders
+    and @name == other.name
+    and @is_rejudging == other.is_rejudging
+}
+
+pub spec fn Transfer.is_of_size(self, size: Size) -> Bool { @whole.size() == size }
 
 spec fn Transfer.has_all(self, span: Span) -> Bool {
   every byte: Int {
@@ -57,6 +67,11 @@ pub spec fn draft_holds(file: [u8]) -> Bool {
 // Whether the rejection says that the name is taken, and it has been seen to be.
 pub spec fn is_lost_name(rejection: Rejection) -> Bool {
   rejection is :name_taken and Folders.is_published returned true
+}
+
+// Whether the rejection is by the policy that was last looked up, which doesn't take the file.
+spec fn is_ruled_out(rejection: Rejection, size: Size, image: Evidence) -> Bool {
+  rejection is :too_large(_, _) | :failed_check(_, _) and not in_force.is_taken(size, image)
 }
 
 pub fn Transfer.new(
@@ -167,8 +182,21 @@ pub fn Transfer.collect(
 
   claim every file: List<u8> {
     if fails Rejection(rejection) and draft_holds(file) {
-      names_damage(rejection, layout.parts, file) or is_lost_name(rejection)
+      names_damage(rejection, layout.parts, file)
+        or is_lost_name(rejection)
+        or is_ruled_out(rejection, old @whole.size(), image)
     }
+  }
+
+  // **A new policy ends the requests.** Each goes out only if the policy has just been looked up,
+  // and takes the file.
+  claim if succeeds { in_force.is_taken(old @whole.size(), image) }
+  claim never uses Transfer.request_next except [Transfer.request_rest]
+  claim before Transfer.request_rest(now, _, judged) { now.whole == old @whole and judged == image }
+
+  claim before listener.Connection.send { not old @is_rejudging }
+  claim before Folders.is_published(looked_in, name) {
+    looked_in == old @folders and name == old @name
   }
 
   // Nothing more is asked for once the file has arrived as far as the end of a damaged part.
@@ -234,6 +262,8 @@ fn Transfer.collect_span(
 // Asks for the next of the missing bytes, unless a new policy rules the file out. Returns false if
 // there are none.
 fn Transfer.request_rest(edit self, edit connection: listener.Connection, image: Evidence) -> Bool {
+  claim before Transfer.request_next { in_force.is_taken(old @whole.size(), image) }
+
   in_force.enforce(@whole.size(), image) catch rejection {
     // A lost name comes first, since it may be this very file that's published.
     fail if @folders.is_published(@name) { Rejection.name_taken } else { rejection }

@@ -12,7 +12,7 @@ import ./in_force { InForce }
 import ./layout { Layout, are_from, has_fault, names_damage }
 import ./missing { Missing }
 import ./policy { Policy }
-import ./probe { Findings, has_malformed, meets_policy }
+import ./probe { Findings, has_malformed, meets_policy, speaks_for }
 import ./rejection { Rejection }
 import ./state
 import ./transfer { Stale, Transfer, draft_holds, is_lost_name }
@@ -87,12 +87,22 @@ fn publish(edit connection: listener.Connection, folders: Folders, offer: Offer,
   // The name that each request looks for is the one that was offered.
   claim before Folders.is_published(looked_in, name) { looked_in == folders and name == offer.name }
 
-  // The file is published only if `receive` has taken it, under the site's policy.
+  // The file is published only if `receive` has taken it.
   claim before io.rename_new {
     any receive(_, used_folders, used_offer, _, _) returned _ {
       used_folders == folders and used_offer == offer
     }
   }
+
+  // **A published file passes the policy in force,** which is looked up once more after all of it
+  // has arrived and been hashed. The hold lasts until the rename is over.
+  claim before io.rename_new {
+    last receive returned image and in_force.is_taken(offer.size, image)
+  }
+
+  claim before io.rename_new { in_force.approve returned _ and InForce.release never called }
+  claim before is_as_offered { in_force.approve never called }
+  claim before receive { in_force.approve never called }
 
   claim if succeeds { io.rename_new returned _ }
 
@@ -154,7 +164,7 @@ fn receive(
     last probe.run returned findings and findings.failure is none and Transfer.collect returned _
   }
 
-  // **The verdict depends only on the file and the policy.** A file that gets through is
+  // **The verdict depends only on the file and the latest policy.** A file that gets through is
   // acceptable, and one whose parts were found is only rejected if it isn't, or has lost its name.
   claim every file: List<u8> {
     if succeeds and draft_holds(file) {
@@ -162,6 +172,7 @@ fn receive(
         found.file_size == offer.size
           and found.describes(file)
           and is_acceptable(policy.value, found, file)
+          and speaks_for(result, found, file)
       }
     }
   }
@@ -196,22 +207,16 @@ fn receive(
     Transfer.read_parts,
     Transfer.collect,
   ]
-  claim before Transfer.collect {
-    last run_checks returned findings and findings.failure is none
-  }
+  claim before Transfer.collect { last judge returned findings and findings.failure is none }
 
   claim never uses Transfer.read_parts except [find_parts, run_checks]
 
   // A resumed upload is asked for nothing until it has passed the checks again.
   claim before listener.Connection.send { draft.kept is none or Transfer.pass_checks called }
-  claim before Transfer.pass_checks {
-    last run_checks returned findings and findings.failure is none
-  }
+  claim before Transfer.pass_checks { last judge returned findings and findings.failure is none }
 
   // Nothing is saved for a later try until the checks have passed, and a later try isn't counted.
-  claim before Draft.keeper {
-    last run_checks returned findings and findings.failure is none
-  }
+  claim before Draft.keeper { last judge returned findings and findings.failure is none }
 
   claim before state.record { draft.kept is none }
 
@@ -226,7 +231,13 @@ fn receive(
   if findings.failure is some(failure) { fail failure.rejection }
 
   transfer.pass_checks(draft.keeper(transfer.missing_spans()))
+  prove transfer.is_of_size(offer.size)
   transfer.collect(edit connection, found, findings.evidence) catch e {
+    prove last InForce.policy returned _
+    prove every file: List<u8> {
+      if draft_holds(file) { speaks_for(findings.evidence, found, file) }
+    }
+
     if e is not Rejection(_) { transfer.save() }
     fail e
   }
@@ -240,6 +251,8 @@ fn find_parts(edit transfer: Transfer, edit connection: listener.Connection, siz
   claim never uses state.current_history
   claim if succeeds { Transfer.request_next never failed }
   claim if succeeds { result.file_size == size }
+  claim transfer.is_same_upload(old transfer)
+  claim before listener.Connection.send { not old transfer.is_rejudging }
 
   claim before Transfer.read_parts(_, _, parts) {
     every part in parts { part.kind is :directory }
@@ -283,7 +296,49 @@ fn judge(
   found: Layout,
   history: History,
 ) -> Findings {
+  claim if succeeds { last run_checks returned findings and findings == result }
+  claim if succeeds { last probe.run returned findings and findings == result }
+  claim if succeeds { Transfer.request_next never failed }
+
+  claim every file: List<u8> {
+    if succeeds and draft_holds(file) {
+      last InForce.policy returned policy
+        and (result.failure is none) == meets_policy(policy.value, found, file)
+    }
+  }
+
+  claim every file: List<u8> {
+    if succeeds and result.failure is none and draft_holds(file) {
+      speaks_for(result.evidence, found, file)
+    }
+  }
+
+  claim every file: List<u8> {
+    if fails Rejection(rejection) and draft_holds(file) {
+      InForce.policy called
+        and (names_damage(rejection, found.parts, file) or is_lost_name(rejection))
+    }
+  }
+
+  claim every file: List<u8> {
+    if succeeds
+        and result.failure is some(failure)
+        and failure.rejection is :bad_section(kind, _)
+        and draft_holds(file) {
+      has_malformed(kind, found, file)
+    }
+  }
+
+  claim transfer.is_same_upload(old transfer)
+  claim before listener.Connection.send { not old transfer.is_rejudging }
+  claim before Folders.is_published(looked_in, name) {
+    looked_in == old transfer.folders and name == old transfer.name
+  }
+
   loop {
+    invariant Transfer.request_next never failed
+    invariant transfer.is_same_upload(old transfer)
+
     policy = InForce.policy()
     findings = run_checks(edit transfer, edit connection, policy.value, found, history)
     if InForce.policy() == policy { return findings }
@@ -307,6 +362,12 @@ fn run_checks(
   }
 
   claim every file: List<u8> {
+    if succeeds and result.failure is none and draft_holds(file) {
+      speaks_for(result.evidence, found, file)
+    }
+  }
+
+  claim every file: List<u8> {
     if fails Rejection(rejection) and draft_holds(file) {
       names_damage(rejection, found.parts, file) or is_lost_name(rejection)
     }
@@ -319,6 +380,12 @@ fn run_checks(
         and draft_holds(file) {
       has_malformed(kind, found, file)
     }
+  }
+
+  claim transfer.is_same_upload(old transfer)
+  claim before listener.Connection.send { not old transfer.is_rejudging }
+  claim before Folders.is_published(looked_in, name) {
+    looked_in == old transfer.folders and name == old transfer.name
   }
 
   // Nothing is fetched but the sections of the check whose turn it is.
