@@ -9,7 +9,7 @@ Build the server, a client and a writer of sample files:
     stet build src/send/main.stet -o tmp/send
     stet build src/sample/main.stet -o tmp/sample
 
-Start the server. `--data DIR` chooses its folder, and `--policy FILE` changes what it accepts. There's no sign-in, so listen only where you trust every caller.
+Start the server. `--data DIR` chooses its folder, and `--policy FILE` changes what it accepts, and can be reloaded while it runs. There's no sign-in, so listen only where you trust every caller.
 
     tmp/main --listen 127.0.0.1:7070
 
@@ -99,10 +99,26 @@ A color space isn't tied to a number of channels, so `sRGB` with one channel pas
 
 The server reads all of the directories first. Then it runs, each time, the check with the lowest price: the bytes of its sections that are still unread, divided by its failure rate. That rate is (failures + 1) / (runs + 2) over recent uploads, and is kept across restarts.
 
+## Changing the policy
+Edit the `--policy` file, and send the server SIGHUP. It reads the file again, and keeps its connections open. Editing alone does nothing.
+
+    kill -HUP PID
+
+Then look at its standard error for a line that begins in one of these ways:
+
+| The server writes | Meaning |
+|-|-|
+| `policy reloaded` | All of the file's settings are in force, and those that it leaves out have their defaults |
+| `policy not reloaded: REASON` | Nothing has changed. The file is missing, unreadable, not an ordinary file or one that the server would refuse at its start, or there's no `--policy`. Mend the file, and send SIGHUP again |
+
+The new policy also judges the uploads that are under way. One that it takes goes on, and sends no byte twice. One that it rules out is rejected before it's asked for more of its bulk, or hears `stale` if it was resumed and isn't `too-large`. The line waits for any file that's already being synced and renamed, so none that the new policy refuses is published after it.
+
+The new `keep_seconds` and `max_kept_bytes` apply to what's already kept. Whatever they rule out is removed at once, and a later reload can't bring it back.
+
 ## What's proved
 The proofs judge a file by the bytes that are read back from the server's draft of it, so they trust the disk to return what was written. They don't say that an upload ever ends, or that it can't panic.
 
-- **The order of the checks can't change the verdict.** Whatever the failure rates are, a file whose parts have been found gets through only if every part matches its checksum, its four descriptions are well formed, and it meets all eight conditions above. If all of that is true, it isn't rejected for its contents, though it may be for its digest. So a file with a malformed or damaged description is refused in every order. The refusals for a file's size, and for its name at the offer or the rename, are only tested.
+- **The order of the checks can't change the verdict.** Whatever the failure rates are, a file whose parts have been found gets through only if every part matches its checksum, its four descriptions are well formed, and it meets all eight conditions above. If all of that is true, and its size is allowed, it isn't rejected for its contents, though it may be for its digest, or by a later policy. Each verdict is by the one policy that the upload last looked up, and never by a mix. So a file with a malformed or damaged description is refused in every order. The refusals for a file's size at the offer, and for its name at the offer or the rename, are only tested.
 - **No pointer is missed, and none is refused without a fault.** In a file that gets through, every pointer leads to a part of its own inside the file, so none loops. When the server comes to a pointer that leads outside the file, or else to a directory that overlaps the header or one on the way to it, it refuses it as just that, with its offset. While its parts are being found, a file is only rejected for a fault that its header or pointers really have, for a directory that really is damaged, or for a name that has been seen to be taken. That a file is refused for a bad header, or for having over 10,000 pointers, is only tested.
 - **A section that's called malformed is.** A `bad-section` rejection names one of the file's four descriptions, whose bytes break the format above. What it says is wrong with them is only tested.
 - **No byte is asked for twice, and none that the file doesn't have.** An upload has one record of the bytes that are missing, which begins as the whole file or as what was saved as missing, and each request is cut out of that.
@@ -113,6 +129,8 @@ The proofs judge a file by the bytes that are read back from the server's draft 
 - **What was kept never gets a file rejected, or past the checks.** A resumed upload is only rejected as `too-large` or `name-taken`. The rules above on what gets through hold for it too, under the policy now in force. It's asked for nothing until it has passed the checks again, and they aren't counted.
 - **A resumed upload isn't asked for a byte that was saved as kept.** The draft is synced before each such save. That what's saved is what had arrived, less the 1 MiB or 64 MiB, is only tested. So are which endings keep it, reading it back, even after a restart, and starting despite damage to it.
 - **Trimming leaves the kept uploads within both limits,** and gives up none if they're all within them. When it's done, which go first, and that they then leave the disk are only tested.
+- **A bad policy file changes no setting.** Only a reload changes the policy or the limits on what's kept. It changes both, to just what was read from the file without an error, and what's kept is then within the new limits. Which files are errors, that the server survives them, that a good one is taken up at SIGHUP, and the lines in the log are only tested.
+- **A file is only published if it passes the latest policy.** The policy is looked up again before each request after the checks, and once more after the file has arrived and been hashed, and the upload only goes on if that policy takes the file. That `policy reloaded` waits for the files that are past that last look, and that an upload is still counted once, are only tested.
 - **Only damaged counts are discarded.** Opening the counts removes nothing but their folder and a marker, and only if the store has said that it's damaged, or the marker of an unfinished discard is there. The data folder is locked first. That the server then starts, even after a crash, that those paths hold no published file, and that the lock keeps a second server out are only tested.
 
 The proofs stop at a request's ranges, at the kind and offsets of a bad pointer or a damaged directory, and at the kind of a malformed section. Putting those into words, naming the right check or part in any other rejection, reading the client's first line, and which `ERROR` is sent are only tested. So are uploads that race for a name or hear `busy`, and that a crash, a power failure or a full disk never publishes a part of a file or loses a confirmed one. The client program and the files' permissions are only tested too. The limits on a name and on a policy's settings are checked at run time, as they're read.
