@@ -118,7 +118,7 @@ The new `keep_seconds` and `max_kept_bytes` apply to what's already kept. Whatev
 ## What's proved
 The proofs judge a file by the bytes that are read back from the server's draft of it, so they trust the disk to return what was written. They don't say that an upload ever ends, or that it can't panic.
 
-- **The order of the checks can't change the verdict.** Whatever the failure rates are, a file whose parts have been found gets through only if every part matches its checksum, its four descriptions are well formed, and it meets all eight conditions above. If all of that is true, and its size is allowed, it isn't rejected for its contents, though it may be for its digest, or by a later policy. Each verdict is by the one policy that the upload last looked up, and never by a mix. So a file with a malformed or damaged description is refused in every order. The refusals for a file's size at the offer, and for its name at the offer or the rename, are only tested.
+- **The order of the checks can't change the verdict.** Whatever the failure rates are, a file whose parts have been found gets through only if every part matches its checksum, its four descriptions are well formed, and it meets all eight conditions above. If all of that is true, and its size is allowed, it isn't rejected for its contents, though it may be for its digest, or by a later policy. Each such verdict is by the one policy that the upload last looked up, and never by a mix. So a file with a malformed or damaged description is refused in every order. The refusals for a file's size at the offer, and for its name at the offer or the rename, are only tested.
 - **No pointer is missed, and none is refused without a fault.** In a file that gets through, every pointer leads to a part of its own inside the file, so none loops. When the server comes to a pointer that leads outside the file, or else to a directory that overlaps the header or one on the way to it, it refuses it as just that, with its offset. While its parts are being found, a file is only rejected for a fault that its header or pointers really have, for a directory that really is damaged, or for a name that has been seen to be taken. That a file is refused for a bad header, or for having over 10,000 pointers, is only tested.
 - **A section that's called malformed is.** A `bad-section` rejection names one of the file's four descriptions, whose bytes break the format above. What it says is wrong with them is only tested.
 - **No byte is asked for twice, and none that the file doesn't have.** An upload has one record of the bytes that are missing, which begins as the whole file or as what was saved as missing, and each request is cut out of that.
@@ -135,4 +135,4 @@ The proofs judge a file by the bytes that are read back from the server's draft 
 
 The proofs stop at a request's ranges, at the kind and offsets of a bad pointer or a damaged directory, and at the kind of a malformed section. Putting those into words, naming the right check or part in any other rejection, reading the client's first line, and which `ERROR` is sent are only tested. So are uploads that race for a name or hear `busy`, and that a crash, a power failure or a full disk never publishes a part of a file or loses a confirmed one. The client program and the files' permissions are only tested too. The limits on a name and on a policy's settings are checked at run time, as they're read.
 
-The scripts in test/ run the built programs on 144 MB files, and on the deepest and widest files that the format allows. By hand, over loopback, a 16 GiB file took 22 to 30 s without a digest, and 55 s with one, since each end hashes it. Resuming it at 95% took 41 s. The server's memory stayed under 6 MB.
+The scripts in test/ run the built programs on 144 MB files, and on the deepest and widest files that the format allows. By hand, over loopback, a 16 GiB file took 22 to 30 s without a digest, and 55 s with one, since each end hashes it. Resuming it at 95% took 41 s. The server's memory stayed under 6 MB. A SIGHUP every 2 ms throughout such an upload changed neither its time nor that.
