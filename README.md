@@ -116,23 +116,41 @@ The new policy also judges the uploads that are under way. One that it takes goe
 The new `keep_seconds` and `max_kept_bytes` apply to what's already kept. Whatever they rule out is removed at once, and a later reload can't bring it back.
 
 ## What's proved
-The proofs judge a file by the bytes that are read back from the server's draft of it, so they trust the disk to return what was written. They don't say that an upload ever ends, or that it can't panic.
+The server puts each upload together in a private file, its draft, and judges the bytes that it reads back from there. So the proofs trust the disk to return what was written. They don't say that an upload ever ends, or that it can't panic.
 
-- **The order of the checks can't change the verdict.** Whatever the failure rates are, a file whose parts have been found gets through only if every part matches its checksum, its four descriptions are well formed, and it meets all eight conditions above. If all of that is true, and its size is allowed, it isn't rejected for its contents, though it may be for its digest, or by a later policy. Each such verdict is by the one policy that the upload last looked up, and never by a mix. So a file with a malformed or damaged description is refused in every order. The refusals for a file's size at the offer, and for its name at the offer or the rename, are only tested.
-- **No pointer is missed, and none is refused without a fault.** In a file that gets through, every pointer leads to a part of its own inside the file, so none loops. When the server comes to a pointer that leads outside the file, or else to a directory that overlaps the header or one on the way to it, it refuses it as just that, with its offset. While its parts are being found, a file is only rejected for a fault that its header or pointers really have, for a directory that really is damaged, or for a name that has been seen to be taken. That a file is refused for a bad header, or for having over 10,000 pointers, is only tested.
-- **A section that's called malformed is.** A `bad-section` rejection names one of the file's four descriptions, whose bytes break the format above. What it says is wrong with them is only tested.
-- **No byte is asked for twice, and none that the file doesn't have.** An upload has one record of the bytes that are missing, which begins as the whole file or as what was saved as missing, and each request is cut out of that.
-- **A bad file fails early.** Until every check has passed, only the header, the directories and the descriptions are asked for. Each check has the lowest price of those that are left, rounded down to a byte, and only its own sections are read for it. Once the rest is being collected, nothing more is asked for after the file has arrived as far as the end of a damaged part. The failure rates and the unread sections that go into a price are only tested. So is asking for the rest from front to back.
-- **A lost name ends the requests.** Before each request the server looks for the name that was offered, and only asks if that isn't published. That it looks in the right folder, that the client then hears `name-taken`, and what's counted are only tested.
-- **A published file is whole, and is what was sent.** Each answer is written to the draft at the offsets that were asked for. The draft is only renamed once the file has got through, no byte is missing, every request has been answered in full, and it has been synced since its last write. A client is only told `PUBLISHED` after that rename, or once a file with its digest has been found and synced. That the new name is the one that was offered is only tested.
-- **A file that's published for a digest has it.** If the offer has one, the draft is only renamed once it has been read back whole, after its last request, and has the offered size and SHA-256. The same is true of a file that's found to be published already. That it's looked for under the offered name, and that a file that matches is then published, are only tested.
-- **What was kept never gets a file rejected, or past the checks.** A resumed upload is only rejected as `too-large` or `name-taken`. The rules above on what gets through hold for it too, under the policy now in force. It's asked for nothing until it has passed the checks again, and they aren't counted.
-- **A resumed upload isn't asked for a byte that was saved as kept.** The draft is synced before each such save. That what's saved is what had arrived, less the 1 MiB or 64 MiB, is only tested. So are which endings keep it, reading it back, even after a restart, and starting despite damage to it.
-- **Trimming leaves the kept uploads within both limits,** and gives up none if they're all within them. When it's done, which go first, and that they then leave the disk are only tested.
-- **A bad policy file changes no setting.** Only a reload changes the policy or the limits on what's kept. It changes both, to just what was read from the file without an error, and what's kept is then within the new limits. Which files are errors, that the server survives them, that a good one is taken up at SIGHUP, and the lines in the log are only tested.
-- **A file is only published if it passes the latest policy.** The policy is looked up again before each request after the checks, and once more after the file has arrived and been hashed, and the upload only goes on if that policy takes the file. That `policy reloaded` waits for the files that are past that last look, and that an upload is still counted once, are only tested.
-- **Only damaged counts are discarded.** Opening the counts removes nothing but their folder and a marker, and only if the store has said that it's damaged, or the marker of an unfinished discard is there. The data folder is locked first. That the server then starts, even after a crash, that those paths hold no published file, and that the lock keeps a second server out are only tested.
+**The verdict**
+- **The order of the checks can't change the verdict.** A file only gets through if every part matches its checksum, its four descriptions (DIMS, COLR, CRED and PREV) are well formed, and it passes all eight checks under one policy. A file like that, of an allowed size, isn't rejected for its contents while it's checked and collected, unless a later policy refuses it.
+- **No pointer is missed, and none is refused without a fault.** In a file that gets through, every pointer leads to a part of its own inside the file. When the server comes to one that leads outside or loops, it refuses it as just that, with its offset. If it rejects a file for its header, a pointer or a damaged directory, the file has that fault. That it refuses a bad header, or over 10,000 pointers, is only tested.
+- **A section that's called malformed is.** A `bad-section` rejection names a description that breaks the format above.
 
-The proofs stop at a request's ranges, at the kind and offsets of a bad pointer or a damaged directory, and at the kind of a malformed section. Putting those into words, naming the right check or part in any other rejection, reading the client's first line, and which `ERROR` is sent are only tested. So are uploads that race for a name or hear `busy`, and that a crash, a power failure or a full disk never publishes a part of a file or loses a confirmed one. The client program and the files' permissions are only tested too. The limits on a name and on a policy's settings are checked at run time, as they're read.
+**The requests**
+- **No byte is asked for twice in one upload, and none that the file doesn't have.**
+- **A bad file fails early.** Until every check has passed, only the header, the directories and the descriptions are asked for. The check with the lowest price goes next, and only its own sections are read for it. After the checks, nothing more is asked for once the file has arrived as far as the end of a damaged part. The failure rates, which sections count as a check's own and as unread, and asking for the rest from front to back are only tested.
+- **A lost name ends the requests.** Before each request the server looks for the offered name, and only asks if that isn't published. That the client then hears `name-taken` is only tested.
+
+**Publishing**
+- **A published file is whole, and is what was sent.** It's only published once it has got through, every byte has been written where it belongs, and it has been synced. A client only hears `PUBLISHED` after that, or once a published file with its size and digest has been found and synced.
+- **A file that's published for a digest has it.** The whole draft is hashed after its last request, and has to match.
+- **A file is only published if it passes the latest policy.** The policy is looked up again before each request after the checks, and once more just before the file is synced and published. That `policy reloaded` waits for files that are past that last look is only tested.
+
+**Resuming**
+- **What was kept never gets a file rejected, or past the checks.** A resumed upload is only rejected as `too-large` or `name-taken`. It's asked for nothing until it has passed the checks again, under the policy now in force, and they aren't counted again.
+- **A resumed upload isn't asked for a byte that was saved as kept.** The draft is synced before each such save. Which endings keep an upload, that all but the last 1 MiB or 64 MiB is saved, and reading it back, even after a restart, are only tested.
+- **Clearing out kept uploads leaves them within both limits,** and gives up none if they're all within them. That those limits are exactly the policy's is only tested. So are when it's done, which go first, and that they then leave the disk.
+
+**Running the server**
+- **A bad policy file changes no setting.** Only a reload changes the policy, and only to what was read from the file without an error. What's kept at that moment is cut down to within the new limits. That those limits go on applying afterwards is only tested. So are which files count as bad, that the server survives them, and that SIGHUP takes up a good one.
+- **Only damaged counts are discarded.** As it opens the checks' counts, the server removes them only if they're reported as damaged, or an earlier start had begun to discard them. That this touches no published file, and that the server then starts, are only tested.
+
+These are only tested too:
+- That a good file is published in the end. The proofs don't rule out a wrong refusal at the offer, or after the whole file has arrived and been checked.
+- That a file is looked for, and published, under the offered name in data/published.
+- Reading the client's first line, the wording of requests, replies and the log, which `ERROR` is sent, and which check or part is blamed in the rejections not named above.
+- Which uploads are counted, and that each is counted once.
+- Uploads that race for a name or hear `busy`, and keeping a second server out.
+- That a crash, a power failure or a full disk never publishes a part of a file or loses a confirmed one, and that the server starts despite damage to what's kept.
+- The client program, and the files' permissions.
+
+The limits on a name and on a policy's settings are checked at run time, as they're read.
 
 The scripts in test/ run the built programs on 144 MB files, and on the deepest and widest files that the format allows. By hand, over loopback, a 16 GiB file took 22 to 30 s without a digest, and 55 s with one, since each end hashes it. Resuming it at 95% took 41 s. The server's memory stayed under 6 MB. A SIGHUP every 2 ms throughout such an upload changed neither its time nor that.
