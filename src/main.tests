@@ -1823,3 +1823,40 @@ test "the client tries again until the server is up" {
     expect published("dune.plate") == Photo {}.file()
   })
 }
+
+// ## The operator's own files
+
+test "the operator's photographs in incoming and kept outlast starts, uploads and reloads" {
+  with_server(() => {
+    send_sigterm()
+    photographs: List<Text> = [
+      "data/incoming/wedding/one.plate", "data/incoming/two.plate", "data/kept/one.plate",
+    ]
+    for path in photographs { write_file(path, path) }
+
+    start_with()
+    cut("a", master())
+    var paused = Upload("b", "b", master("left"))
+    paused.send_pixels(chunk)
+    kill()
+    start([])
+    expect photographs.all(path => scenarios.read_file(path) == path)
+    expect count_files_containing("leftleft") == 0
+
+    var resumed = offer("ann", "a", master())
+    expect resumed.reply == rest_after(1) and resumed.finish() == "PUBLISHED a"
+    reload_with(`{"keep_seconds": 0}`)
+    send_sigterm()
+    expect photographs.all(path => scenarios.read_file(path) == path)
+  })
+}
+
+test "a file in the place of incoming or kept is named and left, and the server exits" {
+  scenarios.run(main, autostart: false, () => {
+    path = each("site/incoming", "site/kept")
+    write_file(path, "mine")
+    server = scenarios.start_command("--listen 127.0.0.1:8090 --data site")
+    expect server.wait_for_exit(10s) == 1 and server.stderr().contains(path)
+    expect scenarios.read_file(path) == "mine"
+  })
+}
