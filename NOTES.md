@@ -19,6 +19,7 @@
 13. When I resume, I'm not asked again for a byte that was kept.
 14. A bad policy file never stops my running server, and never changes any setting.
 15. After any number of reloads, a new offer is judged by the last valid file alone.
+16. The server never removes or changes a file of mine, outside the places that README.md lists as its own.
 
 ## Other rules
 - There's no sign-in. Anyone who can reach the port can publish, take a name, fill the disk, keep others out with idle uploads for a minute at a time, and sway the order of the checks, though never a verdict.
@@ -43,7 +44,7 @@
 - An upload is counted once, under the policy in force when its checks finish. A later rejection by a new policy isn't counted.
 - A new policy takes effect just before `policy reloaded`. That line waits for files that had passed the old one and were already being synced and renamed, so none appears after it. A rejection that was decided before the line may arrive after it.
 - Only an ordinary file, or a link to one, is reloaded, though a pipe can be read at the start. With no `--policy`, SIGHUP is answered with `policy not reloaded`. Signals that come together may share one reload.
-- Kept bytes that can't be removed are logged, and left until the next start.
+- Kept bytes that can't be removed are logged, and left until the next start. If data/kept can't be listed, a start logs that, and resumes nothing.
 - A file that's larger than the disk's free space gets `no-room` at once. Space isn't reserved, so uploads that run together can still fill the disk, and get `storage`.
 - A malformed section counts as a failure of the check that it was read for, but an upload with a damaged description, or one that's cut off or loses its name before its checks have finished, even during their last request, isn't counted at all. A check's counts are halved when it has run 1,000 times, and aren't reset when the policy changes.
 - An upload goes on even if the checks' counts can't be saved. Counts that are damaged while the server runs are only discarded at its next start.

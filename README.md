@@ -36,6 +36,19 @@ The client exits with 0 if the file is published, 3 if it's rejected, 2 for a ba
 
 It always sends the file's digest, so running it again resumes the upload. With `--retries N` it tries up to N more times by itself, 5 seconds apart, after a failed or lost connection or any `ERROR` but `bad-request`. Each try that ends with neither `PUBLISHED` nor `REJECTED` gets a line on standard error. The server's last line and the exit code are the last try's, and `sent` totals them all. If the last try's connection fails, nothing is printed to standard output.
 
+## The data folder
+These are all of the places in it that the server treats as its own:
+
+| Place | What the server does there |
+|-|-|
+| `published/` | Adds each published file. It never changes or removes anything that's there |
+| `incoming/ID/` | Puts together an upload that has no digest. A start removes every such folder, with all that's in it |
+| `kept/ID/` | Puts together and keeps an upload that has a digest. It removes the folder, with all that's in it, once that can't be resumed |
+| `tallies/` | Keeps the checks' counts, and removes all that's there if they're damaged |
+| `tallies.damaged` | Marks counts that are being discarded. It's first written as `.tallies.damaged.*.saving~` |
+
+An ID is 32 lowercase hex digits, and only a folder counts, not a file or a link. The server leaves everything else as it is, even in `incoming` and `kept`. It makes those two private if they're missing, and each ID's folder always is. If either is there but isn't a folder, or a link to one inside the data folder, the server names it and exits with 1.
+
 ## The protocol
 A connection carries one file. The client sends the line `UPLOAD NAME SIZE` or `UPLOAD NAME SIZE DIGEST`, where NAME is up to 200 letters, digits, dots, dashes and underscores, and doesn't begin with a dot or a dash, and DIGEST is the whole file's SHA-256 in 64 lowercase hex digits. From then on it only answers the server's lines:
 
@@ -140,6 +153,7 @@ The server puts each upload together in a private file, its draft, and judges th
 
 **Running the server**
 - **A bad policy file changes no setting.** Only a reload changes the policy, and only to what was read from the file without an error. What's kept at that moment is cut down to within the new limits. That those limits go on applying afterwards is only tested. So are which files count as bad, that the server survives them, and that SIGHUP takes up a good one.
+- **Nothing is removed but uploads' folders and the counts.** Apart from the counts, the server only removes what it has just seen to be a folder, and whose name is an ID. That it does so only in `incoming` and `kept`, and changes none of your files, are only tested.
 - **Only damaged counts are discarded.** As it opens the checks' counts, the server removes them only if they're reported as damaged, or an earlier start had begun to discard them. That this touches no published file, and that the server then starts, are only tested.
 
 These are only tested too:

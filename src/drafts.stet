@@ -5,41 +5,47 @@ import io
 import tasks
 import /share/protocol { Name, Offer }
 import /share/span { Span }
-import ./folders { Folders }
+import ./folders { DraftId, Folders, draft_folder, draft_ids, remove_draft }
 import ./policy { Policy }
 import ./progress { Keeper, Progress }
 import ./shelf { Kept, Uploads }
 
 // While this exists, the upload is in progress. Dropping it removes its folder, whose name is never
 // used again, so the same offer can begin afresh meanwhile. `kept` is what's being resumed.
-pub unique type Draft { offer: Offer, id: Text, folder: Path, pub readonly kept: Progress? = none }
-  cleanup discard(offer, id, folder)
+pub unique type Draft {
+  offer: Offer,
+  parent: Path,
+  id: DraftId,
+  pub readonly kept: Progress? = none,
+} cleanup discard(offer, parent, id)
 
 // Fails if the same offer is in progress. It changes nothing on the disk.
 pub fn begin(folders: Folders, offer: Offer) -> Draft {
-  new_id = codec.hex(Random.bytes(16))
+  new_id: DraftId = codec.hex(Random.bytes(16))
   id = Uploads.begin(offer, new_id, Clock.now())
   parent = if offer.digest is none { folders.incoming } else { folders.kept }
-  var draft = Draft { offer, id, folder: "{parent}/{id}" }
+  var draft = Draft { offer, parent, id }
   if id != new_id { draft.kept = draft.saved_progress() }
   draft
 }
+
+fn Draft.folder(self) -> Path { draft_folder(@parent, @id) }
 
 pub fn Draft.missing_bytes(self) -> Size { @kept?.missing_bytes() else @offer.size }
 
 // Returns the path for the draft's file, which only exists if it's being resumed.
 pub fn Draft.prepare(self) -> Path {
   if @kept is none {
-    io.remove_tree(@folder, durable: false)  // It may hold kept bytes that couldn't be read.
-    io.make_private_folders(@folder, durable: @offer.digest is not none)
+    remove_draft(@parent, @id, durable: false)  // It may hold kept bytes that couldn't be read.
+    io.make_private_folders(@folder(), durable: @offer.digest is not none)
   }
 
-  progress.draft_path(@folder)
+  progress.draft_path(@folder())
 }
 
 // For an upload that has passed its checks and lacks these bytes. Nothing is kept without a digest.
 pub fn Draft.keeper(self, missing: List<Span>) -> Keeper? {
-  if @offer.digest is none { none } else { Keeper(@folder, @offer, missing, @kept) }
+  if @offer.digest is none { none } else { Keeper(@folder(), @offer, missing, @kept) }
 }
 
 // Ends the upload, and keeps whatever it has saved, as far as the limits allow.
@@ -52,25 +58,25 @@ pub fn Draft.keep(take self, folders: Folders) {
 }
 
 fn Draft.saved_progress(self) -> Progress? {
-  saved = try progress.load(@folder)
+  saved = try progress.load(@folder())
   if saved.offer == @offer { saved } else { none }
 }
 
-// Finds what was kept when the server last ran, and removes whatever else is in that folder. Take
+// Finds what was kept when the server last ran, and removes the drafts that can't be resumed. Take
 // the data folder's lock first. It can't fail, so no damage there keeps the server from starting.
 pub fn find_kept(folders: Folders) -> List<Kept> {
-  ids = io.list_names(folders.kept) catch _ {
-    remove_or_log(folders.kept)
+  ids = draft_ids(folders.kept) catch e {
+    if e.reason is not :missing { Log.line("can't look for kept uploads: {e}") }
     return []
   }
 
   var found = List<Kept>()
   for id in ids {
-    folder: Path = "{folders.kept}/{id}"
+    folder = draft_folder(folders.kept, id)
     if progress.load(folder) is some(saved) and not is_name_lost(folders, saved.offer.name) {
       found.push(Kept { offer: saved.offer, id, last_byte_at: saved.last_byte_at })
     } else {
-      remove_or_log(folder)
+      remove_or_log(folders.kept, id)
     }
   }
 
@@ -103,20 +109,20 @@ fn is_name_lost(folders: Folders, name: Name) -> Bool {
 }
 
 // The last removal syncs the folder for them all.
-fn remove_kept(folders: Folders, ids: [Text]) {
+fn remove_kept(folders: Folders, ids: [DraftId]) {
   for index, id in ids {
-    remove_or_log("{folders.kept}/{id}", durable: index == ids.size - 1)
+    remove_or_log(folders.kept, id, durable: index == ids.size - 1)
   }
 }
 
-fn discard(offer: Offer, id: Text, folder: Path) {
+fn discard(offer: Offer, parent: Path, id: DraftId) {
   Uploads.end(offer, id)
-  remove_or_log(folder, durable: offer.digest is not none)
+  remove_or_log(parent, id, durable: offer.digest is not none)
 }
 
 // Unless that's `durable`, a power failure could bring back a folder for the next start to keep.
-fn remove_or_log(path: Path, durable: Bool = true) {
-  tasks.uncanceled(forever, () => if io.exists(path) { io.remove_tree(path, durable) }) catch e {
+fn remove_or_log(parent: Path, id: DraftId, durable: Bool = true) {
+  tasks.uncanceled(forever, () => remove_draft(parent, id, durable)) catch e {
     Log.line("can't remove an unfinished upload: {e}")
   }
 }

@@ -7,6 +7,9 @@ import /share/digest { digest_of, is_digest_of }
 import /share/protocol { Name, Offer }
 import ./rejection { Rejection }
 
+// The name of a draft's folder. Anything else in `incoming` or `kept` is the operator's.
+pub type DraftId = Text where it.size == 32 and it.bytes.all(c => c is '0'..='9' | 'a'..='f')
+
 pub type Folders { pub readonly incoming: Path, pub readonly kept: Path, published: Path }
 
 // Keeps any other server out of the data folder until the result is dropped.
@@ -19,10 +22,40 @@ pub fn lock(data: Path) -> io.Lock {
 // Creates the folders, and removes the uploads that a crash left unfinished. Take the lock first,
 // which keeps a second server from removing the uploads that this one has in progress.
 pub fn open(data: Path) -> Folders {
+  incoming: Path = "{data}/incoming"
+  kept: Path = "{data}/kept"
+  for folder in [incoming, kept] {
+    if io.exists(folder) and io.stat(folder)?.kind != :folder {
+      fail io.Error { path: folder.display(), reason: :not_folder }
+    }
+  }
+
   io.make_folders("{data}/published")
-  io.remove_tree("{data}/incoming")
-  io.make_private_folders("{data}/incoming")
-  Folders { incoming: "{data}/incoming", kept: "{data}/kept", published: "{data}/published" }
+
+  // The operator's folder needn't be private, since each draft's own is.
+  if not io.exists(incoming) { io.make_private_folders(incoming) }
+  for id in draft_ids(incoming) { remove_draft(incoming, id, durable: false) }
+  Folders { incoming, kept, published: "{data}/published" }
+}
+
+// The names in `parent` that a draft's folder could have.
+pub fn draft_ids(parent: Path) -> List<DraftId> {
+  io.list_names(parent).filter_map(name => DraftId.of(name))
+}
+
+pub fn draft_folder(parent: Path, id: DraftId) -> Path { "{parent}/{id}" }
+
+// Removes a draft's folder, if it's there. A file or a link that has its name is left alone.
+pub fn remove_draft(parent: Path, id: DraftId, durable: Bool) {
+  claim never uses files except [files.read, io.remove_tree]
+  claim before io.remove_tree(path) {
+    path == draft_folder(parent, id)
+      and last io.stat_no_follow(path) returned some(found)
+      and found.kind is :folder
+  }
+
+  path = draft_folder(parent, id)
+  if io.stat_no_follow(path)?.kind == :folder { io.remove_tree(path, durable) }
 }
 
 pub fn Folders.is_published(self, name: Name) -> Bool { io.exists("{@published}/{name}") }

@@ -46,6 +46,16 @@ claim before state.open(data) { folders.lock(data) returned _ }
 claim before folders.open(data) { folders.lock(data) returned _ }
 claim before drafts.find_kept { folders.lock returned _ }
 
+// **The operator's files are left alone.** All that's removed is drafts' folders and the counts.
+// A save or a rename only removes the old name of the file that it puts in place.
+claim never uses Fs.remove except [
+  folders.remove_draft,
+  state.open,
+  saved_state.Database.attend,
+  io.save,
+  io.rename_new,
+]
+
 // **One policy.** Only a reload changes it, or the limits on what's kept.
 claim never uses InForce.replace except [reload.reload]
 claim never uses Uploads.set_limits except [reload.reload]

@@ -1268,10 +1268,10 @@ test "a kept draft that has rotted in any one place is never published, and neve
   })
 }
 
-test "the server starts whatever else is in the place of what's kept" {
+test "the server starts whatever else is in a kept upload's folder, and removes it" {
   with_server(() => {
     send_sigterm()
-    write_file(each("data/kept", "data/kept/stray", "data/kept/a/progress/b"), "litter")
+    write_file("data/kept/{"a".repeat(32)}/{each("stray", "progress/b")}", "litter")
     start([])
     expect count_files_containing("litter") == 0
     expect upload_with_digest("dune", Photo {}.file()).reply == "PUBLISHED dune"

@@ -59,7 +59,8 @@ pub fn load(folder: Path) -> Progress? {
 }
 
 fn read(folder: Path) -> Progress? {
-  // Reading a pipe would never end, and a link mustn't be published.
+  // Reading a pipe would never end, and neither a link nor what it leads to may be published.
+  if io.stat_no_follow(folder)?.kind != :folder { return none }
   for path in [saved_path(folder), draft_path(folder)] {
     if io.stat_no_follow(path)?.kind != :file { return none }
   }

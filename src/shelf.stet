@@ -3,6 +3,7 @@
 must only panic explicitly
 
 import /share/protocol { Name, Offer }
+import ./folders { DraftId }
 import ./policy { Policy }
 
 pub shared port Uploads = Shelf { begin, end, keep, trim, set_limits, has_named, take_named }
@@ -11,7 +12,7 @@ pub shared port Uploads = Shelf { begin, end, keep, trim, set_limits, has_named,
 pub data Busy {}
 
 // `id` names the draft's folder.
-pub data Kept { offer: Offer, id: Text, last_byte_at: Moment }
+pub data Kept { offer: Offer, id: DraftId, last_byte_at: Moment }
 
 data Limits { time: Duration, bytes: Size }
 
@@ -26,7 +27,7 @@ fn Limits.allows(self, upload: Kept, now: Moment) -> Bool {
 }
 
 // An upload in progress has the id of its draft, and isn't in `kept`, which has the oldest first.
-pub type Shelf { limits: Limits, in_progress: Map<Offer, Text> = Map(), kept: List<Kept> }
+pub type Shelf { limits: Limits, in_progress: Map<Offer, DraftId> = Map(), kept: List<Kept> }
 
 // Call `trim` next, since the limits may have changed.
 pub fn Shelf.new(policy: Policy, found: List<Kept>) -> Shelf {
@@ -34,7 +35,7 @@ pub fn Shelf.new(policy: Policy, found: List<Kept>) -> Shelf {
 }
 
 // Returns the id of the draft that was kept for this offer, or else `new_id`.
-fn Shelf.begin(edit self, offer: Offer, new_id: Text, now: Moment) -> Text fails Busy {
+fn Shelf.begin(edit self, offer: Offer, new_id: DraftId, now: Moment) -> DraftId fails Busy {
   if offer.digest is none { return new_id }
   if @in_progress.has(offer) { fail Busy {} }
 
@@ -45,19 +46,19 @@ fn Shelf.begin(edit self, offer: Offer, new_id: Text, now: Moment) -> Text fails
 }
 
 // This is safe to repeat, even once the offer has been made again.
-fn Shelf.end(edit self, offer: Offer, id: Text) {
+fn Shelf.end(edit self, offer: Offer, id: DraftId) {
   if @in_progress.get(offer) == id { _ = @in_progress.swap_remove(offer) }
 }
 
 // Ends an upload whose draft stays on the disk, unless it's among those that are returned.
-fn Shelf.keep(edit self, upload: Kept, now: Moment) -> List<Text> {
+fn Shelf.keep(edit self, upload: Kept, now: Moment) -> List<DraftId> {
   @end(upload.offer, upload.id)
   index = @kept.find_where(other => other.last_byte_at > upload.last_byte_at) else @kept.size
   @kept.insert(index, upload)
   @trim(now)
 }
 
-fn Shelf.set_limits(edit self, policy: Frozen<Policy>, now: Moment) -> List<Text> {
+fn Shelf.set_limits(edit self, policy: Frozen<Policy>, now: Moment) -> List<DraftId> {
   // **A new policy's limits hold for what's already kept.**
   claim total_size(@kept) <= policy.max_kept_bytes
   claim every upload in @kept {
@@ -71,7 +72,7 @@ fn Shelf.set_limits(edit self, policy: Frozen<Policy>, now: Moment) -> List<Text
 }
 
 // Gives up the uploads that the limits rule out, and then the oldest until the rest fit.
-fn Shelf.trim(edit self, now: Moment) -> List<Text> {
+fn Shelf.trim(edit self, now: Moment) -> List<DraftId> {
   // **What's kept is within the limits.**
   claim total_size(@kept) <= @limits.bytes
   claim every upload in @kept { now - upload.last_byte_at < @limits.time }
@@ -114,7 +115,7 @@ fn count_surplus(uploads: [Kept], max_bytes: Size) -> Size {
 
 fn Shelf.has_named(self, name: Name) -> Bool { @kept.any(upload => upload.offer.name == name) }
 
-fn Shelf.take_named(edit self, name: Name) -> List<Text> {
+fn Shelf.take_named(edit self, name: Name) -> List<DraftId> {
   ids = @kept.filter(upload => upload.offer.name == name).map(upload => upload.id)
   @kept.retain(upload => upload.offer.name != name)
   ids

@@ -171,8 +171,8 @@ def start_despite_damage():
         path.write_bytes(b"x" * path.stat().st_size)
 
     # Opening this would wait forever.
-    os.mkdir("data/kept/pipe")
-    os.mkfifo("data/kept/pipe/progress")
+    os.mkdir(f"data/kept/{'a' * 32}")
+    os.mkfifo(f"data/kept/{'a' * 32}/progress")
     with server():
         expect_published(Upload().answer())
         assert os.listdir("data/kept") == []
