@@ -1936,3 +1936,30 @@ fn outside_own_places() -> List<Text> {
   inventory("data")
     .filter(line => not line.starts_with("tallies") and not line.starts_with("published"))
 }
+
+// ## A data folder that's moved
+
+const storage = "ERROR storage the server's disk failed, so the file may not be published"
+const moved = "has been moved or replaced"
+
+// Starts a server on the same data folder's name, which the connection "second" leads to.
+fn start_second() {
+  server = scenarios.start_command("--listen 127.0.0.1:7070 --policy policy.json")
+  expect becomes_true(10s, () => server.stdout().starts_with("listening"))
+  scenarios.connect_to("second", 7070)
+}
+
+test "a server whose data folder is moved leaves the new one to a second server" {
+  with_server(() => {
+    io.rename("data", "old")
+    start_second()
+
+    since = checkpoint()
+    expect offer("ann", "one", Photo {}.file()).reply == storage
+    expect since.was_logged(moved)
+
+    var client = offer("second", "two", Photo {}.file())
+    expect client.finish() == "PUBLISHED two"
+    expect io.list_names("data/published") == ["two"]
+  })
+}
