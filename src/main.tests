@@ -1963,3 +1963,173 @@ test "a server whose data folder is moved leaves the new one to a second server"
     expect io.list_names("data/published") == ["two"]
   })
 }
+
+type Swap = taken_away | emptied | copied | copied_and_removed | relinked
+
+// Restarts the server with room for a master, and with data as a link if this swap needs that.
+fn Swap.prepare(self) {
+  if self is :relinked {
+    send_sigterm()
+    io.rename("data", "old")
+    file_details.make_symlink("old", "data")
+  }
+
+  start_with(`"keep_seconds": 600`)
+}
+
+// No time passes meanwhile.
+fn Swap.apply(self) {
+  if self is :relinked {
+    io.remove("data", durable: false)
+    io.make_folders("new", durable: false)
+    file_details.make_symlink("new", "data")
+  } else {
+    io.rename("data", "old", durable: false)
+    if self is not :taken_away { io.make_folders("data", durable: false) }
+  }
+
+  if self is :taken_away | :emptied { return }
+  data: Path = "data"
+  for entry in io.walk("old", enter: _ => true) {
+    path = data.inside(entry.name) else panic("no path")
+    if entry.stat.kind is :folder {
+      io.make_folders(path, durable: false)
+    } else {
+      io.copy_file(entry.path, path, durable: false)
+    }
+  }
+
+  if self is :copied_and_removed { io.remove_tree("old", durable: false) }
+}
+
+fn data_now() -> List<Text>? {
+  if io.exists("data") { inventory("data") } else { none }
+}
+
+test "however its data folder is swapped, a server takes no offer, and leaves the new one alone" {
+  with_server(() => {
+    swap = each(Swap.all)
+    swap.prepare()
+    lose_name()
+    cut("kept", master())
+    swap.apply()
+    before = data_now()
+
+    // These would be asked for, resumed, confirmed and told that the name is taken.
+    for (name, file) in [
+      ("mesa", master()),
+      ("kept", master()),
+      ("dune", rival_file()),
+      ("dune", master()),
+    ] {
+      since = checkpoint()
+      expect upload(name, file).reply == storage and upload_with_digest(name, file).reply == storage
+      expect since.was_logged(moved)
+    }
+
+    // What's kept expires or is ruled out, and the store does its upkeep.
+    if each(true, false) { wait(3 * scenarios.day) } else { reload_with(`{"keep_seconds": 0}`) }
+    since = checkpoint()
+    send_sigterm()
+    expect since.exit_codes() == [0] and data_now() == before
+  })
+}
+
+test "whichever request an upload holds when the data folder is swapped, that's its last" {
+  with_server(() => {
+    swap = each(Swap.all)
+    swap.prepare()
+    file = striped_file().0
+    var client = if each(true, false) {
+      offer("ann", "dune", file)
+    } else {
+      Upload("ann", "dune", file)
+    }
+
+    for _ in 0..each(0..12) { client.answer() }
+    swap.apply()
+    before = data_now()
+
+    since = checkpoint()
+    client.answer()
+    expect client.reply == storage and since.was_logged(moved)
+    send_sigterm()
+    expect data_now() == before
+  })
+}
+
+test "however an upload is cut off after a swap, the new data folder is left alone" {
+  with_server(() => {
+    swap = each(Swap.all)
+    swap.prepare()
+    cut("dune", master())
+    var resumed = offer("ann", "dune", master())
+    resumed.send_pixels(each(0, chunk))
+    _ = Upload("bo", "mesa", master())
+    swap.apply()
+    before = data_now()
+
+    match each(0..3) {
+      0 => for connection in ["ann", "bo"] { scenarios.close(connection) }
+      1 => wait(61s)
+      else => {}
+    }
+
+    send_sigterm()
+    expect data_now() == before
+  })
+}
+
+test "a swap that comes while the server waits for the disk is noticed too" {
+  with_server(() => {
+    swap = each(Swap.taken_away, :copied)
+    file = Photo {}.file()
+    if each(true, false) { write_file("data/published/dune", file) }
+
+    set_disk_fault(:slow(1s))
+    delay = 500ms + 1s * each(0..16)
+    (verdict, (is_over, before)) = tasks.all(
+      () => upload_with_digest("dune", file).reply,
+      () => {
+        since = checkpoint()
+        _ = tasks.sleep(delay)
+        swap.apply()
+        (since.was_logged("upload dune"), data_now())
+      },
+    )
+
+    expect verdict == if is_over { "PUBLISHED dune" } else { storage }
+    if delay > 15s { expect is_over }  // So no wait was left out.
+    send_sigterm()
+    expect data_now() == before
+  })
+}
+
+test "a server whose data folder is put back goes on where it was" {
+  with_server(() => {
+    start_with(`"keep_seconds": 100`)
+    cut("expiring", master("gone"))
+    wait(60s)
+    cut("dune", master())
+    io.rename("data", "old")
+    expect upload_with_digest("dune", master()).reply == storage
+    wait(40s)
+
+    io.rename("old", "data")
+    var client = offer("ann", "dune", master())
+    expect client.reply == rest_after(1) and client.finish() == "PUBLISHED dune"
+    expect becomes_true(60s, () => kept_files() == [])
+  })
+}
+
+test "a file that the site doesn't take still hears why, though the data folder has been moved" {
+  with_server(() => {
+    var client = Upload("ann", "print", Photo { color: plates.color("CMYK") }.file())
+    for _ in 0..5 { client.answer() }
+    io.rename("data", "old")
+
+    expect client.finish().starts_with("REJECTED color ")
+    expect send("bo", "UPLOAD dune 100001\n").starts_with("REJECTED too-large ")
+    expect send("cy", "UPLOAD dune 31\n").starts_with("REJECTED not-a-plate ")
+  })
+}
