@@ -12,7 +12,7 @@
 6. Once I'm told that my file is published, no crash loses it and no other upload replaces it.
 7. Once my name has been published by someone else, I'm asked for nothing beyond the request that's already under way.
 8. Damaged counts never keep the server from starting, and never cost a published file.
-9. Two servers never serve one data folder.
+9. Two servers never serve one data folder, even if I replace it while one runs.
 10. If I'm told that a section is malformed, that section is.
 11. If I offer a digest and hear `PUBLISHED`, the published file has that digest. It's never a mix of two files.
 12. My file is never rejected because of what was kept, and never published unless it passes the policy now in force.
@@ -45,6 +45,7 @@
 - A new policy takes effect just before `policy reloaded`. That line waits for files that had passed the old one and were already being synced and renamed, so none appears after it. A rejection that was decided before the line may arrive after it.
 - Only an ordinary file, or a link to one, is reloaded, though a pipe can be read at the start. With no `--policy`, SIGHUP is answered with `policy not reloaded`. Signals that come together may share one reload.
 - Kept bytes that can't be removed are logged, and left until the next start. If data/kept can't be listed, a start logs that, and resumes nothing.
+- While its data folder is away, a server still rejects a file for its size, or for a fault in the answer that's under way, and counts no checks. Any other offer hears `ERROR storage`, and keeps what was kept for it. What has expired is removed once the folder is back. The drafts of uploads that end meanwhile, and what a reload rules out, stay in the old folder until a server next starts there.
 - A file that's larger than the disk's free space gets `no-room` at once. Space isn't reserved, so uploads that run together can still fill the disk, and get `storage`.
 - A malformed section counts as a failure of the check that it was read for, but an upload with a damaged description, or one that's cut off or loses its name before its checks have finished, even during their last request, isn't counted at all. A check's counts are halved when it has run 1,000 times, and aren't reset when the policy changes.
 - An upload goes on even if the checks' counts can't be saved. Counts that are damaged while the server runs are only discarded at its next start.

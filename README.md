@@ -49,6 +49,10 @@ These are all of the places in it that the server treats as its own:
 
 An ID is 32 lowercase hex digits, and only a folder counts, not a file or a link. The server leaves everything else as it is, even in `incoming` and `kept`. It makes those two private if they're missing, and each ID's folder always is. If either is there but isn't a folder, or a link to one inside the data folder, the server names it and exits with 1.
 
+**If the data folder is moved, removed or relinked while the server runs,** it answers `ERROR storage` in place of any `SEND` or `PUBLISHED`, and logs `the data folder has been moved or replaced`. It makes, changes and removes nothing in the new folder, so a second server can use that. Restart it, or put its folder back.
+
+There are two limits. The server looks just before each change, so a swap at that very moment can let the change land in the new folder. And if you move or hard-link the old folder's contents into the new one, it may still write to the drafts and counts that it has open.
+
 ## The protocol
 A connection carries one file. The client sends the line `UPLOAD NAME SIZE` or `UPLOAD NAME SIZE DIGEST`, where NAME is up to 200 letters, digits, dots, dashes and underscores, and doesn't begin with a dot or a dash, and DIGEST is the whole file's SHA-256 in 64 lowercase hex digits. From then on it only answers the server's lines:
 
@@ -154,6 +158,7 @@ The server puts each upload together in a private file, its draft, and judges th
 **Running the server**
 - **A bad policy file changes no setting.** Only a reload changes the policy, and only to what was read from the file without an error. What's kept at that moment is cut down to within the new limits. That those limits go on applying afterwards is only tested. So are which files count as bad, that the server survives them, and that SIGHUP takes up a good one.
 - **Nothing is removed but uploads' folders and the counts.** Apart from the counts, the server only removes what it has just seen to be a folder, and whose name is an ID. That it does so only in `incoming` and `kept`, and changes none of your files, are only tested.
+- **A server whose data folder has been swapped asks for nothing, and confirms nothing.** Before each `SEND` and `PUBLISHED` it has just seen that the name still leads to the folder that it started on. It looks again between syncing a draft and saving or publishing it. That this is the folder that it locked, and that nothing else touches the new one, are only tested.
 - **Only damaged counts are discarded.** As it opens the checks' counts, the server removes them only if they're reported as damaged, or an earlier start had begun to discard them. That this touches no published file, and that the server then starts, are only tested.
 
 These are only tested too:

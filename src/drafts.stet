@@ -5,7 +5,7 @@ import io
 import tasks
 import /share/protocol { Name, Offer }
 import /share/span { Span }
-import ./folders { DraftId, Folders, draft_folder, draft_ids, remove_draft }
+import ./folders { Area, DraftId, Folders }
 import ./policy { Policy }
 import ./progress { Keeper, Progress }
 import ./shelf { Kept, Uploads }
@@ -13,78 +13,81 @@ import ./shelf { Kept, Uploads }
 // While this exists, the upload is in progress. Dropping it removes its folder, whose name is never
 // used again, so the same offer can begin afresh meanwhile. `kept` is what's being resumed.
 pub unique type Draft {
+  folders: Folders,
   offer: Offer,
-  parent: Path,
   id: DraftId,
   pub readonly kept: Progress? = none,
-} cleanup discard(offer, parent, id)
+} cleanup discard(folders, offer, id)
 
 // Fails if the same offer is in progress. It changes nothing on the disk.
 pub fn begin(folders: Folders, offer: Offer) -> Draft {
   new_id: DraftId = codec.hex(Random.bytes(16))
   id = Uploads.begin(offer, new_id, Clock.now())
-  parent = if offer.digest is none { folders.incoming } else { folders.kept }
-  var draft = Draft { offer, parent, id }
+  var draft = Draft { folders, offer, id }
   if id != new_id { draft.kept = draft.saved_progress() }
   draft
 }
 
-fn Draft.folder(self) -> Path { draft_folder(@parent, @id) }
+fn area_for(offer: Offer) -> Area {
+  if offer.digest is none { :incoming } else { :kept }
+}
 
 pub fn Draft.missing_bytes(self) -> Size { @kept?.missing_bytes() else @offer.size }
 
 // Returns the path for the draft's file, which only exists if it's being resumed.
 pub fn Draft.prepare(self) -> Path {
-  if @kept is none {
-    remove_draft(@parent, @id, durable: false)  // It may hold kept bytes that couldn't be read.
-    io.make_private_folders(@folder(), durable: @offer.digest is not none)
-  }
+  area = area_for(@offer)
 
-  progress.draft_path(@folder())
+  // The folder may already be there, with kept bytes that couldn't be read.
+  if @kept is none { @folders.make_draft(area, @id) }
+  progress.draft_path(@folders.draft_folder(area, @id))
 }
 
 // For an upload that has passed its checks and lacks these bytes. Nothing is kept without a digest.
 pub fn Draft.keeper(self, missing: List<Span>) -> Keeper? {
-  if @offer.digest is none { none } else { Keeper(@folder(), @offer, missing, @kept) }
+  if @offer.digest is none { none } else { Keeper(@folders, @id, @offer, missing, @kept) }
 }
 
 // Ends the upload, and keeps whatever it has saved, as far as the limits allow.
-pub fn Draft.keep(take self, folders: Folders) {
+pub fn Draft.keep(take self) {
   saved = @saved_progress() else return
   upload = Kept { offer: @offer, id: @id, last_byte_at: saved.last_byte_at }
   surplus = Uploads.keep(upload, Clock.now())
+  folders = @folders
   @cancel_cleanup()
   remove_kept(folders, surplus)
 }
 
 fn Draft.saved_progress(self) -> Progress? {
-  saved = try progress.load(@folder())
+  saved = try progress.load(@folders, @id)
   if saved.offer == @offer { saved } else { none }
 }
 
 // Finds what was kept when the server last ran, and removes the drafts that can't be resumed. Take
 // the data folder's lock first. It can't fail, so no damage there keeps the server from starting.
 pub fn find_kept(folders: Folders) -> List<Kept> {
-  ids = draft_ids(folders.kept) catch e {
-    if e.reason is not :missing { Log.line("can't look for kept uploads: {e}") }
+  ids = folders.draft_ids(:kept) catch e {
+    if e is not io.Error { reason: :missing, .. } { Log.line("can't look for kept uploads: {e}") }
     return []
   }
 
   var found = List<Kept>()
   for id in ids {
-    folder = draft_folder(folders.kept, id)
-    if progress.load(folder) is some(saved) and not is_name_lost(folders, saved.offer.name) {
+    if progress.load(folders, id) is some(saved) and not is_name_lost(folders, saved.offer.name) {
       found.push(Kept { offer: saved.offer, id, last_byte_at: saved.last_byte_at })
     } else {
-      remove_or_log(folders.kept, id)
+      remove_or_log(folders, :kept, id)
     }
   }
 
   found
 }
 
-// Removes what has expired or doesn't fit.
-pub fn trim(folders: Folders) { remove_kept(folders, Uploads.trim(Clock.now())) }
+// Removes what has expired or doesn't fit. While the data folder is away, that's left for later.
+pub fn trim(folders: Folders) {
+  is_in_place = folders.is_in_place() catch _ { false }
+  if is_in_place { remove_kept(folders, Uploads.trim(Clock.now())) }
+}
 
 // The limits change before this first waits. What they rule out is then removed.
 pub fn set_limits(folders: Folders, policy: Frozen<Policy>) {
@@ -111,18 +114,18 @@ fn is_name_lost(folders: Folders, name: Name) -> Bool {
 // The last removal syncs the folder for them all.
 fn remove_kept(folders: Folders, ids: [DraftId]) {
   for index, id in ids {
-    remove_or_log(folders.kept, id, durable: index == ids.size - 1)
+    remove_or_log(folders, :kept, id, durable: index == ids.size - 1)
   }
 }
 
-fn discard(offer: Offer, parent: Path, id: DraftId) {
+fn discard(folders: Folders, offer: Offer, id: DraftId) {
   Uploads.end(offer, id)
-  remove_or_log(parent, id, durable: offer.digest is not none)
+  remove_or_log(folders, area_for(offer), id, durable: offer.digest is not none)
 }
 
 // Unless that's `durable`, a power failure could bring back a folder for the next start to keep.
-fn remove_or_log(parent: Path, id: DraftId, durable: Bool = true) {
-  tasks.uncanceled(forever, () => remove_draft(parent, id, durable)) catch e {
+fn remove_or_log(folders: Folders, area: Area, id: DraftId, durable: Bool = true) {
+  tasks.uncanceled(forever, () => folders.remove_draft(area, id, durable)) catch e {
     Log.line("can't remove an unfinished upload: {e}")
   }
 }

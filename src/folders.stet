@@ -1,6 +1,7 @@
 // Where files are kept. An upload is put together in DATA/incoming, or in DATA/kept if it has a
 // digest. One rename moves it to DATA/published, so that folder never holds a part of a file.
 import error
+import file_details
 import io
 import unix { FileInfo }
 import /share/digest { digest_of, is_digest_of }
@@ -10,7 +11,19 @@ import ./rejection { Rejection }
 // The name of a draft's folder. Anything else in `incoming` or `kept` is the operator's.
 pub type DraftId = Text where it.size == 32 and it.bytes.all(c => c is '0'..='9' | 'a'..='f')
 
-pub type Folders { pub readonly incoming: Path, pub readonly kept: Path, published: Path }
+// The folder that a draft's own is in.
+pub type Area = incoming | kept
+
+// `device` and `inode` are those of the data folder that was locked. Its name can come to lead to
+// another, so each path in it comes from a method that looks first. Ask again after every wait.
+pub type Folders { data: Path, device: Int, inode: Int }
+
+// The data folder's name doesn't lead to the folder that the server started on.
+pub data Moved {}
+
+pub Moved is Shown {
+  fn text(self) -> LogLine { "the data folder has been moved or replaced" }
+}
 
 // Keeps any other server out of the data folder until the result is dropped.
 pub fn lock(data: Path) -> io.Lock {
@@ -19,46 +32,87 @@ pub fn lock(data: Path) -> io.Lock {
   }
 }
 
-// Creates the folders, and removes the uploads that a crash left unfinished. Take the lock first,
-// which keeps a second server from removing the uploads that this one has in progress.
-pub fn open(data: Path) -> Folders {
-  incoming: Path = "{data}/incoming"
-  kept: Path = "{data}/kept"
-  for folder in [incoming, kept] {
-    if io.exists(folder) and io.stat(folder)?.kind != :folder {
-      fail io.Error { path: folder.display(), reason: :not_folder }
+// Creates the folders, and removes the uploads that a crash left unfinished. The lock keeps a
+// second server from removing the uploads that this one has in progress. It also holds the data
+// folder open, so that no new one can be given its inode.
+pub fn open(data: Path, held: io.Lock) -> Folders {
+  locked = file_details.metadata_of(held.file)
+  folders = Folders { data, device: locked.device, inode: locked.inode }
+  for area in Area.all {
+    path = folders.area(area)
+    if io.exists(path) and io.stat(path)?.kind != :folder {
+      fail io.Error { path: path.display(), reason: :not_folder }
     }
   }
 
-  io.make_folders("{data}/published")
+  io.make_folders(folders.published())
 
   // The operator's folder needn't be private, since each draft's own is.
+  incoming = folders.area(:incoming)
   if not io.exists(incoming) { io.make_private_folders(incoming) }
-  for id in draft_ids(incoming) { remove_draft(incoming, id, durable: false) }
-  Folders { incoming, kept, published: "{data}/published" }
+  for id in folders.draft_ids(:incoming) { folders.remove_draft(:incoming, id, durable: false) }
+  folders
 }
 
-// The names in `parent` that a draft's folder could have.
-pub fn draft_ids(parent: Path) -> List<DraftId> {
-  io.list_names(parent).filter_map(name => DraftId.of(name))
+pub fn Folders.is_in_place(self) -> Bool {
+  claim if succeeds and result {
+    last io.stat(path) returned some(found)
+      and path == @data
+      and found.device == @device
+      and found.inode == @inode
+  }
+
+  io.stat(@data) is some(found) and found.device == @device and found.inode == @inode
 }
 
-pub fn draft_folder(parent: Path, id: DraftId) -> Path { "{parent}/{id}" }
+pub fn Folders.confirm_in_place(self) {
+  if not @is_in_place() { fail Moved {} }
+}
+
+fn Folders.published(self) -> Path {
+  @confirm_in_place()
+  "{@data}/published"
+}
+
+fn Folders.area(self, area: Area) -> Path {
+  @confirm_in_place()
+  "{@data}/{area.name}"
+}
+
+pub fn Folders.draft_folder(self, area: Area, id: DraftId) -> Path { "{@area(area)}/{id}" }
+
+// Makes a draft's folder, in place of any that's there.
+pub fn Folders.make_draft(self, area: Area, id: DraftId) {
+  @remove_draft(area, id, durable: false)
+
+  // With `durable`, this would wait for the disk first, and the data folder could be swapped then.
+  io.make_private_folders(@draft_folder(area, id), durable: false)
+  if area is :kept {
+    io.sync_parent(@area(area))
+    io.sync_parent(@draft_folder(area, id))
+  }
+}
+
+// The names there that a draft's folder could have.
+pub fn Folders.draft_ids(self, area: Area) -> List<DraftId> {
+  io.list_names(@area(area)).filter_map(name => DraftId.of(name))
+}
 
 // Removes a draft's folder, if it's there. A file or a link that has its name is left alone.
-pub fn remove_draft(parent: Path, id: DraftId, durable: Bool) {
+pub fn Folders.remove_draft(self, area: Area, id: DraftId, durable: Bool) {
   claim never uses files except [files.read, io.remove_tree]
   claim before io.remove_tree(path) {
-    path == draft_folder(parent, id)
+    last Folders.draft_folder(self, area, id) returned folder
+      and path == folder
       and last io.stat_no_follow(path) returned some(found)
       and found.kind is :folder
   }
 
-  path = draft_folder(parent, id)
+  path = @draft_folder(area, id)
   if io.stat_no_follow(path)?.kind == :folder { io.remove_tree(path, durable) }
 }
 
-pub fn Folders.is_published(self, name: Name) -> Bool { io.exists("{@published}/{name}") }
+pub fn Folders.is_published(self, name: Name) -> Bool { io.exists("{@published()}/{name}") }
 
 // Whether the very file that's offered is published under its name, and safely on disk. Without a
 // digest, there's no telling.
@@ -74,7 +128,7 @@ pub fn Folders.has_published(self, offer: Offer) -> Bool {
   }
 
   if offer.digest is none { return false }
-  path: Path = "{@published}/{offer.name}"
+  path: Path = "{@published()}/{offer.name}"
   if io.stat_no_follow(path)?.kind != :file or not is_as_offered(io.open(path), offer) {
     return false
   }
@@ -103,7 +157,7 @@ pub fn is_as_offered(file: io.File, offer: Offer) -> Bool {
 // Nothing is reserved, so a client can't hold space that it never fills. If the system doesn't say
 // how much is free, the writes will find out.
 pub fn Folders.has_room_for(self, size: Size) -> Bool {
-  :ok(space) = FileInfo.disk_space(@incoming) else return true
+  :ok(space) = FileInfo.disk_space(@area(:incoming)) else return true
   space.total == 0 or size <= space.available
 }
 
@@ -118,11 +172,15 @@ pub fn Folders.publish(self, name: Name, draft: Path, take file: io.File) {
 
   claim if succeeds { io.rename_new returned _ }
 
+  claim before io.rename_new {
+    after io.File.sync returned _ { Folders.is_in_place returned true }
+  }
+
   file.sync()
   file.close()
 
   // Another upload may have taken the name since this one began.
-  io.rename_new(draft, "{@published}/{name}") catch io.Error { reason: :exists, .. } {
+  io.rename_new(draft, "{@published()}/{name}") catch io.Error { reason: :exists, .. } {
     fail Rejection.name_taken
   }
 }

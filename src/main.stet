@@ -43,13 +43,13 @@ claim before transfer.Transfer.request_next inside upload.run {
 
 // **One server.** Neither the counts nor the drafts are touched until the data folder is locked.
 claim before state.open(data) { folders.lock(data) returned _ }
-claim before folders.open(data) { folders.lock(data) returned _ }
+claim before folders.open(data, _) { folders.lock(data) returned _ }
 claim before drafts.find_kept { folders.lock returned _ }
 
 // **The operator's files are left alone.** All that's removed is drafts' folders and the counts.
 // A save or a rename only removes the old name of the file that it puts in place.
 claim never uses Fs.remove except [
-  folders.remove_draft,
+  Folders.remove_draft,
   state.open,
   saved_state.Database.attend,
   io.save,
@@ -77,9 +77,9 @@ fn main() {
 
   // If the store made this folder, it would be private, and hide the published files inside it.
   io.make_folders(data)
-  _lock = folders.lock(data)
+  lock = folders.lock(data)
   with saved_state.Store = state.open(data) {
-    opened = folders.open(data)
+    opened = folders.open(data, lock)
     with Uploads = Shelf(policy, drafts.find_kept(opened)), InForce = Current(policy) {
       drafts.trim(opened)
       database.upkeep().run(() => serve(options.listen, opened, policy_file))

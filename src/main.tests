@@ -1977,7 +1977,7 @@ fn Swap.prepare(self) {
   start_with(`"keep_seconds": 600`)
 }
 
-// No time passes meanwhile.
+// It syncs nothing, so a slow disk doesn't hold it up.
 fn Swap.apply(self) {
   if self is :relinked {
     io.remove("data", durable: false)
@@ -2093,8 +2093,9 @@ test "a swap that comes while the server waits for the disk is noticed too" {
       () => {
         since = checkpoint()
         _ = tasks.sleep(delay)
+        has_verdict = since.was_logged("upload dune")
         swap.apply()
-        (since.was_logged("upload dune"), data_now())
+        (has_verdict, data_now())
       },
     )
 

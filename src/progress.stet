@@ -5,6 +5,7 @@ import io
 import tasks
 import /share/protocol { Offer }
 import /share/span { Span }
+import ./folders { DraftId, Folders }
 import ./missing { covers }
 
 // This has room for a gap beside each of the parts that a file may have.
@@ -41,21 +42,25 @@ pub fn draft_path(folder: Path) -> Path { "{folder}/draft" }
 fn saved_path(folder: Path) -> Path { "{folder}/progress" }
 
 // Syncs the draft first, so that nothing is called kept until it's on the disk. A shutdown waits.
-fn Progress.save(self, folder: Path, draft: io.File) {
+fn Progress.save(self, folders: Folders, id: DraftId, draft: io.File) {
   claim before io.save {
     any io.File.sync(synced) returned _ { synced.name == draft.name }
   }
 
+  claim before io.save {
+    after io.File.sync returned _ { Folders.is_in_place returned true }
+  }
+
   tasks.uncanceled(forever, () => {
     draft.sync()
-    io.save(saved_path(folder), @encode())
+    io.save(saved_path(folders.draft_folder(:kept, id)), @encode())
   })
 }
 
-// Returns none if nothing was saved in the folder, or it can't be used. The draft's own bytes
+// Returns none if nothing was saved for this draft, or it can't be used. The draft's own bytes
 // aren't looked at.
-pub fn load(folder: Path) -> Progress? {
-  tasks.uncanceled(forever, () => read(folder)) catch _ { none }
+pub fn load(folders: Folders, id: DraftId) -> Progress? {
+  tasks.uncanceled(forever, () => read(folders.draft_folder(:kept, id))) catch _ { none }
 }
 
 fn read(folder: Path) -> Progress? {
@@ -73,7 +78,8 @@ fn read(folder: Path) -> Progress? {
 // Follows an upload that has passed its checks, and so is collected from front to back. It has all
 // of the file but the bytes of `start.missing` from `arrived_to` on.
 pub type Keeper {
-  folder: Path,
+  folders: Folders,
+  id: DraftId,
   start: Progress,
   arrived_to: Size = 0,
   last_byte_at: Moment,
@@ -81,10 +87,16 @@ pub type Keeper {
 }
 
 // `saved` is what the upload was resumed from, if it was.
-pub fn Keeper.new(folder: Path, offer: Offer, missing: List<Span>, saved: Progress?) -> Keeper {
+pub fn Keeper.new(
+  folders: Folders,
+  id: DraftId,
+  offer: Offer,
+  missing: List<Span>,
+  saved: Progress?,
+) -> Keeper {
   start = Progress { offer, missing, last_byte_at: saved?.last_byte_at else Clock.now() }
   unsaved_bytes = if saved is none { offer.size - start.missing_bytes() } else { 0 }
-  Keeper { folder, start, last_byte_at: start.last_byte_at, unsaved_bytes }
+  Keeper { folders, id, start, last_byte_at: start.last_byte_at, unsaved_bytes }
 }
 
 // Call this once the chunk has been written to the draft.
@@ -96,13 +108,13 @@ pub fn Keeper.add(edit self, chunk: Span, draft: io.File) {
 }
 
 pub fn Keeper.save(edit self, draft: io.File) {
-  claim never uses files except [io.File.sync, io.save]
+  claim never uses files except [io.File.sync, Folders.is_in_place, io.save]
 
   if @unsaved_bytes == 0 { return }
   missing = from_offset(@start.missing, @arrived_to)
 
   // allow(slow-guard): it goes through the gaps once for each save, which writes them all.
-  Progress { offer: @start.offer, missing, last_byte_at: @last_byte_at }.save(@folder, draft)
+  Progress { offer: @start.offer, missing, last_byte_at: @last_byte_at }.save(@folders, @id, draft)
   @unsaved_bytes = 0
 }
 

@@ -13,14 +13,16 @@ fn progress_of(size: Size, missing: List<Span>) -> Progress {
 
 test "what's saved is loaded, if the draft has all that's kept and no more than the file" {
   saved = progress_of(100, [span(10, 20), span(60, 100)])
-  io.make_folders("kept")
-  draft = io.create_new(draft_path("kept"), none)
-  expect load("kept") is none
+  id: DraftId = "0".repeat(32)
+  io.make_folders("data/kept/{id}")
+  opened = folders.open("data", folders.lock("data"))
+  draft = io.create_new(draft_path("data/kept/{id}"), none)
+  expect load(opened, id) is none
 
   (size, is_usable) = each((0, false), (59, false), (60, true), (100, true), (101, false))
   draft.resize(size)
-  saved.save("kept", draft)
-  expect load("kept") == if is_usable { saved } else { none }
+  saved.save(opened, id, draft)
+  expect load(opened, id) == if is_usable { saved } else { none }
 }
 
 test "any damage to the saved progress is noticed" {

@@ -4,7 +4,7 @@ import net
 import tasks
 import server/listener
 import /share/protocol { Offer }
-import ./folders { Folders }
+import ./folders { Folders, Moved }
 import ./missing { Missing }
 import ./rejection { Rejection }
 import ./shelf
@@ -48,7 +48,15 @@ fn verdict_on(edit connection: listener.Connection, folders: Folders, offer: Off
     io.rename_new returned _ or Folders.has_published returned true
   }
 
-  upload.run(edit connection, folders, offer) catch e {
+  // Nor is it told so unless the data folder is still in place when all of that is over.
+  claim if succeeds and result.starts_with("PUBLISHED") {
+    after upload.run returned _ { Folders.is_in_place returned true }
+  }
+
+  {
+    upload.run(edit connection, folders, offer)
+    folders.confirm_in_place()
+  } catch e {
     match e {
       Rejection(rejection) => {
         (code, sentence) = rejection.explain()
@@ -57,10 +65,13 @@ fn verdict_on(edit connection: listener.Connection, folders: Folders, offer: Off
       shelf.Busy(_) => return "ERROR busy the same file is already being uploaded"
       transfer.Stale(_) => return "ERROR stale what was kept can't be used, so offer the file again"
       upload.NoRoom(_) => return "ERROR no-room the server's disk has no room for the file"
-      io.Error(error) => {
-        // Only a shutdown cancels an upload, and it doesn't cancel the rename.
-        if error.reason is :canceled { fail listener.EndReason.draining }
-        Log.line("can't store {offer.name}: {error}")
+      // Only a shutdown cancels an upload, and it doesn't cancel the rename.
+      io.Error { reason: :canceled, .. } => fail listener.EndReason.draining
+      io.Error(_) | Moved(_) => {
+        // Removing the data folder also makes the draft's own calls fail.
+        is_in_place = folders.is_in_place() catch _ { true }
+        cause: LogLine = if is_in_place { "{e}" } else { "{Moved {}}" }
+        Log.line("can't store {offer.name}: {cause}")
         return "ERROR storage the server's disk failed, so the file may not be published"
       }
       listener.EndReason(reason) => fail reason

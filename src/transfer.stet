@@ -333,6 +333,9 @@ fn Transfer.request_next(edit self, edit connection: listener.Connection, wanted
   // free.
   claim before listener.Connection.send { last Folders.is_published returned false }
 
+  // **So does a data folder that has been moved or replaced.**
+  claim before listener.Connection.send { last Folders.is_in_place returned true }
+
   // The draft gets the bytes that stop being missing, and no others. If the client answers with
   // those ranges of a file, each is written where that file has it.
   claim never uses files except [io.File.write_at, Folders.is_published, Keeper.save]

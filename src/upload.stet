@@ -6,7 +6,7 @@ import /share/protocol { Offer }
 import /share/span { Span }
 import ./drafts { Draft }
 import ./evidence { Evidence }
-import ./folders { Folders, is_as_offered }
+import ./folders { Folders, Moved, is_as_offered }
 import ./history { History }
 import ./in_force { InForce }
 import ./layout { Layout, are_from, has_fault, names_damage }
@@ -53,21 +53,32 @@ fn attempt(edit connection: listener.Connection, folders: Folders, offer: Offer)
       or every drafts.begin returned begun { begun.kept is none }
   }
 
+  // This comes before the draft is begun, so that what's kept for the offer outlasts the refusal.
+  folders.confirm_in_place() catch e {
+    enforce_size(offer)
+    fail e
+  }
+
   draft = drafts.begin(folders, offer)
   publish(edit connection, folders, offer, draft) catch e {
     match e {
-      Rejection(:name_taken | :too_large(_, _)) | Stale(_) => {}
+      Rejection(:name_taken | :too_large(_, _)) | Stale(_) | Moved(_) => {}
       Rejection(_) => if draft.kept is not none { fail Stale {} }
-      NoRoom(_) => draft.keep(folders)
+      NoRoom(_) => draft.keep()
       listener.EndReason(reason) => if reason is :closed | :aborted | :idle | :draining {
-        draft.keep(folders)
+        draft.keep()
       }
       // That's a shutdown.
-      io.Error(error) => if error.reason is :canceled { draft.keep(folders) }
+      io.Error(error) => if error.reason is :canceled { draft.keep() }
     }
 
     fail e
   }
+}
+
+fn enforce_size(offer: Offer) {
+  if offer.size < plate.header_size { fail Rejection.not_a_plate }
+  in_force.enforce_size(InForce.policy().value, offer.size)
 }
 
 // Publishes the file, or fails with the reason that it can't.
@@ -127,8 +138,7 @@ fn publish(edit connection: listener.Connection, folders: Folders, offer: Offer,
 
   claim before receive { is_as_offered never called }
 
-  if offer.size < plate.header_size { fail Rejection.not_a_plate }
-  in_force.enforce_size(InForce.policy().value, offer.size)
+  enforce_size(offer)
   if folders.is_published(offer.name) { fail Rejection.name_taken }
   if not folders.has_room_for(draft.missing_bytes()) { fail NoRoom {} }
 
@@ -226,8 +236,12 @@ fn receive(
   findings = judge(edit transfer, edit connection, found, state.current_history())
 
   // Checks aren't counted if the name was lost before they finished, even during their last
-  // request. Nor are they counted again when an upload is resumed.
-  if draft.kept is none and not folders.is_published(offer.name) { state.record(findings) }
+  // request. Nor are they counted again when an upload is resumed, or while the data folder is
+  // away.
+  if draft.kept is none and folders.is_in_place() and not folders.is_published(offer.name) {
+    state.record(findings)
+  }
+
   if findings.failure is some(failure) { fail failure.rejection }
 
   transfer.pass_checks(draft.keeper(transfer.missing_spans()))

@@ -1,11 +1,13 @@
 #!/usr/bin/env python3
-"""Runs the built server among an operator's own files, with uploads of 144 MB."""
+"""Runs the built server among an operator's own files, and moves its folders, around uploads of
+144 MB."""
 import contextlib, hashlib, json, os, pathlib, queue, signal, socket, subprocess, tempfile
 import threading, time
 
 PORT = int(os.environ["PORT"])
 MIB = 1 << 20
 CUT = 32 + 100_000_000
+MOVED = "the data folder has been moved or replaced"
 
 subprocess.run([f"{os.environ['BIN']}/sample", "dune.plate"], check=True)
 DUNE = pathlib.Path("dune.plate").read_bytes()
@@ -92,6 +94,9 @@ class Upload:
         assert pathlib.Path(data, "published", self.name).read_bytes() == DUNE
         return self
 
+    def expect_no_storage(self):
+        assert self.line.startswith("ERROR storage "), self.line
+
     def expect_resumed(self, data="data"):
         assert self.expect_published(data).sent <= len(DUNE) - CUT + MIB
 
@@ -141,8 +146,64 @@ def refuse_what_is_no_folder():
             path.unlink()
 
 
+def shell(command):
+    subprocess.run(command, shell=True, check=True)
+
+
+def inventory():
+    data = pathlib.Path("data")
+    return {path: identity(path) for path in [data, *data.rglob("*")]}
+
+
+def leave_the_new_folder_to_a_second_server():
+    for prepare, swap in [("", "mv data old"), ("", "rm -rf data"),
+                          ("mkdir a b; ln -s a data", "ln -sfn b data"),
+                          ("mkdir a b; ln -s $PWD/a data", "ln -sfn $PWD/b data")]:
+        shell(f"rm -rf data old a b; {prepare}")
+        with Server() as first:
+            shell(swap)
+            with Server(port=PORT + 1):
+                Upload("one").expect_no_storage()
+                first.expect_logged(MOVED)
+                Upload("two", port=PORT + 1).expect_published()
+                first.stop()
+                assert os.listdir("data/published") == ["two"]
+                Upload("three", digest="", port=PORT + 1).expect_published()
+
+
+def leave_a_copy_alone():
+    with Server() as first:
+        Upload("a").cut()
+        paused = Upload("b").pause()
+        shell("mv data old; cp -a old data")
+        before = inventory()
+        paused.answer()
+        paused.expect_no_storage()
+        first.expect_logged(MOVED)
+        first.reload(keep_seconds=0)
+        first.stop()
+        assert inventory() == before
+    with Server():
+        Upload("a").expect_resumed()
+
+
+def leave_a_second_servers_kept_uploads_alone():
+    with Server() as first:
+        Upload("a").cut()
+        paused = Upload("b").pause()
+        shell("mv data old; cp -a old data")
+        with Server(port=PORT + 1):
+            paused.answer()
+            paused.expect_no_storage()
+            first.reload(keep_seconds=0)
+            first.stop()
+            Upload("a", port=PORT + 1).expect_resumed()
+
+
 os.umask(0o022)
-for case in [leave_photographs_alone, refuse_what_is_no_folder]:
+for case in [leave_photographs_alone, refuse_what_is_no_folder,
+             leave_the_new_folder_to_a_second_server, leave_a_copy_alone,
+             leave_a_second_servers_kept_uploads_alone]:
     began = time.monotonic()
     with tempfile.TemporaryDirectory(dir=os.getcwd()) as folder, contextlib.chdir(folder):
         case()
