@@ -2134,3 +2134,48 @@ test "a file that the site doesn't take still hears why, though the data folder 
     expect send("cy", "UPLOAD dune 31\n").starts_with("REJECTED not-a-plate ")
   })
 }
+
+// ## Archiving the published files
+
+test "once the published files are archived, uploads go to a new folder, and the names are free" {
+  with_server(() => {
+    mode = file_details.metadata("data/published", follow: false)?.mode
+    expect upload("x", rival_file()).reply == "PUBLISHED x"
+    var paused = offer("ann", "y", striped_file().0)
+    for _ in 0..10 { paused.answer() }
+    io.rename("data/published", "archive")
+
+    expect paused.finish() == "PUBLISHED y" and published("y") == paused.file
+    expect paused.bytes_sent() == paused.file.size
+    expect file_details.metadata("data/published", follow: false)?.mode == mode
+    expect upload("x", marked_file()).reply == "PUBLISHED x" and published("x") == marked_file()
+    expect read_file_bytes("archive/x") == rival_file()
+  })
+}
+
+test "while the published folder can't be made, an offer is refused at once, and loses nothing" {
+  with_server(() => {
+    start_with()
+    cut("dune", master())
+    io.remove("data/published")
+    is_file = each(true, false)
+    if is_file {
+      write_file("data/published", "mine")
+    } else {
+      file_details.make_symlink("nowhere", "data/published")
+    }
+
+    before = data_now()
+    for name in ["dune", "mesa"] {
+      since = checkpoint()
+      client = upload_with_digest(name, master())
+      expect client.reply == storage and client.sent == []
+      expect since.was_logged("data/published")
+    }
+
+    expect data_now() == before
+    io.remove("data/published")
+    var client = offer("ann", "dune", master())
+    expect client.reply == rest_after(1) and client.finish() == "PUBLISHED dune"
+  })
+}
