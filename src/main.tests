@@ -2179,3 +2179,82 @@ test "while the published folder can't be made, an offer is refused at once, and
     expect client.reply == rest_after(1) and client.finish() == "PUBLISHED dune"
   })
 }
+
+type Clearing = archived | archived_and_made_anew | removed
+
+fn Clearing.apply(self, folder: Path) {
+  match self {
+    :removed => io.remove_tree(folder)
+    else => io.rename(folder, "archive")
+  }
+
+  if self is :archived_and_made_anew { io.make_folders(folder, durable: false) }
+}
+
+test "whichever of its folders an idle server loses, the next uploads are published for good" {
+  with_server(() => {
+    expect upload_with_digest("first", rival_file()).reply == "PUBLISHED first"
+    each(Clearing.all).apply("data/{each("published", "incoming", "kept", "tallies")}")
+
+    file = Photo {}.file()
+    client = if each(true, false) { upload("dune", file) } else { upload_with_digest("dune", file) }
+    expect client.reply == "PUBLISHED dune"
+    power_loss()
+    expect published("dune") == file
+  })
+}
+
+test "whichever request an upload holds when the published folder goes, it's published for good" {
+  with_server(() => {
+    var client = offer("ann", "dune", striped_file().0)
+    for _ in 0..each(0..12) { client.answer() }
+    each(Clearing.all).apply("data/published")
+
+    expect client.finish() == "PUBLISHED dune" and client.bytes_sent() == client.file.size
+    power_loss()
+    expect published("dune") == client.file
+  })
+}
+
+test "an upload is published though the files are archived while the server waits for the disk" {
+  with_server(() => {
+    file = Photo {}.file()
+    set_disk_fault(:slow(1s))
+    delay = 500ms + 1s * each(0..16)
+    (verdict, _) = tasks.all(
+      () => upload_with_digest("dune", file).reply,
+      () => {
+        _ = tasks.sleep(delay)
+        io.rename("data/published", "archive", durable: false)
+      },
+    )
+
+    expect verdict == "PUBLISHED dune"
+    expect (published("dune") else read_file_bytes("archive/dune")) == file
+  })
+}
+
+// This runs many times, with a crash, a power loss, a full disk or a failed sync at each step.
+test "whatever fails as uploads race to make the published folder, a confirmed file is kept" {
+  with_server(() => {
+    file = Photo {}.file()
+    var clients = [Upload("a", "a", file), Upload("b", "b", file)]
+    for edit client in clients {
+      for _ in 0..7 { client.answer() }
+    }
+
+    io.rename("data/published", "archive")
+    simulate(() => tasks.each(edit clients, (_, client) => { _ = client.finish() }))
+    if scenarios.current_failure() is none {
+      expect clients.all(client => client.reply.starts_with("PUBLISHED "))
+    }
+
+    // A retry may find its file already there.
+    retry = upload_with_digest("a", file)
+    power_loss()
+    if retry.reply == "PUBLISHED a" { expect published("a") == file }
+    for client in clients {
+      if client.reply.starts_with("PUBLISHED ") { expect published(client.connection) == file }
+    }
+  })
+}
