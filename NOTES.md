@@ -30,7 +30,7 @@
 - Two pointers to the same directory or section are an `overlap`, and so is one into the header. It's a `pointer-loop` if a `DIR ` pointer leads back into the header, or into a directory on the way to it.
 - Parts with unknown tags, and bytes that no pointer leads to, are limited only by `max_file_bytes`. The latter are published as they were sent, with no checksum.
 - After the checks, the rest of a file is asked for from front to back. Damage is reported at the end of the request that has the damaged part's last byte, so pixels that are all in one part can't be rejected early.
-- No name is held, so of several uploads with one name, the first to finish gets it. A name is never freed, unless the operator removes the file.
+- No name is held, so of several uploads with one name, the first to finish gets it. A name is never freed, unless the operator removes or archives the file.
 - An upload that loses its name answers the request that it holds, and hears of any fault that's found in that answer. Otherwise it gets `name-taken`, and leaves nothing behind. Directories are judged a level of the tree at a time, so a fault in a level that needs more requests isn't found.
 - An upload is cut off after 60 s of silence, and about 4 s after SIGTERM. A shutdown then waits for the disk to save what's to be kept.
 - A resumed upload that ends in `ERROR storage` loses what was kept before, so a disk that fills partway costs the whole upload.
@@ -45,6 +45,7 @@
 - A new policy takes effect just before `policy reloaded`. That line waits for files that had passed the old one and were already being synced and renamed, so none appears after it. A rejection that was decided before the line may arrive after it.
 - Only an ordinary file, or a link to one, is reloaded, though a pipe can be read at the start. With no `--policy`, SIGHUP is answered with `policy not reloaded`. Signals that come together may share one reload.
 - Kept bytes that can't be removed are logged, and left until the next start. If data/kept can't be listed, a start logs that, and resumes nothing.
+- An offer that's refused because data/published can't be made keeps what was kept for it, and one that's too large or too short still hears that. An upload that's already under way goes on, and only hears `ERROR storage` if the folder still can't be made after its last byte.
 - While its data folder is away, a server still rejects a file for its size, or for a fault in the answer that's under way, and counts no checks. Any other offer hears `ERROR storage`, and keeps what was kept for it. What has expired is removed once the folder is back. The drafts of uploads that end meanwhile, and what a reload rules out, stay in the old folder until a server next starts there.
 - A file that's larger than the disk's free space gets `no-room` at once. Space isn't reserved, so uploads that run together can still fill the disk, and get `storage`.
 - A malformed section counts as a failure of the check that it was read for, but an upload with a damaged description, or one that's cut off or loses its name before its checks have finished, even during their last request, isn't counted at all. A check's counts are halved when it has run 1,000 times, and aren't reset when the policy changes.

@@ -49,6 +49,8 @@ These are all of the places in it that the server treats as its own:
 
 An ID is 32 lowercase hex digits, and only a folder counts, not a file or a link. The server leaves everything else as it is, even in `incoming` and `kept`. It makes those two private if they're missing, and each ID's folder always is. If either is there but isn't a folder, or a link to one inside the data folder, the server names it and exits with 1.
 
+**To archive the published files,** move data/published away at any time. The server makes it again at the next offer or as it next publishes, uploads that are under way go there, and the archived names are free. If it can't be made, an offer hears `ERROR storage` before any `SEND`, and the log names it.
+
 **If the data folder is moved, removed or relinked while the server runs,** it answers `ERROR storage` in place of any `SEND` or `PUBLISHED`, and logs `the data folder has been moved or replaced`. It makes, changes and removes nothing in the new folder, so a second server can use that. Restart it, or put its folder back.
 
 There are two limits. The server looks just before each change, so a swap at that very moment can let the change land in the new folder. And if you move or hard-link the old folder's contents into the new one, it may still write to the drafts and counts that it has open.
@@ -163,7 +165,7 @@ The server puts each upload together in a private file, its draft, and judges th
 
 These are only tested too:
 - That a good file is published in the end. The proofs don't rule out a wrong refusal at the offer, or after the whole file has arrived and been checked.
-- That a file is looked for, and published, under the offered name in data/published.
+- That a file is looked for, and published, under the offered name in data/published, and that this folder is made again.
 - Reading the client's first line, the wording of requests, replies and the log, which `ERROR` is sent, and which check or part is blamed in the rejections not named above.
 - Which uploads are counted, and that each is counted once.
 - Uploads that race for a name or hear `busy`, and keeping a second server out.

@@ -3,6 +3,7 @@
 import error
 import file_details
 import io
+import tasks
 import unix { FileInfo }
 import /share/digest { digest_of, is_digest_of }
 import /share/protocol { Name, Offer }
@@ -112,6 +113,15 @@ pub fn Folders.remove_draft(self, area: Area, id: DraftId, durable: Bool) {
   if io.stat_no_follow(path)?.kind == :folder { io.remove_tree(path, durable) }
 }
 
+// The operator may have archived that folder. This doesn't wait for the disk, so call
+// `sync_published` before a file in it is confirmed.
+pub fn Folders.make_published(self) { io.make_folders(@published(), durable: false) }
+
+// Makes that folder's own name durable, whoever made it. A shutdown waits.
+fn Folders.sync_published(self) {
+  tasks.uncanceled(forever, () => io.sync_parent(@published()))
+}
+
 pub fn Folders.is_published(self, name: Name) -> Bool { io.exists("{@published()}/{name}") }
 
 // Whether the very file that's offered is published under its name, and safely on disk. Without a
@@ -136,6 +146,7 @@ pub fn Folders.has_published(self, offer: Offer) -> Bool {
   // Whoever put it there may not have synced it yet, or may have been killed first.
   io.sync(path)
   io.sync_parent(path)
+  @sync_published()
   true
 }
 
@@ -178,9 +189,12 @@ pub fn Folders.publish(self, name: Name, draft: Path, take file: io.File) {
 
   file.sync()
   file.close()
+  @make_published()
 
   // Another upload may have taken the name since this one began.
   io.rename_new(draft, "{@published()}/{name}") catch io.Error { reason: :exists, .. } {
     fail Rejection.name_taken
   }
+
+  @sync_published()
 }

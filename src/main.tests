@@ -2234,27 +2234,38 @@ test "an upload is published though the files are archived while the server wait
   })
 }
 
+// Returns two uploads that each hold their last request, with the published files archived.
+fn race_after_archiving() -> List<Upload> {
+  var clients = ["a", "b"].map(name => Upload(name, name, Photo {}.file()))
+  for edit client in clients {
+    for _ in 0..7 { client.answer() }
+  }
+
+  io.rename("data/published", "archive")
+  clients
+}
+
+test "uploads that race to make the published folder are all published" {
+  with_server(() => {
+    var clients = race_after_archiving()
+    simulate(only: [], () => tasks.each(edit clients, (_, client) => { _ = client.finish() }))
+    expect clients.map(client => client.reply) == ["PUBLISHED a", "PUBLISHED b"]
+  })
+}
+
 // This runs many times, with a crash, a power loss, a full disk or a failed sync at each step.
 test "whatever fails as uploads race to make the published folder, a confirmed file is kept" {
   with_server(() => {
-    file = Photo {}.file()
-    var clients = [Upload("a", "a", file), Upload("b", "b", file)]
-    for edit client in clients {
-      for _ in 0..7 { client.answer() }
-    }
-
-    io.rename("data/published", "archive")
+    var clients = race_after_archiving()
     simulate(() => tasks.each(edit clients, (_, client) => { _ = client.finish() }))
-    if scenarios.current_failure() is none {
-      expect clients.all(client => client.reply.starts_with("PUBLISHED "))
-    }
 
     // A retry may find its file already there.
-    retry = upload_with_digest("a", file)
+    clients.push(upload_with_digest("a", Photo {}.file()))
     power_loss()
-    if retry.reply == "PUBLISHED a" { expect published("a") == file }
     for client in clients {
-      if client.reply.starts_with("PUBLISHED ") { expect published(client.connection) == file }
+      if client.reply.starts_with("PUBLISHED ") {
+        expect published(client.connection) == client.file
+      }
     }
   })
 }

@@ -53,8 +53,9 @@ fn attempt(edit connection: listener.Connection, folders: Folders, offer: Offer)
       or every drafts.begin returned begun { begun.kept is none }
   }
 
-  // This comes before the draft is begun, so that what's kept for the offer outlasts the refusal.
-  folders.confirm_in_place() catch e {
+  // An offer is refused at once if it has nowhere to go, or the data folder has been moved. That
+  // comes before the draft is begun, so that what's kept for it outlasts the refusal.
+  folders.make_published() catch e {
     enforce_size(offer)
     fail e
   }

@@ -200,10 +200,34 @@ def leave_a_second_servers_kept_uploads_alone():
             Upload("a", port=PORT + 1).expect_resumed()
 
 
+def publish_after_archiving():
+    with Server():
+        Upload("x").expect_published()
+        paused = Upload("y").pause()
+        shell("mv data/published archive")
+        before = identity(pathlib.Path("archive/x"))
+        assert paused.expect_published().sent == len(DUNE)
+        assert os.stat("data/published").st_mode == os.stat("archive").st_mode
+        assert Upload("x").expect_published().sent == len(DUNE)
+        assert identity(pathlib.Path("archive/x")) == before
+
+
+def refuse_offers_with_nowhere_to_publish():
+    with Server() as server:
+        shell("rmdir data/published; echo mine > data/published")
+        before = inventory()
+        Upload("dune").expect_no_storage()
+        server.expect_logged("data/published")
+        assert inventory() == before
+        os.remove("data/published")
+        Upload("dune").expect_published()
+
+
 os.umask(0o022)
 for case in [leave_photographs_alone, refuse_what_is_no_folder,
              leave_the_new_folder_to_a_second_server, leave_a_copy_alone,
-             leave_a_second_servers_kept_uploads_alone]:
+             leave_a_second_servers_kept_uploads_alone, publish_after_archiving,
+             refuse_offers_with_nowhere_to_publish]:
     began = time.monotonic()
     with tempfile.TemporaryDirectory(dir=os.getcwd()) as folder, contextlib.chdir(folder):
         case()
