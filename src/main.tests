@@ -2269,3 +2269,37 @@ test "whatever fails as uploads race to make the published folder, a confirmed f
     }
   })
 }
+
+// ## What pushes out kept bytes
+
+// Cuts off the upload on this connection. There's a server again afterwards.
+fn Interruption.apply(self, connection: Str) {
+  match self {
+    :hang_up => scenarios.close(connection)
+    :silence => wait(61s)
+    :shutdown => start([])
+    :crash => {
+      kill()
+      start([])
+    }
+  }
+
+  wait(1s)
+}
+
+const room_for_two = `"max_kept_bytes": 700000`
+
+test "an upload whose name is published when it's cut off keeps nothing, and displaces nothing" {
+  with_server(() => {
+    start_with(room_for_two)
+    for name in ["a", "b"] { cut(name, master()) }
+    var paused = offer("ann", "c", master())
+    paused.send_pixels(chunk)
+    is_lost = each(true, false)
+    if is_lost { expect upload("c", rival_file()).reply == "PUBLISHED c" }
+
+    each(Interruption.hang_up, :silence, :shutdown).apply("ann")
+    expect kept_files().size == 4
+    expect is_kept("a") == is_lost and is_kept("b") and (is_lost or is_kept("c"))
+  })
+}
