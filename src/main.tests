@@ -2303,3 +2303,75 @@ test "an upload whose name is published when it's cut off keeps nothing, and dis
     expect is_kept("a") == is_lost and is_kept("b") and (is_lost or is_kept("c"))
   })
 }
+
+// Why the upload "c" can't be kept.
+type Hindrance = name_taken | name_placed | too_large | too_old
+
+test "for whatever reason an upload can't be kept, and however it ends, it displaces nothing" {
+  with_server(() => {
+    // There's room for a small file beside a master, and the small one is the oldest.
+    start_with(`"max_kept_bytes": 400000`)
+    var small = offer("small", "a", striped_file().0)
+    for _ in 0..10 { small.answer() }
+    small.hang_up()
+
+    hindrance = each(Hindrance.all)
+    if hindrance is not :too_old { cut("b", master()) }
+    padding = List.filled(if hindrance is :too_large { 100_000 } else { 0 }, u8(0))
+    var paused = offer("ann", "c", master() + padding)
+    paused.send_pixels(chunk)
+    match hindrance {
+      :name_taken => expect upload("c", rival_file()).reply == "PUBLISHED c"
+      :name_placed => write_file("data/published/c", "mine")
+      :too_large => {}
+      :too_old => cut("b", master())
+    }
+
+    // Saving its progress then outlasts the time that a shutdown gives to cleanups.
+    interruption = each(Interruption.all)
+    if interruption is :shutdown { set_disk_fault(:slow(each(1ms, 3s))) }
+    interruption.apply("ann")
+    set_disk_fault(:ok)
+
+    expect kept_files().size == 4 and is_kept("b")
+    expect offer("bo", "a", small.file).reply == small.reply
+  })
+}
+
+test "what's kept for a name that has since been published takes up no room" {
+  with_server(() => {
+    is_by_reload = each(true, false)
+    start_with(if is_by_reload { "" } else { room_for_two })
+    for name in ["a", "c"] { cut(name, master()) }
+    var paused = offer("ann", "b", master())
+    paused.send_pixels(chunk)
+    if is_by_reload { paused.hang_up() }
+
+    write_file("data/published/c", "mine")
+    if is_by_reload { reload_with("\{\"min_side\": 10, {room_for_two}}") } else { paused.hang_up() }
+    expect kept_files().size == 4 and is_kept("a") and is_kept("b")
+  })
+}
+
+test "what's kept for a name takes up no room from the moment that a rival publishes it" {
+  with_server(() => {
+    start_with(room_for_two)
+
+    // "b" is resumed and brings nothing new, so it has no need of the disk when it hangs up.
+    for name in ["a", "b"] { cut(name, master()) }
+    paused = offer("ann", "b", master())
+    cut("c", master())
+
+    set_disk_fault(:slow(1s))
+    (verdict, _) = tasks.all(
+      () => upload("c", rival_file()).reply,
+      () => {
+        while published("c") is none { _ = tasks.sleep(1ms) }
+        paused.hang_up()
+      },
+    )
+
+    set_disk_fault(:ok)
+    expect verdict == "PUBLISHED c" and is_kept("a") and is_kept("b")
+  })
+}

@@ -52,6 +52,12 @@ fn Shelf.end(edit self, offer: Offer, id: DraftId) {
 
 // Ends an upload whose draft stays on the disk, unless it's among those that are returned.
 fn Shelf.keep(edit self, upload: Kept, now: Moment) -> List<DraftId> {
+  // **An upload that isn't kept displaces nothing.**
+  claim if total_size(old @kept) <= @limits.bytes
+      and every other in old @kept { @limits.allows(other, now) } {
+    @kept.has(upload) or @kept == old @kept
+  }
+
   @end(upload.offer, upload.id)
   index = @kept.find_where(other => other.last_byte_at > upload.last_byte_at) else @kept.size
   @kept.insert(index, upload)
