@@ -20,6 +20,7 @@
 14. A bad policy file never stops my running server, and never changes any setting.
 15. After any number of reloads, a new offer is judged by the last valid file alone.
 16. The server never removes or changes a file of mine, outside the places that README.md lists as its own.
+17. My kept bytes are never pushed out to make room for an upload that can't be kept.
 
 ## Other rules
 - There's no sign-in. Anyone who can reach the port can publish, take a name, fill the disk, keep others out with idle uploads for a minute at a time, and sway the order of the checks, though never a verdict.
@@ -44,6 +45,7 @@
 - An upload is counted once, under the policy in force when its checks finish. A later rejection by a new policy isn't counted.
 - A new policy takes effect just before `policy reloaded`. That line waits for files that had passed the old one and were already being synced and renamed, so none appears after it. A rejection that was decided before the line may arrive after it.
 - Only an ordinary file, or a link to one, is reloaded, though a pipe can be read at the start. With no `--policy`, SIGHUP is answered with `policy not reloaded`. Signals that come together may share one reload.
+- Kept bytes whose name the operator has put in data/published are removed at the next start, reload or offer of that name, or when their room is needed.
 - Kept bytes that can't be removed are logged, and left until the next start. If data/kept can't be listed, a start logs that, and resumes nothing.
 - An offer that's refused because data/published can't be made keeps what was kept for it, and one that's too large or too short still hears that. An upload that's already under way goes on, and only hears `ERROR storage` if the folder still can't be made after its last byte.
 - While its data folder is away, a server still rejects a file for its size, or for a fault in the answer that's under way, and counts no checks. Any other offer hears `ERROR storage`, and keeps what was kept for it. What has expired is removed once the folder is back. The drafts of uploads that end meanwhile, and what a reload rules out, stay in the old folder until a server next starts there.

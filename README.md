@@ -78,12 +78,12 @@ An offer that has a digest differs in these ways:
 
 A later offer with the same name, size and digest is asked only for what's missing, from front to back, and only needs room for that. First the kept directories and descriptions are judged again, under the policy now in force, and aren't counted again. Wherever it would be rejected for its contents or its digest, the kept bytes are discarded and it hears `stale`, so its next try starts from nothing. If they can't be read, this try does. The server reads a whole file to hash it, and all that was kept before it asks for more, so it can be silent for that long.
 
-Kept bytes survive restarts, and hold no name. They're removed when that offer is rejected, or anyone publishes that name. The policy has two limits on them, which leave out uploads in progress:
+Kept bytes survive restarts, and hold no name. They're removed when that offer is rejected, or anyone publishes that name. An upload whose name is already published when it's cut off keeps nothing, and displaces nothing. The policy has two limits on them, which leave out uploads in progress:
 
 | Setting | Meaning | Default |
 |-|-|-|
 | `keep_seconds` | They expire this long after their last byte arrived, and leave the disk within a minute. 0 keeps nothing | 86400 |
-| `max_kept_bytes` | Kept uploads, each counted at its SIZE, total at most this. The oldest last byte goes first. One that alone exceeds it isn't kept, and displaces nothing | 64 GiB |
+| `max_kept_bytes` | Kept uploads, each counted at its SIZE, total at most this. The oldest last byte goes first. One that exceeds it alone, or beside the newer ones, isn't kept and displaces nothing | 64 GiB |
 
 ## The plate format
 Numbers are big-endian. A file begins with `PLATE01`, a line feed, and a pointer to a directory. A pointer takes 24 bytes: a tag of 4 bytes, and then the offset (8), size (8) and CRC-32 (4) of the part that it leads to.
@@ -156,6 +156,7 @@ The server puts each upload together in a private file, its draft, and judges th
 - **What was kept never gets a file rejected, or past the checks.** A resumed upload is only rejected as `too-large` or `name-taken`. It's asked for nothing until it has passed the checks again, under the policy now in force, and they aren't counted again.
 - **A resumed upload isn't asked for a byte that was saved as kept.** The draft is synced before each such save. Which endings keep an upload, that all but the last 1 MiB or 64 MiB is saved, and reading it back, even after a restart, are only tested.
 - **Clearing out kept uploads leaves them within both limits,** and gives up none if they're all within them. That those limits are exactly the policy's is only tested. So are when it's done, which go first, and that they then leave the disk.
+- **An upload that the limits don't let in displaces nothing.** If what's kept is within them, then after an upload is cut off, either that one is kept or the rest all still are. It's only considered once the server has looked for its name and not found it published. That older uploads whose names have been published take up no room is only tested.
 
 **Running the server**
 - **A bad policy file changes no setting.** Only a reload changes the policy, and only to what was read from the file without an error. What's kept at that moment is cut down to within the new limits. That those limits go on applying afterwards is only tested. So are which files count as bad, that the server survives them, and that SIGHUP takes up a good one.

@@ -48,14 +48,21 @@ pub fn Draft.keeper(self, missing: List<Span>) -> Keeper? {
   if @offer.digest is none { none } else { Keeper(@folders, @id, @offer, missing, @kept) }
 }
 
-// Ends the upload, and keeps whatever it has saved, as far as the limits allow.
+// Ends the upload, and keeps whatever it has saved, as far as the limits allow and unless its name
+// has been published.
 pub fn Draft.keep(take self) {
+  claim before Uploads.keep(upload, _) { is_name_lost(_, upload.offer.name) returned false }
+
   saved = @saved_progress() else return
+
+  // There's no wait from here until it's on the shelf, so no upload publishes a name meanwhile.
+  if is_name_lost(@folders, @offer.name) { return }
+  lost = if Uploads.has_room_for(@offer.size) { [] } else { take_published(@folders) }
   upload = Kept { offer: @offer, id: @id, last_byte_at: saved.last_byte_at }
   surplus = Uploads.keep(upload, Clock.now())
   folders = @folders
   @cancel_cleanup()
-  remove_kept(folders, surplus)
+  remove_kept(folders, lost + surplus)
 }
 
 fn Draft.saved_progress(self) -> Progress? {
@@ -91,7 +98,8 @@ pub fn trim(folders: Folders) {
 
 // The limits change before this first waits. What they rule out is then removed.
 pub fn set_limits(folders: Folders, policy: Frozen<Policy>) {
-  remove_kept(folders, Uploads.set_limits(policy, Clock.now()))
+  lost = take_published(folders)
+  remove_kept(folders, lost + Uploads.set_limits(policy, Clock.now()))
 }
 
 pub fn trim_until_canceled(folders: Folders) {
@@ -99,11 +107,17 @@ pub fn trim_until_canceled(folders: Folders) {
 }
 
 // Removes what's kept for this name, if it has been published. Call it as each upload ends, since
-// that may have published the name, or have been kept after another did.
+// that may have published the name, or have found it published.
 pub fn remove_if_published(folders: Folders, name: Name) {
   if Uploads.has_named(name) and is_name_lost(folders, name) {
-    remove_kept(folders, Uploads.take_named(name))
+    remove_kept(folders, Uploads.take_named(Set.of([name])))
   }
+}
+
+// Stops keeping the uploads whose names have been published, by the operator or by an upload that
+// hasn't yet ended, so that no other is pushed out in their place. It looks for every kept name.
+fn take_published(folders: Folders) -> List<DraftId> {
+  Uploads.take_named(Set.of(Uploads.names().filter(name => is_name_lost(folders, name))))
 }
 
 // If the disk can't say, the bytes stay until they expire. A resume looks for the name again.

@@ -2272,18 +2272,17 @@ test "whatever fails as uploads race to make the published folder, a confirmed f
 
 // ## What pushes out kept bytes
 
-// Cuts off the upload on this connection. There's a server again afterwards.
+// Cuts off the upload on this connection. Afterwards there's a server, and its disk works.
 fn Interruption.apply(self, connection: Str) {
   match self {
     :hang_up => scenarios.close(connection)
     :silence => wait(61s)
-    :shutdown => start([])
-    :crash => {
-      kill()
-      start([])
-    }
+    :shutdown => send_sigterm()
+    :crash => kill()
   }
 
+  set_disk_fault(:ok)
+  if self is :shutdown | :crash { start([]) }
   wait(1s)
 }
 
@@ -2331,7 +2330,6 @@ test "for whatever reason an upload can't be kept, and however it ends, it displ
     interruption = each(Interruption.all)
     if interruption is :shutdown { set_disk_fault(:slow(each(1ms, 3s))) }
     interruption.apply("ann")
-    set_disk_fault(:ok)
 
     expect kept_files().size == 4 and is_kept("b")
     expect offer("bo", "a", small.file).reply == small.reply

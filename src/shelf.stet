@@ -6,7 +6,17 @@ import /share/protocol { Name, Offer }
 import ./folders { DraftId }
 import ./policy { Policy }
 
-pub shared port Uploads = Shelf { begin, end, keep, trim, set_limits, has_named, take_named }
+pub shared port Uploads = Shelf {
+  begin,
+  end,
+  keep,
+  trim,
+  set_limits,
+  has_room_for,
+  names,
+  has_named,
+  take_named,
+}
 
 // An upload with the same name, size and digest is in progress.
 pub data Busy {}
@@ -61,6 +71,13 @@ fn Shelf.keep(edit self, upload: Kept, now: Moment) -> List<DraftId> {
   @end(upload.offer, upload.id)
   index = @kept.find_where(other => other.last_byte_at > upload.last_byte_at) else @kept.size
   @kept.insert(index, upload)
+
+  // If its own turn to go would come, the older ones needn't go before it.
+  if not @limits.allows(upload, now) or count_surplus(@kept, @limits.bytes) > index {
+    _ = @kept.remove(index)
+    return [upload.id] + @trim(now)
+  }
+
   @trim(now)
 }
 
@@ -91,6 +108,11 @@ fn Shelf.trim(edit self, now: Moment) -> List<DraftId> {
     result.is_empty() and @kept == old @kept
   }
 
+  // If none is ruled out alone, just the surplus goes.
+  claim if every upload in old @kept { @limits.allows(upload, now) } {
+    @kept == (old @kept)[count_surplus(old @kept, @limits.bytes)..]
+  }
+
   limits = @limits
   var ids = @kept.filter(upload => not limits.allows(upload, now)).map(upload => upload.id)
   @kept.retain(upload => limits.allows(upload, now))
@@ -119,10 +141,17 @@ fn count_surplus(uploads: [Kept], max_bytes: Size) -> Size {
   count
 }
 
+// Whether an upload of this size could be kept beside all of the others.
+fn Shelf.has_room_for(self, size: Size) -> Bool {
+  size <= @limits.bytes and count_surplus(@kept, @limits.bytes - size) == 0
+}
+
+fn Shelf.names(self) -> List<Name> { @kept.map(upload => upload.offer.name) }
+
 fn Shelf.has_named(self, name: Name) -> Bool { @kept.any(upload => upload.offer.name == name) }
 
-fn Shelf.take_named(edit self, name: Name) -> List<DraftId> {
-  ids = @kept.filter(upload => upload.offer.name == name).map(upload => upload.id)
-  @kept.retain(upload => upload.offer.name != name)
+fn Shelf.take_named(edit self, names: Set<Name>) -> List<DraftId> {
+  ids = @kept.filter(upload => names.has(upload.offer.name)).map(upload => upload.id)
+  @kept.retain(upload => not names.has(upload.offer.name))
   ids
 }

@@ -25,6 +25,12 @@ test "one that's too large or has expired isn't kept, and displaces nothing" {
   expect shelf.keep(each(kept("b", 101, 60), kept("b", 100, 0)), at(60)) == ids(["b"])
 }
 
+test "one that doesn't fit beside the newer ones isn't kept, and displaces no older one" {
+  var shelf = Shelf(small, [kept("a", 10, 1), kept("c", 60, 3)])
+  expect shelf.keep(kept("b", 41, 2), at(9)) == ids(["b"])
+  expect shelf.keep(kept("b", 40, 2), at(9)) == ids(["a"])
+}
+
 test "with no time to keep them, nothing is kept, even if the clock has gone back" {
   var shelf = Shelf(Policy { keep_seconds: 0 }, [])
   expect shelf.keep(kept("a", 1, 100), at(each(0, 100, 101))) == ids(["a"])

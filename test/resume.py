@@ -50,8 +50,11 @@ class Upload:
         return self
 
     def cut(self, stop=CUT):
-        """Hangs up, and waits for the server to have seen that."""
-        self.answer(stop).socket.shutdown(socket.SHUT_WR)
+        self.answer(stop).hang_up()
+
+    def hang_up(self):
+        """Waits for the server to have seen that."""
+        self.socket.shutdown(socket.SHUT_WR)
         with contextlib.suppress(ConnectionResetError):
             assert self.lines.read() == ""
         self.close()
@@ -190,8 +193,27 @@ def stay_within_limits():
         wait_until(lambda: kept_files() == [], 62)
 
 
+def displace_nothing_for_a_lost_name():
+    subprocess.run([f"{BIN}/sample", "bo.plate", "--creator", "Bo"], check=True)
+    rival = pathlib.Path("bo.plate").read_bytes()
+    for is_hang_up in [True, False]:
+        shutil.rmtree("data", ignore_errors=True)
+        with server(max_kept_bytes=300_000_000):
+            for name in "ab":
+                Upload(name).cut()
+            paused = Upload("c").answer(CUT)
+            expect_published(Upload("c", rival, "").answer(), "c")
+            if is_hang_up:
+                paused.hang_up()
+        with server(max_kept_bytes=300_000_000):
+            assert len(os.listdir("data/kept")) == 2
+            for name in "ab":
+                expect_resumed(CUT - MIB, name)
+
+
 for case in [resume_and_retry, resume_after_restart, resume_after_stop, never_mix_two_files,
-             judge_again, start_despite_damage, stay_within_limits]:
+             judge_again, start_despite_damage, stay_within_limits,
+             displace_nothing_for_a_lost_name]:
     began = time.monotonic()
     case()
     print(f"{case.__name__}: {time.monotonic() - began:.2f} s")
