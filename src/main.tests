@@ -2373,3 +2373,26 @@ test "what's kept for a name takes up no room from the moment that a rival publi
     expect verdict == "PUBLISHED c" and is_kept("a") and is_kept("b")
   })
 }
+
+// ## The policy's bit depths
+
+test "bit_depths that isn't a list is refused, with a reason that asks for one" {
+  with_server(() => {
+    start_with(`"bit_depths": [16]`)
+    written = each(`"8/16"`, `"8bit"`, `"1632"`, `"CBA="`, `""`, `"16"`, "16")
+    write_file("policy.json", "\{\"min_side\": 10, \"bit_depths\": {written}}")
+    line = signal_reload()
+    expect line.starts_with("policy not reloaded: ")
+    expect line.contains("bit_depths") and line.contains("list")
+    expect not line.contains("string") and not line.contains("base64")
+    expect upload("dune", Photo {}.file()).reply
+      == "REJECTED depth the image has 8 bits per channel, but the site takes 16"
+
+    send_sigterm()
+    expect run_command("--listen 127.0.0.1:8090 --policy policy.json").exit_code == 2
+
+    start_with(`"bit_depths": [16]`)
+    reload_with(`{"min_side": 10, "bit_depths": [8, 16]}`)
+    expect upload("dune", Photo {}.file()).reply == "PUBLISHED dune"
+  })
+}
