@@ -26,7 +26,6 @@
 - There's no sign-in. Anyone who can reach the port can publish, take a name, fill the disk, keep others out with idle uploads for a minute at a time, and sway the order of the checks, though never a verdict.
 - Publishing means that the file appears, whole, in a folder that the site can serve. This server has no way to download or remove one.
 - The site has README.md's eight checks, with its defaults. None ties a color space to a number of channels.
-- `bit_depths` is a list of numbers from 0 to 255, but may also be those bytes in base64.
 - A file with several faults is told about one. Which one can depend on the order of the checks.
 - Two pointers to the same directory or section are an `overlap`, and so is one into the header. It's a `pointer-loop` if a `DIR ` pointer leads back into the header, or into a directory on the way to it.
 - Parts with unknown tags, and bytes that no pointer leads to, are limited only by `max_file_bytes`. The latter are published as they were sent, with no checksum.

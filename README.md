@@ -107,7 +107,7 @@ A policy is a JSON object with any of these settings, such as `{"min_side": 2000
 |-|-|-|-|
 | dimensions | DIMS | each side is from `min_side` to `max_side` | 1000, 100000 |
 | shape | DIMS | neither side is over `max_aspect_ratio` times the other | 4 |
-| depth | DIMS | the bits per channel are in `bit_depths` | 8, 16 |
+| depth | DIMS | the bits per channel are in `bit_depths`, a list of numbers from 0 to 255 | 8, 16 |
 | pixels | DIMS | the PIXL parts add up to the image's bits, rounded up to a byte | |
 | color | COLR | the color space is in `color_spaces` | sRGB, Adobe RGB, Display P3, ProPhoto RGB, Gray |
 | channels | DIMS, COLR | the two agree on the number of channels | |

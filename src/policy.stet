@@ -15,30 +15,22 @@ pub data Policy is Json {
   max_kept_bytes: Size = 64 << 30,
 } where min_side <= max_side, "min_side is above max_side"
 
-// JSON would read a bare `List<u8>` only from base64. A policy that's written that way still loads.
+// JSON would read a bare `List<u8>` from a string in base64, and not from a list.
 pub data Depths { bits: List<u8> }
-
-pub type WrittenDepths = numbers(List<Int>) | base64(List<u8>)
-pub WrittenDepths is Json { tag = :untagged }
 
 pub Depths is StandIn {
   rejection = "must be a list of numbers from 0 to 255"
 
-  fn stand_in(self) -> WrittenDepths { :numbers(@bits.map(depth => Int(depth))) }
+  fn stand_in(self) -> List<Int> { @bits.map(depth => Int(depth)) }
 
-  fn from_stand_in(take written: WrittenDepths) -> Depths? {
-    match written {
-      :numbers(numbers) => {
-        bits = numbers.filter_map(number => u8.of(number))
-        if bits.size == numbers.size { Depths { bits } } else { none }
-      }
-      :base64(bits) => Depths { bits }
-    }
+  fn from_stand_in(take numbers: List<Int>) -> Depths? {
+    bits = numbers.filter_map(number => u8.of(number))
+    if bits.size == numbers.size { Depths { bits } } else { none }
   }
 }
 
-expect json.decode<Policy>(
-  each(`{"bit_depths": [8, 12]}`, `{"bit_depths": "CAw="}`)
-).bit_depths.bits == [8, 12]
+expect json.decode<Policy>(`{"bit_depths": [8, 12]}`).bit_depths.bits == [8, 12]
 
-expect json.try_decode<Policy>(each(`{"bit_depths": [8, 256]}`, `{"bit_depths": [-1]}`)) is none
+expect json.try_decode<Policy>(
+  each(`{"bit_depths": [8, 256]}`, `{"bit_depths": [-1]}`, `{"bit_depths": "CAw="}`)
+) is none

@@ -139,6 +139,18 @@ def outlast_bad_files():
         Upload().expect_published()
 
 
+def take_only_a_list_of_depths():
+    with Server({"bit_depths": [8]}) as server:
+        for depths in ["8/16", "8bit", "1632", "CBA=", "", "16", 16]:
+            POLICY.write_text(json.dumps({"bit_depths": depths}))
+            line = server.signal()
+            assert line.startswith("policy not reloaded: ") and line.endswith("bit_depths must be a list")
+            assert Upload().finish() == "REJECTED depth the image has 16 bits per channel, but the site takes 8"
+            assert subprocess.run(server.process.args, timeout=60).returncode == 2
+        server.reload(bit_depths=[8, 16])
+        Upload().expect_published()
+
+
 def keep_connections_open():
     with Server({}) as server:
         upload = Upload().expect_published(at_cut=lambda: server.reload(color_spaces=["sRGB", "CMYK"]))
@@ -176,8 +188,8 @@ def go_on_without_a_policy():
 
 
 for case in [change_only_at_the_signal, go_back_to_defaults, outlast_bad_files,
-             keep_connections_open, rule_out_an_upload_under_way, limit_what_is_kept,
-             go_on_without_a_policy]:
+             take_only_a_list_of_depths, keep_connections_open, rule_out_an_upload_under_way,
+             limit_what_is_kept, go_on_without_a_policy]:
     began = time.monotonic()
     case()
     print(f"{case.__name__}: {time.monotonic() - began:.2f} s")
