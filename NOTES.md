@@ -1,7 +1,7 @@
 # Notes
 
 ## Open questions
-- **Should an upload that's under way at a reload be judged by the new policy?** It is here, since rule 12 lets nothing be published that the policy now in force refuses. So a stricter policy can reject a file that had passed its checks and was nearly sent, and a looser one can save a file whose checks hadn't finished.
+None.
 
 ## Rules that must always hold
 1. Whether my file is accepted never depends on the order of the checks.
