@@ -13,7 +13,7 @@ Start the server. `--data DIR` chooses its folder, and `--policy FILE` changes w
 
     tmp/main --listen 127.0.0.1:7070
 
-Only data/published needs a backup. Uploads that can be resumed are in data/kept, which is private, and may be damaged or emptied without harm. The checks' counts, in data/tallies, need none, since they never change a verdict. If they're damaged, the server says so on standard error, discards them and starts with fresh ones. `BACKUP_SENT=none` in its environment stops the log's reminder to back them up. A second server on the same folder exits with 3.
+Only data/published needs a backup. Uploads that can be resumed are in private folders in data/kept, which may be damaged or emptied without harm. The checks' counts, in data/tallies, need none, since they never change a verdict. If they're damaged, the server says so on standard error, discards them and starts with fresh ones. `BACKUP_SENT=none` in its environment stops the log's reminder to back them up. A second server on the same folder exits with 3.
 
 In another terminal:
 
@@ -160,8 +160,8 @@ The server puts each upload together in a private file, its draft, and judges th
 
 **Running the server**
 - **A bad policy file changes no setting.** Only a reload changes the policy, and only to what was read from the file without an error. What's kept at that moment is cut down to within the new limits. That those limits go on applying afterwards is only tested. So are which files count as bad, that the server survives them, and that SIGHUP takes up a good one.
-- **Nothing is removed but uploads' folders and the counts.** Apart from the counts, the server only removes what it has just seen to be a folder, and whose name is an ID. That it does so only in `incoming` and `kept`, and changes none of your files, are only tested.
-- **A server whose data folder has been swapped asks for nothing, and confirms nothing.** Before each `SEND` and `PUBLISHED` it has just seen that the name still leads to the folder that it started on. It looks again between syncing a draft and saving or publishing it. That this is the folder that it locked, and that nothing else touches the new one, are only tested.
+- **Nothing is removed but uploads' folders and the counts.** An upload's folder is only removed once it has just been seen to be a folder, and not a file or a link. That such folders are just `incoming/ID` and `kept/ID`, and that none of your files is changed, are only tested.
+- **A server whose data folder has been swapped asks for nothing, and confirms nothing.** Before each `SEND` and `PUBLISHED` it has just seen that the name still leads to the folder that it started on. It looks again between syncing a draft and saving its progress or publishing it. That this is the folder that it locked, and that nothing else touches the new one, are only tested.
 - **Only damaged counts are discarded.** As it opens the checks' counts, the server removes them only if they're reported as damaged, or an earlier start had begun to discard them. That this touches no published file, and that the server then starts, are only tested.
 
 These are only tested too:

@@ -122,6 +122,9 @@ fn take_published(folders: Folders) -> List<DraftId> {
 
 // If the disk can't say, the bytes stay until they expire. A resume looks for the name again.
 fn is_name_lost(folders: Folders, name: Name) -> Bool {
+  claim Folders.is_published(folders, name) called
+  claim result == Folders.is_published returned true
+
   as_cleanup(() => folders.is_published(name)) catch _ { false }
 }
 

@@ -107,6 +107,8 @@ pub fn Transfer.read_header(edit self, edit connection: listener.Connection) -> 
     if succeeds and draft_holds(file) { result.size == 32 and result.is_prefix_of(file) }
   }
 
+  claim if fails Rejection(rejection) { is_lost_name(rejection) }
+
   claim before Transfer.request_next(_, _, wanted) {
     every span in wanted { span.end <= 32 }
   }
@@ -333,7 +335,7 @@ fn Transfer.request_next(edit self, edit connection: listener.Connection, wanted
   // free.
   claim before listener.Connection.send { last Folders.is_published returned false }
 
-  // **So does a data folder that has been moved or replaced.**
+  // **A data folder that has been moved or replaced ends the requests.**
   claim before listener.Connection.send { last Folders.is_in_place returned true }
 
   // The draft gets the bytes that stop being missing, and no others. If the client answers with

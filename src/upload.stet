@@ -230,6 +230,7 @@ fn receive(
   claim before Draft.keeper { last judge returned findings and findings.failure is none }
 
   claim before state.record { draft.kept is none }
+  claim before Folders.is_published(looked_in, name) { looked_in == folders and name == offer.name }
 
   whole = Span { start: 0, end: offer.size }
   var transfer = Transfer(whole, opened, folders, offer.name, draft.kept)
@@ -268,6 +269,9 @@ fn find_parts(edit transfer: Transfer, edit connection: listener.Connection, siz
   claim if succeeds { result.file_size == size }
   claim transfer.is_same_upload(old transfer)
   claim before listener.Connection.send { not old transfer.is_rejudging }
+  claim before Folders.is_published(looked_in, name) {
+    looked_in == old transfer.folders and name == old transfer.name
+  }
 
   claim before Transfer.read_parts(_, _, parts) {
     every part in parts { part.kind is :directory }
