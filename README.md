@@ -175,4 +175,4 @@ These are only tested too:
 
 The limits on a name and on a policy's settings are checked at run time, as they're read.
 
-The scripts in test/ run the built programs on 144 MB files, and on the deepest and widest files that the format allows. By hand, over loopback, a 16 GiB file took 22 to 30 s without a digest, and 55 s with one, since each end hashes it. Resuming it at 95% took 41 s. The server's memory stayed under 6 MB. A SIGHUP every 2 ms throughout such an upload changed neither its time nor that.
+The scripts in test/ run the built programs on 144 MB files, and on the deepest and widest files that the format allows. By hand, over loopback, a 16 GiB file took 22 to 30 s without a digest, and 55 s with one, since each end hashes it. Resuming it at 95% took 41 s. The server's memory stayed under 6 MB. A SIGHUP every 2 ms throughout such an upload changed neither its time nor that. Before it pushes out a kept upload, the server looks for every kept name in data/published, which took about 35 ms with 20,000 of them.

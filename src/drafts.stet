@@ -115,9 +115,11 @@ pub fn remove_if_published(folders: Folders, name: Name) {
 }
 
 // Stops keeping the uploads whose names have been published, by the operator or by an upload that
-// hasn't yet ended, so that no other is pushed out in their place. It looks for every kept name.
+// hasn't yet ended, so that no other is pushed out in their place. If the disk can't say, they
+// stay.
 fn take_published(folders: Folders) -> List<DraftId> {
-  Uploads.take_named(Set.of(Uploads.names().filter(name => is_name_lost(folders, name))))
+  lost = as_cleanup(() => folders.published_among(Uploads.names())) catch _ { return [] }
+  Uploads.take_named(lost)
 }
 
 // If the disk can't say, the bytes stay until they expire. A resume looks for the name again.

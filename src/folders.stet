@@ -124,6 +124,12 @@ fn Folders.sync_published(self) {
 
 pub fn Folders.is_published(self, name: Name) -> Bool { io.exists("{@published()}/{name}") }
 
+// For many names, this is several times as fast as `is_published`.
+pub fn Folders.published_among(self, names: [Name]) -> Set<Name> {
+  folder = io.Folder.open_to_read(@published())
+  Set.of(names.filter(name => folder.exists(name)))
+}
+
 // Whether the very file that's offered is published under its name, and safely on disk. Without a
 // digest, there's no telling.
 pub fn Folders.has_published(self, offer: Offer) -> Bool {
