@@ -35,8 +35,20 @@ fn send(connection: Str, bytes: [u8]) -> Text {
 // One client's upload. `reply` is the server's latest line, and `sent` is the ranges so far.
 type Upload { connection: Text, file: List<u8>, reply: Text, sent: List<Span> = [] }
 
-fn Upload.new(connection: Str, name: Str, file: [u8]) -> Upload {
-  Upload { connection, file, reply: send(connection, "UPLOAD {name} {file.size}\n") }
+// Whether an offer gives no digest, its file's own, or that of another file.
+type Digest = without_digest | with_digest | with_digest_of(List<u8>)
+
+fn sha256_hex(file: [u8]) -> Text { codec.hex(sha256.sha256(file)) }
+
+// Sends an upload's first line, and nothing more.
+fn offer(connection: Str, name: Str, file: [u8], digest: Digest = :without_digest) -> Upload {
+  last_word = match digest {
+    :without_digest => ""
+    :with_digest => " {sha256_hex(file)}"
+    :with_digest_of(other) => " {sha256_hex(other)}"
+  }
+
+  Upload { connection, file, reply: send(connection, "UPLOAD {name} {file.size}{last_word}\n") }
 }
 
 // Answers one request. In every test, it has to be for new bytes that the file has.
@@ -68,8 +80,9 @@ fn Upload.finish(edit self) -> Text {
 
 fn Upload.bytes_sent(self) -> Int { @sent.sum(span => span.size()) }
 
-fn upload(name: Str, file: [u8]) -> Upload {
-  var client = Upload(name, name, file)
+// Offers the file on a connection that's named after it, and answers until there's a verdict.
+fn upload(name: Str, file: [u8], digest: Digest = :without_digest) -> Upload {
+  var client = offer(name, name, file, digest)
   _ = client.finish()
   client
 }
@@ -79,7 +92,7 @@ fn published(name: Str) -> List<u8>? { read_file_bytes("data/published/{name}") 
 test "a good file is sent once, and published only when all of it has arrived" {
   with_server(() => {
     file = Photo {}.file()
-    var client = Upload("ann", "dune", file)
+    var client = offer("ann", "dune", file)
     while client.reply.starts_with("SEND ") {
       expect published("dune") is none
       client.answer()
@@ -338,7 +351,7 @@ test "of several uploads with one name, exactly one is published" {
   with_server(() => {
     files = List.filled_by(3, i => Photo { pixels: List.filled(3_600, u8(i)) }.file())
     verdicts = simulate(only: [], () => tasks.map_index(3, i => {
-      var client = Upload("client-{i}", "dune", files[i])
+      var client = offer("client-{i}", "dune", files[i])
       client.finish()
     }))
 
@@ -355,7 +368,7 @@ const name_taken = "REJECTED name-taken a file with that name is already publish
 
 // Publishes another good file as "dune", on a connection of its own.
 fn lose_name() {
-  var rival = Upload("rival", "dune", rival_file())
+  var rival = offer("rival", "dune", rival_file())
   expect rival.finish() == "PUBLISHED dune"
 }
 
@@ -363,7 +376,7 @@ fn rival_file() -> List<u8> { Photo { pixels: List.filled(3_600, u8(7)) }.file()
 
 test "an upload that loses its name during its first request sends only the header" {
   with_server(() => {
-    var client = Upload("ann", "dune", Photo {}.file())
+    var client = offer("ann", "dune", Photo {}.file())
     expect client.reply == "SEND 0+32"
     lose_name()
 
@@ -380,7 +393,7 @@ test "whichever request an upload holds when it loses its name, that's its last"
     // The header and the directories take five requests, the descriptions four and the pixels
     // three.
     answered = each(0..12)
-    var client = Upload("ann", "dune", striped_file().0)
+    var client = offer("ann", "dune", striped_file().0)
     for _ in 0..answered { client.answer() }
     lose_name()
 
@@ -427,7 +440,7 @@ test "a fault in the answer that's under way is reported, though the name is los
       ),
     )
 
-    var client = Upload("ann", "dune", file)
+    var client = offer("ann", "dune", file)
     for _ in 0..answered { client.answer() }
     lose_name()
 
@@ -439,7 +452,7 @@ test "a fault in the answer that's under way is reported, though the name is los
 
 test "an upload goes on if its rival hangs up, or another name is published" {
   with_server(() => {
-    var client = Upload("ann", "dune", striped_file().0)
+    var client = offer("ann", "dune", striped_file().0)
     for _ in 0..9 { client.answer() }
 
     _ = nearly_finished("rival")
@@ -456,7 +469,7 @@ fn marked_file() -> List<u8> { Photo { pixels: copy "mark".repeat(900).bytes }.f
 
 // Returns an upload that has sent all but its last byte.
 fn nearly_finished(connection: Str) -> Upload {
-  var client = Upload(connection, "dune", marked_file())
+  var client = offer(connection, "dune", marked_file())
   while client.bytes_sent() < 176 + 10 + 27 + 70 + 204 { client.answer() }
   expect client.reply == "SEND 306+3607 {client.file.size - 7}+7"
   expect send(connection, concat([client.file[306..3_913], "paddin"])) == ""
@@ -816,31 +829,13 @@ test "the client prints no verdict if the server hangs up without one" {
 
 // ## Offers with a digest
 
-fn sha256_hex(file: [u8]) -> Text { codec.hex(sha256.sha256(file)) }
-
-// Offers `file`, with the digest of `claimed`.
-fn offer_as(connection: Str, name: Str, file: [u8], claimed: [u8]) -> Upload {
-  reply = send(connection, "UPLOAD {name} {file.size} {sha256_hex(claimed)}\n")
-  Upload { connection, file, reply }
-}
-
-fn offer(connection: Str, name: Str, file: [u8]) -> Upload {
-  offer_as(connection, name, file, file)
-}
-
-fn upload_with_digest(name: Str, file: [u8]) -> Upload {
-  var client = offer(name, name, file)
-  _ = client.finish()
-  client
-}
-
 // The file with another byte in its padding, which no checksum covers.
 fn changed(file: [u8]) -> List<u8> { concat([file[..file.size - 1], "!"]) }
 
 test "an upload with a digest gets the same requests and verdict as one without" {
   file = each(striped_file().0, Photo { color: plates.color("CMYK") }.file(), damaged_at(2_000))
   with_server(() => {
-    first = upload_with_digest("dune", file)
+    first = upload("dune", file, :with_digest)
     expect (published("dune") == file) == (first.reply == "PUBLISHED dune")
 
     // The counts go too, since they decide the order of the requests.
@@ -862,7 +857,7 @@ test "a file that doesn't match its digest is rejected for that, unless it has a
       (Photo { color: plates.color("CMYK") }.file(), "color "),
     )
 
-    var client = offer_as("ann", "dune", file, marked_file())
+    var client = offer("ann", "dune", file, :with_digest_of(marked_file()))
     expect client.finish().starts_with("REJECTED {verdict}")
     expect count_files_containing(plate.magic) == 0
   })
@@ -872,16 +867,16 @@ test "a file that's published already is confirmed, however it got there, and no
   with_server(() => {
     file = Photo {}.file()
     match each(0..3) {
-      0 => _ = upload_with_digest("dune", file)
+      0 => _ = upload("dune", file, :with_digest)
       1 => _ = upload("dune", file)
       else => write_file("data/published/dune", file)
     }
 
     tally = saved_tally(:color)
-    expect offer("ann", "dune", file).reply == "PUBLISHED dune"
-    expect Upload("bo", "dune", file).reply == name_taken
-    expect offer("cy", "dune", changed(file)).reply == name_taken
-    expect offer_as("di", "dune", file[1..], file).reply == name_taken
+    expect offer("ann", "dune", file, :with_digest).reply == "PUBLISHED dune"
+    expect offer("bo", "dune", file).reply == name_taken
+    expect offer("cy", "dune", changed(file), :with_digest).reply == name_taken
+    expect offer("di", "dune", file[1..], :with_digest_of(file)).reply == name_taken
     expect saved_tally(:color) == tally and published("dune") == file
   })
 }
@@ -894,13 +889,13 @@ test "a name that's taken by something other than a file is just taken" {
       file_details.make_symlink("/elsewhere", "data/published/dune")
     }
 
-    expect offer("ann", "dune", Photo {}.file()).reply == name_taken
+    expect offer("ann", "dune", Photo {}.file(), :with_digest).reply == name_taken
   })
 }
 
 test "an upload that loses its name to the same file hears that it's published" {
   with_server(() => {
-    var client = offer("ann", "dune", striped_file().0)
+    var client = offer("ann", "dune", striped_file().0, :with_digest)
     for _ in 0..each(0, 8, 11) { client.answer() }
     is_same = each(true, false)
     expect upload("dune", if is_same { copy client.file } else { rival_file() }).reply
@@ -914,8 +909,8 @@ test "an upload that loses its name to the same file hears that it's published" 
 test "whatever failed before, a retry that's told that its file is published can rely on it" {
   with_server(() => {
     file = Photo {}.file()
-    _ = simulate(() => upload_with_digest("dune", file).reply)
-    verdict = upload_with_digest("dune", file).reply
+    _ = simulate(() => upload("dune", file, :with_digest).reply)
+    verdict = upload("dune", file, :with_digest).reply
     expect not verdict.starts_with("REJECTED")
 
     power_loss()
@@ -926,20 +921,21 @@ test "whatever failed before, a retry that's told that its file is published can
 
 test "an offer that's in progress is busy, and no other is" {
   with_server(() => {
-    var first = offer("ann", "dune", striped_file().0)
+    var first = offer("ann", "dune", striped_file().0, :with_digest)
     for _ in 0..each(0, 10) { first.answer() }
 
     for connection in ["bo", "cy"] {
-      expect offer(connection, "dune", first.file).reply.starts_with("ERROR busy ")
+      expect offer(connection, "dune", first.file, :with_digest).reply.starts_with("ERROR busy ")
     }
 
-    expect offer("other-name", "mesa", first.file).reply == "SEND 0+32"
-    expect offer_as("other-size", "dune", first.file[1..], first.file).reply == "SEND 0+32"
-    expect offer("other-digest", "dune", changed(first.file)).reply == "SEND 0+32"
-    expect Upload("no-digest", "dune", first.file).reply == "SEND 0+32"
+    expect offer("other-name", "mesa", first.file, :with_digest).reply == "SEND 0+32"
+    expect offer("other-size", "dune", first.file[1..], :with_digest_of(first.file)).reply
+      == "SEND 0+32"
+    expect offer("other-digest", "dune", changed(first.file), :with_digest).reply == "SEND 0+32"
+    expect offer("no-digest", "dune", first.file).reply == "SEND 0+32"
 
     expect first.finish() == "PUBLISHED dune" and published("dune") == first.file
-    expect offer("di", "dune", first.file).reply == "PUBLISHED dune"
+    expect offer("di", "dune", first.file, :with_digest).reply == "PUBLISHED dune"
     expect Check.all.all(check => saved_tally(check) == (1, 0))
   })
 }
@@ -948,7 +944,10 @@ test "of several offers of one file at once, one is taken up" {
   with_server(() => {
     replies = simulate(
       only: [],
-      () => tasks.map_index(3, i => offer("client-{i}", "dune", Photo {}.file()).reply),
+      () => tasks.map_index(
+        3,
+        i => offer("client-{i}", "dune", Photo {}.file(), :with_digest).reply,
+      ),
     )
 
     expect replies.count(reply => reply == "SEND 0+32") == 1
@@ -990,7 +989,7 @@ fn Upload.hang_up(self) {
 
 // Cuts the file off just after its first chunk of pixels.
 fn cut(name: Str, file: [u8]) {
-  var client = offer(name, name, file)
+  var client = offer(name, name, file, :with_digest)
   client.send_pixels(chunk + 100)
   client.hang_up()
 }
@@ -1006,18 +1005,18 @@ test "an upload that's cut off again and again is only asked for the rest, and i
     file = master()
     cut("dune", file)
 
-    var second = offer("ann", "dune", file)
+    var second = offer("ann", "dune", file, :with_digest)
     expect second.reply == rest_after(1)
     second.send_pixels(2 * chunk)
     wait(61s)
     expect send("ann", "").starts_with("ERROR timeout ")
 
-    third = offer("bo", "dune", file)
+    third = offer("bo", "dune", file, :with_digest)
     expect third.reply == rest_after(3)
     third.hang_up()
     expect count_files_containing(sha256_hex(file)) == 1
 
-    var last = offer("cy", "dune", file)
+    var last = offer("cy", "dune", file, :with_digest)
     expect last.reply == rest_after(3)
     expect last.finish() == "PUBLISHED dune" and published("dune") == file
     expect count_files_containing(sha256_hex(file)) == 0 and count_files_containing("markmark") == 1
@@ -1029,12 +1028,12 @@ test "whichever request an upload is cut off at, it's resumed if it had passed i
   with_server(() => {
     // The checks take nine requests, and the pixels three.
     answered = each(0..12)
-    var first = offer("ann", "dune", striped_file().0)
+    var first = offer("ann", "dune", striped_file().0, :with_digest)
     for _ in 0..answered { first.answer() }
     first.hang_up()
     expect (count_files_containing(plate.magic) == 1) == (answered >= 9)
 
-    var second = offer("bo", "dune", first.file)
+    var second = offer("bo", "dune", first.file, :with_digest)
     expect second.reply == if answered >= 9 { first.reply } else { "SEND 0+32" }
     if answered >= 9 { second.sent = first.sent }
     expect second.finish() == "PUBLISHED dune" and published("dune") == first.file
@@ -1047,11 +1046,11 @@ test "any other offer starts from nothing" {
     start_with()
     file = master()
     cut("dune", file)
-    expect offer("other-name", "mesa", file).reply == "SEND 0+32"
-    expect offer_as("other-size", "dune", file[1..], file).reply == "SEND 0+32"
-    expect offer("other-digest", "dune", changed(file)).reply == "SEND 0+32"
-    expect Upload("no-digest", "dune", file).reply == "SEND 0+32"
-    expect offer("same", "dune", file).reply == rest_after(1)
+    expect offer("other-name", "mesa", file, :with_digest).reply == "SEND 0+32"
+    expect offer("other-size", "dune", file[1..], :with_digest_of(file)).reply == "SEND 0+32"
+    expect offer("other-digest", "dune", changed(file), :with_digest).reply == "SEND 0+32"
+    expect offer("no-digest", "dune", file).reply == "SEND 0+32"
+    expect offer("same", "dune", file, :with_digest).reply == rest_after(1)
   })
 }
 
@@ -1061,14 +1060,14 @@ test "what a liar left makes the real file stale, and its next try is published"
   with_server(() => {
     start_with()
     file = master()
-    var liar = offer_as("liar", "dune", master("fake"), file)
+    var liar = offer("liar", "dune", master("fake"), :with_digest_of(file))
     liar.send_pixels(chunk)
     liar.hang_up()
 
-    expect upload_with_digest("dune", file).reply == stale
+    expect upload("dune", file, :with_digest).reply == stale
     expect count_files_containing(plate.magic) == 0
 
-    retry = upload_with_digest("dune", file)
+    retry = upload("dune", file, :with_digest)
     expect retry.reply == "PUBLISHED dune" and retry.bytes_sent() == file.size
     expect published("dune") == file
   })
@@ -1080,10 +1079,10 @@ test "a full disk leaves what was kept at the offer, but not once it has failed 
     file = master()
     cut("dune", file)
     set_disk_fault(:full)
-    expect upload_with_digest("dune", file).reply.starts_with("ERROR no-room ")
+    expect upload("dune", file, :with_digest).reply.starts_with("ERROR no-room ")
 
     set_disk_fault(:ok)
-    var client = offer("ann", "dune", file)
+    var client = offer("ann", "dune", file, :with_digest)
     expect client.reply == rest_after(1)
     set_disk_fault(:full)
     expect client.finish().starts_with("ERROR storage ")
@@ -1098,8 +1097,8 @@ test "a resumed upload only needs room for the bytes that are missing" {
     missing = 300_014 - chunk
     (free, reply) = each((missing - 1, "ERROR no-room "), (missing, "SEND "))
     scenarios.main_host().edit_disk(disk => { disk.free_bytes = free })
-    expect offer("ann", "dune", master()).reply.starts_with(reply)
-    expect offer("bo", "mesa", master()).reply.starts_with("ERROR no-room ")
+    expect offer("ann", "dune", master(), :with_digest).reply.starts_with(reply)
+    expect offer("bo", "mesa", master(), :with_digest).reply.starts_with("ERROR no-room ")
     expect count_files_containing("markmark") == 1
   })
 }
@@ -1116,7 +1115,7 @@ test "what's kept outlasts a shutdown, a kill and a power failure" {
     }
 
     start([])
-    var client = offer("ann", "dune", file)
+    var client = offer("ann", "dune", file, :with_digest)
     expect client.reply == rest_after(1)
     expect client.finish() == "PUBLISHED dune" and published("dune") == file
     expect count_files_containing(plate.magic) == 1
@@ -1127,7 +1126,7 @@ test "what's kept outlasts a shutdown, a kill and a power failure" {
 test "a shutdown keeps what has arrived, however slow the disk is" {
   with_server(() => {
     start_with()
-    var client = offer("ann", "dune", master())
+    var client = offer("ann", "dune", master(), :with_digest)
     client.send_pixels(2 * chunk)
     set_disk_fault(:slow(each(100ms, 3s)))
     since = checkpoint()
@@ -1137,13 +1136,13 @@ test "a shutdown keeps what has arrived, however slow the disk is" {
 
     set_disk_fault(:ok)
     start([])
-    expect offer("bo", "dune", master()).reply == rest_after(2)
+    expect offer("bo", "dune", master(), :with_digest).reply == rest_after(2)
   })
 }
 
 test "a shutdown that comes after the last byte leaves nothing to send again" {
   with_server(() => {
-    var client = offer("ann", "dune", Photo {}.file())
+    var client = offer("ann", "dune", Photo {}.file(), :with_digest)
     for _ in 0..7 { client.answer() }
     set_disk_fault(:slow(100ms), optional: true)
     delay = 2_850ms + 100ms * each(0..6)
@@ -1157,7 +1156,7 @@ test "a shutdown that comes after the last byte leaves nothing to send again" {
 
     set_disk_fault(:ok)
     start([])
-    expect offer("bo", "dune", client.file).reply == "PUBLISHED dune"
+    expect offer("bo", "dune", client.file, :with_digest).reply == "PUBLISHED dune"
   })
 }
 
@@ -1174,10 +1173,10 @@ test "kept bytes are judged under the policy that's now in force, before anythin
     )
 
     start_with(settings, min_side)
-    expect offer("ann", "dune", file).reply.starts_with(first)
+    expect offer("ann", "dune", file, :with_digest).reply.starts_with(first)
     expect count_files_containing(plate.magic) == 0
     expect Check.all.all(check => saved_tally(check) == (1, 0))
-    expect upload_with_digest("dune", file).reply.starts_with(second)
+    expect upload("dune", file, :with_digest).reply.starts_with(second)
   })
 }
 
@@ -1186,18 +1185,18 @@ test "what's kept is removed when anyone publishes its name, and nothing else is
     start_with()
     cut("mesa", master("mesa"))
     cut("dune", master())
-    var running = offer("ann", "dune", master("also"))
+    var running = offer("ann", "dune", master("also"), :with_digest)
     running.send_pixels(chunk)
 
     file = changed(master("last"))
-    rival = if each(true, false) { upload("dune", file) } else { upload_with_digest("dune", file) }
+    rival = upload("dune", file, each(Digest.without_digest, :with_digest))
     expect rival.reply == "PUBLISHED dune" and rival.bytes_sent() == file.size
     expect published("dune") == file
     expect count_files_containing("markmark") == 0
 
     running.hang_up()
     expect count_files_containing("alsoalso") == 0
-    expect offer("bo", "mesa", master("mesa")).reply == rest_after(1)
+    expect offer("bo", "mesa", master("mesa"), :with_digest).reply == rest_after(1)
   })
 }
 
@@ -1209,7 +1208,7 @@ test "what's kept for a name that was published behind the server's back is remo
     if each(true, false) {
       start([])
     } else {
-      expect offer("ann", "dune", master()).reply == name_taken
+      expect offer("ann", "dune", master(), :with_digest).reply == name_taken
     }
 
     expect count_files_containing("markmark") == 0
@@ -1236,8 +1235,8 @@ test "however what's kept is damaged, the server starts, and the file is publish
     for path in each([paths[0]], [paths[1]], paths) { damage.apply(path) }
     if not is_running { start([]) }
 
-    var verdict = upload_with_digest("dune", file).reply
-    if verdict == stale { verdict = upload_with_digest("dune", file).reply }
+    var verdict = upload("dune", file, :with_digest).reply
+    if verdict == stale { verdict = upload("dune", file, :with_digest).reply }
     expect verdict == "PUBLISHED dune" and published("dune") == file
     expect kept_files() == []
   })
@@ -1262,7 +1261,7 @@ test "a kept draft that has rotted in any one place is never published, and neve
 
     for index, byte in bytes { draft[at + index] = byte }
     write_file(path, draft)
-    client = upload_with_digest("dune", file)
+    client = upload("dune", file, :with_digest)
     expect client.reply == stale and (client.bytes_sent() > 0) == is_asked
     expect kept_files() == [] and published("dune") is none
   })
@@ -1274,7 +1273,7 @@ test "the server starts whatever else is in a kept upload's folder, and removes 
     write_file("data/kept/{"a".repeat(32)}/{each("stray", "progress/b")}", "litter")
     start([])
     expect count_files_containing("litter") == 0
-    expect upload_with_digest("dune", Photo {}.file()).reply == "PUBLISHED dune"
+    expect upload("dune", Photo {}.file(), :with_digest).reply == "PUBLISHED dune"
   })
 }
 
@@ -1282,11 +1281,11 @@ test "the server starts whatever else is in a kept upload's folder, and removes 
 test "whatever fails as an upload is cut off and resumed, the right file is published in the end" {
   with_server(() => {
     file = striped_file().0
-    var first = offer("ann", "dune", file)
+    var first = offer("ann", "dune", file, :with_digest)
     for _ in 0..10 { first.answer() }
     verdict = simulate(() => {
       first.hang_up()
-      upload_with_digest("dune", file).reply
+      upload("dune", file, :with_digest).reply
     })
 
     expect not verdict.starts_with("REJECTED") and verdict != stale
@@ -1294,7 +1293,7 @@ test "whatever fails as an upload is cut off and resumed, the right file is publ
     power_loss()
     start([])
     expect published("dune") == file or (published("dune") is none and verdict != "PUBLISHED dune")
-    expect upload_with_digest("dune", file).reply == "PUBLISHED dune"
+    expect upload("dune", file, :with_digest).reply == "PUBLISHED dune"
     expect published("dune") == file and kept_files() == []
   })
 }
@@ -1305,14 +1304,14 @@ test "a power failure in the middle of the pixels loses no more than their last 
     start_with()
     pixels = List.filled(72_000_000, u8(7))
     file = Photo { dimensions: plates.dimensions(6_000, 4_000), pixels }.file()
-    var first = offer("ann", "dune", file)
+    var first = offer("ann", "dune", file, :with_digest)
     while first.bytes_sent() < 64 << 20 { first.answer() }
     first.send_pixels(1 << 20)
     power_loss()
     start([])
 
     arrived_to = 306 + (65 << 20)
-    var second = offer("bo", "dune", file)
+    var second = offer("bo", "dune", file, :with_digest)
     expect arrived_to - (64 << 20) <= second.request()[0].start <= arrived_to
     expect second.finish() == "PUBLISHED dune" and published("dune") == file
   })
@@ -1320,7 +1319,7 @@ test "a power failure in the middle of the pixels loses no more than their last 
 
 // Whether an offer of the master under this name is resumed. It's then left as it was.
 fn is_kept(name: Str) -> Bool {
-  client = offer("peek", name, master())
+  client = offer("peek", name, master(), :with_digest)
   client.hang_up()
   expect client.reply == rest_after(1) or client.reply == "SEND 0+32"
   client.reply == rest_after(1)
@@ -1355,7 +1354,7 @@ test "kept bytes expire on time, and then leave the disk by themselves" {
 test "the time runs from the last byte, through a timeout, a restart and an offer that brings none" {
   with_server(() => {
     start_with(`"keep_seconds": 200`)
-    var client = offer("ann", "dune", master())
+    var client = offer("ann", "dune", master(), :with_digest)
     client.send_pixels(0)
     wait(40s)
     client.send_pixels(chunk)
@@ -1387,7 +1386,7 @@ test "an upload in progress doesn't expire, isn't displaced and displaces nothin
   with_server(() => {
     start_with(`"keep_seconds": 20, "max_kept_bytes": 400000`)
     cut("dune", master())
-    var resumed = offer("ann", "dune", master())
+    var resumed = offer("ann", "dune", master(), :with_digest)
     cut("mesa", master())
     expect is_kept("mesa")
 
@@ -1401,7 +1400,7 @@ test "uploads that are cut off at once stay within the limit, and those that are
   with_server(() => {
     file = striped_file().0
     start_with("\"max_kept_bytes\": {2 * file.size}")
-    var clients = List.filled_by(3, i => offer("client-{i}", "dune-{i}", file))
+    var clients = List.filled_by(3, i => offer("client-{i}", "dune-{i}", file, :with_digest))
     for edit client in clients {
       for _ in 0..10 { client.answer() }
     }
@@ -1410,7 +1409,7 @@ test "uploads that are cut off at once stay within the limit, and those that are
     wait(1s)
     expect count_files_containing(plate.magic) == 2
 
-    retries = tasks.map_index(3, i => upload_with_digest("dune-{i}", file))
+    retries = tasks.map_index(3, i => upload("dune-{i}", file, :with_digest))
     expect retries.map(retry => retry.bytes_sent() == file.size) == [true, false, false]
     expect retries.all(retry => retry.reply.starts_with("PUBLISHED ")) and kept_files() == []
   })
@@ -1466,7 +1465,7 @@ test "settings that a reloaded file leaves out go back to their defaults" {
     expect upload("dune", file).reply.starts_with("REJECTED dimensions ")
 
     reload_with("\{\"max_file_bytes\": {file.size - 1}}")
-    expect Upload("ann", "dune", file).reply.starts_with("REJECTED too-large ")
+    expect offer("ann", "dune", file).reply.starts_with("REJECTED too-large ")
 
     reload_with("\{\"max_file_bytes\": {file.size}}")
     expect upload("dune", file).reply == "PUBLISHED dune"
@@ -1570,7 +1569,7 @@ test "new limits leave an upload that has been resumed alone, until it's cut off
   with_server(() => {
     start_with()
     cut("dune", master())
-    var resumed = offer("ann", "dune", master())
+    var resumed = offer("ann", "dune", master(), :with_digest)
     reload_with(`{"min_side": 10, "keep_seconds": 0, "max_kept_bytes": 0}`)
     if each(true, false) {
       expect resumed.finish() == "PUBLISHED dune" and published("dune") == master()
@@ -1587,11 +1586,7 @@ const only_cmyk = `{"min_side": 10, "color_spaces": ["CMYK"]}`
 test "whichever request an upload holds, it outlasts a reload that still takes its file" {
   with_server(() => {
     file = striped_file().0
-    var client = if each(true, false) {
-      offer("ann", "dune", file)
-    } else {
-      Upload("ann", "dune", file)
-    }
+    var client = offer("ann", "dune", file, each(Digest.with_digest, :without_digest))
 
     for _ in 0..each(0..12) { client.answer() }
     reload_with(only_cmyk)
@@ -1608,7 +1603,7 @@ test "whichever request an upload holds, a reload that rules it out ends it befo
     // The checks take nine requests, and the pixels three.
     answered = each(0..12)
     (file, strips) = striped_file()
-    var client = offer("ann", "dune", file)
+    var client = offer("ann", "dune", file, :with_digest)
     for _ in 0..answered { client.answer() }
     reload_with(only_cmyk)
 
@@ -1637,7 +1632,7 @@ test "each of a new policy's settings applies to an upload that has passed its c
 
     // It doesn't match its digest either, but that's tested last.
     file = Photo { preview: plates.preview(100) }.file()
-    var client = offer_as("ann", "dune", file, changed(file))
+    var client = offer("ann", "dune", file, :with_digest_of(changed(file)))
     for _ in 0..7 { client.answer() }
     reload_with("\{{settings}}")
     expect client.finish().starts_with("REJECTED {code} ")
@@ -1647,7 +1642,7 @@ test "each of a new policy's settings applies to an upload that has passed its c
 test "a reload during the checks judges the file by the new policy alone, and never by a mix" {
   with_server(() => {
     // The old policy refuses only the color, which is read in the sixth request.
-    var client = Upload("ann", "print", Photo { color: plates.color("CMYK") }.file())
+    var client = offer("ann", "print", Photo { color: plates.color("CMYK") }.file())
     for _ in 0..each(0..6) { client.answer() }
     (min_side, verdict, tally) =
       each((10, "PUBLISHED print", (1, 0)), (31, "REJECTED dimensions ", (1, 1)))
@@ -1664,18 +1659,18 @@ test "a resumed upload that a reload rules out is stale, whether it's kept or un
     cut("dune", master())
     is_under_way = each(true, false)
     if not is_under_way { reload_with(only_cmyk) }
-    var client = offer("ann", "dune", master())
+    var client = offer("ann", "dune", master(), :with_digest)
     if is_under_way { reload_with(only_cmyk) }
 
     expect client.finish() == stale
     expect count_files_containing(plate.magic) == 0
-    expect upload_with_digest("dune", master()).reply.starts_with("REJECTED color ")
+    expect upload("dune", master(), :with_digest).reply.starts_with("REJECTED color ")
   })
 }
 
 test "an upload that a reload rules out still hears that its very file has been published" {
   with_server(() => {
-    var client = offer("ann", "dune", striped_file().0)
+    var client = offer("ann", "dune", striped_file().0, :with_digest)
     for _ in 0..9 { client.answer() }
     expect upload("dune", client.file).reply == "PUBLISHED dune"
     reload_with(only_cmyk)
@@ -1696,11 +1691,7 @@ fn published_at_reload(names: [Text]) -> List<Text> {
 test "however late a reload catches an upload, no file that it rules out appears after its line" {
   with_server(() => {
     file = Photo {}.file()
-    var client = if each(true, false) {
-      offer("ann", "dune", file)
-    } else {
-      Upload("ann", "dune", file)
-    }
+    var client = offer("ann", "dune", file, each(Digest.with_digest, :without_digest))
 
     for _ in 0..7 { client.answer() }
 
@@ -1725,7 +1716,7 @@ test "however late a reload catches an upload, no file that it rules out appears
 test "of uploads that race a reload, just those that are published by its line ever are" {
   with_server(() => {
     names: List<Text> = ["a", "b", "c"]
-    var clients = names.map(name => offer(name, name, Photo {}.file()))
+    var clients = names.map(name => offer(name, name, Photo {}.file(), :with_digest))
     for edit client in clients {
       for _ in 0..7 { client.answer() }
     }
@@ -1836,14 +1827,14 @@ test "the operator's photographs in incoming and kept outlast starts, uploads an
 
     start_with()
     cut("a", master())
-    var paused = Upload("b", "b", master("left"))
+    var paused = offer("b", "b", master("left"))
     paused.send_pixels(chunk)
     kill()
     start([])
     expect photographs.all(path => scenarios.read_file(path) == path)
     expect count_files_containing("leftleft") == 0
 
-    var resumed = offer("ann", "a", master())
+    var resumed = offer("ann", "a", master(), :with_digest)
     expect resumed.reply == rest_after(1) and resumed.finish() == "PUBLISHED a"
     reload_with(`{"keep_seconds": 0}`)
     send_sigterm()
@@ -1911,10 +1902,10 @@ test "whatever the operator has beside the server's own folders, it's never used
 
     // Uploads are published, rejected, cut off, left by a crash, pushed out and expired.
     start_with(`"max_kept_bytes": 400000`)
-    expect upload_with_digest("dune", master()).bytes_sent() == master().size
+    expect upload("dune", master(), :with_digest).bytes_sent() == master().size
     expect upload("print", damaged_at(2_000)).reply.starts_with("REJECTED ")
     for name in ["a", "b"] { cut(name, master()) }
-    _ = Upload("paused", "paused", master())
+    _ = offer("paused", "paused", master())
     kill()
     start([])
     expect is_kept("b")
@@ -1955,10 +1946,10 @@ test "a server whose data folder is moved leaves the new one to a second server"
     start_second()
 
     since = checkpoint()
-    expect offer("ann", "one", Photo {}.file()).reply == storage
+    expect offer("ann", "one", Photo {}.file(), :with_digest).reply == storage
     expect since.was_logged(moved)
 
-    var client = offer("second", "two", Photo {}.file())
+    var client = offer("second", "two", Photo {}.file(), :with_digest)
     expect client.finish() == "PUBLISHED two"
     expect io.list_names("data/published") == ["two"]
   })
@@ -2023,7 +2014,8 @@ test "however its data folder is swapped, a server takes no offer, and leaves th
       ("dune", master()),
     ] {
       since = checkpoint()
-      expect upload(name, file).reply == storage and upload_with_digest(name, file).reply == storage
+      expect upload(name, file).reply == storage
+        and upload(name, file, :with_digest).reply == storage
       expect since.was_logged(moved)
     }
 
@@ -2040,11 +2032,7 @@ test "whichever request an upload holds when the data folder is swapped, that's 
     swap = each(Swap.all)
     swap.prepare()
     file = striped_file().0
-    var client = if each(true, false) {
-      offer("ann", "dune", file)
-    } else {
-      Upload("ann", "dune", file)
-    }
+    var client = offer("ann", "dune", file, each(Digest.with_digest, :without_digest))
 
     for _ in 0..each(0..12) { client.answer() }
     swap.apply()
@@ -2063,9 +2051,9 @@ test "however an upload is cut off after a swap, the new data folder is left alo
     swap = each(Swap.all)
     swap.prepare()
     cut("dune", master())
-    var resumed = offer("ann", "dune", master())
+    var resumed = offer("ann", "dune", master(), :with_digest)
     resumed.send_pixels(each(0, chunk))
-    _ = Upload("bo", "mesa", master())
+    _ = offer("bo", "mesa", master())
     swap.apply()
     before = data_now()
 
@@ -2089,7 +2077,7 @@ test "a swap that comes while the server waits for the disk is noticed too" {
     set_disk_fault(:slow(1s))
     delay = 500ms + 1s * each(0..16)
     (verdict, (is_over, before)) = tasks.all(
-      () => upload_with_digest("dune", file).reply,
+      () => upload("dune", file, :with_digest).reply,
       () => {
         since = checkpoint()
         _ = tasks.sleep(delay)
@@ -2113,11 +2101,11 @@ test "a server whose data folder is put back goes on where it was" {
     wait(60s)
     cut("dune", master())
     io.rename("data", "old")
-    expect upload_with_digest("dune", master()).reply == storage
+    expect upload("dune", master(), :with_digest).reply == storage
     wait(40s)
 
     io.rename("old", "data")
-    var client = offer("ann", "dune", master())
+    var client = offer("ann", "dune", master(), :with_digest)
     expect client.reply == rest_after(1) and client.finish() == "PUBLISHED dune"
     expect becomes_true(60s, () => kept_files() == [])
   })
@@ -2125,7 +2113,7 @@ test "a server whose data folder is put back goes on where it was" {
 
 test "a file that the site doesn't take still hears why, though the data folder has been moved" {
   with_server(() => {
-    var client = Upload("ann", "print", Photo { color: plates.color("CMYK") }.file())
+    var client = offer("ann", "print", Photo { color: plates.color("CMYK") }.file())
     for _ in 0..5 { client.answer() }
     io.rename("data", "old")
 
@@ -2141,7 +2129,7 @@ test "once the published files are archived, uploads go to a new folder, and the
   with_server(() => {
     mode = file_details.metadata("data/published", follow: false)?.mode
     expect upload("x", rival_file()).reply == "PUBLISHED x"
-    var paused = offer("ann", "y", striped_file().0)
+    var paused = offer("ann", "y", striped_file().0, :with_digest)
     for _ in 0..10 { paused.answer() }
     io.rename("data/published", "archive")
 
@@ -2168,14 +2156,14 @@ test "while the published folder can't be made, an offer is refused at once, and
     before = data_now()
     for name in ["dune", "mesa"] {
       since = checkpoint()
-      client = upload_with_digest(name, master())
+      client = upload(name, master(), :with_digest)
       expect client.reply == storage and client.sent == []
       expect since.was_logged("data/published")
     }
 
     expect data_now() == before
     io.remove("data/published")
-    var client = offer("ann", "dune", master())
+    var client = offer("ann", "dune", master(), :with_digest)
     expect client.reply == rest_after(1) and client.finish() == "PUBLISHED dune"
   })
 }
@@ -2193,11 +2181,11 @@ fn Clearing.apply(self, folder: Path) {
 
 test "whichever of its folders an idle server loses, the next uploads are published for good" {
   with_server(() => {
-    expect upload_with_digest("first", rival_file()).reply == "PUBLISHED first"
+    expect upload("first", rival_file(), :with_digest).reply == "PUBLISHED first"
     each(Clearing.all).apply("data/{each("published", "incoming", "kept", "tallies")}")
 
     file = Photo {}.file()
-    client = if each(true, false) { upload("dune", file) } else { upload_with_digest("dune", file) }
+    client = upload("dune", file, each(Digest.without_digest, :with_digest))
     expect client.reply == "PUBLISHED dune"
     power_loss()
     expect published("dune") == file
@@ -2206,7 +2194,7 @@ test "whichever of its folders an idle server loses, the next uploads are publis
 
 test "whichever request an upload holds when the published folder goes, it's published for good" {
   with_server(() => {
-    var client = offer("ann", "dune", striped_file().0)
+    var client = offer("ann", "dune", striped_file().0, :with_digest)
     for _ in 0..each(0..12) { client.answer() }
     each(Clearing.all).apply("data/published")
 
@@ -2222,7 +2210,7 @@ test "an upload is published though the files are archived while the server wait
     set_disk_fault(:slow(1s))
     delay = 500ms + 1s * each(0..16)
     (verdict, _) = tasks.all(
-      () => upload_with_digest("dune", file).reply,
+      () => upload("dune", file, :with_digest).reply,
       () => {
         _ = tasks.sleep(delay)
         io.rename("data/published", "archive", durable: false)
@@ -2236,7 +2224,7 @@ test "an upload is published though the files are archived while the server wait
 
 // Returns two uploads that each hold their last request, with the published files archived.
 fn race_after_archiving() -> List<Upload> {
-  var clients = ["a", "b"].map(name => Upload(name, name, Photo {}.file()))
+  var clients = ["a", "b"].map(name => offer(name, name, Photo {}.file()))
   for edit client in clients {
     for _ in 0..7 { client.answer() }
   }
@@ -2260,7 +2248,7 @@ test "whatever fails as uploads race to make the published folder, a confirmed f
     simulate(() => tasks.each(edit clients, (_, client) => { _ = client.finish() }))
 
     // A retry may find its file already there.
-    clients.push(upload_with_digest("a", Photo {}.file()))
+    clients.push(upload("a", Photo {}.file(), :with_digest))
     power_loss()
     for client in clients {
       if client.reply.starts_with("PUBLISHED ") {
@@ -2292,7 +2280,7 @@ test "an upload whose name is published when it's cut off keeps nothing, and dis
   with_server(() => {
     start_with(room_for_two)
     for name in ["a", "b"] { cut(name, master()) }
-    var paused = offer("ann", "c", master())
+    var paused = offer("ann", "c", master(), :with_digest)
     paused.send_pixels(chunk)
     is_lost = each(true, false)
     if is_lost { expect upload("c", rival_file()).reply == "PUBLISHED c" }
@@ -2310,14 +2298,14 @@ test "for whatever reason an upload can't be kept, and however it ends, it displ
   with_server(() => {
     // There's room for a small file beside a master, and the small one is the oldest.
     start_with(`"max_kept_bytes": 400000`)
-    var small = offer("small", "a", striped_file().0)
+    var small = offer("small", "a", striped_file().0, :with_digest)
     for _ in 0..10 { small.answer() }
     small.hang_up()
 
     hindrance = each(Hindrance.all)
     if hindrance is not :too_old { cut("b", master()) }
     padding = List.filled(if hindrance is :too_large { 100_000 } else { 0 }, u8(0))
-    var paused = offer("ann", "c", master() + padding)
+    var paused = offer("ann", "c", master() + padding, :with_digest)
     paused.send_pixels(chunk)
     match hindrance {
       :name_taken => expect upload("c", rival_file()).reply == "PUBLISHED c"
@@ -2332,7 +2320,7 @@ test "for whatever reason an upload can't be kept, and however it ends, it displ
     interruption.apply("ann")
 
     expect kept_files().size == 4 and is_kept("b")
-    expect offer("bo", "a", small.file).reply == small.reply
+    expect offer("bo", "a", small.file, :with_digest).reply == small.reply
   })
 }
 
@@ -2341,7 +2329,7 @@ test "what's kept for a name that has since been published takes up no room" {
     is_by_reload = each(true, false)
     start_with(if is_by_reload { "" } else { room_for_two })
     for name in ["a", "c"] { cut(name, master()) }
-    var paused = offer("ann", "b", master())
+    var paused = offer("ann", "b", master(), :with_digest)
     paused.send_pixels(chunk)
     if is_by_reload { paused.hang_up() }
 
@@ -2357,7 +2345,7 @@ test "what's kept for a name takes up no room from the moment that a rival publi
 
     // "b" is resumed and brings nothing new, so it has no need of the disk when it hangs up.
     for name in ["a", "b"] { cut(name, master()) }
-    paused = offer("ann", "b", master())
+    paused = offer("ann", "b", master(), :with_digest)
     cut("c", master())
 
     set_disk_fault(:slow(1s))
