@@ -71,6 +71,51 @@ fn Upload.answer(edit self) {
   @reply = send(@connection, bytes)
 }
 
+// One of the requests for a file, which is told apart by how many come before it.
+trait Request { position(self) -> Int }
+
+// The requests for a Photo's file, in the order that a server with fresh counts makes them.
+type PhotoRequest =
+  | header
+  | root
+  | inner_directory
+  | dimensions
+  | credits
+  | color
+  | preview
+  | pixels
+
+PhotoRequest is Request {
+  fn position(self) -> Int { Int(self) }
+}
+
+// The same for `striped_file`, with how many strips have been sent once each is answered.
+table StripedRequest | strips_sent: Int {
+  header             | 0
+  root               | 0
+  first_directories  | 0
+  middle_directories | 0
+  last_directories   | 0
+  dimensions         | 0
+  credits            | 0
+  color              | 0
+  preview            | 0
+  first_strips       | 64
+  middle_strips      | 128
+  last_strips        | 150
+}
+
+StripedRequest is Request {
+  fn position(self) -> Int { Int(self) }
+}
+
+fn StripedRequest.is_after_checks(self) -> Bool { @strips_sent > 0 }
+
+// Answers a new upload's requests until it holds this one.
+fn Upload.answer_until(edit self, held: any Request) {
+  for _ in 0..held.position() { @answer() }
+}
+
 // Answers every request, and returns the verdict.
 fn Upload.finish(edit self) -> Text {
   while @reply.starts_with("SEND ") { @answer() }
@@ -390,20 +435,18 @@ test "an upload that loses its name during its first request sends only the head
 
 test "whichever request an upload holds when it loses its name, that's its last" {
   with_server(() => {
-    // The header and the directories take five requests, the descriptions four and the pixels
-    // three.
-    answered = each(0..12)
+    held = each(StripedRequest.all)
     var client = offer("ann", "dune", striped_file().0)
-    for _ in 0..answered { client.answer() }
+    client.answer_until(held)
     lose_name()
 
     client.answer()
     expect client.reply == name_taken
-    expect (client.bytes_sent() == client.file.size) == (answered == 11)
+    expect (client.bytes_sent() == client.file.size) == (held is :last_strips)
     expect published("dune") == rival_file()
     expect count_files_containing(plate.magic) == 1
 
-    runs = if answered < 9 { 1 } else { 2 }
+    runs = if held.is_after_checks() { 2 } else { 1 }
     expect Check.all.all(check => saved_tally(check) == (runs, 0))
   })
 }
@@ -416,32 +459,43 @@ fn damaged_at(offset: Size) -> List<u8> {
 
 test "a fault in the answer that's under way is reported, though the name is lost" {
   with_server(() => {
-    // Each fault is in the answer that follows this many others.
-    (file, answered, verdict, runs) = each(
-      (damaged_at(0), 0, "not-a-plate the file doesn't begin with a plate's header", 1),
+    // Each fault is in the answer to the request that's held. A COLR section of one byte is the
+    // cheapest to read, so it's asked for where the dimensions usually are.
+    (file, held, verdict, runs) = each(
+      (
+        damaged_at(0),
+        PhotoRequest.header,
+        "not-a-plate the file doesn't begin with a plate's header",
+        1,
+      ),
       (
         damaged_at(4_093),
-        1,
+        PhotoRequest.root,
         "damaged the part at offset 3998 doesn't match the checksum in the pointer at offset 8",
         1,
       ),
-      (Photo { color: [1] }.file(), 3, "bad-section the COLR section is cut short", 1),
+      (
+        Photo { color: [1] }.file(),
+        PhotoRequest.dimensions,
+        "bad-section the COLR section is cut short",
+        1,
+      ),
       (
         Photo { color: plates.color("CMYK") }.file(),
-        5,
+        PhotoRequest.color,
         "color the color space is CMYK, but the site takes sRGB, Adobe RGB, Display P3, ProPhoto RGB, Gray",
         1,
       ),
       (
         damaged_at(2_000),
-        7,
+        PhotoRequest.pixels,
         "damaged the part at offset 306 doesn't match the checksum in the pointer at offset 3998",
         2,
       ),
     )
 
     var client = offer("ann", "dune", file)
-    for _ in 0..answered { client.answer() }
+    client.answer_until(held)
     lose_name()
 
     client.answer()
@@ -453,7 +507,7 @@ test "a fault in the answer that's under way is reported, though the name is los
 test "an upload goes on if its rival hangs up, or another name is published" {
   with_server(() => {
     var client = offer("ann", "dune", striped_file().0)
-    for _ in 0..9 { client.answer() }
+    client.answer_until(StripedRequest.first_strips)
 
     _ = nearly_finished("rival")
     scenarios.close("rival")
@@ -470,7 +524,7 @@ fn marked_file() -> List<u8> { Photo { pixels: copy "mark".repeat(900).bytes }.f
 // Returns an upload that has sent all but its last byte.
 fn nearly_finished(connection: Str) -> Upload {
   var client = offer(connection, "dune", marked_file())
-  while client.bytes_sent() < 176 + 10 + 27 + 70 + 204 { client.answer() }
+  client.answer_until(PhotoRequest.pixels)
   expect client.reply == "SEND 306+3607 {client.file.size - 7}+7"
   expect send(connection, concat([client.file[306..3_913], "paddin"])) == ""
   expect count_files_containing("markmark") == 1
@@ -896,7 +950,7 @@ test "a name that's taken by something other than a file is just taken" {
 test "an upload that loses its name to the same file hears that it's published" {
   with_server(() => {
     var client = offer("ann", "dune", striped_file().0, :with_digest)
-    for _ in 0..each(0, 8, 11) { client.answer() }
+    client.answer_until(each(StripedRequest.header, :preview, :last_strips))
     is_same = each(true, false)
     expect upload("dune", if is_same { copy client.file } else { rival_file() }).reply
       == "PUBLISHED dune"
@@ -922,7 +976,7 @@ test "whatever failed before, a retry that's told that its file is published can
 test "an offer that's in progress is busy, and no other is" {
   with_server(() => {
     var first = offer("ann", "dune", striped_file().0, :with_digest)
-    for _ in 0..each(0, 10) { first.answer() }
+    first.answer_until(each(StripedRequest.header, :middle_strips))
 
     for connection in ["bo", "cy"] {
       expect offer(connection, "dune", first.file, :with_digest).reply.starts_with("ERROR busy ")
@@ -1026,16 +1080,15 @@ test "an upload that's cut off again and again is only asked for the rest, and i
 
 test "whichever request an upload is cut off at, it's resumed if it had passed its checks" {
   with_server(() => {
-    // The checks take nine requests, and the pixels three.
-    answered = each(0..12)
+    held = each(StripedRequest.all)
     var first = offer("ann", "dune", striped_file().0, :with_digest)
-    for _ in 0..answered { first.answer() }
+    first.answer_until(held)
     first.hang_up()
-    expect (count_files_containing(plate.magic) == 1) == (answered >= 9)
+    expect (count_files_containing(plate.magic) == 1) == held.is_after_checks()
 
     var second = offer("bo", "dune", first.file, :with_digest)
-    expect second.reply == if answered >= 9 { first.reply } else { "SEND 0+32" }
-    if answered >= 9 { second.sent = first.sent }
+    expect second.reply == if held.is_after_checks() { first.reply } else { "SEND 0+32" }
+    if held.is_after_checks() { second.sent = first.sent }
     expect second.finish() == "PUBLISHED dune" and published("dune") == first.file
     expect second.bytes_sent() == first.file.size
   })
@@ -1143,7 +1196,7 @@ test "a shutdown keeps what has arrived, however slow the disk is" {
 test "a shutdown that comes after the last byte leaves nothing to send again" {
   with_server(() => {
     var client = offer("ann", "dune", Photo {}.file(), :with_digest)
-    for _ in 0..7 { client.answer() }
+    client.answer_until(PhotoRequest.pixels)
     set_disk_fault(:slow(100ms), optional: true)
     delay = 2_850ms + 100ms * each(0..6)
     _ = tasks.all(
@@ -1282,7 +1335,7 @@ test "whatever fails as an upload is cut off and resumed, the right file is publ
   with_server(() => {
     file = striped_file().0
     var first = offer("ann", "dune", file, :with_digest)
-    for _ in 0..10 { first.answer() }
+    first.answer_until(StripedRequest.middle_strips)
     verdict = simulate(() => {
       first.hang_up()
       upload("dune", file, :with_digest).reply
@@ -1401,9 +1454,7 @@ test "uploads that are cut off at once stay within the limit, and those that are
     file = striped_file().0
     start_with("\"max_kept_bytes\": {2 * file.size}")
     var clients = List.filled_by(3, i => offer("client-{i}", "dune-{i}", file, :with_digest))
-    for edit client in clients {
-      for _ in 0..10 { client.answer() }
-    }
+    for edit client in clients { client.answer_until(StripedRequest.middle_strips) }
 
     simulate(only: [], () => tasks.each_index(3, i => clients[i].hang_up()))
     wait(1s)
@@ -1588,7 +1639,7 @@ test "whichever request an upload holds, it outlasts a reload that still takes i
     file = striped_file().0
     var client = offer("ann", "dune", file, each(Digest.with_digest, :without_digest))
 
-    for _ in 0..each(0..12) { client.answer() }
+    client.answer_until(each(StripedRequest.all))
     reload_with(only_cmyk)
     reload_with(`{"min_side": 10, "color_spaces": ["sRGB", "CMYK"]}`)
 
@@ -1600,20 +1651,18 @@ test "whichever request an upload holds, it outlasts a reload that still takes i
 
 test "whichever request an upload holds, a reload that rules it out ends it before more pixels" {
   with_server(() => {
-    // The checks take nine requests, and the pixels three.
-    answered = each(0..12)
+    held = each(StripedRequest.all)
     (file, strips) = striped_file()
     var client = offer("ann", "dune", file, :with_digest)
-    for _ in 0..answered { client.answer() }
+    client.answer_until(held)
     reload_with(only_cmyk)
 
     expect client.finish() == "REJECTED color the color space is sRGB, but the site takes CMYK"
-    strips_sent = if answered < 9 { 0 } else { min(64 * (answered - 8), 150) }
     expect strips.count(strip => client.sent.any(span => span.start == Int(strip.offset)))
-      == strips_sent
+      == held.strips_sent
     expect count_files_containing(plate.magic) == 0
     expect saved_tally(:dimensions) == (1, 0)
-    expect saved_tally(:color) == if answered < 9 { (1, 1) } else { (1, 0) }
+    expect saved_tally(:color) == if held.is_after_checks() { (1, 0) } else { (1, 1) }
   })
 }
 
@@ -1633,7 +1682,7 @@ test "each of a new policy's settings applies to an upload that has passed its c
     // It doesn't match its digest either, but that's tested last.
     file = Photo { preview: plates.preview(100) }.file()
     var client = offer("ann", "dune", file, :with_digest_of(changed(file)))
-    for _ in 0..7 { client.answer() }
+    client.answer_until(PhotoRequest.pixels)
     reload_with("\{{settings}}")
     expect client.finish().starts_with("REJECTED {code} ")
   })
@@ -1641,9 +1690,9 @@ test "each of a new policy's settings applies to an upload that has passed its c
 
 test "a reload during the checks judges the file by the new policy alone, and never by a mix" {
   with_server(() => {
-    // The old policy refuses only the color, which is read in the sixth request.
+    // The old policy refuses only the color, so that's the last request that it would make.
     var client = offer("ann", "print", Photo { color: plates.color("CMYK") }.file())
-    for _ in 0..each(0..6) { client.answer() }
+    client.answer_until(each(PhotoRequest.all[..PhotoRequest.color.position() + 1]))
     (min_side, verdict, tally) =
       each((10, "PUBLISHED print", (1, 0)), (31, "REJECTED dimensions ", (1, 1)))
     reload_with("\{\"min_side\": {min_side}, \"color_spaces\": [\"CMYK\"]}")
@@ -1671,7 +1720,7 @@ test "a resumed upload that a reload rules out is stale, whether it's kept or un
 test "an upload that a reload rules out still hears that its very file has been published" {
   with_server(() => {
     var client = offer("ann", "dune", striped_file().0, :with_digest)
-    for _ in 0..9 { client.answer() }
+    client.answer_until(StripedRequest.first_strips)
     expect upload("dune", client.file).reply == "PUBLISHED dune"
     reload_with(only_cmyk)
     expect client.finish() == "PUBLISHED dune"
@@ -1693,7 +1742,7 @@ test "however late a reload catches an upload, no file that it rules out appears
     file = Photo {}.file()
     var client = offer("ann", "dune", file, each(Digest.with_digest, :without_digest))
 
-    for _ in 0..7 { client.answer() }
+    client.answer_until(PhotoRequest.pixels)
 
     set_disk_fault(:slow(1s))
     delay = 500ms + 1s * each(0..8)
@@ -1717,9 +1766,7 @@ test "of uploads that race a reload, just those that are published by its line e
   with_server(() => {
     names: List<Text> = ["a", "b", "c"]
     var clients = names.map(name => offer(name, name, Photo {}.file(), :with_digest))
-    for edit client in clients {
-      for _ in 0..7 { client.answer() }
-    }
+    for edit client in clients { client.answer_until(PhotoRequest.pixels) }
 
     set_disk_fault(:slow(10ms))
     delay = 10ms * each(0..8)
@@ -2034,7 +2081,7 @@ test "whichever request an upload holds when the data folder is swapped, that's 
     file = striped_file().0
     var client = offer("ann", "dune", file, each(Digest.with_digest, :without_digest))
 
-    for _ in 0..each(0..12) { client.answer() }
+    client.answer_until(each(StripedRequest.all))
     swap.apply()
     before = data_now()
 
@@ -2114,7 +2161,7 @@ test "a server whose data folder is put back goes on where it was" {
 test "a file that the site doesn't take still hears why, though the data folder has been moved" {
   with_server(() => {
     var client = offer("ann", "print", Photo { color: plates.color("CMYK") }.file())
-    for _ in 0..5 { client.answer() }
+    client.answer_until(PhotoRequest.color)
     io.rename("data", "old")
 
     expect client.finish().starts_with("REJECTED color ")
@@ -2130,7 +2177,7 @@ test "once the published files are archived, uploads go to a new folder, and the
     mode = file_details.metadata("data/published", follow: false)?.mode
     expect upload("x", rival_file()).reply == "PUBLISHED x"
     var paused = offer("ann", "y", striped_file().0, :with_digest)
-    for _ in 0..10 { paused.answer() }
+    paused.answer_until(StripedRequest.middle_strips)
     io.rename("data/published", "archive")
 
     expect paused.finish() == "PUBLISHED y" and published("y") == paused.file
@@ -2195,7 +2242,7 @@ test "whichever of its folders an idle server loses, the next uploads are publis
 test "whichever request an upload holds when the published folder goes, it's published for good" {
   with_server(() => {
     var client = offer("ann", "dune", striped_file().0, :with_digest)
-    for _ in 0..each(0..12) { client.answer() }
+    client.answer_until(each(StripedRequest.all))
     each(Clearing.all).apply("data/published")
 
     expect client.finish() == "PUBLISHED dune" and client.bytes_sent() == client.file.size
@@ -2225,9 +2272,7 @@ test "an upload is published though the files are archived while the server wait
 // Returns two uploads that each hold their last request, with the published files archived.
 fn race_after_archiving() -> List<Upload> {
   var clients = ["a", "b"].map(name => offer(name, name, Photo {}.file()))
-  for edit client in clients {
-    for _ in 0..7 { client.answer() }
-  }
+  for edit client in clients { client.answer_until(PhotoRequest.pixels) }
 
   io.rename("data/published", "archive")
   clients
@@ -2299,7 +2344,7 @@ test "for whatever reason an upload can't be kept, and however it ends, it displ
     // There's room for a small file beside a master, and the small one is the oldest.
     start_with(`"max_kept_bytes": 400000`)
     var small = offer("small", "a", striped_file().0, :with_digest)
-    for _ in 0..10 { small.answer() }
+    small.answer_until(StripedRequest.middle_strips)
     small.hang_up()
 
     hindrance = each(Hindrance.all)
