@@ -21,7 +21,7 @@ fn with_server(scenario: fn()) {
   scenarios.run(
     main,
     settings: ["--listen", "127.0.0.1:8090", "--policy", "policy.json"],
-    files: [("policy.json", `{"min_side": 10, "max_file_bytes": 100000}`)],
+    files: [("policy.json", policy_with(`"max_file_bytes": 100000`))],
     other_programs: _ => sender.main(),
     scenario,
   )
@@ -1018,10 +1018,18 @@ fn master(mark: Str = "mark") -> List<u8> {
 
 const chunk = 64 << 10
 
-// Restarts the server with room for such files, and with these other settings.
-fn start_with(settings: Str = "", min_side: Int = 10) {
+// A policy with these settings, which also takes the tests' small photos unless `min_side` is
+// given.
+fn policy_with(settings: Str = "", min_side: Int = 10) -> Text {
   others = if settings == "" { "" } else { ", {settings}" }
-  write_file("policy.json", "\{\"min_side\": {min_side}{others}}")
+  "\{\"min_side\": {min_side}{others}}"
+}
+
+fn write_policy(policy: Str) { write_file("policy.json", policy) }
+
+// Restarts the server with such a policy. Unlike the first one, it has room for a master.
+fn start_with(settings: Str = "", min_side: Int = 10) {
+  write_policy(policy_with(settings, min_side))
   start([])
 }
 
@@ -1479,9 +1487,13 @@ fn signal_reload() -> Text {
   line
 }
 
-fn reload_with(policy: Str) {
-  write_file("policy.json", policy)
+fn reload_exactly(policy: Str) {
+  write_policy(policy)
   expect signal_reload() == "policy reloaded"
+}
+
+fn reload_with(settings: Str, min_side: Int = 10) {
+  reload_exactly(policy_with(settings, min_side))
 }
 
 // The smallest good file that the default policy takes.
@@ -1495,10 +1507,10 @@ fn full_size(space: Str = "sRGB") -> List<u8> {
 
 test "an edited policy does nothing until SIGHUP, and then judges each new offer" {
   with_server(() => {
-    reload_with(`{}`)
+    reload_exactly(`{}`)
     expect upload("print", full_size("CMYK")).reply.starts_with("REJECTED color ")
 
-    write_file("policy.json", `{"color_spaces": ["CMYK"]}`)
+    write_policy(`{"color_spaces": ["CMYK"]}`)
     wait(2m)
     expect upload("print", full_size("CMYK")).reply.starts_with("REJECTED color ")
 
@@ -1515,10 +1527,10 @@ test "settings that a reloaded file leaves out go back to their defaults" {
     file = full_size()
     expect upload("dune", file).reply.starts_with("REJECTED dimensions ")
 
-    reload_with("\{\"max_file_bytes\": {file.size - 1}}")
+    reload_exactly("\{\"max_file_bytes\": {file.size - 1}}")
     expect offer("ann", "dune", file).reply.starts_with("REJECTED too-large ")
 
-    reload_with("\{\"max_file_bytes\": {file.size}}")
+    reload_exactly("\{\"max_file_bytes\": {file.size}}")
     expect upload("dune", file).reply == "PUBLISHED dune"
   })
 }
@@ -1533,14 +1545,14 @@ test "a bad policy file changes nothing, and a later signal tries again" {
       (`{"min_side": 10, "color_spaces": ["a\nb"]}`, "printable ASCII"),
       ("", "empty"),
     ] {
-      write_file("policy.json", policy)
+      write_policy(policy)
       expect_refusal(reason)
     }
 
     scenarios.remove_file("policy.json")
     expect_refusal("no such file")
 
-    reload_with(`{}`)
+    reload_exactly(`{}`)
     expect upload("dune", full_size()).reply == "PUBLISHED dune"
   })
 }
@@ -1556,7 +1568,7 @@ fn expect_refusal(reason: Str) {
 test "a client that connected before a reload, and offers after it, gets the new policy" {
   with_server(() => {
     expect send("ann", "UPLOAD dune ") == ""
-    reload_with(`{"max_file_bytes": 99}`)
+    reload_exactly(`{"max_file_bytes": 99}`)
     expect send("ann", "100\n").starts_with("REJECTED too-large ")
   })
 }
@@ -1580,11 +1592,11 @@ test "new limits apply to what's already kept, and to what's cut off later" {
     start_with()
     for name in ["a", "b", "c"] { cut(name, master()) }
 
-    reload_with(`{"min_side": 10, "max_kept_bytes": 700000}`)
+    reload_with(`"max_kept_bytes": 700000`)
     expect not is_kept("a") and is_kept("b")
     expect count_files_containing("markmark") == 2
 
-    reload_with(`{"min_side": 10, "keep_seconds": 0}`)
+    reload_with(`"keep_seconds": 0`)
     expect kept_files() == []
     cut("d", master())
     expect kept_files() == []
@@ -1597,7 +1609,7 @@ test "a new time to keep uploads runs from their last byte, whether it's shorter
     cut("dune", master())
     wait(30s)  // `cut` listens for 10 s after its last byte, which makes 40.
     seconds = each(60, 200)
-    reload_with("\{\"min_side\": 10, \"keep_seconds\": {seconds}}")
+    reload_with("\"keep_seconds\": {seconds}")
 
     wait(Duration.from_seconds(seconds - 45))
     expect is_kept("dune")
@@ -1609,7 +1621,7 @@ test "a bad policy file's limits remove nothing" {
   with_server(() => {
     start_with()
     cut("dune", master())
-    write_file("policy.json", `{"keep_seconds": 0, "max_kept_bytes": 0, "max_side": 5}`)
+    write_policy(`{"keep_seconds": 0, "max_kept_bytes": 0, "max_side": 5}`)
     expect signal_reload().starts_with("policy not reloaded: ")
     wait(1m)
     expect is_kept("dune")
@@ -1621,7 +1633,7 @@ test "new limits leave an upload that has been resumed alone, until it's cut off
     start_with()
     cut("dune", master())
     var resumed = offer("ann", "dune", master(), :with_digest)
-    reload_with(`{"min_side": 10, "keep_seconds": 0, "max_kept_bytes": 0}`)
+    reload_with(`"keep_seconds": 0, "max_kept_bytes": 0`)
     if each(true, false) {
       expect resumed.finish() == "PUBLISHED dune" and published("dune") == master()
     } else {
@@ -1632,7 +1644,7 @@ test "new limits leave an upload that has been resumed alone, until it's cut off
   })
 }
 
-const only_cmyk = `{"min_side": 10, "color_spaces": ["CMYK"]}`
+const only_cmyk = `"color_spaces": ["CMYK"]`
 
 test "whichever request an upload holds, it outlasts a reload that still takes its file" {
   with_server(() => {
@@ -1641,7 +1653,7 @@ test "whichever request an upload holds, it outlasts a reload that still takes i
 
     client.answer_until(each(StripedRequest.all))
     reload_with(only_cmyk)
-    reload_with(`{"min_side": 10, "color_spaces": ["sRGB", "CMYK"]}`)
+    reload_with(`"color_spaces": ["sRGB", "CMYK"]`)
 
     expect client.finish() == "PUBLISHED dune" and published("dune") == file
     expect client.bytes_sent() == file.size
@@ -1668,22 +1680,22 @@ test "whichever request an upload holds, a reload that rules it out ends it befo
 
 test "each of a new policy's settings applies to an upload that has passed its checks" {
   with_server(() => {
-    (settings, code) = each(
-      (`"min_side": 31`, "dimensions"),
-      (`"min_side": 10, "max_side": 39`, "dimensions"),
-      (`"min_side": 10, "max_aspect_ratio": 1`, "shape"),
-      (`"min_side": 10, "bit_depths": [16]`, "depth"),
-      (`"min_side": 10, "color_spaces": []`, "color"),
-      (`"min_side": 10, "required_credits": ["title"]`, "credits"),
-      (`"min_side": 10, "min_preview_contrast": 101`, "preview"),
-      (`"min_side": 10, "max_file_bytes": 4100`, "too-large"),
+    (policy, code) = each(
+      (policy_with(min_side: 31), "dimensions"),
+      (policy_with(`"max_side": 39`), "dimensions"),
+      (policy_with(`"max_aspect_ratio": 1`), "shape"),
+      (policy_with(`"bit_depths": [16]`), "depth"),
+      (policy_with(`"color_spaces": []`), "color"),
+      (policy_with(`"required_credits": ["title"]`), "credits"),
+      (policy_with(`"min_preview_contrast": 101`), "preview"),
+      (policy_with(`"max_file_bytes": 4100`), "too-large"),
     )
 
     // It doesn't match its digest either, but that's tested last.
     file = Photo { preview: plates.preview(100) }.file()
     var client = offer("ann", "dune", file, :with_digest_of(changed(file)))
     client.answer_until(PhotoRequest.pixels)
-    reload_with("\{{settings}}")
+    reload_exactly(policy)
     expect client.finish().starts_with("REJECTED {code} ")
   })
 }
@@ -1695,7 +1707,7 @@ test "a reload during the checks judges the file by the new policy alone, and ne
     client.answer_until(each(PhotoRequest.all[..PhotoRequest.color.position() + 1]))
     (min_side, verdict, tally) =
       each((10, "PUBLISHED print", (1, 0)), (31, "REJECTED dimensions ", (1, 1)))
-    reload_with("\{\"min_side\": {min_side}, \"color_spaces\": [\"CMYK\"]}")
+    reload_with(only_cmyk, min_side)
 
     expect client.finish().starts_with(verdict)
     expect saved_tally(:dimensions) == tally and saved_tally(:color).1 == 0
@@ -1730,7 +1742,7 @@ test "an upload that a reload rules out still hears that its very file has been 
 // Reloads with a policy that takes no sRGB, and returns the names that are published as soon as the
 // server has said so.
 fn published_at_reload(names: [Text]) -> List<Text> {
-  write_file("policy.json", only_cmyk)
+  write_policy(policy_with(only_cmyk))
   since = checkpoint()
   send_sighup()
   while not since.was_logged("policy reloaded") { _ = tasks.sleep(1ms) }
@@ -1883,7 +1895,7 @@ test "the operator's photographs in incoming and kept outlast starts, uploads an
 
     var resumed = offer("ann", "a", master(), :with_digest)
     expect resumed.reply == rest_after(1) and resumed.finish() == "PUBLISHED a"
-    reload_with(`{"keep_seconds": 0}`)
+    reload_exactly(`{"keep_seconds": 0}`)
     send_sigterm()
     expect photographs.all(path => scenarios.read_file(path) == path)
   })
@@ -1956,7 +1968,7 @@ test "whatever the operator has beside the server's own folders, it's never used
     kill()
     start([])
     expect is_kept("b")
-    reload_with(`{"keep_seconds": 0}`)
+    reload_exactly(`{"keep_seconds": 0}`)
     send_sigterm()
     expect outside_own_places() == before
   })
@@ -2067,7 +2079,7 @@ test "however its data folder is swapped, a server takes no offer, and leaves th
     }
 
     // What's kept expires or is ruled out, and the store does its upkeep.
-    if each(true, false) { wait(3 * scenarios.day) } else { reload_with(`{"keep_seconds": 0}`) }
+    if each(true, false) { wait(3 * scenarios.day) } else { reload_exactly(`{"keep_seconds": 0}`) }
     since = checkpoint()
     send_sigterm()
     expect since.exit_codes() == [0] and data_now() == before
@@ -2379,7 +2391,7 @@ test "what's kept for a name that has since been published takes up no room" {
     if is_by_reload { paused.hang_up() }
 
     write_file("data/published/c", "mine")
-    if is_by_reload { reload_with("\{\"min_side\": 10, {room_for_two}}") } else { paused.hang_up() }
+    if is_by_reload { reload_with(room_for_two) } else { paused.hang_up() }
     expect kept_files().size == 4 and is_kept("a") and is_kept("b")
   })
 }
@@ -2413,7 +2425,7 @@ test "bit_depths that isn't a list is refused, with a reason that asks for one" 
   with_server(() => {
     start_with(`"bit_depths": [16]`)
     written = each(`"8/16"`, `"8bit"`, `"1632"`, `"CBA="`, `""`, `"16"`, "16")
-    write_file("policy.json", "\{\"min_side\": 10, \"bit_depths\": {written}}")
+    write_policy(policy_with("\"bit_depths\": {written}"))
     line = signal_reload()
     expect line.starts_with("policy not reloaded: ")
     expect line.contains("bit_depths") and line.contains("list")
@@ -2425,7 +2437,7 @@ test "bit_depths that isn't a list is refused, with a reason that asks for one" 
     expect run_command("--listen 127.0.0.1:8090 --policy policy.json").exit_code == 2
 
     start_with(`"bit_depths": [16]`)
-    reload_with(`{"min_side": 10, "bit_depths": [8, 16]}`)
+    reload_with(`"bit_depths": [8, 16]`)
     expect upload("dune", Photo {}.file()).reply == "PUBLISHED dune"
   })
 }
