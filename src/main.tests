@@ -531,31 +531,46 @@ fn nearly_finished(connection: Str) -> Upload {
   client
 }
 
-type Interruption = hang_up | silence | shutdown | crash
+// A way for uploads to be cut off.
+table Interruption | stops_server: Bool {
+  hang_up          | false
+  silence          | false
+  shutdown         | true
+  crash            | true
+  power_failure    | true
+}
+
+// Cuts off the uploads on these connections. Any way but a hang-up cuts off the others too.
+fn Interruption.apply(self, connections: [Str]) {
+  match self {
+    :hang_up => for connection in connections { scenarios.close(connection) }
+    :silence => wait(61s)
+    :shutdown => {
+      since = checkpoint()
+      send_sigterm()
+      expect since.exit_codes() == [0]
+    }
+    :crash => kill()
+    :power_failure => power_loss()
+  }
+}
+
+// Afterwards there's a server, which has seen the uploads end, and its disk works.
+fn Interruption.recover(self) {
+  set_disk_fault(:ok)
+  if @stops_server { start([]) }
+  wait(1s)
+}
 
 test "an upload that's cut off leaves nothing behind, and can be made again" {
   with_server(() => {
     _ = nearly_finished("ann")
-    match each(Interruption.all) {
-      :hang_up => scenarios.close("ann")
-      :silence => {
-        wait(61s)
-        expect send("ann", "").starts_with("ERROR timeout ")
-      }
-      :shutdown => {
-        since = checkpoint()
-        send_sigterm()
-        expect since.exit_codes() == [0]
-        expect send("ann", "").starts_with("ERROR stopping ")
-        start([])
-      }
-      :crash => {
-        kill()
-        start([])
-      }
-    }
+    interruption = each(Interruption.all)
+    interruption.apply(["ann"])
+    if interruption is :silence { expect send("ann", "").starts_with("ERROR timeout ") }
+    if interruption is :shutdown { expect send("ann", "").starts_with("ERROR stopping ") }
 
-    wait(1s)
+    interruption.recover()
     expect published("dune") is none
     expect upload("dune", Photo {}.file()).reply == "PUBLISHED dune"
     expect count_files_containing("markmark") == 0
@@ -917,13 +932,15 @@ test "a file that doesn't match its digest is rejected for that, unless it has a
   })
 }
 
+type Publisher = upload_with_digest | upload_without_digest | operator
+
 test "a file that's published already is confirmed, however it got there, and no other file is" {
   with_server(() => {
     file = Photo {}.file()
-    match each(0..3) {
-      0 => _ = upload("dune", file, :with_digest)
-      1 => _ = upload("dune", file)
-      else => write_file("data/published/dune", file)
+    match each(Publisher.all) {
+      :upload_with_digest => _ = upload("dune", file, :with_digest)
+      :upload_without_digest => _ = upload("dune", file)
+      :operator => write_file("data/published/dune", file)
     }
 
     tally = saved_tally(:color)
@@ -1169,11 +1186,7 @@ test "what's kept outlasts a shutdown, a kill and a power failure" {
     start_with()
     file = master()
     cut("dune", file)
-    match each(0..3) {
-      0 => send_sigterm()
-      1 => kill()
-      else => power_loss()
-    }
+    each(Interruption.shutdown, :crash, :power_failure).apply([])
 
     start([])
     var client = offer("ann", "dune", file, :with_digest)
@@ -1190,13 +1203,10 @@ test "a shutdown keeps what has arrived, however slow the disk is" {
     var client = offer("ann", "dune", master(), :with_digest)
     client.send_pixels(2 * chunk)
     set_disk_fault(:slow(each(100ms, 3s)))
-    since = checkpoint()
-    send_sigterm()
-    expect since.exit_codes() == [0]
+    Interruption.shutdown.apply(["ann"])
     expect send("ann", "").starts_with("ERROR stopping ")
 
-    set_disk_fault(:ok)
-    start([])
+    Interruption.shutdown.recover()
     expect offer("bo", "dune", master(), :with_digest).reply == rest_after(2)
   })
 }
@@ -2116,13 +2126,9 @@ test "however an upload is cut off after a swap, the new data folder is left alo
     swap.apply()
     before = data_now()
 
-    match each(0..3) {
-      0 => for connection in ["ann", "bo"] { scenarios.close(connection) }
-      1 => wait(61s)
-      else => {}
-    }
-
-    send_sigterm()
+    interruption = each(Interruption.hang_up, :silence, :shutdown)
+    interruption.apply(["ann", "bo"])
+    if not interruption.stops_server { send_sigterm() }
     expect data_now() == before
   })
 }
@@ -2317,20 +2323,6 @@ test "whatever fails as uploads race to make the published folder, a confirmed f
 
 // ## What pushes out kept bytes
 
-// Cuts off the upload on this connection. Afterwards there's a server, and its disk works.
-fn Interruption.apply(self, connection: Str) {
-  match self {
-    :hang_up => scenarios.close(connection)
-    :silence => wait(61s)
-    :shutdown => send_sigterm()
-    :crash => kill()
-  }
-
-  set_disk_fault(:ok)
-  if self is :shutdown | :crash { start([]) }
-  wait(1s)
-}
-
 const room_for_two = `"max_kept_bytes": 700000`
 
 test "an upload whose name is published when it's cut off keeps nothing, and displaces nothing" {
@@ -2342,7 +2334,9 @@ test "an upload whose name is published when it's cut off keeps nothing, and dis
     is_lost = each(true, false)
     if is_lost { expect upload("c", rival_file()).reply == "PUBLISHED c" }
 
-    each(Interruption.hang_up, :silence, :shutdown).apply("ann")
+    interruption = each(Interruption.hang_up, :silence, :shutdown)
+    interruption.apply(["ann"])
+    interruption.recover()
     expect kept_files().size == 4
     expect is_kept("a") == is_lost and is_kept("b") and (is_lost or is_kept("c"))
   })
@@ -2374,7 +2368,8 @@ test "for whatever reason an upload can't be kept, and however it ends, it displ
     // Saving its progress then outlasts the time that a shutdown gives to cleanups.
     interruption = each(Interruption.all)
     if interruption is :shutdown { set_disk_fault(:slow(each(1ms, 3s))) }
-    interruption.apply("ann")
+    interruption.apply(["ann"])
+    interruption.recover()
 
     expect kept_files().size == 4 and is_kept("b")
     expect offer("bo", "a", small.file, :with_digest).reply == small.reply
