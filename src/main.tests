@@ -1,6 +1,7 @@
 // These tests run the real main on a simulated network, disk and clock.
 import codec
 import file_details
+import io
 import json { Json }
 import sha256
 import tasks
@@ -13,19 +14,15 @@ import /share/protocol
 import /share/span { Span }
 import ./checks { Check }
 import ./plates { Builder, Photo, pointer }
-import ./send/main as sender
+import ./scenes/helpers/photos {
+  changed, damaged_at, full_size, marked_file, master, rival_file, striped_file,
+}
+import ./scenes/helpers/server {
+  Interruption, only_cmyk, policy_with, reload_exactly, reload_with, room_for_two, send_sighup,
+  signal_reload, start_another, start_with, with_server, write_policy,
+}
 
 with scenarios
-
-fn with_server(scenario: fn()) {
-  scenarios.run(
-    main,
-    settings: ["--listen", "127.0.0.1:8090", "--policy", "policy.json"],
-    files: [("policy.json", policy_with(`"max_file_bytes": 100000`))],
-    other_programs: _ => sender.main(),
-    scenario,
-  )
-}
 
 // Sends bytes on the named connection, which stays open, and returns the reply.
 fn send(connection: Str, bytes: [u8]) -> Text {
@@ -354,22 +351,6 @@ test "damage at either end of any kind of part is named, with the part's pointer
   })
 }
 
-// Returns a good file, and the pointers to its 150 strips of pixels. A directory follows each
-// strip, so that they take three requests of up to 64 ranges. The root lists them from last to
-// first.
-fn striped_file() -> (List<u8>, List<Pointer>) {
-  photo = Photo {}
-  var builder = Builder(), strips = List<Pointer>()
-  var pointers = photo.add_descriptions(edit builder)
-  for pixels in photo.pixels.chunks(24) {
-    strip = builder.add(:pixels, pixels)
-    strips.push(strip)
-    pointers.push(builder.add_directory([strip]))
-  }
-
-  (builder.finish(pointers.reversed()), strips)
-}
-
 test "nothing more is asked for once a damaged strip of pixels has arrived" {
   with_server(() => {
     (intact, strips) = striped_file()
@@ -417,8 +398,6 @@ fn lose_name() {
   expect rival.finish() == "PUBLISHED dune"
 }
 
-fn rival_file() -> List<u8> { Photo { pixels: List.filled(3_600, u8(7)) }.file() }
-
 test "an upload that loses its name during its first request sends only the header" {
   with_server(() => {
     var client = offer("ann", "dune", Photo {}.file())
@@ -449,12 +428,6 @@ test "whichever request an upload holds when it loses its name, that's its last"
     runs = if held.is_after_checks() { 2 } else { 1 }
     expect Check.all.all(check => saved_tally(check) == (runs, 0))
   })
-}
-
-fn damaged_at(offset: Size) -> List<u8> {
-  var file = Photo {}.file()
-  file[offset] ^= 1
-  file
 }
 
 test "a fault in the answer that's under way is reported, though the name is lost" {
@@ -518,9 +491,6 @@ test "an upload goes on if its rival hangs up, or another name is published" {
   })
 }
 
-// The pixels of such a file are easy to find on the disk.
-fn marked_file() -> List<u8> { Photo { pixels: copy "mark".repeat(900).bytes }.file() }
-
 // Returns an upload that has sent all but its last byte.
 fn nearly_finished(connection: Str) -> Upload {
   var client = offer(connection, "dune", marked_file())
@@ -529,37 +499,6 @@ fn nearly_finished(connection: Str) -> Upload {
   expect send(connection, concat([client.file[306..3_913], "paddin"])) == ""
   expect count_files_containing("markmark") == 1
   client
-}
-
-// A way for uploads to be cut off.
-table Interruption | stops_server: Bool {
-  hang_up          | false
-  silence          | false
-  shutdown         | true
-  crash            | true
-  power_failure    | true
-}
-
-// Cuts off the uploads on these connections. Any way but a hang-up cuts off the others too.
-fn Interruption.apply(self, connections: [Str]) {
-  match self {
-    :hang_up => for connection in connections { scenarios.close(connection) }
-    :silence => wait(61s)
-    :shutdown => {
-      since = checkpoint()
-      send_sigterm()
-      expect since.exit_codes() == [0]
-    }
-    :crash => kill()
-    :power_failure => power_loss()
-  }
-}
-
-// Afterwards there's a server, which has seen the uploads end, and its disk works.
-fn Interruption.recover(self) {
-  set_disk_fault(:ok)
-  if @stops_server { start([]) }
-  wait(1s)
 }
 
 test "an upload that's cut off leaves nothing behind, and can be made again" {
@@ -748,8 +687,6 @@ test "whatever fails while counts are being discarded, the next start opens the 
   })
 }
 
-fn start_another() -> scenarios.HostProcess { scenarios.start_command("--listen 127.0.0.1:8090") }
-
 fn read_counts() -> List<List<u8>?> {
   tally_files.map(name => read_file_bytes("data/tallies/{name}"))
 }
@@ -896,11 +833,6 @@ test "the client prints no verdict if the server hangs up without one" {
   })
 }
 
-// ## Offers with a digest
-
-// The file with another byte in its padding, which no checksum covers.
-fn changed(file: [u8]) -> List<u8> { concat([file[..file.size - 1], "!"]) }
-
 test "an upload with a digest gets the same requests and verdict as one without" {
   file = each(striped_file().0, Photo { color: plates.color("CMYK") }.file(), damaged_at(2_000))
   with_server(() => {
@@ -1026,29 +958,7 @@ test "of several offers of one file at once, one is taken up" {
   })
 }
 
-// ## Resuming
-
-// A good file whose pixels take several of the server's chunks of 64 KiB. They begin at offset 306.
-fn master(mark: Str = "mark") -> List<u8> {
-  Photo { dimensions: plates.dimensions(400, 250), pixels: copy mark.repeat(75_000).bytes }.file()
-}
-
 const chunk = 64 << 10
-
-// A policy with these settings, which also takes the tests' small photos unless `min_side` is
-// given.
-fn policy_with(settings: Str = "", min_side: Int = 10) -> Text {
-  others = if settings == "" { "" } else { ", {settings}" }
-  "\{\"min_side\": {min_side}{others}}"
-}
-
-fn write_policy(policy: Str) { write_file("policy.json", policy) }
-
-// Restarts the server with such a policy. Unlike the first one, it has room for a master.
-fn start_with(settings: Str = "", min_side: Int = 10) {
-  write_policy(policy_with(settings, min_side))
-  start([])
-}
 
 // Answers until it's asked for pixels, and sends this many of them.
 fn Upload.send_pixels(edit self, count: Size) {
@@ -1484,37 +1394,6 @@ test "uploads that are cut off at once stay within the limit, and those that are
   })
 }
 
-// ## Reloading the policy
-
-fn send_sighup() { scenarios.reload_config([]) }
-
-// Sends SIGHUP, and returns the server's one line about it.
-fn signal_reload() -> Text {
-  since = checkpoint()
-  send_sighup()
-  expect becomes_true(60s, () => since.was_logged("reloaded"))
-  [line] = since.log_lines().filter(line => line.contains("reloaded")) else panic("not one line")
-  line
-}
-
-fn reload_exactly(policy: Str) {
-  write_policy(policy)
-  expect signal_reload() == "policy reloaded"
-}
-
-fn reload_with(settings: Str, min_side: Int = 10) {
-  reload_exactly(policy_with(settings, min_side))
-}
-
-// The smallest good file that the default policy takes.
-fn full_size(space: Str = "sRGB") -> List<u8> {
-  Photo {
-    dimensions: plates.dimensions(1_000, 1_000, channels: 1),
-    color: plates.color(space, channels: 1),
-    pixels: List.filled(1_000_000, u8(7)),
-  }.file()
-}
-
 test "an edited policy does nothing until SIGHUP, and then judges each new offer" {
   with_server(() => {
     reload_exactly(`{}`)
@@ -1653,8 +1532,6 @@ test "new limits leave an upload that has been resumed alone, until it's cut off
     expect kept_files() == []
   })
 }
-
-const only_cmyk = `"color_spaces": ["CMYK"]`
 
 test "whichever request an upload holds, it outlasts a reload that still takes its file" {
   with_server(() => {
@@ -1821,8 +1698,6 @@ test "an upload that fails as it's being published doesn't hold up a reload" {
   })
 }
 
-// ## The client's retries
-
 // Runs the client against a server that gives each try one of these replies, after asking for 10
 // bytes. Each try has to come 5 s after the last.
 fn run_tries(retries: Int, replies: [Str]) -> scenarios.HostProcess {
@@ -1883,8 +1758,6 @@ test "the client tries again until the server is up" {
     expect published("dune.plate") == Photo {}.file()
   })
 }
-
-// ## The operator's own files
 
 test "the operator's photographs in incoming and kept outlast starts, uploads and reloads" {
   with_server(() => {
@@ -1997,9 +1870,8 @@ fn outside_own_places() -> List<Text> {
     .filter(line => not line.starts_with("tallies") and not line.starts_with("published"))
 }
 
-// ## A data folder that's moved
-
 const storage = "ERROR storage the server's disk failed, so the file may not be published"
+
 const moved = "has been moved or replaced"
 
 // Starts a server on the same data folder's name, which the connection "second" leads to.
@@ -2188,8 +2060,6 @@ test "a file that the site doesn't take still hears why, though the data folder 
   })
 }
 
-// ## Archiving the published files
-
 test "once the published files are archived, uploads go to a new folder, and the names are free" {
   with_server(() => {
     mode = file_details.metadata("data/published", follow: false)?.mode
@@ -2321,10 +2191,6 @@ test "whatever fails as uploads race to make the published folder, a confirmed f
   })
 }
 
-// ## What pushes out kept bytes
-
-const room_for_two = `"max_kept_bytes": 700000`
-
 test "an upload whose name is published when it's cut off keeps nothing, and displaces nothing" {
   with_server(() => {
     start_with(room_for_two)
@@ -2413,8 +2279,6 @@ test "what's kept for a name takes up no room from the moment that a rival publi
     expect verdict == "PUBLISHED c" and is_kept("a") and is_kept("b")
   })
 }
-
-// ## The policy's bit depths
 
 test "bit_depths that isn't a list is refused, with a reason that asks for one" {
   with_server(() => {
