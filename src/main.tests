@@ -1,19 +1,22 @@
 // These tests run the real main on a simulated network, disk and clock.
-import codec
 import file_details
 import io
-import json { Json }
-import sha256
 import tasks
 import server/scenarios {
   becomes_true, checkpoint, count_files_containing, kill, power_loss, read_file_bytes, run_command,
   send_sigterm, set_disk_fault, start, wait, write_bytes, write_file,
 }
 import /share/plate { Kind, Pointer }
-import /share/protocol
-import /share/span { Span }
 import ./checks { Check }
 import ./plates { Builder, Photo, pointer }
+import ./scenes/helpers/client {
+  Digest, PhotoRequest, StripedRequest, Upload, chunk, cut, is_kept, lose_name, name_taken,
+  nearly_finished, offer, rest_after, send, sha256_hex, stale, storage, upload,
+}
+import ./scenes/helpers/disk {
+  Damage, data_now, discarded, inventory, kept_files, overwrite_counts, published, read_counts,
+  saved_tally, tally_files,
+}
 import ./scenes/helpers/photos {
   changed, damaged_at, full_size, marked_file, master, rival_file, striped_file,
 }
@@ -23,113 +26,6 @@ import ./scenes/helpers/server {
 }
 
 with scenarios
-
-// Sends bytes on the named connection, which stays open, and returns the reply.
-fn send(connection: Str, bytes: [u8]) -> Text {
-  write_bytes(connection, bytes, 10s).bytes().utf8_lossy().trim_end()
-}
-
-// One client's upload. `reply` is the server's latest line, and `sent` is the ranges so far.
-type Upload { connection: Text, file: List<u8>, reply: Text, sent: List<Span> = [] }
-
-// Whether an offer gives no digest, its file's own, or that of another file.
-type Digest = without_digest | with_digest | with_digest_of(List<u8>)
-
-fn sha256_hex(file: [u8]) -> Text { codec.hex(sha256.sha256(file)) }
-
-// Sends an upload's first line, and nothing more.
-fn offer(connection: Str, name: Str, file: [u8], digest: Digest = :without_digest) -> Upload {
-  last_word = match digest {
-    :without_digest => ""
-    :with_digest => " {sha256_hex(file)}"
-    :with_digest_of(other) => " {sha256_hex(other)}"
-  }
-
-  Upload { connection, file, reply: send(connection, "UPLOAD {name} {file.size}{last_word}\n") }
-}
-
-// Answers one request. In every test, it has to be for new bytes that the file has.
-fn Upload.answer(edit self) {
-  // A shutdown can end the upload before the client has begun its answer.
-  if @reply.cut('\n').1 is some(last_line) {
-    expect last_line.starts_with("ERROR stopping ")
-    @reply = copy last_line
-    return
-  }
-
-  var bytes = List<u8>()
-  for range in @reply.words().list()[1..] {
-    [start, size] = range.split('+').filter_map(number => number.to_int()) else panic("no range")
-    expect @sent.all(earlier => earlier.end <= start or start + size <= earlier.start)
-    @sent.push(Span { start, end: start + size })
-    bytes.extend(@file[start..start + size])
-  }
-
-  @reply = send(@connection, bytes)
-}
-
-// One of the requests for a file, which is told apart by how many come before it.
-trait Request { position(self) -> Int }
-
-// The requests for a Photo's file, in the order that a server with fresh counts makes them.
-type PhotoRequest =
-  | header
-  | root
-  | inner_directory
-  | dimensions
-  | credits
-  | color
-  | preview
-  | pixels
-
-PhotoRequest is Request {
-  fn position(self) -> Int { Int(self) }
-}
-
-// The same for `striped_file`, with how many strips have been sent once each is answered.
-table StripedRequest | strips_sent: Int {
-  header             | 0
-  root               | 0
-  first_directories  | 0
-  middle_directories | 0
-  last_directories   | 0
-  dimensions         | 0
-  credits            | 0
-  color              | 0
-  preview            | 0
-  first_strips       | 64
-  middle_strips      | 128
-  last_strips        | 150
-}
-
-StripedRequest is Request {
-  fn position(self) -> Int { Int(self) }
-}
-
-fn StripedRequest.is_after_checks(self) -> Bool { @strips_sent > 0 }
-
-// Answers a new upload's requests until it holds this one.
-fn Upload.answer_until(edit self, held: any Request) {
-  for _ in 0..held.position() { @answer() }
-}
-
-// Answers every request, and returns the verdict.
-fn Upload.finish(edit self) -> Text {
-  while @reply.starts_with("SEND ") { @answer() }
-  scenarios.close(@connection)
-  @reply
-}
-
-fn Upload.bytes_sent(self) -> Int { @sent.sum(span => span.size()) }
-
-// Offers the file on a connection that's named after it, and answers until there's a verdict.
-fn upload(name: Str, file: [u8], digest: Digest = :without_digest) -> Upload {
-  var client = offer(name, name, file, digest)
-  _ = client.finish()
-  client
-}
-
-fn published(name: Str) -> List<u8>? { read_file_bytes("data/published/{name}") }
 
 test "a good file is sent once, and published only when all of it has arrived" {
   with_server(() => {
@@ -227,16 +123,6 @@ test "a malformed section is named, with what's wrong with it" {
 
     expect upload("dune", photo.file()).reply == "REJECTED bad-section {sentence}"
   })
-}
-
-data SavedTally is Json { runs: Int, failures: Int }
-
-// Returns the saved numbers of runs and failures.
-fn saved_tally(check: Check) -> (Int, Int) {
-  row = scenarios.stored_rows("tallies").first_where(row => row.key == check.name)
-    else return (0, 0)
-  tally = json.decode<SavedTally>(row.value) catch _ { panic("that's no tally") }
-  (tally.runs, tally.failures)
 }
 
 test "each check that runs is counted once, in a good upload as in a bad one" {
@@ -390,14 +276,6 @@ test "of several uploads with one name, exactly one is published" {
   })
 }
 
-const name_taken = "REJECTED name-taken a file with that name is already published"
-
-// Publishes another good file as "dune", on a connection of its own.
-fn lose_name() {
-  var rival = offer("rival", "dune", rival_file())
-  expect rival.finish() == "PUBLISHED dune"
-}
-
 test "an upload that loses its name during its first request sends only the header" {
   with_server(() => {
     var client = offer("ann", "dune", Photo {}.file())
@@ -491,16 +369,6 @@ test "an upload goes on if its rival hangs up, or another name is published" {
   })
 }
 
-// Returns an upload that has sent all but its last byte.
-fn nearly_finished(connection: Str) -> Upload {
-  var client = offer(connection, "dune", marked_file())
-  client.answer_until(PhotoRequest.pixels)
-  expect client.reply == "SEND 306+3607 {client.file.size - 7}+7"
-  expect send(connection, concat([client.file[306..3_913], "paddin"])) == ""
-  expect count_files_containing("markmark") == 1
-  client
-}
-
 test "an upload that's cut off leaves nothing behind, and can be made again" {
   with_server(() => {
     _ = nearly_finished("ann")
@@ -575,19 +443,6 @@ test "whatever fails, a file is published whole or not at all, and a confirmed o
   })
 }
 
-// The files that the store has while it's stopped.
-const tally_files: List<Text> = ["state.0", "state.1", "state.end", "state.repeats", "state.room"]
-
-// Overwrites each file of the counts with as many x's.
-fn overwrite_counts() {
-  for name in tally_files {
-    path = "data/tallies/{name}"
-    if read_file_bytes(path) is some(bytes) { write_file(path, "x".repeat(bytes.size)) }
-  }
-}
-
-const discarded = "the checks' counts are damaged, so they're being discarded"
-
 test "damaged counts are discarded once, and fresh ones are saved" {
   with_server(() => {
     // These put the color check first, which a new server doesn't.
@@ -613,22 +468,6 @@ test "damaged counts are discarded once, and fresh ones are saved" {
     expect not next_start.was_logged(discarded)
     expect Check.all.all(check => saved_tally(check) == (1, 0))
   })
-}
-
-type Damage = overwritten | zeroed | flipped | cut_short | emptied | removed
-
-fn Damage.apply(self, path: Str) {
-  var bytes = read_file_bytes(path) else panic("the store has no {path}")
-  match self {
-    :overwritten => bytes = List.filled(bytes.size, u8('x'))
-    :zeroed => bytes = List.filled(bytes.size, u8(0))
-    :flipped => bytes[min(100, bytes.size / 2)] ^= 1
-    :cut_short => bytes.truncate(min(100, bytes.size / 2))
-    :emptied => bytes.clear()
-    :removed => return scenarios.remove_file(path)
-  }
-
-  write_file(path, bytes)
 }
 
 // Checks that "dune" is as `lose_name` left it, and that another upload is published and counted.
@@ -685,10 +524,6 @@ test "whatever fails while counts are being discarded, the next start opens the 
     expect saved_tally(:color) == (0, 0)
     expect_service()
   })
-}
-
-fn read_counts() -> List<List<u8>?> {
-  tally_files.map(name => read_file_bytes("data/tallies/{name}"))
 }
 
 test "any other failure to open the data stops the server, and discards nothing" {
@@ -958,36 +793,6 @@ test "of several offers of one file at once, one is taken up" {
   })
 }
 
-const chunk = 64 << 10
-
-// Answers until it's asked for pixels, and sends this many of them.
-fn Upload.send_pixels(edit self, count: Size) {
-  while @request()[0].size() < 1_000 { @answer() }
-  from = @request()[0].start
-  expect send(@connection, @file[from..from + count]) == ""
-}
-
-fn Upload.request(self) -> List<Span> {
-  protocol.parse_request(@reply) else panic("{@reply} is no request")
-}
-
-fn Upload.hang_up(self) {
-  scenarios.close(@connection)
-  wait(100ms)
-}
-
-// Cuts the file off just after its first chunk of pixels.
-fn cut(name: Str, file: [u8]) {
-  var client = offer(name, name, file, :with_digest)
-  client.send_pixels(chunk + 100)
-  client.hang_up()
-}
-
-// The request for the rest of a master, of which this many chunks were kept.
-fn rest_after(chunks: Size) -> Text {
-  "SEND {306 + chunks * chunk}+{300_007 - chunks * chunk} 300494+7"
-}
-
 test "an upload that's cut off again and again is only asked for the rest, and is counted once" {
   with_server(() => {
     start_with()
@@ -1041,8 +846,6 @@ test "any other offer starts from nothing" {
     expect offer("same", "dune", file, :with_digest).reply == rest_after(1)
   })
 }
-
-const stale = "ERROR stale what was kept can't be used, so offer the file again"
 
 test "what a liar left makes the real file stale, and its next try is published" {
   with_server(() => {
@@ -1196,12 +999,6 @@ test "what's kept for a name that was published behind the server's back is remo
   })
 }
 
-// The paths of the files in data/kept.
-fn kept_files() -> List<Text> {
-  scenarios.main_host()
-    .edit_disk(disk => disk.files.keys().filter(path => path.contains("data/kept/")))
-}
-
 test "however what's kept is damaged, the server starts, and the file is published in two tries" {
   with_server(() => {
     start_with()
@@ -1296,14 +1093,6 @@ test "a power failure in the middle of the pixels loses no more than their last 
     expect arrived_to - (64 << 20) <= second.request()[0].start <= arrived_to
     expect second.finish() == "PUBLISHED dune" and published("dune") == file
   })
-}
-
-// Whether an offer of the master under this name is resumed. It's then left as it was.
-fn is_kept(name: Str) -> Bool {
-  client = offer("peek", name, master(), :with_digest)
-  client.hang_up()
-  expect client.reply == rest_after(1) or client.reply == "SEND 0+32"
-  client.reply == rest_after(1)
 }
 
 test "kept uploads that don't fit go, oldest first, whether the limit is old or new" {
@@ -1794,15 +1583,6 @@ test "a file in the place of incoming or kept is named and left, and the server 
   })
 }
 
-// One line for each entry below the folder, which differs once that entry has been changed.
-fn inventory(folder: Path) -> List<Text> {
-  io.walk(folder, enter: _ => true).map(entry => {
-    mode = file_details.metadata(entry.path, follow: false)?.mode else 0
-    digest = if entry.stat.kind is :file { sha256_hex(io.read(entry.path)) } else { "" }
-    "{entry.name} {entry.stat.kind} {mode} {entry.stat.inode} {digest}"
-  })
-}
-
 type Belonging = file | empty_folder | album | copy_of_upload | link_to_upload | broken_link
 
 // `upload` has the name and the contents of each file of a kept upload.
@@ -1870,8 +1650,6 @@ fn outside_own_places() -> List<Text> {
     .filter(line => not line.starts_with("tallies") and not line.starts_with("published"))
 }
 
-const storage = "ERROR storage the server's disk failed, so the file may not be published"
-
 const moved = "has been moved or replaced"
 
 // Starts a server on the same data folder's name, which the connection "second" leads to.
@@ -1932,10 +1710,6 @@ fn Swap.apply(self) {
   }
 
   if self is :copied_and_removed { io.remove_tree("old", durable: false) }
-}
-
-fn data_now() -> List<Text>? {
-  if io.exists("data") { inventory("data") } else { none }
 }
 
 test "however its data folder is swapped, a server takes no offer, and leaves the new one alone" {
