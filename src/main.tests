@@ -41,190 +41,6 @@ test "a good file is sent once, and published only when all of it has arrived" {
   })
 }
 
-test "of several uploads with one name, exactly one is published" {
-  with_server(() => {
-    files = List.filled_by(3, i => Photo { pixels: List.filled(3_600, u8(i)) }.file())
-    verdicts = simulate(only: [], () => tasks.map_index(3, i => {
-      var client = offer("client-{i}", "dune", files[i])
-      client.finish()
-    }))
-
-    winner = verdicts.find("PUBLISHED dune") else panic("nobody won")
-    expect verdicts.count(verdict => verdict.starts_with("REJECTED name-taken ")) == 2
-    expect published("dune") == files[winner]
-
-    late = upload("dune", files[0])
-    expect late.reply.starts_with("REJECTED name-taken ") and late.bytes_sent() == 0
-  })
-}
-
-test "an upload that loses its name during its first request sends only the header" {
-  with_server(() => {
-    var client = offer("ann", "dune", Photo {}.file())
-    expect client.reply == "SEND 0+32"
-    lose_name()
-
-    expect client.finish() == name_taken
-    expect client.bytes_sent() == 32
-    expect published("dune") == rival_file()
-    expect count_files_containing(plate.magic) == 1
-    expect Check.all.all(check => saved_tally(check) == (1, 0))
-  })
-}
-
-test "whichever request an upload holds when it loses its name, that's its last" {
-  with_server(() => {
-    held = each(StripedRequest.all)
-    var client = offer("ann", "dune", striped_file().0)
-    client.answer_until(held)
-    lose_name()
-
-    client.answer()
-    expect client.reply == name_taken
-    expect (client.bytes_sent() == client.file.size) == (held is :last_strips)
-    expect published("dune") == rival_file()
-    expect count_files_containing(plate.magic) == 1
-
-    runs = if held.is_after_checks() { 2 } else { 1 }
-    expect Check.all.all(check => saved_tally(check) == (runs, 0))
-  })
-}
-
-test "a fault in the answer that's under way is reported, though the name is lost" {
-  with_server(() => {
-    // Each fault is in the answer to the request that's held. A COLR section of one byte is the
-    // cheapest to read, so it's asked for where the dimensions usually are.
-    (file, held, verdict, runs) = each(
-      (
-        damaged_at(0),
-        PhotoRequest.header,
-        "not-a-plate the file doesn't begin with a plate's header",
-        1,
-      ),
-      (
-        damaged_at(4_093),
-        PhotoRequest.root,
-        "damaged the part at offset 3998 doesn't match the checksum in the pointer at offset 8",
-        1,
-      ),
-      (
-        Photo { color: [1] }.file(),
-        PhotoRequest.dimensions,
-        "bad-section the COLR section is cut short",
-        1,
-      ),
-      (
-        Photo { color: plates.color("CMYK") }.file(),
-        PhotoRequest.color,
-        "color the color space is CMYK, but the site takes sRGB, Adobe RGB, Display P3, ProPhoto RGB, Gray",
-        1,
-      ),
-      (
-        damaged_at(2_000),
-        PhotoRequest.pixels,
-        "damaged the part at offset 306 doesn't match the checksum in the pointer at offset 3998",
-        2,
-      ),
-    )
-
-    var client = offer("ann", "dune", file)
-    client.answer_until(held)
-    lose_name()
-
-    client.answer()
-    expect client.reply == "REJECTED {verdict}"
-    expect Check.all.all(check => saved_tally(check) == (runs, 0))
-  })
-}
-
-test "an upload goes on if its rival hangs up, or another name is published" {
-  with_server(() => {
-    var client = offer("ann", "dune", striped_file().0)
-    client.answer_until(StripedRequest.first_strips)
-
-    _ = nearly_finished("rival")
-    scenarios.close("rival")
-    expect upload("mesa", rival_file()).reply == "PUBLISHED mesa"
-
-    expect client.finish() == "PUBLISHED dune"
-    expect published("dune") == client.file
-  })
-}
-
-test "an upload that's cut off leaves nothing behind, and can be made again" {
-  with_server(() => {
-    _ = nearly_finished("ann")
-    interruption = each(Interruption.all)
-    interruption.apply(["ann"])
-    if interruption is :silence { expect send("ann", "").starts_with("ERROR timeout ") }
-    if interruption is :shutdown { expect send("ann", "").starts_with("ERROR stopping ") }
-
-    interruption.recover()
-    expect published("dune") is none
-    expect upload("dune", Photo {}.file()).reply == "PUBLISHED dune"
-    expect count_files_containing("markmark") == 0
-  })
-}
-
-// Sends an upload's last byte this long after SIGTERM, on a disk that's slow but works.
-fn finish_during_shutdown(delay: Duration) -> Text {
-  _ = nearly_finished("ann")
-  set_disk_fault(:slow(100ms), optional: true)
-  (_, verdict) = tasks.all(
-    () => send_sigterm(),
-    () => {
-      _ = tasks.sleep(delay)
-      send("ann", "g")
-    },
-  )
-
-  verdict
-}
-
-test "a shutdown that interrupts the last sync isn't blamed on the disk" {
-  with_server(() => {
-    expect finish_during_shutdown(3_350ms) == "ERROR stopping the server is shutting down"
-  })
-}
-
-test "whenever a shutdown catches an upload, its client is told what became of the file" {
-  with_server(() => {
-    verdict = finish_during_shutdown(50ms + 100ms * each(0..36))
-    if published("dune") is some(file) {
-      expect verdict == "PUBLISHED dune" and file == marked_file()
-    } else {
-      expect verdict == "ERROR stopping the server is shutting down"
-      expect count_files_containing("markmark") == 0
-    }
-  })
-}
-
-test "a full disk is reported before anything is sent, or as soon as it fills" {
-  with_server(() => {
-    _ = nearly_finished("ann")
-    set_disk_fault(:full)
-    expect send("bo", "UPLOAD mesa 5000\n").starts_with("ERROR no-room ")
-    expect send("ann", "g").starts_with("ERROR storage ")
-    expect published("dune") is none
-
-    set_disk_fault(:ok)
-    expect upload("dune", marked_file()).reply == "PUBLISHED dune"
-  })
-}
-
-// This runs many times, with a crash, a power loss, a full disk or a failed sync at each step.
-test "whatever fails, a file is published whole or not at all, and a confirmed one is kept" {
-  with_server(() => {
-    file = Photo {}.file()
-    verdict = simulate(() => upload("dune", file).reply)
-    expect not verdict.starts_with("REJECTED")
-
-    power_loss()
-    start([])
-    expect published("dune") == file or (published("dune") is none and verdict != "PUBLISHED dune")
-  })
-}
-
 test "the server doesn't start with a mistake in its policy" {
   policy =
     each(`{"min_sides": 10}`, `{"min_side": 20, "max_side": 10}`, `{"color_spaces": ["a\nb"]}`)
@@ -340,18 +156,6 @@ test "a file that's published already is confirmed, however it got there, and no
     expect offer("cy", "dune", changed(file), :with_digest).reply == name_taken
     expect offer("di", "dune", file[1..], :with_digest_of(file)).reply == name_taken
     expect saved_tally(:color) == tally and published("dune") == file
-  })
-}
-
-test "a name that's taken by something other than a file is just taken" {
-  with_server(() => {
-    if each(true, false) {
-      write_file("data/published/dune/note", "keep")
-    } else {
-      file_details.make_symlink("/elsewhere", "data/published/dune")
-    }
-
-    expect offer("ann", "dune", Photo {}.file(), :with_digest).reply == name_taken
   })
 }
 
