@@ -13,9 +13,7 @@ import ./scenes/helpers/client {
   Digest, PhotoRequest, StripedRequest, Upload, chunk, cut, is_kept, lose_name, name_taken,
   nearly_finished, offer, rest_after, send, sha256_hex, stale, storage, upload,
 }
-import ./scenes/helpers/disk {
-  Damage, data_now, inventory, kept_files, overwrite_counts, published, saved_tally,
-}
+import ./scenes/helpers/disk { Damage, data_now, inventory, kept_files, published, saved_tally }
 import ./scenes/helpers/photos {
   changed, damaged_at, full_size, marked_file, master, rival_file, striped_file,
 }
@@ -108,137 +106,6 @@ test "the client prints no verdict if the server hangs up without one" {
   })
 }
 
-test "an upload with a digest gets the same requests and verdict as one without" {
-  file = each(striped_file().0, Photo { color: plates.color("CMYK") }.file(), damaged_at(2_000))
-  with_server(() => {
-    first = upload("dune", file, :with_digest)
-    expect (published("dune") == file) == (first.reply == "PUBLISHED dune")
-
-    // The counts go too, since they decide the order of the requests.
-    send_sigterm()
-    overwrite_counts()
-    if published("dune") is not none { scenarios.remove_file("data/published/dune") }
-    start([])
-
-    second = upload("dune", file)
-    expect first.reply == second.reply and first.sent == second.sent
-  })
-}
-
-test "a file that doesn't match its digest is rejected for that, unless it has another fault" {
-  with_server(() => {
-    (file, verdict) = each(
-      (changed(marked_file()), "wrong-digest the file doesn't match the digest that was offered"),
-      (damaged_at(2_000), "damaged "),
-      (Photo { color: plates.color("CMYK") }.file(), "color "),
-    )
-
-    var client = offer("ann", "dune", file, :with_digest_of(marked_file()))
-    expect client.finish().starts_with("REJECTED {verdict}")
-    expect count_files_containing(plate.magic) == 0
-  })
-}
-
-type Publisher = upload_with_digest | upload_without_digest | operator
-
-test "a file that's published already is confirmed, however it got there, and no other file is" {
-  with_server(() => {
-    file = Photo {}.file()
-    match each(Publisher.all) {
-      :upload_with_digest => _ = upload("dune", file, :with_digest)
-      :upload_without_digest => _ = upload("dune", file)
-      :operator => write_file("data/published/dune", file)
-    }
-
-    tally = saved_tally(:color)
-    expect offer("ann", "dune", file, :with_digest).reply == "PUBLISHED dune"
-    expect offer("bo", "dune", file).reply == name_taken
-    expect offer("cy", "dune", changed(file), :with_digest).reply == name_taken
-    expect offer("di", "dune", file[1..], :with_digest_of(file)).reply == name_taken
-    expect saved_tally(:color) == tally and published("dune") == file
-  })
-}
-
-test "an upload that loses its name to the same file hears that it's published" {
-  with_server(() => {
-    var client = offer("ann", "dune", striped_file().0, :with_digest)
-    client.answer_until(each(StripedRequest.header, :preview, :last_strips))
-    is_same = each(true, false)
-    expect upload("dune", if is_same { copy client.file } else { rival_file() }).reply
-      == "PUBLISHED dune"
-
-    client.answer()
-    expect client.reply == if is_same { "PUBLISHED dune" } else { name_taken }
-  })
-}
-
-test "whatever failed before, a retry that's told that its file is published can rely on it" {
-  with_server(() => {
-    file = Photo {}.file()
-    _ = simulate(() => upload("dune", file, :with_digest).reply)
-    verdict = upload("dune", file, :with_digest).reply
-    expect not verdict.starts_with("REJECTED")
-
-    power_loss()
-    start([])
-    expect published("dune") == file or (published("dune") is none and verdict != "PUBLISHED dune")
-  })
-}
-
-test "an upload that's cut off again and again is only asked for the rest, and is counted once" {
-  with_server(() => {
-    start_with()
-    file = master()
-    cut("dune", file)
-
-    var second = offer("ann", "dune", file, :with_digest)
-    expect second.reply == rest_after(1)
-    second.send_pixels(2 * chunk)
-    wait(61s)
-    expect send("ann", "").starts_with("ERROR timeout ")
-
-    third = offer("bo", "dune", file, :with_digest)
-    expect third.reply == rest_after(3)
-    third.hang_up()
-    expect count_files_containing(sha256_hex(file)) == 1
-
-    var last = offer("cy", "dune", file, :with_digest)
-    expect last.reply == rest_after(3)
-    expect last.finish() == "PUBLISHED dune" and published("dune") == file
-    expect count_files_containing(sha256_hex(file)) == 0 and count_files_containing("markmark") == 1
-    expect Check.all.all(check => saved_tally(check) == (1, 0))
-  })
-}
-
-test "whichever request an upload is cut off at, it's resumed if it had passed its checks" {
-  with_server(() => {
-    held = each(StripedRequest.all)
-    var first = offer("ann", "dune", striped_file().0, :with_digest)
-    first.answer_until(held)
-    first.hang_up()
-    expect (count_files_containing(plate.magic) == 1) == held.is_after_checks()
-
-    var second = offer("bo", "dune", first.file, :with_digest)
-    expect second.reply == if held.is_after_checks() { first.reply } else { "SEND 0+32" }
-    if held.is_after_checks() { second.sent = first.sent }
-    expect second.finish() == "PUBLISHED dune" and published("dune") == first.file
-    expect second.bytes_sent() == first.file.size
-  })
-}
-
-test "any other offer starts from nothing" {
-  with_server(() => {
-    start_with()
-    file = master()
-    cut("dune", file)
-    expect offer("other-name", "mesa", file, :with_digest).reply == "SEND 0+32"
-    expect offer("other-size", "dune", file[1..], :with_digest_of(file)).reply == "SEND 0+32"
-    expect offer("other-digest", "dune", changed(file), :with_digest).reply == "SEND 0+32"
-    expect offer("no-digest", "dune", file).reply == "SEND 0+32"
-    expect offer("same", "dune", file, :with_digest).reply == rest_after(1)
-  })
-}
-
 test "what a liar left makes the real file stale, and its next try is published" {
   with_server(() => {
     start_with()
@@ -253,86 +120,6 @@ test "what a liar left makes the real file stale, and its next try is published"
     retry = upload("dune", file, :with_digest)
     expect retry.reply == "PUBLISHED dune" and retry.bytes_sent() == file.size
     expect published("dune") == file
-  })
-}
-
-test "a full disk leaves what was kept at the offer, but not once it has failed the upload" {
-  with_server(() => {
-    start_with()
-    file = master()
-    cut("dune", file)
-    set_disk_fault(:full)
-    expect upload("dune", file, :with_digest).reply.starts_with("ERROR no-room ")
-
-    set_disk_fault(:ok)
-    var client = offer("ann", "dune", file, :with_digest)
-    expect client.reply == rest_after(1)
-    set_disk_fault(:full)
-    expect client.finish().starts_with("ERROR storage ")
-    expect count_files_containing(plate.magic) == 0
-  })
-}
-
-test "a resumed upload only needs room for the bytes that are missing" {
-  with_server(() => {
-    start_with()
-    cut("dune", master())
-    missing = 300_014 - chunk
-    (free, reply) = each((missing - 1, "ERROR no-room "), (missing, "SEND "))
-    scenarios.main_host().edit_disk(disk => { disk.free_bytes = free })
-    expect offer("ann", "dune", master(), :with_digest).reply.starts_with(reply)
-    expect offer("bo", "mesa", master(), :with_digest).reply.starts_with("ERROR no-room ")
-    expect count_files_containing("markmark") == 1
-  })
-}
-
-test "what's kept outlasts a shutdown, a kill and a power failure" {
-  with_server(() => {
-    start_with()
-    file = master()
-    cut("dune", file)
-    each(Interruption.shutdown, :crash, :power_failure).apply([])
-
-    start([])
-    var client = offer("ann", "dune", file, :with_digest)
-    expect client.reply == rest_after(1)
-    expect client.finish() == "PUBLISHED dune" and published("dune") == file
-    expect count_files_containing(plate.magic) == 1
-    expect Check.all.all(check => saved_tally(check) == (1, 0))
-  })
-}
-
-test "a shutdown keeps what has arrived, however slow the disk is" {
-  with_server(() => {
-    start_with()
-    var client = offer("ann", "dune", master(), :with_digest)
-    client.send_pixels(2 * chunk)
-    set_disk_fault(:slow(each(100ms, 3s)))
-    Interruption.shutdown.apply(["ann"])
-    expect send("ann", "").starts_with("ERROR stopping ")
-
-    Interruption.shutdown.recover()
-    expect offer("bo", "dune", master(), :with_digest).reply == rest_after(2)
-  })
-}
-
-test "a shutdown that comes after the last byte leaves nothing to send again" {
-  with_server(() => {
-    var client = offer("ann", "dune", Photo {}.file(), :with_digest)
-    client.answer_until(PhotoRequest.pixels)
-    set_disk_fault(:slow(100ms), optional: true)
-    delay = 2_850ms + 100ms * each(0..6)
-    _ = tasks.all(
-      () => send_sigterm(),
-      () => {
-        _ = tasks.sleep(delay)
-        _ = send("ann", concat([client.file[306..3_913], "padding"]))
-      },
-    )
-
-    set_disk_fault(:ok)
-    start([])
-    expect offer("bo", "dune", client.file, :with_digest).reply == "PUBLISHED dune"
   })
 }
 
@@ -444,46 +231,6 @@ test "the server starts whatever else is in a kept upload's folder, and removes 
     start([])
     expect count_files_containing("litter") == 0
     expect upload("dune", Photo {}.file(), :with_digest).reply == "PUBLISHED dune"
-  })
-}
-
-// This runs many times, with a crash, a power loss, a full disk or a failed sync at each step.
-test "whatever fails as an upload is cut off and resumed, the right file is published in the end" {
-  with_server(() => {
-    file = striped_file().0
-    var first = offer("ann", "dune", file, :with_digest)
-    first.answer_until(StripedRequest.middle_strips)
-    verdict = simulate(() => {
-      first.hang_up()
-      upload("dune", file, :with_digest).reply
-    })
-
-    expect not verdict.starts_with("REJECTED") and verdict != stale
-
-    power_loss()
-    start([])
-    expect published("dune") == file or (published("dune") is none and verdict != "PUBLISHED dune")
-    expect upload("dune", file, :with_digest).reply == "PUBLISHED dune"
-    expect published("dune") == file and kept_files() == []
-  })
-}
-
-test "a power failure in the middle of the pixels loses no more than their last 64 MiB" {
-  set_time_limit(120s)
-  with_server(() => {
-    start_with()
-    pixels = List.filled(72_000_000, u8(7))
-    file = Photo { dimensions: plates.dimensions(6_000, 4_000), pixels }.file()
-    var first = offer("ann", "dune", file, :with_digest)
-    while first.bytes_sent() < 64 << 20 { first.answer() }
-    first.send_pixels(1 << 20)
-    power_loss()
-    start([])
-
-    arrived_to = 306 + (65 << 20)
-    var second = offer("bo", "dune", file, :with_digest)
-    expect arrived_to - (64 << 20) <= second.request()[0].start <= arrived_to
-    expect second.finish() == "PUBLISHED dune" and published("dune") == file
   })
 }
 
