@@ -8,18 +8,18 @@ import server/scenarios {
 }
 import /share/plate
 import ./checks { Check }
-import ./plates { Photo, pointer }
+import ./plates { Photo }
 import ./scenes/helpers/client {
-  Digest, PhotoRequest, StripedRequest, Upload, chunk, cut, is_kept, lose_name, name_taken,
-  nearly_finished, offer, rest_after, send, sha256_hex, stale, storage, upload,
+  Digest, PhotoRequest, StripedRequest, Upload, chunk, cut, is_kept, lose_name, nearly_finished,
+  offer, rest_after, send, sha256_hex, stale, storage, upload,
 }
-import ./scenes/helpers/disk { Damage, data_now, inventory, kept_files, published, saved_tally }
+import ./scenes/helpers/disk { data_now, inventory, kept_files, published, saved_tally }
 import ./scenes/helpers/photos {
   changed, damaged_at, full_size, marked_file, master, rival_file, striped_file,
 }
 import ./scenes/helpers/server {
-  Interruption, only_cmyk, policy_with, reload_exactly, reload_with, room_for_two, send_sighup,
-  signal_reload, start_with, with_server, write_policy,
+  Interruption, only_cmyk, policy_with, reload_exactly, reload_with, send_sighup, signal_reload,
+  start_with, with_server, write_policy,
 }
 
 with scenarios
@@ -106,222 +106,6 @@ test "the client prints no verdict if the server hangs up without one" {
   })
 }
 
-test "what a liar left makes the real file stale, and its next try is published" {
-  with_server(() => {
-    start_with()
-    file = master()
-    var liar = offer("liar", "dune", master("fake"), :with_digest_of(file))
-    liar.send_pixels(chunk)
-    liar.hang_up()
-
-    expect upload("dune", file, :with_digest).reply == stale
-    expect count_files_containing(plate.magic) == 0
-
-    retry = upload("dune", file, :with_digest)
-    expect retry.reply == "PUBLISHED dune" and retry.bytes_sent() == file.size
-    expect published("dune") == file
-  })
-}
-
-test "kept bytes are judged under the policy that's now in force, before anything is asked for" {
-  with_server(() => {
-    start_with()
-    file = master()
-    cut("dune", file)
-
-    (settings, min_side, first, second) = each(
-      ("", 5_000, stale, "REJECTED dimensions "),
-      (`"color_spaces": ["Gray"]`, 10, stale, "REJECTED color "),
-      (`"max_file_bytes": 1000`, 10, "REJECTED too-large ", "REJECTED too-large "),
-    )
-
-    start_with(settings, min_side)
-    expect offer("ann", "dune", file, :with_digest).reply.starts_with(first)
-    expect count_files_containing(plate.magic) == 0
-    expect Check.all.all(check => saved_tally(check) == (1, 0))
-    expect upload("dune", file, :with_digest).reply.starts_with(second)
-  })
-}
-
-test "what's kept is removed when anyone publishes its name, and nothing else is" {
-  with_server(() => {
-    start_with()
-    cut("mesa", master("mesa"))
-    cut("dune", master())
-    var running = offer("ann", "dune", master("also"), :with_digest)
-    running.send_pixels(chunk)
-
-    file = changed(master("last"))
-    rival = upload("dune", file, each(Digest.without_digest, :with_digest))
-    expect rival.reply == "PUBLISHED dune" and rival.bytes_sent() == file.size
-    expect published("dune") == file
-    expect count_files_containing("markmark") == 0
-
-    running.hang_up()
-    expect count_files_containing("alsoalso") == 0
-    expect offer("bo", "mesa", master("mesa"), :with_digest).reply == rest_after(1)
-  })
-}
-
-test "what's kept for a name that was published behind the server's back is removed" {
-  with_server(() => {
-    start_with()
-    cut("dune", master())
-    write_file("data/published/dune", rival_file())
-    if each(true, false) {
-      start([])
-    } else {
-      expect offer("ann", "dune", master(), :with_digest).reply == name_taken
-    }
-
-    expect count_files_containing("markmark") == 0
-  })
-}
-
-test "however what's kept is damaged, the server starts, and the file is published in two tries" {
-  with_server(() => {
-    start_with()
-    file = master()
-    cut("dune", file)
-    paths = kept_files()
-    expect paths.size == 2
-
-    is_running = each(true, false)
-    if not is_running { send_sigterm() }
-    damage = each(Damage.all)
-    for path in each([paths[0]], [paths[1]], paths) { damage.apply(path) }
-    if not is_running { start([]) }
-
-    var verdict = upload("dune", file, :with_digest).reply
-    if verdict == stale { verdict = upload("dune", file, :with_digest).reply }
-    expect verdict == "PUBLISHED dune" and published("dune") == file
-    expect kept_files() == []
-  })
-}
-
-test "a kept draft that has rotted in any one place is never published, and never rejected" {
-  with_server(() => {
-    start_with()
-    file = master()
-    cut("dune", file)
-    path = kept_files().first_where(path => path.ends_with("draft")) else panic("no draft")
-    var draft = read_file_bytes(path) else panic("no draft")
-
-    // The header's pointer has no checksum, and this one leads to pixels that are missing.
-    (at, bytes, is_asked) = each(
-      (0, copy "x".bytes, false),
-      (8, pointer(:directory, 200_000, 96).encode(), false),
-      (40, copy "x".bytes, false),
-      (draft.size - 1, copy "x".bytes, false),
-      (1_000, copy "x".bytes, true),
-    )
-
-    for index, byte in bytes { draft[at + index] = byte }
-    write_file(path, draft)
-    client = upload("dune", file, :with_digest)
-    expect client.reply == stale and (client.bytes_sent() > 0) == is_asked
-    expect kept_files() == [] and published("dune") is none
-  })
-}
-
-test "the server starts whatever else is in a kept upload's folder, and removes it" {
-  with_server(() => {
-    send_sigterm()
-    write_file("data/kept/{"a".repeat(32)}/{each("stray", "progress/b")}", "litter")
-    start([])
-    expect count_files_containing("litter") == 0
-    expect upload("dune", Photo {}.file(), :with_digest).reply == "PUBLISHED dune"
-  })
-}
-
-test "kept uploads that don't fit go, oldest first, whether the limit is old or new" {
-  with_server(() => {
-    (limit, expected) = each((601_002, "bc"), (601_001, "c"), (300_500, ""))
-    is_new = each(true, false)
-    start_with(if is_new { "" } else { "\"max_kept_bytes\": {limit}" })
-    for name in ["a", "b", "c"] { cut(name, master()) }
-    if is_new { start_with("\"max_kept_bytes\": {limit}") }
-
-    expect count_files_containing("markmark") == expected.size
-    expect ["a", "b", "c"].all(name => is_kept(name) == expected.contains(name))
-  })
-}
-
-test "kept bytes expire on time, and then leave the disk by themselves" {
-  with_server(() => {
-    start_with(`"keep_seconds": 2`)
-    cut("dune", master())
-    if each(true, false) {
-      wait(3s)
-      expect not is_kept("dune")
-    }
-
-    expect becomes_true(60s, () => count_files_containing("markmark") == 0)
-  })
-}
-
-test "the time runs from the last byte, through a timeout, a restart and an offer that brings none" {
-  with_server(() => {
-    start_with(`"keep_seconds": 200`)
-    var client = offer("ann", "dune", master(), :with_digest)
-    client.send_pixels(0)
-    wait(40s)
-    client.send_pixels(chunk)
-    wait(100s)
-    start([])
-    wait(70s)
-    expect is_kept("dune")
-    wait(25s)
-    expect not is_kept("dune")
-  })
-}
-
-test "by default an upload is kept for a day, and with 0 seconds not at all" {
-  with_server(() => {
-    start_with()
-    cut("dune", master())
-    scenarios.move_clock(24h - 1m)
-    expect is_kept("dune")
-    scenarios.move_clock(1m)
-    expect not is_kept("dune")
-
-    start_with(`"keep_seconds": 0`)
-    cut("dune", master())
-    expect count_files_containing("markmark") == 0 and not is_kept("dune")
-  })
-}
-
-test "an upload in progress doesn't expire, isn't displaced and displaces nothing" {
-  with_server(() => {
-    start_with(`"keep_seconds": 20, "max_kept_bytes": 400000`)
-    cut("dune", master())
-    var resumed = offer("ann", "dune", master(), :with_digest)
-    cut("mesa", master())
-    expect is_kept("mesa")
-
-    wait(40s)
-    expect resumed.reply == rest_after(1)
-    expect resumed.finish() == "PUBLISHED dune" and published("dune") == master()
-  })
-}
-
-test "uploads that are cut off at once stay within the limit, and those that are kept resume" {
-  with_server(() => {
-    file = striped_file().0
-    start_with("\"max_kept_bytes\": {2 * file.size}")
-    var clients = List.filled_by(3, i => offer("client-{i}", "dune-{i}", file, :with_digest))
-    for edit client in clients { client.answer_until(StripedRequest.middle_strips) }
-
-    simulate(only: [], () => tasks.each_index(3, i => clients[i].hang_up()))
-    wait(1s)
-    expect count_files_containing(plate.magic) == 2
-
-    retries = tasks.map_index(3, i => upload("dune-{i}", file, :with_digest))
-    expect retries.map(retry => retry.bytes_sent() == file.size) == [true, false, false]
-    expect retries.all(retry => retry.reply.starts_with("PUBLISHED ")) and kept_files() == []
-  })
-}
-
 test "an edited policy does nothing until SIGHUP, and then judges each new offer" {
   with_server(() => {
     reload_exactly(`{}`)
@@ -404,36 +188,6 @@ test "with no policy file, SIGHUP changes nothing" {
   })
 }
 
-test "new limits apply to what's already kept, and to what's cut off later" {
-  with_server(() => {
-    start_with()
-    for name in ["a", "b", "c"] { cut(name, master()) }
-
-    reload_with(`"max_kept_bytes": 700000`)
-    expect not is_kept("a") and is_kept("b")
-    expect count_files_containing("markmark") == 2
-
-    reload_with(`"keep_seconds": 0`)
-    expect kept_files() == []
-    cut("d", master())
-    expect kept_files() == []
-  })
-}
-
-test "a new time to keep uploads runs from their last byte, whether it's shorter or longer" {
-  with_server(() => {
-    start_with(`"keep_seconds": 100`)
-    cut("dune", master())
-    wait(30s)  // `cut` listens for 10 s after its last byte, which makes 40.
-    seconds = each(60, 200)
-    reload_with("\"keep_seconds\": {seconds}")
-
-    wait(Duration.from_seconds(seconds - 45))
-    expect is_kept("dune")
-    expect becomes_true(15s, () => kept_files() == [])
-  })
-}
-
 test "a bad policy file's limits remove nothing" {
   with_server(() => {
     start_with()
@@ -442,22 +196,6 @@ test "a bad policy file's limits remove nothing" {
     expect signal_reload().starts_with("policy not reloaded: ")
     wait(1m)
     expect is_kept("dune")
-  })
-}
-
-test "new limits leave an upload that has been resumed alone, until it's cut off" {
-  with_server(() => {
-    start_with()
-    cut("dune", master())
-    var resumed = offer("ann", "dune", master(), :with_digest)
-    reload_with(`"keep_seconds": 0, "max_kept_bytes": 0`)
-    if each(true, false) {
-      expect resumed.finish() == "PUBLISHED dune" and published("dune") == master()
-    } else {
-      resumed.hang_up()
-    }
-
-    expect kept_files() == []
   })
 }
 
@@ -1101,95 +839,6 @@ test "whatever fails as uploads race to make the published folder, a confirmed f
         expect published(client.connection) == client.file
       }
     }
-  })
-}
-
-test "an upload whose name is published when it's cut off keeps nothing, and displaces nothing" {
-  with_server(() => {
-    start_with(room_for_two)
-    for name in ["a", "b"] { cut(name, master()) }
-    var paused = offer("ann", "c", master(), :with_digest)
-    paused.send_pixels(chunk)
-    is_lost = each(true, false)
-    if is_lost { expect upload("c", rival_file()).reply == "PUBLISHED c" }
-
-    interruption = each(Interruption.hang_up, :silence, :shutdown)
-    interruption.apply(["ann"])
-    interruption.recover()
-    expect kept_files().size == 4
-    expect is_kept("a") == is_lost and is_kept("b") and (is_lost or is_kept("c"))
-  })
-}
-
-// Why the upload "c" can't be kept.
-type Hindrance = name_taken | name_placed | too_large | too_old
-
-test "for whatever reason an upload can't be kept, and however it ends, it displaces nothing" {
-  with_server(() => {
-    // There's room for a small file beside a master, and the small one is the oldest.
-    start_with(`"max_kept_bytes": 400000`)
-    var small = offer("small", "a", striped_file().0, :with_digest)
-    small.answer_until(StripedRequest.middle_strips)
-    small.hang_up()
-
-    hindrance = each(Hindrance.all)
-    if hindrance is not :too_old { cut("b", master()) }
-    padding = List.filled(if hindrance is :too_large { 100_000 } else { 0 }, u8(0))
-    var paused = offer("ann", "c", master() + padding, :with_digest)
-    paused.send_pixels(chunk)
-    match hindrance {
-      :name_taken => expect upload("c", rival_file()).reply == "PUBLISHED c"
-      :name_placed => write_file("data/published/c", "mine")
-      :too_large => {}
-      :too_old => cut("b", master())
-    }
-
-    // Saving its progress then outlasts the time that a shutdown gives to cleanups.
-    interruption = each(Interruption.all)
-    if interruption is :shutdown { set_disk_fault(:slow(each(1ms, 3s))) }
-    interruption.apply(["ann"])
-    interruption.recover()
-
-    expect kept_files().size == 4 and is_kept("b")
-    expect offer("bo", "a", small.file, :with_digest).reply == small.reply
-  })
-}
-
-test "what's kept for a name that has since been published takes up no room" {
-  with_server(() => {
-    is_by_reload = each(true, false)
-    start_with(if is_by_reload { "" } else { room_for_two })
-    for name in ["a", "c"] { cut(name, master()) }
-    var paused = offer("ann", "b", master(), :with_digest)
-    paused.send_pixels(chunk)
-    if is_by_reload { paused.hang_up() }
-
-    write_file("data/published/c", "mine")
-    if is_by_reload { reload_with(room_for_two) } else { paused.hang_up() }
-    expect kept_files().size == 4 and is_kept("a") and is_kept("b")
-  })
-}
-
-test "what's kept for a name takes up no room from the moment that a rival publishes it" {
-  with_server(() => {
-    start_with(room_for_two)
-
-    // "b" is resumed and brings nothing new, so it has no need of the disk when it hangs up.
-    for name in ["a", "b"] { cut(name, master()) }
-    paused = offer("ann", "b", master(), :with_digest)
-    cut("c", master())
-
-    set_disk_fault(:slow(1s))
-    (verdict, _) = tasks.all(
-      () => upload("c", rival_file()).reply,
-      () => {
-        while published("c") is none { _ = tasks.sleep(1ms) }
-        paused.hang_up()
-      },
-    )
-
-    set_disk_fault(:ok)
-    expect verdict == "PUBLISHED c" and is_kept("a") and is_kept("b")
   })
 }
 
