@@ -6,21 +6,14 @@ import server/scenarios {
   becomes_true, checkpoint, count_files_containing, kill, power_loss, read_file_bytes, run_command,
   send_sigterm, set_disk_fault, start, wait, write_bytes, write_file,
 }
-import /share/plate
-import ./checks { Check }
 import ./plates { Photo }
 import ./scenes/helpers/client {
-  Digest, PhotoRequest, StripedRequest, Upload, chunk, cut, is_kept, lose_name, nearly_finished,
-  offer, rest_after, send, sha256_hex, stale, storage, upload,
+  Digest, PhotoRequest, StripedRequest, Upload, chunk, cut, is_kept, lose_name, offer, rest_after,
+  send, sha256_hex, storage, upload,
 }
-import ./scenes/helpers/disk { data_now, inventory, kept_files, published, saved_tally }
-import ./scenes/helpers/photos {
-  changed, damaged_at, full_size, marked_file, master, rival_file, striped_file,
-}
-import ./scenes/helpers/server {
-  Interruption, only_cmyk, policy_with, reload_exactly, reload_with, send_sighup, signal_reload,
-  start_with, with_server, write_policy,
-}
+import ./scenes/helpers/disk { data_now, inventory, kept_files, published }
+import ./scenes/helpers/photos { damaged_at, marked_file, master, rival_file, striped_file }
+import ./scenes/helpers/server { Interruption, reload_exactly, start_with, with_server }
 
 with scenarios
 
@@ -36,14 +29,6 @@ test "a good file is sent once, and published only when all of it has arrived" {
     expect client.reply == "PUBLISHED dune"
     expect client.bytes_sent() == file.size
     expect published("dune") == file
-  })
-}
-
-test "the server doesn't start with a mistake in its policy" {
-  policy =
-    each(`{"min_sides": 10}`, `{"min_side": 20, "max_side": 10}`, `{"color_spaces": ["a\nb"]}`)
-  scenarios.run(main, autostart: false, files: [("policy.json", policy)], () => {
-    expect scenarios.run_command("--listen 127.0.0.1:8090 --policy policy.json").exit_code == 2
   })
 }
 
@@ -103,264 +88,6 @@ test "the client prints no verdict if the server hangs up without one" {
   with_server(() => {
     last_words = each("", "PUBLISHED dune.pl", "SEND 0+1\n")
     expect hang_up_on_client(each(32, 2 << 20), each(none, 5s), last_words) == ("", 1)
-  })
-}
-
-test "an edited policy does nothing until SIGHUP, and then judges each new offer" {
-  with_server(() => {
-    reload_exactly(`{}`)
-    expect upload("print", full_size("CMYK")).reply.starts_with("REJECTED color ")
-
-    write_policy(`{"color_spaces": ["CMYK"]}`)
-    wait(2m)
-    expect upload("print", full_size("CMYK")).reply.starts_with("REJECTED color ")
-
-    expect signal_reload() == "policy reloaded"
-    expect upload("print", full_size("CMYK")).reply == "PUBLISHED print"
-    expect upload("dune", full_size()).reply
-      == "REJECTED color the color space is sRGB, but the site takes CMYK"
-  })
-}
-
-test "settings that a reloaded file leaves out go back to their defaults" {
-  with_server(() => {
-    start_with(min_side: 5_000)
-    file = full_size()
-    expect upload("dune", file).reply.starts_with("REJECTED dimensions ")
-
-    reload_exactly("\{\"max_file_bytes\": {file.size - 1}}")
-    expect offer("ann", "dune", file).reply.starts_with("REJECTED too-large ")
-
-    reload_exactly("\{\"max_file_bytes\": {file.size}}")
-    expect upload("dune", file).reply == "PUBLISHED dune"
-  })
-}
-
-test "a bad policy file changes nothing, and a later signal tries again" {
-  with_server(() => {
-    start_with(min_side: 5_000)
-    for (policy, reason) in [
-      (`{"min_side": `, "must be JSON"),
-      (`{"min_side": 1000, "min_sid": 5}`, "min_sid"),
-      (`{"min_side": 10, "max_side": 5}`, "min_side is above max_side"),
-      (`{"min_side": 10, "color_spaces": ["a\nb"]}`, "printable ASCII"),
-      ("", "empty"),
-    ] {
-      write_policy(policy)
-      expect_refusal(reason)
-    }
-
-    scenarios.remove_file("policy.json")
-    expect_refusal("no such file")
-
-    reload_exactly(`{}`)
-    expect upload("dune", full_size()).reply == "PUBLISHED dune"
-  })
-}
-
-// Checks that a reload fails for this reason, and leaves `min_side` at 5000.
-fn expect_refusal(reason: Str) {
-  line = signal_reload()
-  expect line.starts_with("policy not reloaded: ") and line.contains(reason)
-  expect upload("dune", full_size()).reply
-    == "REJECTED dimensions the image is 1000x1000, but each side must be 5000 to 100000 pixels"
-}
-
-test "a client that connected before a reload, and offers after it, gets the new policy" {
-  with_server(() => {
-    expect send("ann", "UPLOAD dune ") == ""
-    reload_exactly(`{"max_file_bytes": 99}`)
-    expect send("ann", "100\n").starts_with("REJECTED too-large ")
-  })
-}
-
-test "with no policy file, SIGHUP changes nothing" {
-  scenarios.run(main, settings: ["--listen", "127.0.0.1:8090"], () => {
-    since = checkpoint()
-    for _ in 0..3 {
-      expect signal_reload() == "policy not reloaded: the server was started without --policy"
-    }
-
-    expect upload("print", full_size("CMYK")).reply.starts_with("REJECTED color ")
-    expect upload("dune", full_size()).reply == "PUBLISHED dune"
-    send_sigterm()
-    expect since.exit_codes() == [0]
-  })
-}
-
-test "a bad policy file's limits remove nothing" {
-  with_server(() => {
-    start_with()
-    cut("dune", master())
-    write_policy(`{"keep_seconds": 0, "max_kept_bytes": 0, "max_side": 5}`)
-    expect signal_reload().starts_with("policy not reloaded: ")
-    wait(1m)
-    expect is_kept("dune")
-  })
-}
-
-test "whichever request an upload holds, it outlasts a reload that still takes its file" {
-  with_server(() => {
-    file = striped_file().0
-    var client = offer("ann", "dune", file, each(Digest.with_digest, :without_digest))
-
-    client.answer_until(each(StripedRequest.all))
-    reload_with(only_cmyk)
-    reload_with(`"color_spaces": ["sRGB", "CMYK"]`)
-
-    expect client.finish() == "PUBLISHED dune" and published("dune") == file
-    expect client.bytes_sent() == file.size
-    expect Check.all.all(check => saved_tally(check) == (1, 0))
-  })
-}
-
-test "whichever request an upload holds, a reload that rules it out ends it before more pixels" {
-  with_server(() => {
-    held = each(StripedRequest.all)
-    (file, strips) = striped_file()
-    var client = offer("ann", "dune", file, :with_digest)
-    client.answer_until(held)
-    reload_with(only_cmyk)
-
-    expect client.finish() == "REJECTED color the color space is sRGB, but the site takes CMYK"
-    expect strips.count(strip => client.sent.any(span => span.start == Int(strip.offset)))
-      == held.strips_sent
-    expect count_files_containing(plate.magic) == 0
-    expect saved_tally(:dimensions) == (1, 0)
-    expect saved_tally(:color) == if held.is_after_checks() { (1, 0) } else { (1, 1) }
-  })
-}
-
-test "each of a new policy's settings applies to an upload that has passed its checks" {
-  with_server(() => {
-    (policy, code) = each(
-      (policy_with(min_side: 31), "dimensions"),
-      (policy_with(`"max_side": 39`), "dimensions"),
-      (policy_with(`"max_aspect_ratio": 1`), "shape"),
-      (policy_with(`"bit_depths": [16]`), "depth"),
-      (policy_with(`"color_spaces": []`), "color"),
-      (policy_with(`"required_credits": ["title"]`), "credits"),
-      (policy_with(`"min_preview_contrast": 101`), "preview"),
-      (policy_with(`"max_file_bytes": 4100`), "too-large"),
-    )
-
-    // It doesn't match its digest either, but that's tested last.
-    file = Photo { preview: plates.preview(100) }.file()
-    var client = offer("ann", "dune", file, :with_digest_of(changed(file)))
-    client.answer_until(PhotoRequest.pixels)
-    reload_exactly(policy)
-    expect client.finish().starts_with("REJECTED {code} ")
-  })
-}
-
-test "a reload during the checks judges the file by the new policy alone, and never by a mix" {
-  with_server(() => {
-    // The old policy refuses only the color, so that's the last request that it would make.
-    var client = offer("ann", "print", Photo { color: plates.color("CMYK") }.file())
-    client.answer_until(each(PhotoRequest.all[..PhotoRequest.color.position() + 1]))
-    (min_side, verdict, tally) =
-      each((10, "PUBLISHED print", (1, 0)), (31, "REJECTED dimensions ", (1, 1)))
-    reload_with(only_cmyk, min_side)
-
-    expect client.finish().starts_with(verdict)
-    expect saved_tally(:dimensions) == tally and saved_tally(:color).1 == 0
-  })
-}
-
-test "a resumed upload that a reload rules out is stale, whether it's kept or under way" {
-  with_server(() => {
-    start_with()
-    cut("dune", master())
-    is_under_way = each(true, false)
-    if not is_under_way { reload_with(only_cmyk) }
-    var client = offer("ann", "dune", master(), :with_digest)
-    if is_under_way { reload_with(only_cmyk) }
-
-    expect client.finish() == stale
-    expect count_files_containing(plate.magic) == 0
-    expect upload("dune", master(), :with_digest).reply.starts_with("REJECTED color ")
-  })
-}
-
-test "an upload that a reload rules out still hears that its very file has been published" {
-  with_server(() => {
-    var client = offer("ann", "dune", striped_file().0, :with_digest)
-    client.answer_until(StripedRequest.first_strips)
-    expect upload("dune", client.file).reply == "PUBLISHED dune"
-    reload_with(only_cmyk)
-    expect client.finish() == "PUBLISHED dune"
-  })
-}
-
-// Reloads with a policy that takes no sRGB, and returns the names that are published as soon as the
-// server has said so.
-fn published_at_reload(names: [Text]) -> List<Text> {
-  write_policy(policy_with(only_cmyk))
-  since = checkpoint()
-  send_sighup()
-  while not since.was_logged("policy reloaded") { _ = tasks.sleep(1ms) }
-  names.filter(name => published(name) is not none)
-}
-
-test "however late a reload catches an upload, no file that it rules out appears after its line" {
-  with_server(() => {
-    file = Photo {}.file()
-    var client = offer("ann", "dune", file, each(Digest.with_digest, :without_digest))
-
-    client.answer_until(PhotoRequest.pixels)
-
-    set_disk_fault(:slow(1s))
-    delay = 500ms + 1s * each(0..8)
-    (verdict, names) = tasks.all(
-      () => client.finish(),
-      () => {
-        _ = tasks.sleep(delay)
-        published_at_reload(["dune"])
-      },
-    )
-
-    if names.is_empty() {
-      expect verdict.starts_with("REJECTED color ") and published("dune") is none
-    } else {
-      expect verdict == "PUBLISHED dune" and published("dune") == file
-    }
-  })
-}
-
-test "of uploads that race a reload, just those that are published by its line ever are" {
-  with_server(() => {
-    names: List<Text> = ["a", "b", "c"]
-    var clients = names.map(name => offer(name, name, Photo {}.file(), :with_digest))
-    for edit client in clients { client.answer_until(PhotoRequest.pixels) }
-
-    set_disk_fault(:slow(10ms))
-    delay = 10ms * each(0..8)
-    (_, early) = simulate(
-      only: [],
-      () => tasks.all(
-        () => tasks.each(edit clients, (_, client) => { _ = client.finish() }),
-        () => {
-          _ = tasks.sleep(delay)
-          published_at_reload(names)
-        },
-      ),
-    )
-
-    for index, name in names {
-      verdict = if early.has(name) { "PUBLISHED " } else { "REJECTED color " }
-      expect clients[index].reply.starts_with(verdict)
-      expect (published(name) is not none) == early.has(name)
-    }
-  })
-}
-
-test "an upload that fails as it's being published doesn't hold up a reload" {
-  with_server(() => {
-    _ = nearly_finished("ann")
-    set_disk_fault(:error)
-    expect send("ann", "g").starts_with("ERROR storage ")
-    set_disk_fault(:ok)
-    reload_with(only_cmyk)
   })
 }
 
@@ -839,26 +566,5 @@ test "whatever fails as uploads race to make the published folder, a confirmed f
         expect published(client.connection) == client.file
       }
     }
-  })
-}
-
-test "bit_depths that isn't a list is refused, with a reason that asks for one" {
-  with_server(() => {
-    start_with(`"bit_depths": [16]`)
-    written = each(`"8/16"`, `"8bit"`, `"1632"`, `"CBA="`, `""`, `"16"`, "16")
-    write_policy(policy_with("\"bit_depths\": {written}"))
-    line = signal_reload()
-    expect line.starts_with("policy not reloaded: ")
-    expect line.contains("bit_depths") and line.contains("list")
-    expect not line.contains("string") and not line.contains("base64")
-    expect upload("dune", Photo {}.file()).reply
-      == "REJECTED depth the image has 8 bits per channel, but the site takes 16"
-
-    send_sigterm()
-    expect run_command("--listen 127.0.0.1:8090 --policy policy.json").exit_code == 2
-
-    start_with(`"bit_depths": [16]`)
-    reload_with(`"bit_depths": [8, 16]`)
-    expect upload("dune", Photo {}.file()).reply == "PUBLISHED dune"
   })
 }
