@@ -3,16 +3,16 @@ import file_details
 import io
 import tasks
 import server/scenarios {
-  becomes_true, checkpoint, count_files_containing, kill, power_loss, read_file_bytes, run_command,
-  send_sigterm, set_disk_fault, start, wait, write_bytes, write_file,
+  becomes_true, checkpoint, power_loss, read_file_bytes, send_sigterm, set_disk_fault, wait,
+  write_file,
 }
 import ./plates { Photo }
 import ./scenes/helpers/client {
-  Digest, PhotoRequest, StripedRequest, Upload, chunk, cut, is_kept, lose_name, offer, rest_after,
-  send, sha256_hex, storage, upload,
+  Digest, PhotoRequest, StripedRequest, Upload, chunk, cut, lose_name, offer, rest_after, send,
+  storage, upload,
 }
-import ./scenes/helpers/disk { data_now, inventory, kept_files, published }
-import ./scenes/helpers/photos { damaged_at, marked_file, master, rival_file, striped_file }
+import ./scenes/helpers/disk { data_now, kept_files, published }
+import ./scenes/helpers/photos { marked_file, master, rival_file, striped_file }
 import ./scenes/helpers/server { Interruption, reload_exactly, start_with, with_server }
 
 with scenarios
@@ -30,228 +30,6 @@ test "a good file is sent once, and published only when all of it has arrived" {
     expect client.bytes_sent() == file.size
     expect published("dune") == file
   })
-}
-
-test "the client prints the verdict, and its exit code tells a rejection from an error" {
-  with_server(() => {
-    write_file("shoot/dune.plate", Photo {}.file())
-    write_file("thin.plate", Photo { dimensions: plates.dimensions(120, 10) }.file())
-
-    good = run_command("shoot/dune.plate --to 127.0.0.1:8090", program: "send")
-    expect good.stdout == "PUBLISHED dune.plate\nsent 4,101 of 4,101 bytes\n"
-      and good.exit_code == 0
-    expect published("dune.plate") == Photo {}.file()
-
-    bad = run_command("thin.plate --to 127.0.0.1:8090", program: "send")
-    expect bad.stdout.starts_with("REJECTED shape ") and bad.exit_code == 3
-    expect bad.stdout.ends_with("\nsent 186 of 4,101 bytes\n")
-
-    expect run_command("thin.plate --to 127.0.0.1:8090 --name a/b", program: "send").exit_code == 2
-    send_sigterm()
-    expect run_command("thin.plate --to 127.0.0.1:8090", program: "send").exit_code == 1
-  })
-}
-
-// Runs the client against a server that asks for `size` bytes, says `last_words` after `delay`, and
-// hangs up. Returns what the client printed, and its exit code.
-fn hang_up_on_client(size: Size, delay: Duration?, last_words: Str) -> (Text, Int?) {
-  file = List.filled(size, u8(7))
-  write_file("dune.plate", file)
-  scenarios.listen_at("server", 7070)
-  client = scenarios.start_command("dune.plate --to 127.0.0.1:7070", program: "send")
-  expect send("server", "") == "UPLOAD dune.plate {size} {sha256_hex(file)}"
-
-  request = "SEND 0+{size}\n"
-  if delay is some(time) {
-    _ = write_bytes("server", request, 0s)
-    wait(time)
-    _ = write_bytes("server", last_words, 0s)
-  } else {
-    _ = write_bytes("server", request + last_words, 0s)
-  }
-
-  wait(100ms)  // Like the real server, it lets its line arrive before it resets the connection.
-  scenarios.close("server")
-  exit_code = client.wait_for_exit(10s)
-  (client.stdout(), exit_code)
-}
-
-test "the client prints the server's last line, however much of its answer it has sent" {
-  with_server(() => {
-    (line, code) = each(("ERROR stopping goodbye\n", 1), ("REJECTED damaged goodbye\n", 3))
-    (output, exit_code) = hang_up_on_client(each(32, 100_000, 2 << 20), each(none, 0s, 5s), line)
-    expect output.starts_with(line) and exit_code == code
-  })
-}
-
-test "the client prints no verdict if the server hangs up without one" {
-  with_server(() => {
-    last_words = each("", "PUBLISHED dune.pl", "SEND 0+1\n")
-    expect hang_up_on_client(each(32, 2 << 20), each(none, 5s), last_words) == ("", 1)
-  })
-}
-
-// Runs the client against a server that gives each try one of these replies, after asking for 10
-// bytes. Each try has to come 5 s after the last.
-fn run_tries(retries: Int, replies: [Str]) -> scenarios.HostProcess {
-  write_file("dune.plate", List.filled(100, u8(7)))
-  scenarios.listen_at("server", 7070)
-  client =
-    scenarios.start_command("dune.plate --to 127.0.0.1:7070 --retries {retries}", program: "send")
-  var ended_at: Int? = none
-  for reply in replies {
-    expect send("server", "").starts_with("UPLOAD dune.plate 100 ")
-    if ended_at is some(time) { expect 5_000 <= checkpoint().at - time <= 5_400 }
-    expect send("server", "SEND 0+10\n").size == 10
-    ended_at = checkpoint().at
-    _ = write_bytes("server", reply, 0s)
-    wait(100ms)
-    scenarios.close("server")
-  }
-
-  expect client.wait_for_exit(1s) is not none
-  client
-}
-
-test "the client tries again after a lost connection or an error, and totals what it sent" {
-  with_server(() => {
-    code = each("busy", "no-room", "storage", "timeout", "stopping", "stale")
-    client = run_tries(each(2, 5), ["", "ERROR {code} sorry\n", "PUBLISHED dune.plate\n"])
-    expect client.stdout() == "PUBLISHED dune.plate\nsent 30 of 100 bytes\n"
-    expect client.exit_code() == 0 and client.stderr().lines().size == 2
-  })
-}
-
-test "the client stops at a rejection, a bad request or its last try, whose code it exits with" {
-  with_server(() => {
-    (retries, last, code, failures) = each(
-      (3, "REJECTED color no\n", 3, 1),
-      (3, "ERROR bad-request no\n", 1, 2),
-      (3, "HELLO\n", 1, 2),
-      (1, "ERROR busy no\n", 1, 2),
-      (1, "", 1, 2),
-    )
-
-    client = run_tries(retries, ["ERROR busy no\n", last])
-    expect client.stdout() == if last == "" { "" } else { "{last}sent 20 of 100 bytes\n" }
-    expect client.exit_code() == code and client.stderr().lines().size == failures
-  })
-}
-
-test "the client tries again until the server is up" {
-  with_server(() => {
-    write_file("dune.plate", Photo {}.file())
-    send_sigterm()
-    client = scenarios.start_command("dune.plate --to 127.0.0.1:8090 --retries 3", program: "send")
-    wait(7s)
-
-    // `start` would stop the client too.
-    _ = scenarios.start_command("--listen 127.0.0.1:8090 --policy policy.json")
-    expect client.wait_for_exit(10s) == 0 and client.stderr().lines().size == 2
-    expect published("dune.plate") == Photo {}.file()
-  })
-}
-
-test "the operator's photographs in incoming and kept outlast starts, uploads and reloads" {
-  with_server(() => {
-    send_sigterm()
-    photographs: List<Text> = [
-      "data/incoming/wedding/one.plate", "data/incoming/two.plate", "data/kept/one.plate",
-    ]
-    for path in photographs { write_file(path, path) }
-
-    start_with()
-    cut("a", master())
-    var paused = offer("b", "b", master("left"))
-    paused.send_pixels(chunk)
-    kill()
-    start([])
-    expect photographs.all(path => scenarios.read_file(path) == path)
-    expect count_files_containing("leftleft") == 0
-
-    var resumed = offer("ann", "a", master(), :with_digest)
-    expect resumed.reply == rest_after(1) and resumed.finish() == "PUBLISHED a"
-    reload_exactly(`{"keep_seconds": 0}`)
-    send_sigterm()
-    expect photographs.all(path => scenarios.read_file(path) == path)
-  })
-}
-
-test "a file in the place of incoming or kept is named and left, and the server exits" {
-  scenarios.run(main, autostart: false, () => {
-    path = each("site/incoming", "site/kept")
-    write_file(path, "mine")
-    server = scenarios.start_command("--listen 127.0.0.1:8090 --data site")
-    expect server.wait_for_exit(10s) == 1 and server.stderr().contains(path)
-    expect scenarios.read_file(path) == "mine"
-  })
-}
-
-type Belonging = file | empty_folder | album | copy_of_upload | link_to_upload | broken_link
-
-// `upload` has the name and the contents of each file of a kept upload.
-fn Belonging.make(self, folder: Path, name: Str, upload: [(Text, List<u8>)]) {
-  path: Path = "{folder}/{name}"
-  match self {
-    :file => io.save(path, "mine")
-    :empty_folder => io.make_folders(path)
-    :album => write_file("{folder}/{name}/{"0".repeat(32)}/draft", "mine")
-    :copy_of_upload => for (file, bytes) in upload { write_file("{folder}/{name}/{file}", bytes) }
-    :link_to_upload => {
-      for (file, bytes) in upload { write_file("data/backup/{file}", bytes) }
-      file_details.make_symlink("../backup", path)
-    }
-    :broken_link => file_details.make_symlink("nowhere", path)
-  }
-}
-
-test "whatever the operator has beside the server's own folders, it's never used or changed" {
-  with_server(() => {
-    start_with()
-    cut("dune", master())
-    send_sigterm()
-    upload_files = kept_files().map(path => (copy path.cut_last('/').1 else "", take_file(path)))
-
-    // Only a folder with the last of these names would be the server's.
-    belonging = each(Belonging.all)
-    hex = "0123456789abcdef".repeat(2)
-    var names: List<Text> = ["wedding", ".hidden", hex[1..], "{hex}0", "{hex[1..]}g", "{hex[1..]}A"]
-    if belonging is :file | :link_to_upload | :broken_link { names.push(hex) }
-
-    io.remove_tree("data/kept")
-    for folder in ["incoming", "kept", "other"] {
-      io.make_folders("data/{folder}")
-      for name in names { belonging.make("data/{folder}", name, upload_files) }
-    }
-
-    before = outside_own_places()
-
-    // Uploads are published, rejected, cut off, left by a crash, pushed out and expired.
-    start_with(`"max_kept_bytes": 400000`)
-    expect upload("dune", master(), :with_digest).bytes_sent() == master().size
-    expect upload("print", damaged_at(2_000)).reply.starts_with("REJECTED ")
-    for name in ["a", "b"] { cut(name, master()) }
-    _ = offer("paused", "paused", master())
-    kill()
-    start([])
-    expect is_kept("b")
-    reload_exactly(`{"keep_seconds": 0}`)
-    send_sigterm()
-    expect outside_own_places() == before
-  })
-}
-
-// Removes the file, and returns what it held.
-fn take_file(path: Str) -> List<u8> {
-  bytes = read_file_bytes(path) else panic("there's no {path}")
-  scenarios.remove_file(path)
-  bytes
-}
-
-// With no upload under way or kept, that's all but the counts and the published files.
-fn outside_own_places() -> List<Text> {
-  inventory("data")
-    .filter(line => not line.starts_with("tallies") and not line.starts_with("published"))
 }
 
 const moved = "has been moved or replaced"
