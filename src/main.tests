@@ -1,4 +1,5 @@
-// These tests run the real main on a simulated network, disk and clock.
+// A scene runs the real main on a simulated network, disk and clock. This is the simplest, and the
+// rest are in scenes/, which has a file for each subject.
 import server/scenarios
 import ./plates { Photo }
 import ./scenes/helpers/client { offer }

@@ -5,7 +5,7 @@ import /src/plates { Photo }
 import ./helpers/client { StripedRequest, name_taken, offer, upload }
 import ./helpers/disk { overwrite_counts, published, saved_tally }
 import ./helpers/photos { changed, damaged_at, marked_file, rival_file, striped_file }
-import ./helpers/server { with_server }
+import ./helpers/server { reload_with, with_server }
 
 with scenarios
 
@@ -57,6 +57,22 @@ test "a file that's published already is confirmed, however it got there, and no
     expect offer("cy", "dune", changed(file), :with_digest).reply == name_taken
     expect offer("di", "dune", file[1..], :with_digest_of(file)).reply == name_taken
     expect saved_tally(:color) == tally and published("dune") == file
+  })
+}
+
+test "a file that's published already isn't checked again, though too-large comes first" {
+  with_server(() => {
+    file = Photo {}.file()
+    expect upload("a", file).reply == "PUBLISHED a"
+
+    reload_with(min_side: 5_000)
+    expect offer("ann", "a", file, :with_digest).reply == "PUBLISHED a"
+    expect offer("bo", "a", file).reply == name_taken
+
+    reload_with(`"max_file_bytes": 1000`)
+    expect offer("cy", "a", file, :with_digest).reply
+      == "REJECTED too-large the file has 4101 bytes, but the site takes at most 1000"
+    expect published("a") == file
   })
 }
 

@@ -5,7 +5,7 @@ import tasks
 import server/scenarios { checkpoint, power_loss, read_file_bytes, set_disk_fault, write_file }
 import /src/plates { Photo }
 import ./helpers/client {
-  Digest, PhotoRequest, StripedRequest, Upload, cut, offer, rest_after, storage, upload,
+  Digest, PhotoRequest, StripedRequest, Upload, cut, offer, rest_after, send, storage, upload,
 }
 import ./helpers/disk { data_now, published }
 import ./helpers/photos { marked_file, master, rival_file, striped_file }
@@ -53,6 +53,38 @@ test "while the published folder can't be made, an offer is refused at once, and
     io.remove("data/published")
     var client = offer("ann", "dune", master(), :with_digest)
     expect client.reply == rest_after(1) and client.finish() == "PUBLISHED dune"
+  })
+}
+
+test "uploads that are under way go on to their last byte while the published folder can't be made" {
+  with_server(() => {
+    file = striped_file().0
+    var clients = ["a", "b"].map(name => offer(name, name, file, :with_digest))
+    for edit client in clients { client.answer_until(StripedRequest.middle_strips) }
+    io.remove("data/published")
+    write_file("data/published", "mine")
+
+    expect clients[0].finish() == storage and clients[0].bytes_sent() == file.size
+    expect send("cy", "UPLOAD c 31\n").starts_with("REJECTED not-a-plate ")
+
+    io.remove("data/published")
+    expect clients[1].finish() == "PUBLISHED b" and clients[1].bytes_sent() == file.size
+    expect offer("di", "a", file, :with_digest).reply == "SEND 0+32"
+  })
+}
+
+test "emptying data/kept costs just the uploads with a digest that are under way" {
+  with_server(() => {
+    file = striped_file().0
+    expect upload("x", file).reply == "PUBLISHED x"
+    var clients: List<Upload> = [offer("a", "a", file, :with_digest), offer("b", "b", file)]
+    for edit client in clients { client.answer_until(StripedRequest.middle_strips) }
+    for name in io.list_names("data/kept") { io.remove_tree("data/kept/{name}") }
+
+    expect clients[0].finish() == storage and clients[1].finish() == "PUBLISHED b"
+    var retry = offer("ann", "a", file, :with_digest)
+    expect retry.reply == "SEND 0+32" and retry.finish() == "PUBLISHED a"
+    expect ["a", "b", "x"].all(name => published(name) == file)
   })
 }
 

@@ -2,11 +2,13 @@
 import file_details
 import io
 import tasks
-import server/scenarios { becomes_true, checkpoint, send_sigterm, set_disk_fault, wait, write_file }
+import server/scenarios {
+  becomes_true, checkpoint, send_sigterm, set_disk_fault, start, wait, write_file,
+}
 import /src/plates { Photo }
 import ./helpers/client {
-  Digest, PhotoRequest, StripedRequest, chunk, cut, lose_name, offer, rest_after, send, storage,
-  upload,
+  Digest, PhotoRequest, StripedRequest, chunk, cut, lose_name, nearly_finished, offer, rest_after,
+  send, storage, upload,
 }
 import ./helpers/disk { data_now, kept_files }
 import ./helpers/photos { master, rival_file, striped_file }
@@ -183,6 +185,20 @@ test "a server whose data folder is put back goes on where it was" {
     var client = offer("ann", "dune", master(), :with_digest)
     expect client.reply == rest_after(1) and client.finish() == "PUBLISHED dune"
     expect becomes_true(60s, () => kept_files() == [])
+  })
+}
+
+test "the draft of an upload that ends while the data folder is away stays until the next start" {
+  with_server(() => {
+    client = nearly_finished("ann")
+    io.rename("data", "old")
+    client.hang_up()
+    io.rename("old", "data")
+
+    wait(6s)
+    expect io.list_names("data/incoming").size == 1
+    start([])
+    expect io.list_names("data/incoming") == []
   })
 }
 

@@ -1,5 +1,5 @@
 // Reading the policy, at the start and at SIGHUP.
-import server/scenarios { checkpoint, run_command, send_sigterm, wait }
+import server/scenarios { checkpoint, run_command, send_sigterm, start, wait }
 import /src/main
 import /src/plates { Photo }
 import ./helpers/client { cut, is_kept, offer, send, upload }
@@ -82,6 +82,17 @@ test "a bad policy file changes nothing, and a later signal tries again" {
     expect_refusal("no such file")
 
     reload_exactly(`{}`)
+    expect upload("dune", full_size()).reply == "PUBLISHED dune"
+  })
+}
+
+test "STET_UNKNOWN_KEYS=warn lets a mistyped setting through" {
+  with_server(() => {
+    write_policy(`{"min_side": 5000}`)
+    start(["STET_UNKNOWN_KEYS=warn"])
+    expect upload("dune", full_size()).reply.starts_with("REJECTED dimensions ")
+
+    reload_exactly(`{"min_sid": 5000}`)
     expect upload("dune", full_size()).reply == "PUBLISHED dune"
   })
 }

@@ -27,6 +27,25 @@ test "the client prints the verdict, and its exit code tells a rejection from an
   })
 }
 
+test "the client prints the rejection of an empty file, and doesn't try a rejected one again" {
+  with_server(() => {
+    (file, output) = each(
+      (
+        List<u8>(),
+        "REJECTED not-a-plate the file doesn't begin with a plate's header\nsent 0 of 0 bytes\n",
+      ),
+      (
+        Photo { credits: copy "creator=\ncopyright=2027\n".bytes }.file(),
+        "REJECTED credits the credits don't give the creator\nsent 210 of 4,098 bytes\n",
+      ),
+    )
+
+    write_file("dune.plate", file)
+    client = run_command("dune.plate --to 127.0.0.1:8090 --retries 2", program: "send")
+    expect client.stdout == output and client.stderr == "" and client.exit_code == 3
+  })
+}
+
 // Runs the client against a server that asks for `size` bytes, says `last_words` after `delay`, and
 // hangs up. Returns what the client printed, and its exit code.
 fn hang_up_on_client(size: Size, delay: Duration?, last_words: Str) -> (Text, Int?) {

@@ -140,6 +140,7 @@ pub fn lose_name() {
   expect rival.finish() == "PUBLISHED dune"
 }
 
+// The server writes and keeps a file in chunks of this size.
 pub const chunk = 64 << 10
 
 // Answers until it's asked for pixels, and sends this many of them.

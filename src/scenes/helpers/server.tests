@@ -50,7 +50,7 @@ pub fn reload_exactly(policy: Str) {
   expect signal_reload() == "policy reloaded"
 }
 
-pub fn reload_with(settings: Str, min_side: Int = 10) {
+pub fn reload_with(settings: Str = "", min_side: Int = 10) {
   reload_exactly(policy_with(settings, min_side))
 }
 
