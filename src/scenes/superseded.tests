@@ -1,4 +1,6 @@
 // Nothing stays kept for a name that has been published.
+import file_details
+import io
 import tasks
 import server/scenarios { count_files_containing, set_disk_fault, start, write_file }
 import ./helpers/client { Digest, chunk, cut, is_kept, name_taken, offer, rest_after, upload }
@@ -40,6 +42,34 @@ test "what's kept for a name that was published behind the server's back is remo
     }
 
     expect count_files_containing("markmark") == 0
+  })
+}
+
+type Occasion = start | reload | offer | cut_off
+
+test "on each occasion, a broken link takes a name, even in a published folder that's a link" {
+  with_server(() => {
+    start_with()
+    cut("mesa", master("mesa"))
+    var paused = offer("ann", "dune", master(), :with_digest)
+    paused.send_pixels(chunk)
+    occasion = each(Occasion.all)
+    if occasion is not :cut_off { paused.hang_up() }
+
+    if each(true, false) {
+      io.rename("data/published", "data/site")
+      file_details.make_symlink("site", "data/published")
+    }
+
+    file_details.make_symlink("/elsewhere", "data/published/dune")
+    match occasion {
+      :start => start([])
+      :reload => reload_with()
+      :offer => expect offer("bo", "dune", master()).reply == name_taken
+      :cut_off => paused.hang_up()
+    }
+
+    expect count_files_containing("markmark") == 0 and count_files_containing("mesamesa") == 1
   })
 }
 
