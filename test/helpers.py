@@ -37,6 +37,19 @@ def sample(path, **options):
     return pathlib.Path(path).read_bytes()
 
 
+def start_client(path, *flags, port=PORT):
+    """Starts the built client."""
+    command = [f"{BIN}/send", path, "--to", f"127.0.0.1:{port}", *flags]
+    return subprocess.Popen(command, stdout=subprocess.PIPE, stderr=subprocess.PIPE, text=True)
+
+
+def run_client(path, *flags):
+    """Returns the built client's exit code and output."""
+    with start_client(path, *flags) as client:
+        output, _ = client.communicate()
+    return client.returncode, output
+
+
 def digest_of(file):
     return hashlib.sha256(file).hexdigest()
 

@@ -1,10 +1,8 @@
 #!/usr/bin/env python3
 """Sends 144 MB files by the built client, through a relay that drops connections."""
-import contextlib, filecmp, os, socket, subprocess, threading
+import contextlib, os, socket, threading
+from helpers import MIB, PORT, published, sample, serving, start_client
 
-PORT = int(os.environ["PORT"])
-BIN = os.environ["BIN"]
-MIB = 1 << 20
 WHOLE = (1 << 30, False)
 
 
@@ -35,9 +33,7 @@ def send_through_relay(file, connections):
     """Returns the client's exit code and output, and the bytes that each connection carried."""
     with socket.create_server(("127.0.0.1", 0)) as listener:
         listener.settimeout(60)
-        address = f"127.0.0.1:{listener.getsockname()[1]}"
-        command = [f"{BIN}/send", file, "--to", address, "--retries", "3"]
-        with subprocess.Popen(command, stdout=subprocess.PIPE, stderr=subprocess.PIPE, text=True) as client:
+        with start_client(file, "--retries", "3", port=listener.getsockname()[1]) as client:
             carried = []
             for max_bytes, drops_verdict in connections:
                 relay(listener, max_bytes, drops_verdict, carried)
@@ -46,20 +42,15 @@ def send_through_relay(file, connections):
     return client.returncode, output, carried
 
 
-subprocess.run([f"{BIN}/sample", "dune.plate"], check=True)
-subprocess.run([f"{BIN}/sample", "print.plate", "--color", "CMYK"], check=True)
-command = [os.environ["PROGRAM"], "--listen", f"127.0.0.1:{PORT}"]
-with subprocess.Popen(command, stdout=subprocess.PIPE) as server:
-    try:
-        assert server.stdout.readline().startswith(b"listening")
-        code, output, carried = send_through_relay("dune.plate", [(100_000_000, False), WHOLE])
-        assert code == 0 and output.startswith("PUBLISHED dune.plate\n") and carried[1] < 46_000_000
-        assert filecmp.cmp("dune.plate", "data/published/dune.plate", shallow=False)
+dune = sample("dune.plate")
+sample("print.plate", color="CMYK")
+with serving():
+    code, output, carried = send_through_relay("dune.plate", [(100_000_000, False), WHOLE])
+    assert code == 0 and output.startswith("PUBLISHED dune.plate\n") and carried[1] < 46_000_000
+    assert published("dune.plate") == dune
 
-        os.remove("data/published/dune.plate")
-        code, output, _ = send_through_relay("dune.plate", [(1 << 30, True), WHOLE])
-        assert (code, output) == (0, "PUBLISHED dune.plate\nsent 144,067,822 of 144,067,822 bytes\n")
+    os.remove("data/published/dune.plate")
+    code, output, _ = send_through_relay("dune.plate", [(1 << 30, True), WHOLE])
+    assert (code, output) == (0, "PUBLISHED dune.plate\nsent 144,067,822 of 144,067,822 bytes\n")
 
-        assert send_through_relay("print.plate", [WHOLE])[0] == 3
-    finally:
-        server.terminate()
+    assert send_through_relay("print.plate", [WHOLE])[0] == 3
