@@ -97,14 +97,14 @@ class Server:
     With no `policy`, it gets no --policy. Any other options are for `subprocess.Popen`.
     """
 
-    def __init__(self, policy=None, data="data", port=PORT, variables={}, **options):
+    def __init__(self, policy=None, data="data", port=PORT, **options):
         command = [os.environ["PROGRAM"], "--listen", f"127.0.0.1:{port}", "--data", data]
         self.policy_file = pathlib.Path(f"policy-{port}.json")
         if policy is not None:
             self.policy_file.write_text(json.dumps(policy))
             command += ["--policy", self.policy_file]
         self.process = subprocess.Popen(command, stdout=subprocess.PIPE, stderr=subprocess.PIPE,
-                                        text=True, env={**os.environ, **variables}, **options)
+                                        text=True, **options)
         self.was_killed = False
         self.log = queue.Queue()
         self.log_reader = threading.Thread(target=lambda: [*map(self.log.put, self.process.stderr)])
