@@ -68,6 +68,13 @@ def refuse_what_is_no_folder():
             path.unlink()
 
 
+def refuse_to_publish_outside():
+    shell("mkdir data outside; ln -s ../outside data/published")
+    with Server() as server:
+        assert server.exit_code() == 1
+    server.expect_logged("data/published")
+
+
 def leave_the_new_folder_to_a_second_server():
     for prepare, swap in [("", "mv data old"), ("", "rm -rf data"),
                           ("mkdir a b; ln -s a data", "ln -sfn b data"),
@@ -142,8 +149,21 @@ def refuse_offers_with_nowhere_to_publish():
         offer("dune").expect_published()
 
 
+def empty_kept_while_running():
+    with serving():
+        offer("x").expect_published()
+        before = identity(pathlib.Path("data/published/x"))
+        with_digest, without = offer("a").pause(), offer("b", digest="").pause()
+        shell("rm -r data/kept/*")
+        with_digest.finish()
+        expect_no_storage(with_digest)
+        without.expect_published()
+        assert offer("a").expect_published().asked[0] == (0, 32)
+        assert identity(pathlib.Path("data/published/x")) == before
+
+
 os.umask(0o022)
-run_cases(leave_photographs_alone, refuse_what_is_no_folder,
+run_cases(leave_photographs_alone, refuse_what_is_no_folder, refuse_to_publish_outside,
           leave_the_new_folder_to_a_second_server, leave_a_copy_alone,
           leave_a_second_servers_kept_uploads_alone, publish_after_archiving,
-          refuse_offers_with_nowhere_to_publish)
+          refuse_offers_with_nowhere_to_publish, empty_kept_while_running)

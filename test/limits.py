@@ -1,8 +1,8 @@
 #!/usr/bin/env python3
-"""Gives the built server the most awkward files that its limits allow."""
-import random, time
+"""Gives the built server the most awkward files that its limits allow, and the most uploads."""
+import random, resource, time
 from concurrent.futures import ThreadPoolExecutor
-from helpers import MIB, Plate, Upload, serving
+from helpers import MIB, Plate, Upload, published, sample, serving, wait_until
 
 SIDE = 1_000
 
@@ -72,3 +72,20 @@ with serving():
     file = largest_descriptions()
     with ThreadPoolExecutor(50) as pool:
         list(pool.map(lambda n: Upload(f"crowd-{n}", file).expect_published(), range(50)))
+
+# The number of uploads at once depends on the limit on open files.
+dune = sample("dune.plate")
+with serving(preexec_fn=lambda: resource.setrlimit(resource.RLIMIT_NOFILE, (256, 256))):
+    waiting = []
+    while (upload := Upload(f"waiting-{len(waiting)}", dune)).line == "SEND 0+32":
+        waiting.append(upload)
+        assert len(waiting) < 100
+    assert upload.line == "ERROR busy the server has too many uploads in progress", upload.line
+    print(f"uploads at once with 256 open files: {len(waiting)}")
+
+    # The place may be freed a moment after the connection is closed.
+    waiting.pop().hang_up()
+    wait_until(lambda: Upload("dune", dune).finish() == "PUBLISHED dune")
+    assert published("dune") == dune
+    for upload in waiting:
+        upload.close()

@@ -39,3 +39,20 @@ with serving():
 
     with Server(port=0) as second:
         assert second.exit_code() == 3
+
+# The counts are fresh here, so the credits are read just after the dimensions.
+with serving(data="fresh"):
+    open("empty.plate", "w").close()
+    reason = "not-a-plate the file doesn't begin with a plate's header"
+    expect_upload("empty.plate", 3, f"REJECTED {reason}\nsent 0 of 0 bytes")
+
+    sample("bad.plate", creator="")
+    reason = "credits the credits don't give the creator"
+    expect_upload("bad.plate", 3, f"REJECTED {reason}\nsent 225 of 144,067,819 bytes", "--retries", "2")
+
+    # A server whose port is in use says so, and the first goes on.
+    with Server(data="other") as second:
+        assert not second.has_started() and second.exit_code() == 1
+        second.expect_logged("already in use")
+    sample("good.plate")
+    send_good("dune")
