@@ -51,13 +51,13 @@ pub fn Draft.keeper(self, missing: List<Span>) -> Keeper? {
 // Ends the upload, and keeps whatever it has saved, as far as the limits allow and unless its name
 // has been published.
 pub fn Draft.keep(take self) {
-  claim before Uploads.keep(upload, _) { is_name_lost(_, upload.offer.name) returned false }
+  claim before Uploads.keep(upload, _) { is_superseded(_, upload.offer.name) returned false }
 
   saved = @saved_progress() else return
 
   // There's no wait from here until it's on the shelf, so no upload publishes a name meanwhile.
-  if is_name_lost(@folders, @offer.name) { return }
-  lost = if Uploads.has_room_for(@offer.size) { [] } else { take_published(@folders) }
+  if is_superseded(@folders, @offer.name) { return }
+  lost = if Uploads.fits_max_kept_bytes(@offer.size) { [] } else { take_published(@folders) }
   upload = Kept { offer: @offer, id: @id, last_byte_at: saved.last_byte_at }
   surplus = Uploads.keep(upload, Clock.now())
   folders = @folders
@@ -80,7 +80,7 @@ pub fn find_kept(folders: Folders) -> List<Kept> {
 
   var found = List<Kept>()
   for id in ids {
-    if progress.load(folders, id) is some(saved) and not is_name_lost(folders, saved.offer.name) {
+    if progress.load(folders, id) is some(saved) and not is_superseded(folders, saved.offer.name) {
       found.push(Kept { offer: saved.offer, id, last_byte_at: saved.last_byte_at })
     } else {
       remove_or_log(folders, :kept, id)
@@ -109,7 +109,7 @@ pub fn trim_until_canceled(folders: Folders) {
 // Removes what's kept for this name, if it has been published. Call it as each upload ends, since
 // that may have published the name, or have found it published.
 pub fn remove_if_published(folders: Folders, name: Name) {
-  if Uploads.has_named(name) and is_name_lost(folders, name) {
+  if Uploads.has_named(name) and is_superseded(folders, name) {
     remove_kept(folders, Uploads.take_named(Set.of([name])))
   }
 }
@@ -123,11 +123,11 @@ fn take_published(folders: Folders) -> List<DraftId> {
 }
 
 // If the disk can't say, the bytes stay until they expire. A resume looks for the name again.
-fn is_name_lost(folders: Folders, name: Name) -> Bool {
-  claim Folders.is_published(folders, name) called
-  claim result == Folders.is_published returned true
+fn is_superseded(folders: Folders, name: Name) -> Bool {
+  claim Folders.is_name_published(folders, name) called
+  claim result == Folders.is_name_published returned true
 
-  as_cleanup(() => folders.is_published(name)) catch _ { false }
+  as_cleanup(() => folders.is_name_published(name)) catch _ { false }
 }
 
 // The last removal syncs the folder for them all.

@@ -114,17 +114,17 @@ pub fn Folders.remove_draft(self, area: Area, id: DraftId, durable: Bool) {
 }
 
 // The operator may have archived that folder. This doesn't wait for the disk, so call
-// `sync_published` before a file in it is confirmed.
-pub fn Folders.make_published(self) { io.make_folders(@published(), durable: false) }
+// `sync_published_folder` before a file in it is confirmed.
+pub fn Folders.make_published_folder(self) { io.make_folders(@published(), durable: false) }
 
 // Makes that folder's own name durable, whoever made it. A shutdown waits.
-fn Folders.sync_published(self) {
+fn Folders.sync_published_folder(self) {
   tasks.uncanceled(forever, () => io.sync_parent(@published()))
 }
 
-pub fn Folders.is_published(self, name: Name) -> Bool { io.exists("{@published()}/{name}") }
+pub fn Folders.is_name_published(self, name: Name) -> Bool { io.exists("{@published()}/{name}") }
 
-// For many names, this is several times as fast as `is_published`.
+// For many names, this is several times as fast as `is_name_published`.
 pub fn Folders.published_among(self, names: [Name]) -> Set<Name> {
   folder = io.Folder.open_to_read(@published())
   Set.of(names.filter(name => folder.exists(name)))
@@ -132,7 +132,7 @@ pub fn Folders.published_among(self, names: [Name]) -> Set<Name> {
 
 // Whether the very file that's offered is published under its name, and safely on disk. Without a
 // digest, there's no telling.
-pub fn Folders.has_published(self, offer: Offer) -> Bool {
+pub fn Folders.verify_and_sync_published(self, offer: Offer) -> Bool {
   claim if succeeds and result {
     any io.open(path) returned opened {
       (any is_as_offered(read, matched) returned true {
@@ -152,7 +152,7 @@ pub fn Folders.has_published(self, offer: Offer) -> Bool {
   // Whoever put it there may not have synced it yet, or may have been killed first.
   io.sync(path)
   io.sync_parent(path)
-  @sync_published()
+  @sync_published_folder()
   true
 }
 
@@ -173,7 +173,7 @@ pub fn is_as_offered(file: io.File, offer: Offer) -> Bool {
 
 // Nothing is reserved, so a client can't hold space that it never fills. If the system doesn't say
 // how much is free, the writes will find out.
-pub fn Folders.has_room_for(self, size: Size) -> Bool {
+pub fn Folders.has_disk_space_for(self, size: Size) -> Bool {
   :ok(space) = FileInfo.disk_space(@area(:incoming)) else return true
   space.total == 0 or size <= space.available
 }
@@ -195,12 +195,12 @@ pub fn Folders.publish(self, name: Name, draft: Path, take file: io.File) {
 
   file.sync()
   file.close()
-  @make_published()
+  @make_published_folder()
 
   // Another upload may have taken the name since this one began.
   io.rename_new(draft, "{@published()}/{name}") catch io.Error { reason: :exists, .. } {
     fail Rejection.name_taken
   }
 
-  @sync_published()
+  @sync_published_folder()
 }

@@ -61,7 +61,7 @@ pub spec fn is_taken(size: Size, image: Evidence) -> Bool {
     and every check: Check { passes(check, policy.value, image) }
 }
 
-pub fn enforce_size(policy: Policy, size: Size) {
+pub fn enforce_max_file_bytes(policy: Policy, size: Size) {
   if size > policy.max_file_bytes { fail Rejection.too_large(size, policy.max_file_bytes) }
 }
 
@@ -72,7 +72,7 @@ pub fn enforce(size: Size, image: Evidence) {
   claim if fails rejection { rejection is :too_large(_, _) | :failed_check(_, _) }
 
   policy = InForce.policy()
-  enforce_size(policy.value, size)
+  enforce_max_file_bytes(policy.value, size)
   for check in Check.all {
     if check.problem(policy.value, image) is some(problem) {
       fail Rejection.failed_check(check, problem)

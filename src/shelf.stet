@@ -12,7 +12,7 @@ pub shared port Uploads = Shelf {
   keep,
   trim,
   set_limits,
-  has_room_for,
+  fits_max_kept_bytes,
   names,
   has_named,
   take_named,
@@ -142,7 +142,7 @@ fn count_surplus(uploads: [Kept], max_bytes: Size) -> Size {
 }
 
 // Whether an upload of this size could be kept beside all of the others.
-fn Shelf.has_room_for(self, size: Size) -> Bool {
+fn Shelf.fits_max_kept_bytes(self, size: Size) -> Bool {
   size <= @limits.bytes and count_surplus(@kept, @limits.bytes - size) == 0
 }
 

@@ -45,7 +45,7 @@ pub fn handle_connection(edit connection: listener.Connection, folders: Folders)
 fn verdict_on(edit connection: listener.Connection, folders: Folders, offer: Offer) -> Text {
   // A client is only told that its file is published once it has its public name.
   claim if succeeds and result.starts_with("PUBLISHED") {
-    io.rename_new returned _ or Folders.has_published returned true
+    io.rename_new returned _ or Folders.verify_and_sync_published returned true
   }
 
   // Nor is it told so unless the data folder is still in place when all of that is over.

@@ -65,8 +65,8 @@ pub spec fn draft_holds(file: [u8]) -> Bool {
 }
 
 // Whether the rejection says that the name is taken, and it has been seen to be.
-pub spec fn is_lost_name(rejection: Rejection) -> Bool {
-  rejection is :name_taken and Folders.is_published returned true
+pub spec fn reports_lost_name(rejection: Rejection) -> Bool {
+  rejection is :name_taken and Folders.is_name_published returned true
 }
 
 // Whether the rejection is by the policy that was last looked up, which doesn't take the file.
@@ -107,7 +107,7 @@ pub fn Transfer.read_header(edit self, edit connection: listener.Connection) -> 
     if succeeds and draft_holds(file) { result.size == 32 and result.is_prefix_of(file) }
   }
 
-  claim if fails Rejection(rejection) { is_lost_name(rejection) }
+  claim if fails Rejection(rejection) { reports_lost_name(rejection) }
 
   claim before Transfer.request_next(_, _, wanted) {
     every span in wanted { span.end <= 32 }
@@ -134,11 +134,13 @@ pub fn Transfer.read_parts(
 
   claim every file: List<u8> {
     if fails Rejection(rejection) and draft_holds(file) {
-      names_damage(rejection, parts, file) or is_lost_name(rejection)
+      names_damage(rejection, parts, file) or reports_lost_name(rejection)
     }
   }
 
-  claim if fails Rejection(rejection) { rejection is :damaged(_, _) or is_lost_name(rejection) }
+  claim if fails Rejection(rejection) {
+    rejection is :damaged(_, _) or reports_lost_name(rejection)
+  }
 
   claim before Transfer.request_next(_, _, wanted) {
     every span in wanted {
@@ -185,7 +187,7 @@ pub fn Transfer.collect(
   claim every file: List<u8> {
     if fails Rejection(rejection) and draft_holds(file) {
       names_damage(rejection, layout.parts, file)
-        or is_lost_name(rejection)
+        or reports_lost_name(rejection)
         or is_ruled_out(rejection, old @whole.size(), image)
     }
   }
@@ -197,7 +199,7 @@ pub fn Transfer.collect(
   claim before Transfer.request_rest(now, _, judged) { now.whole == old @whole and judged == image }
 
   claim before listener.Connection.send { not old @is_rejudging }
-  claim before Folders.is_published(looked_in, name) {
+  claim before Folders.is_name_published(looked_in, name) {
     looked_in == old @folders and name == old @name
   }
 
@@ -268,7 +270,7 @@ fn Transfer.request_rest(edit self, edit connection: listener.Connection, image:
 
   in_force.enforce(@whole.size(), image) catch rejection {
     // A lost name comes first, since it may be this very file that's published.
-    fail if @folders.is_published(@name) { Rejection.name_taken } else { rejection }
+    fail if @folders.is_name_published(@name) { Rejection.name_taken } else { rejection }
   }
 
   @request_next(edit connection, [@whole])
@@ -333,14 +335,14 @@ fn Transfer.request_next(edit self, edit connection: listener.Connection, wanted
 
   // **A lost name ends the requests.** Each goes out only if the name has just been seen to be
   // free.
-  claim before listener.Connection.send { last Folders.is_published returned false }
+  claim before listener.Connection.send { last Folders.is_name_published returned false }
 
   // **A data folder that has been moved or replaced ends the requests.**
   claim before listener.Connection.send { last Folders.is_in_place returned true }
 
   // The draft gets the bytes that stop being missing, and no others. If the client answers with
   // those ranges of a file, each is written where that file has it.
-  claim never uses files except [io.File.write_at, Folders.is_published, Keeper.save]
+  claim never uses files except [io.File.write_at, Folders.is_name_published, Keeper.save]
   claim before store(_, _, draft, _) { draft.name == old @draft.name }
   claim if succeeds {
     every byte: Int {
@@ -358,7 +360,7 @@ fn Transfer.request_next(edit self, edit connection: listener.Connection, wanted
 
   request = @missing.next_request(wanted)
   if request.is_empty() { return false }
-  if @folders.is_published(@name) { fail Rejection.name_taken }
+  if @folders.is_name_published(@name) { fail Rejection.name_taken }
 
   // All that the checks read was kept, so only a pointer that has rotted leads to a missing byte.
   if @is_rejudging { fail Stale {} }

@@ -15,7 +15,7 @@ import ./policy { Policy }
 import ./probe { Findings, has_malformed, meets_policy, speaks_for }
 import ./rejection { Rejection }
 import ./state
-import ./transfer { Stale, Transfer, draft_holds, is_lost_name }
+import ./transfer { Stale, Transfer, draft_holds, reports_lost_name }
 
 // The disk can't hold the file just now, which is no fault of the file's.
 pub data NoRoom {}
@@ -26,12 +26,13 @@ pub fn run(edit connection: listener.Connection, folders: Folders, offer: Offer)
   claim never uses network except [attempt]
   claim before attempt(_, _, attempted) { attempt never called and attempted == offer }
   claim if succeeds {
-    attempt returned _ or any Folders.has_published(_, found) returned true { found == offer }
+    attempt returned _
+      or any Folders.verify_and_sync_published(_, found) returned true { found == offer }
   }
 
   attempt(edit connection, folders, offer) catch e {
     drafts.remove_if_published(folders, offer.name)
-    if e is Rejection(:name_taken) and folders.has_published(offer) { return }
+    if e is Rejection(:name_taken) and folders.verify_and_sync_published(offer) { return }
     fail e
   }
 
@@ -55,8 +56,8 @@ fn attempt(edit connection: listener.Connection, folders: Folders, offer: Offer)
 
   // An offer is refused at once if it has nowhere to go, or the data folder has been moved. That
   // comes before the draft is begun, so that what's kept for it outlasts the refusal.
-  folders.make_published() catch e {
-    enforce_size(offer)
+  folders.make_published_folder() catch e {
+    refuse_if_short_or_large(offer)
     fail e
   }
 
@@ -77,9 +78,9 @@ fn attempt(edit connection: listener.Connection, folders: Folders, offer: Offer)
   }
 }
 
-fn enforce_size(offer: Offer) {
+fn refuse_if_short_or_large(offer: Offer) {
   if offer.size < plate.header_size { fail Rejection.not_a_plate }
-  in_force.enforce_size(InForce.policy().value, offer.size)
+  in_force.enforce_max_file_bytes(InForce.policy().value, offer.size)
 }
 
 // Publishes the file, or fails with the reason that it can't.
@@ -97,7 +98,9 @@ fn publish(edit connection: listener.Connection, folders: Folders, offer: Offer,
   claim never uses Missing.next_request except [Transfer.request_next]
 
   // The name that each request looks for is the one that was offered.
-  claim before Folders.is_published(looked_in, name) { looked_in == folders and name == offer.name }
+  claim before Folders.is_name_published(looked_in, name) {
+    looked_in == folders and name == offer.name
+  }
 
   // The file is published only if `receive` has taken it.
   claim before io.rename_new {
@@ -139,9 +142,9 @@ fn publish(edit connection: listener.Connection, folders: Folders, offer: Offer,
 
   claim before receive { is_as_offered never called }
 
-  enforce_size(offer)
-  if folders.is_published(offer.name) { fail Rejection.name_taken }
-  if not folders.has_room_for(draft.missing_bytes()) { fail NoRoom {} }
+  refuse_if_short_or_large(offer)
+  if folders.is_name_published(offer.name) { fail Rejection.name_taken }
+  if not folders.has_disk_space_for(draft.missing_bytes()) { fail NoRoom {} }
 
   path = draft.prepare()
   file = io.open_to_write(path, durable: false)
@@ -190,7 +193,7 @@ fn receive(
 
   claim every file: List<u8> {
     if fails Rejection(rejection) and draft_holds(file) {
-      is_lost_name(rejection)
+      reports_lost_name(rejection)
         or find_parts never returned _
         or (last InForce.policy returned policy
           and every find_parts returned found { not is_acceptable(policy.value, found, file) })
@@ -200,7 +203,7 @@ fn receive(
   // Otherwise the rejection names a fault in its pointers, or a damaged directory.
   claim every file: List<u8> {
     if fails Rejection(rejection) and find_parts never returned _ and draft_holds(file) {
-      has_fault(file, offer.size, rejection) or is_lost_name(rejection)
+      has_fault(file, offer.size, rejection) or reports_lost_name(rejection)
     }
   }
 
@@ -230,7 +233,9 @@ fn receive(
   claim before Draft.keeper { last judge returned findings and findings.failure is none }
 
   claim before state.record { draft.kept is none }
-  claim before Folders.is_published(looked_in, name) { looked_in == folders and name == offer.name }
+  claim before Folders.is_name_published(looked_in, name) {
+    looked_in == folders and name == offer.name
+  }
 
   whole = Span { start: 0, end: offer.size }
   var transfer = Transfer(whole, opened, folders, offer.name, draft.kept)
@@ -240,7 +245,7 @@ fn receive(
   // Checks aren't counted if the name was lost before they finished, even during their last
   // request. Nor are they counted again when an upload is resumed, or while the data folder is
   // away.
-  if draft.kept is none and folders.is_in_place() and not folders.is_published(offer.name) {
+  if draft.kept is none and folders.is_in_place() and not folders.is_name_published(offer.name) {
     state.record(findings)
   }
 
@@ -269,7 +274,7 @@ fn find_parts(edit transfer: Transfer, edit connection: listener.Connection, siz
   claim if succeeds { result.file_size == size }
   claim transfer.is_same_upload(old transfer)
   claim before listener.Connection.send { not old transfer.is_rejudging }
-  claim before Folders.is_published(looked_in, name) {
+  claim before Folders.is_name_published(looked_in, name) {
     looked_in == old transfer.folders and name == old transfer.name
   }
 
@@ -283,7 +288,7 @@ fn find_parts(edit transfer: Transfer, edit connection: listener.Connection, siz
 
   claim every file: List<u8> {
     if fails Rejection(rejection) and draft_holds(file) {
-      has_fault(file, size, rejection) or is_lost_name(rejection)
+      has_fault(file, size, rejection) or reports_lost_name(rejection)
     }
   }
 
@@ -296,7 +301,7 @@ fn find_parts(edit transfer: Transfer, edit connection: listener.Connection, siz
 
   claim every file: List<u8> {
     if fails Rejection(rejection)
-        and not is_lost_name(rejection)
+        and not reports_lost_name(rejection)
         and layout.read_level failed _
         and draft_holds(file) {
       any layout.read_level(parts, _) failed _ { names_damage(rejection, parts, file) }
@@ -335,7 +340,7 @@ fn judge(
   claim every file: List<u8> {
     if fails Rejection(rejection) and draft_holds(file) {
       InForce.policy called
-        and (names_damage(rejection, found.parts, file) or is_lost_name(rejection))
+        and (names_damage(rejection, found.parts, file) or reports_lost_name(rejection))
     }
   }
 
@@ -350,7 +355,7 @@ fn judge(
 
   claim transfer.is_same_upload(old transfer)
   claim before listener.Connection.send { not old transfer.is_rejudging }
-  claim before Folders.is_published(looked_in, name) {
+  claim before Folders.is_name_published(looked_in, name) {
     looked_in == old transfer.folders and name == old transfer.name
   }
 
@@ -388,7 +393,7 @@ fn run_checks(
 
   claim every file: List<u8> {
     if fails Rejection(rejection) and draft_holds(file) {
-      names_damage(rejection, found.parts, file) or is_lost_name(rejection)
+      names_damage(rejection, found.parts, file) or reports_lost_name(rejection)
     }
   }
 
@@ -403,7 +408,7 @@ fn run_checks(
 
   claim transfer.is_same_upload(old transfer)
   claim before listener.Connection.send { not old transfer.is_rejudging }
-  claim before Folders.is_published(looked_in, name) {
+  claim before Folders.is_name_published(looked_in, name) {
     looked_in == old transfer.folders and name == old transfer.name
   }
 
