@@ -9,6 +9,7 @@ import ./folders { Area, DraftId, Folders }
 import ./policy { Policy }
 import ./progress { Keeper, Progress }
 import ./shelf { Kept, Uploads }
+import ./superseded { is_superseded }
 
 // While this exists, the upload is in progress. Dropping it removes its folder, whose name is never
 // used again, so the same offer can begin afresh meanwhile. `kept` is what's being resumed.
@@ -57,12 +58,18 @@ pub fn Draft.keep(take self) {
 
   // There's no wait from here until it's on the shelf, so no upload publishes a name meanwhile.
   if is_superseded(@folders, @offer.name) { return }
-  lost = if Uploads.fits_max_kept_bytes(@offer.size) { [] } else { take_published(@folders) }
-  upload = Kept { offer: @offer, id: @id, last_byte_at: saved.last_byte_at }
-  surplus = Uploads.keep(upload, Clock.now())
+  given_up = shelve(@folders, Kept { offer: @offer, id: @id, last_byte_at: saved.last_byte_at })
   folders = @folders
   @cancel_cleanup()
-  remove_kept(folders, lost + surplus)
+  remove_kept(folders, given_up)
+}
+
+// Returns the uploads that go to make room, which may include this one. Superseded ones go first,
+// but finding them takes a look for every kept name, so that's only done if the room is needed.
+fn shelve(folders: Folders, upload: Kept) -> List<DraftId> {
+  fits = Uploads.fits_max_kept_bytes(upload.offer.size)
+  given_up = if fits { [] } else { superseded.take_from_shelf(folders) }
+  given_up + Uploads.keep(upload, Clock.now())
 }
 
 fn Draft.saved_progress(self) -> Progress? {
@@ -70,7 +77,7 @@ fn Draft.saved_progress(self) -> Progress? {
   if saved.offer == @offer { saved } else { none }
 }
 
-// Finds what was kept when the server last ran, and removes the drafts that can't be resumed. Take
+// Finds what was kept when the server last ran, and removes the drafts that can't be read. Take
 // the data folder's lock first. It can't fail, so no damage there keeps the server from starting.
 pub fn find_kept(folders: Folders) -> List<Kept> {
   ids = folders.draft_ids(:kept) catch e {
@@ -80,7 +87,7 @@ pub fn find_kept(folders: Folders) -> List<Kept> {
 
   var found = List<Kept>()
   for id in ids {
-    if progress.load(folders, id) is some(saved) and not is_superseded(folders, saved.offer.name) {
+    if progress.load(folders, id) is some(saved) {
       found.push(Kept { offer: saved.offer, id, last_byte_at: saved.last_byte_at })
     } else {
       remove_or_log(folders, :kept, id)
@@ -96,38 +103,20 @@ pub fn trim(folders: Folders) {
   if is_in_place { remove_kept(folders, Uploads.trim(Clock.now())) }
 }
 
-// The limits change before this first waits. What they rule out is then removed.
+// The limits change before this first waits. What they rule out is then removed, and superseded
+// uploads take up no room under them.
 pub fn set_limits(folders: Folders, policy: Frozen<Policy>) {
-  lost = take_published(folders)
-  remove_kept(folders, lost + Uploads.set_limits(policy, Clock.now()))
+  given_up = superseded.take_from_shelf(folders)
+  remove_kept(folders, given_up + Uploads.set_limits(policy, Clock.now()))
 }
 
 pub fn trim_until_canceled(folders: Folders) {
   while tasks.sleep(5s) is :woke { trim(folders) }
 }
 
-// Removes what's kept for this name, if it has been published. Call it as each upload ends, since
-// that may have published the name, or have found it published.
-pub fn remove_if_published(folders: Folders, name: Name) {
-  if Uploads.has_named(name) and is_superseded(folders, name) {
-    remove_kept(folders, Uploads.take_named(Set.of([name])))
-  }
-}
-
-// Stops keeping the uploads whose names have been published, by the operator or by an upload that
-// hasn't yet ended, so that no other is pushed out in their place. If the disk can't say, they
-// stay.
-fn take_published(folders: Folders) -> List<DraftId> {
-  lost = as_cleanup(() => folders.published_among(Uploads.names())) catch _ { return [] }
-  Uploads.take_named(lost)
-}
-
-// If the disk can't say, the bytes stay until they expire. A resume looks for the name again.
-fn is_superseded(folders: Folders, name: Name) -> Bool {
-  claim Folders.is_name_published(folders, name) called
-  claim result == Folders.is_name_published returned true
-
-  as_cleanup(() => folders.is_name_published(name)) catch _ { false }
+// Removes the superseded uploads, or just those with this name.
+pub fn remove_superseded(folders: Folders, only_name: Name? = none) {
+  remove_kept(folders, superseded.take_from_shelf(folders, only_name))
 }
 
 // The last removal syncs the folder for them all.

@@ -124,7 +124,8 @@ fn Folders.sync_published_folder(self) {
 
 pub fn Folders.is_name_published(self, name: Name) -> Bool { io.exists("{@published()}/{name}") }
 
-// For many names, this is several times as fast as `is_name_published`.
+// This is for superseded.stet, which may have thousands of names. It opens the folder just once,
+// which makes it several times as fast as `is_name_published` for each.
 pub fn Folders.published_among(self, names: [Name]) -> Set<Name> {
   folder = io.Folder.open_to_read(@published())
   Set.of(names.filter(name => folder.exists(name)))

@@ -81,6 +81,7 @@ fn main() {
   with saved_state.Store = state.open(data) {
     opened = folders.open(data, lock)
     with Uploads = Shelf(policy, drafts.find_kept(opened)), InForce = Current(policy) {
+      drafts.remove_superseded(opened)
       drafts.trim(opened)
       database.upkeep().run(() => serve(options.listen, opened, policy_file))
     }

@@ -14,7 +14,6 @@ pub shared port Uploads = Shelf {
   set_limits,
   fits_max_kept_bytes,
   names,
-  has_named,
   take_named,
 }
 
@@ -146,9 +145,11 @@ fn Shelf.fits_max_kept_bytes(self, size: Size) -> Bool {
   size <= @limits.bytes and count_surplus(@kept, @limits.bytes - size) == 0
 }
 
-fn Shelf.names(self) -> List<Name> { @kept.map(upload => upload.offer.name) }
-
-fn Shelf.has_named(self, name: Name) -> Bool { @kept.any(upload => upload.offer.name == name) }
+// This and `take_named` are for superseded.stet.
+fn Shelf.names(self, only_name: Name?) -> List<Name> {
+  name = only_name else return @kept.map(upload => upload.offer.name)
+  if @kept.any(upload => upload.offer.name == name) { [name] } else { [] }
+}
 
 fn Shelf.take_named(edit self, names: Set<Name>) -> List<DraftId> {
   ids = @kept.filter(upload => names.has(upload.offer.name)).map(upload => upload.id)

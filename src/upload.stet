@@ -30,13 +30,14 @@ pub fn run(edit connection: listener.Connection, folders: Folders, offer: Offer)
       or any Folders.verify_and_sync_published(_, found) returned true { found == offer }
   }
 
+  // However it ends, it may have published its name, or have found it published.
   attempt(edit connection, folders, offer) catch e {
-    drafts.remove_if_published(folders, offer.name)
+    drafts.remove_superseded(folders, offer.name)
     if e is Rejection(:name_taken) and folders.verify_and_sync_published(offer) { return }
     fail e
   }
 
-  drafts.remove_if_published(folders, offer.name)
+  drafts.remove_superseded(folders, offer.name)
 }
 
 // Publishes the file, or else decides whether its draft is kept.
