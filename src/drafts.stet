@@ -41,7 +41,7 @@ pub fn Draft.prepare(self) -> Path {
 
   // The folder may already be there, with kept bytes that couldn't be read.
   if @kept is none { @folders.make_draft(area, @id) }
-  progress.draft_path(@folders.draft_folder(area, @id))
+  progress.draft_path(@folders.confirm_in_place().draft_folder(area, @id))
 }
 
 // For an upload that has passed its checks and lacks these bytes. Nothing is kept without a digest.
@@ -80,7 +80,7 @@ fn Draft.saved_progress(self) -> Progress? {
 // Finds what was kept when the server last ran, and removes the drafts that can't be read. Take
 // the data folder's lock first. It can't fail, so no damage there keeps the server from starting.
 pub fn find_kept(folders: Folders) -> List<Kept> {
-  ids = folders.draft_ids(:kept) catch e {
+  ids = folders.confirm_in_place().draft_ids(:kept) catch e {
     if e is not io.Error { reason: :missing, .. } { Log.line("can't look for kept uploads: {e}") }
     return []
   }
@@ -97,10 +97,12 @@ pub fn find_kept(folders: Folders) -> List<Kept> {
   found
 }
 
-// Removes what has expired or doesn't fit. While the data folder is away, that's left for later.
+// Removes what has expired or doesn't fit.
 pub fn trim(folders: Folders) {
-  is_in_place = folders.is_in_place() catch _ { false }
-  if is_in_place { remove_kept(folders, Uploads.trim(Clock.now())) }
+  // The shelf forgets what it gives up, so that's left for later unless the data folder is known to
+  // be in place. If the disk can't even say, a removal would fail too.
+  _ = folders.confirm_in_place() catch _ { return }
+  remove_kept(folders, Uploads.trim(Clock.now()))
 }
 
 // The limits change before this first waits. What they rule out is then removed, and superseded

@@ -16,8 +16,12 @@ pub type DraftId = Text where it.size == 32 and it.bytes.all(c => c is '0'..='9'
 pub type Area = incoming | kept
 
 // `device` and `inode` are those of the data folder that was locked. Its name can come to lead to
-// another, so each path in it comes from a method that looks first. Ask again after every wait.
+// another, so it has no paths of its own. They all come from `confirm_in_place`.
 pub type Folders { data: Path, device: Int, inode: Int }
+
+// The data folder, just after it was seen to be in place. It can be moved during any wait, so
+// confirm it again after each. The methods of `Folders` that wait do that themselves.
+pub type InPlace { pub readonly folders: read Folders }
 
 // The data folder's name doesn't lead to the folder that the server started on.
 pub data Moved {}
@@ -40,18 +44,21 @@ pub fn open(data: Path, held: io.Lock) -> Folders {
   locked = file_details.metadata_of(held.file)
   folders = Folders { data, device: locked.device, inode: locked.inode }
   for area in Area.all {
-    path = folders.area(area)
+    path = folders.confirm_in_place().area(area)
     if io.exists(path) and io.stat(path)?.kind != :folder {
       fail io.Error { path: path.display(), reason: :not_folder }
     }
   }
 
-  io.make_folders(folders.published())
+  io.make_folders(folders.confirm_in_place().published())
 
   // The operator's folder needn't be private, since each draft's own is.
-  incoming = folders.area(:incoming)
+  incoming = folders.confirm_in_place().area(:incoming)
   if not io.exists(incoming) { io.make_private_folders(incoming) }
-  for id in folders.draft_ids(:incoming) { folders.remove_draft(:incoming, id, durable: false) }
+  for id in folders.confirm_in_place().draft_ids(:incoming) {
+    folders.remove_draft(:incoming, id, durable: false)
+  }
+
   folders
 }
 
@@ -66,36 +73,32 @@ pub fn Folders.is_in_place(self) -> Bool {
   io.stat(@data) is some(found) and found.device == @device and found.inode == @inode
 }
 
-pub fn Folders.confirm_in_place(self) {
+// This is the only place that fails with `Moved`.
+pub fn Folders.confirm_in_place(self) -> InPlace {
   if not @is_in_place() { fail Moved {} }
+  InPlace { folders: self }
 }
 
-fn Folders.published(self) -> Path {
-  @confirm_in_place()
-  "{@data}/published"
-}
+fn InPlace.published(self) -> Path { "{@folders.data}/published" }
 
-fn Folders.area(self, area: Area) -> Path {
-  @confirm_in_place()
-  "{@data}/{area.name}"
-}
+fn InPlace.area(self, area: Area) -> Path { "{@folders.data}/{area.name}" }
 
-pub fn Folders.draft_folder(self, area: Area, id: DraftId) -> Path { "{@area(area)}/{id}" }
+pub fn InPlace.draft_folder(self, area: Area, id: DraftId) -> Path { "{@area(area)}/{id}" }
 
 // Makes a draft's folder, in place of any that's there.
 pub fn Folders.make_draft(self, area: Area, id: DraftId) {
   @remove_draft(area, id, durable: false)
 
   // With `durable`, this would wait for the disk first, and the data folder could be swapped then.
-  io.make_private_folders(@draft_folder(area, id), durable: false)
+  io.make_private_folders(@confirm_in_place().draft_folder(area, id), durable: false)
   if area is :kept {
-    io.sync_parent(@area(area))
-    io.sync_parent(@draft_folder(area, id))
+    io.sync_parent(@confirm_in_place().area(area))
+    io.sync_parent(@confirm_in_place().draft_folder(area, id))
   }
 }
 
 // The names there that a draft's folder could have.
-pub fn Folders.draft_ids(self, area: Area) -> List<DraftId> {
+pub fn InPlace.draft_ids(self, area: Area) -> List<DraftId> {
   io.list_names(@area(area)).filter_map(name => DraftId.of(name))
 }
 
@@ -103,30 +106,30 @@ pub fn Folders.draft_ids(self, area: Area) -> List<DraftId> {
 pub fn Folders.remove_draft(self, area: Area, id: DraftId, durable: Bool) {
   claim never uses files except [files.read, io.remove_tree]
   claim before io.remove_tree(path) {
-    last Folders.draft_folder(self, area, id) returned folder
-      and path == folder
+    last Folders.confirm_in_place(self) returned in_place
+      and path == in_place.draft_folder(area, id)
       and last io.stat_no_follow(path) returned some(found)
       and found.kind is :folder
   }
 
-  path = @draft_folder(area, id)
+  path = @confirm_in_place().draft_folder(area, id)
   if io.stat_no_follow(path)?.kind == :folder { io.remove_tree(path, durable) }
 }
 
 // The operator may have archived that folder. This doesn't wait for the disk, so call
 // `sync_published_folder` before a file in it is confirmed.
-pub fn Folders.make_published_folder(self) { io.make_folders(@published(), durable: false) }
+pub fn InPlace.make_published_folder(self) { io.make_folders(@published(), durable: false) }
 
 // Makes that folder's own name durable, whoever made it. A shutdown waits.
 fn Folders.sync_published_folder(self) {
-  tasks.uncanceled(forever, () => io.sync_parent(@published()))
+  tasks.uncanceled(forever, () => io.sync_parent(@confirm_in_place().published()))
 }
 
-pub fn Folders.is_name_published(self, name: Name) -> Bool { io.exists("{@published()}/{name}") }
+pub fn InPlace.is_name_published(self, name: Name) -> Bool { io.exists("{@published()}/{name}") }
 
 // This is for superseded.stet, which may have thousands of names. It opens the folder just once,
 // which makes it several times as fast as `is_name_published` for each.
-pub fn Folders.published_among(self, names: [Name]) -> Set<Name> {
+pub fn InPlace.published_among(self, names: [Name]) -> Set<Name> {
   folder = io.Folder.open_to_read(@published())
   Set.of(names.filter(name => folder.exists(name)))
 }
@@ -145,7 +148,7 @@ pub fn Folders.verify_and_sync_published(self, offer: Offer) -> Bool {
   }
 
   if offer.digest is none { return false }
-  path: Path = "{@published()}/{offer.name}"
+  path: Path = "{@confirm_in_place().published()}/{offer.name}"
   if io.stat_no_follow(path)?.kind != :file or not is_as_offered(io.open(path), offer) {
     return false
   }
@@ -174,7 +177,7 @@ pub fn is_as_offered(file: io.File, offer: Offer) -> Bool {
 
 // Nothing is reserved, so a client can't hold space that it never fills. If the system doesn't say
 // how much is free, the writes will find out.
-pub fn Folders.has_disk_space_for(self, size: Size) -> Bool {
+pub fn InPlace.has_disk_space_for(self, size: Size) -> Bool {
   :ok(space) = FileInfo.disk_space(@area(:incoming)) else return true
   space.total == 0 or size <= space.available
 }
@@ -196,12 +199,11 @@ pub fn Folders.publish(self, name: Name, draft: Path, take file: io.File) {
 
   file.sync()
   file.close()
-  @make_published_folder()
+  @confirm_in_place().make_published_folder()
 
   // Another upload may have taken the name since this one began.
-  io.rename_new(draft, "{@published()}/{name}") catch io.Error { reason: :exists, .. } {
-    fail Rejection.name_taken
-  }
+  path: Path = "{@confirm_in_place().published()}/{name}"
+  io.rename_new(draft, path) catch io.Error { reason: :exists, .. } { fail Rejection.name_taken }
 
   @sync_published_folder()
 }

@@ -53,14 +53,19 @@ fn Progress.save(self, folders: Folders, id: DraftId, draft: io.File) {
 
   tasks.uncanceled(forever, () => {
     draft.sync()
-    io.save(saved_path(folders.draft_folder(:kept, id)), @encode())
+    io.save(saved_path(folders.confirm_in_place().draft_folder(:kept, id)), @encode())
   })
 }
 
 // Returns none if nothing was saved for this draft, or it can't be used. The draft's own bytes
 // aren't looked at.
 pub fn load(folders: Folders, id: DraftId) -> Progress? {
-  tasks.uncanceled(forever, () => read(folders.draft_folder(:kept, id))) catch _ { none }
+  tasks.uncanceled(
+    forever,
+    () => read(folders.confirm_in_place().draft_folder(:kept, id)),
+  ) catch _ {
+    none
+  }
 }
 
 fn read(folder: Path) -> Progress? {

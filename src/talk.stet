@@ -55,7 +55,7 @@ fn verdict_on(edit connection: listener.Connection, folders: Folders, offer: Off
 
   {
     upload.run(edit connection, folders, offer)
-    folders.confirm_in_place()
+    _ = folders.confirm_in_place()
   } catch e {
     match e {
       Rejection(rejection) => {
@@ -68,9 +68,7 @@ fn verdict_on(edit connection: listener.Connection, folders: Folders, offer: Off
       // Only a shutdown cancels an upload, and it doesn't cancel the rename.
       io.Error { reason: :canceled, .. } => fail listener.EndReason.draining
       io.Error(_) | Moved(_) => {
-        // Removing the data folder also makes the draft's own calls fail.
-        is_in_place = folders.is_in_place() catch _ { true }
-        cause: LogLine = if is_in_place { "{e}" } else { "{Moved {}}" }
+        cause: LogLine = if is_known_to_be_moved(folders) { "{Moved {}}" } else { "{e}" }
         Log.line("can't store {offer.name}: {cause}")
         return "ERROR storage the server's disk failed, so the file may not be published"
       }
@@ -79,6 +77,13 @@ fn verdict_on(edit connection: listener.Connection, folders: Folders, offer: Off
   }
 
   "PUBLISHED {offer.name}"
+}
+
+// Removing the data folder also makes the draft's own calls fail, so the log blames a move that can
+// be seen. If the disk can't say, the upload's own failure is the better clue.
+fn is_known_to_be_moved(folders: Folders) -> Bool {
+  is_in_place = folders.is_in_place() catch _ { return false }
+  not is_in_place
 }
 
 // The listener calls this whenever a connection ends, unless handle_connection returned normally.

@@ -8,7 +8,7 @@ import /share/plate
 import /share/protocol { Name }
 import /share/span { Span }
 import ./evidence { Evidence }
-import ./folders { Folders }
+import ./folders { Folders, InPlace }
 import ./in_force
 import ./layout { Layout, Part, are_from, names_damage }
 import ./missing { Missing, covers }
@@ -66,7 +66,7 @@ pub spec fn draft_holds(file: [u8]) -> Bool {
 
 // Whether the rejection says that the name is taken, and it has been seen to be.
 pub spec fn reports_lost_name(rejection: Rejection) -> Bool {
-  rejection is :name_taken and Folders.is_name_published returned true
+  rejection is :name_taken and InPlace.is_name_published returned true
 }
 
 // Whether the rejection is by the policy that was last looked up, which doesn't take the file.
@@ -199,8 +199,8 @@ pub fn Transfer.collect(
   claim before Transfer.request_rest(now, _, judged) { now.whole == old @whole and judged == image }
 
   claim before listener.Connection.send { not old @is_rejudging }
-  claim before Folders.is_name_published(looked_in, name) {
-    looked_in == old @folders and name == old @name
+  claim before InPlace.is_name_published(looked_in, name) {
+    looked_in.folders == old @folders and name == old @name
   }
 
   // Nothing more is asked for once the file has arrived as far as the end of a damaged part.
@@ -269,8 +269,10 @@ fn Transfer.request_rest(edit self, edit connection: listener.Connection, image:
   claim before Transfer.request_next { in_force.is_taken(old @whole.size(), image) }
 
   in_force.enforce(@whole.size(), image) catch rejection {
-    // A lost name comes first, since it may be this very file that's published.
-    fail if @folders.is_name_published(@name) { Rejection.name_taken } else { rejection }
+    // As at any request, a move comes first. A lost name is next, since it may be this very file
+    // that's published.
+    in_place = @folders.confirm_in_place()
+    fail if in_place.is_name_published(@name) { Rejection.name_taken } else { rejection }
   }
 
   @request_next(edit connection, [@whole])
@@ -313,8 +315,8 @@ fn Transfer.fetch(edit self, edit connection: listener.Connection, wanted: [Span
   }
 }
 
-// Makes one request and reads the answer, unless another upload has taken the name. Returns false
-// if there was nothing to ask for.
+// Makes one request and reads the answer, unless the data folder has been moved or another upload
+// has taken the name. Returns false if there was nothing to ask for.
 fn Transfer.request_next(edit self, edit connection: listener.Connection, wanted: [Span]) -> Bool {
   claim every byte: Int {
     if @missing.has(byte) { (old @missing).has(byte) }
@@ -335,14 +337,19 @@ fn Transfer.request_next(edit self, edit connection: listener.Connection, wanted
 
   // **A lost name ends the requests.** Each goes out only if the name has just been seen to be
   // free.
-  claim before listener.Connection.send { last Folders.is_name_published returned false }
+  claim before listener.Connection.send { last InPlace.is_name_published returned false }
 
   // **A data folder that has been moved or replaced ends the requests.**
   claim before listener.Connection.send { last Folders.is_in_place returned true }
 
   // The draft gets the bytes that stop being missing, and no others. If the client answers with
   // those ranges of a file, each is written where that file has it.
-  claim never uses files except [io.File.write_at, Folders.is_name_published, Keeper.save]
+  claim never uses files except [
+    io.File.write_at,
+    Folders.is_in_place,
+    InPlace.is_name_published,
+    Keeper.save,
+  ]
   claim before store(_, _, draft, _) { draft.name == old @draft.name }
   claim if succeeds {
     every byte: Int {
@@ -360,7 +367,8 @@ fn Transfer.request_next(edit self, edit connection: listener.Connection, wanted
 
   request = @missing.next_request(wanted)
   if request.is_empty() { return false }
-  if @folders.is_name_published(@name) { fail Rejection.name_taken }
+  in_place = @folders.confirm_in_place()
+  if in_place.is_name_published(@name) { fail Rejection.name_taken }
 
   // All that the checks read was kept, so only a pointer that has rotted leads to a missing byte.
   if @is_rejudging { fail Stale {} }

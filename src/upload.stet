@@ -6,7 +6,7 @@ import /share/protocol { Offer }
 import /share/span { Span }
 import ./drafts { Draft }
 import ./evidence { Evidence }
-import ./folders { Folders, Moved, is_as_offered }
+import ./folders { Folders, InPlace, Moved, is_as_offered }
 import ./history { History }
 import ./in_force { InForce }
 import ./layout { Layout, are_from, has_fault, names_damage }
@@ -57,7 +57,7 @@ fn attempt(edit connection: listener.Connection, folders: Folders, offer: Offer)
 
   // An offer is refused at once if it has nowhere to go, or the data folder has been moved. That
   // comes before the draft is begun, so that what's kept for it outlasts the refusal.
-  folders.make_published_folder() catch e {
+  folders.confirm_in_place().make_published_folder() catch e {
     refuse_if_short_or_large(offer)
     fail e
   }
@@ -99,8 +99,8 @@ fn publish(edit connection: listener.Connection, folders: Folders, offer: Offer,
   claim never uses Missing.next_request except [Transfer.request_next]
 
   // The name that each request looks for is the one that was offered.
-  claim before Folders.is_name_published(looked_in, name) {
-    looked_in == folders and name == offer.name
+  claim before InPlace.is_name_published(looked_in, name) {
+    looked_in.folders == folders and name == offer.name
   }
 
   // The file is published only if `receive` has taken it.
@@ -144,8 +144,9 @@ fn publish(edit connection: listener.Connection, folders: Folders, offer: Offer,
   claim before receive { is_as_offered never called }
 
   refuse_if_short_or_large(offer)
-  if folders.is_name_published(offer.name) { fail Rejection.name_taken }
-  if not folders.has_disk_space_for(draft.missing_bytes()) { fail NoRoom {} }
+  in_place = folders.confirm_in_place()
+  if in_place.is_name_published(offer.name) { fail Rejection.name_taken }
+  if not in_place.has_disk_space_for(draft.missing_bytes()) { fail NoRoom {} }
 
   path = draft.prepare()
   file = io.open_to_write(path, durable: false)
@@ -234,8 +235,8 @@ fn receive(
   claim before Draft.keeper { last judge returned findings and findings.failure is none }
 
   claim before state.record { draft.kept is none }
-  claim before Folders.is_name_published(looked_in, name) {
-    looked_in == folders and name == offer.name
+  claim before InPlace.is_name_published(looked_in, name) {
+    looked_in.folders == folders and name == offer.name
   }
 
   whole = Span { start: 0, end: offer.size }
@@ -243,13 +244,7 @@ fn receive(
   found = find_parts(edit transfer, edit connection, offer.size)
   findings = judge(edit transfer, edit connection, found, state.current_history())
 
-  // Checks aren't counted if the name was lost before they finished, even during their last
-  // request. Nor are they counted again when an upload is resumed, or while the data folder is
-  // away.
-  if draft.kept is none and folders.is_in_place() and not folders.is_name_published(offer.name) {
-    state.record(findings)
-  }
-
+  if draft.kept is none { count_checks(folders, offer, findings) }
   if findings.failure is some(failure) { fail failure.rejection }
 
   transfer.pass_checks(draft.keeper(transfer.missing_spans()))
@@ -268,6 +263,13 @@ fn receive(
   findings.evidence
 }
 
+// Checks aren't counted while the data folder is away, which doesn't stop a rejection. Nor are they
+// if the name was lost before they finished, even during their last request.
+fn count_checks(folders: Folders, offer: Offer, findings: Findings) {
+  in_place = folders.confirm_in_place() catch Moved(_) { return }
+  if not in_place.is_name_published(offer.name) { state.record(findings) }
+}
+
 // This and `run_checks` are functions of their own so that each proof has only one loop to follow.
 fn find_parts(edit transfer: Transfer, edit connection: listener.Connection, size: Size) -> Layout {
   claim never uses state.current_history
@@ -275,8 +277,8 @@ fn find_parts(edit transfer: Transfer, edit connection: listener.Connection, siz
   claim if succeeds { result.file_size == size }
   claim transfer.is_same_upload(old transfer)
   claim before listener.Connection.send { not old transfer.is_rejudging }
-  claim before Folders.is_name_published(looked_in, name) {
-    looked_in == old transfer.folders and name == old transfer.name
+  claim before InPlace.is_name_published(looked_in, name) {
+    looked_in.folders == old transfer.folders and name == old transfer.name
   }
 
   claim before Transfer.read_parts(_, _, parts) {
@@ -356,8 +358,8 @@ fn judge(
 
   claim transfer.is_same_upload(old transfer)
   claim before listener.Connection.send { not old transfer.is_rejudging }
-  claim before Folders.is_name_published(looked_in, name) {
-    looked_in == old transfer.folders and name == old transfer.name
+  claim before InPlace.is_name_published(looked_in, name) {
+    looked_in.folders == old transfer.folders and name == old transfer.name
   }
 
   loop {
@@ -409,8 +411,8 @@ fn run_checks(
 
   claim transfer.is_same_upload(old transfer)
   claim before listener.Connection.send { not old transfer.is_rejudging }
-  claim before Folders.is_name_published(looked_in, name) {
-    looked_in == old transfer.folders and name == old transfer.name
+  claim before InPlace.is_name_published(looked_in, name) {
+    looked_in.folders == old transfer.folders and name == old transfer.name
   }
 
   // Nothing is fetched but the sections of the check whose turn it is.
