@@ -21,7 +21,7 @@ import ./upload
 
 // **Publishing.** A file gets its public name only after its checks have found no failure, the rest
 // of it has been collected, and it has been synced.
-claim before io.rename_new(_, _, _) inside upload.run {
+claim before io.rename_new(_, _, _) inside upload.ensure_published {
   last probe.run returned findings
     and findings.failure is none
     and transfer.Transfer.collect returned _
@@ -29,7 +29,7 @@ claim before io.rename_new(_, _, _) inside upload.run {
 }
 
 // Nothing is missing then, and every request has been answered in full.
-claim before io.rename_new(_, _, _) inside upload.run {
+claim before io.rename_new(_, _, _) inside upload.ensure_published {
   transfer.Transfer.request_next never failed
     and any transfer.Transfer.collect(done, _, _, _) returned _ { done.is_complete() }
 }
@@ -37,7 +37,7 @@ claim before io.rename_new(_, _, _) inside upload.run {
 // Nothing is written after the last sync, which `Folders.publish` makes.
 claim never uses io.rename_new except [folders.Folders.publish]
 
-claim before transfer.Transfer.request_next inside upload.run {
+claim before transfer.Transfer.request_next inside upload.ensure_published {
   folders.Folders.publish never called
 }
 

@@ -50,11 +50,11 @@ fn verdict_on(edit connection: listener.Connection, folders: Folders, offer: Off
 
   // Nor is it told so unless the data folder is still in place when all of that is over.
   claim if succeeds and result.starts_with("PUBLISHED") {
-    after upload.run returned _ { Folders.is_in_place returned true }
+    after upload.ensure_published returned _ { Folders.is_in_place returned true }
   }
 
   {
-    upload.run(edit connection, folders, offer)
+    upload.ensure_published(edit connection, folders, offer)
     _ = folders.confirm_in_place()
   } catch e {
     match e {

@@ -17,7 +17,7 @@ pub data NoRoom {}
 
 // Returns once the file is published, by this upload or another, or fails with the reason that it
 // can't be.
-pub fn run(edit connection: listener.Connection, folders: Folders, offer: Offer) {
+pub fn ensure_published(edit connection: listener.Connection, folders: Folders, offer: Offer) {
   claim never uses network except [attempt]
   claim before attempt(_, _, attempted) { attempt never called and attempted == offer }
   claim if succeeds {
@@ -35,14 +35,19 @@ pub fn run(edit connection: listener.Connection, folders: Folders, offer: Offer)
   drafts.remove_superseded(folders, offer.name)
 }
 
-// Publishes the file, or else decides whether its draft is kept.
+// Makes one try at the offer, and if that fails, decides whether its draft is kept for the next.
 fn attempt(edit connection: listener.Connection, folders: Folders, offer: Offer) {
-  claim never uses network except [publish]
-  claim before publish(_, used_folders, used_offer, _) {
-    publish never called and used_folders == folders and used_offer == offer
+  claim never uses network except [receive_and_publish]
+  claim before receive_and_publish(_, used_folders, used_offer, _) {
+    receive_and_publish never called and used_folders == folders and used_offer == offer
   }
 
-  claim if succeeds { publish returned _ }
+  claim if succeeds { receive_and_publish returned _ }
+
+  // The name that's looked for, at the offer and before each request, is the one that was offered.
+  claim before InPlace.is_name_published(looked_in, name) {
+    looked_in.folders == folders and name == offer.name
+  }
 
   // **What was kept never gets a file rejected.** Neither of these turns on the file's bytes.
   claim if fails Rejection(rejection) {
@@ -50,23 +55,30 @@ fn attempt(edit connection: listener.Connection, folders: Folders, offer: Offer)
       or every drafts.begin returned begun { begun.kept is none }
   }
 
-  // An offer is refused at once if it has nowhere to go, or the data folder has been moved. That
-  // comes before the draft is begun, so that what's kept for it outlasts the refusal.
-  folders.confirm_in_place().make_published_folder() catch e {
-    refuse_if_short_or_large(offer)
-    fail e
-  }
-
-  draft = drafts.begin(folders, offer)
-  publish(edit connection, folders, offer, draft) catch e {
+  draft = begin_draft(folders, offer)
+  {
+    admit(folders, offer, draft)
+    receive_and_publish(edit connection, folders, offer, draft)
+  } catch e {
+    // A draft that isn't kept is removed as it's dropped.
     match e {
-      Rejection(:name_taken | :too_large(_, _)) | Stale(_) | Moved(_) => {}
+      // No later try could be published, whatever its bytes are.
+      Rejection(:name_taken | :too_large(_, _)) => {}
+      // Its bytes are refused. If some had been kept, they may be a liar's or have rotted, so the
+      // client gets a fresh try and not a verdict.
       Rejection(_) => if draft.kept is not none { fail Stale {} }
+      // What was kept can't be used, and the next try has to start without it.
+      Stale(_) => {}
+      // The draft is out of reach, so it stays in the old folder for a later start to deal with.
+      Moved(_) => {}
+      // Nothing was written, and there may be room later.
       NoRoom(_) => draft.keep()
+      // It was only cut off, by a hang-up, a timeout or a shutdown. One that the listener ended for
+      // any other reason, such as a limit, could end that way again.
       listener.EndReason(reason) => if reason is :closed | :aborted | :idle | :draining {
         draft.keep()
       }
-      // That's a shutdown.
+      // A canceled call is a shutdown too. After any other failure the draft can't be trusted.
       io.Error(error) => if error.reason is :canceled { draft.keep() }
     }
 
@@ -74,13 +86,57 @@ fn attempt(edit connection: listener.Connection, folders: Folders, offer: Offer)
   }
 }
 
-fn refuse_if_short_or_large(offer: Offer) {
-  if offer.size < plate.header_size { fail Rejection.not_a_plate }
-  in_force.enforce_max_file_bytes(InForce.policy().value, offer.size)
+// An offer hears the first refusal that applies, in the order of `begin_draft` and then `admit`:
+// - If there's somewhere to publish it, that's `busy`, its size, `name-taken` and `no-room`.
+// - If there isn't, that's its size and then `storage`. No draft is begun then, so what's kept for
+//   the offer outlasts the refusal.
+fn begin_draft(folders: Folders, offer: Offer) -> Draft {
+  match (prepare_storage(folders), size_fault(offer)) {
+    (:ready, _) => drafts.begin(folders, offer)
+    (_, some(rejection)) => fail rejection
+    (:moved, none) => fail Moved {}
+    (:failed(error), none) => fail error
+  }
 }
 
-// Publishes the file, or fails with the reason that it can't.
-fn publish(edit connection: listener.Connection, folders: Folders, offer: Offer, draft: Draft) {
+fn admit(folders: Folders, offer: Offer, draft: Draft) {
+  if size_fault(offer) is some(rejection) { fail rejection }
+  in_place = folders.confirm_in_place()
+  if in_place.is_name_published(offer.name) { fail Rejection.name_taken }
+  if not in_place.has_disk_space_for(draft.missing_bytes()) { fail NoRoom {} }
+}
+
+// Whether there's somewhere to publish a file.
+type Storage = ready | moved | failed(io.Error)
+
+fn prepare_storage(folders: Folders) -> Storage {
+  folders.confirm_in_place().make_published_folder() catch e {
+    return match e {
+      Moved(_) => :moved
+      io.Error(error) => :failed(error)
+    }
+  }
+
+  :ready
+}
+
+// The rejection for a file that's too short to be a plate, or too large for the policy in force.
+fn size_fault(offer: Offer) -> Rejection? {
+  if offer.size < plate.header_size { return :not_a_plate }
+  in_force.enforce_max_file_bytes(InForce.policy().value, offer.size) catch rejection {
+    return rejection
+  }
+
+  none
+}
+
+// Fills the draft, judges it a last time and gives it its public name.
+fn receive_and_publish(
+  edit connection: listener.Connection,
+  folders: Folders,
+  offer: Offer,
+  draft: Draft,
+) {
   // **No byte is asked for twice.** An upload has one `Missing`, which begins as the whole file or
   // as what wasn't kept, and it has no other way to ask for anything.
   claim before Missing.new(gaps) {
@@ -92,11 +148,6 @@ fn publish(edit connection: listener.Connection, folders: Folders, offer: Offer,
 
   claim never uses network except [Transfer.request_next]
   claim never uses Missing.next_request except [Transfer.request_next]
-
-  // The name that each request looks for is the one that was offered.
-  claim before InPlace.is_name_published(looked_in, name) {
-    looked_in.folders == folders and name == offer.name
-  }
 
   // The file is published only if `receive` has taken it.
   claim before io.rename_new {
@@ -137,11 +188,6 @@ fn publish(edit connection: listener.Connection, folders: Folders, offer: Offer,
   }
 
   claim before receive { is_as_offered never called }
-
-  refuse_if_short_or_large(offer)
-  in_place = folders.confirm_in_place()
-  if in_place.is_name_published(offer.name) { fail Rejection.name_taken }
-  if not in_place.has_disk_space_for(draft.missing_bytes()) { fail NoRoom {} }
 
   path = draft.prepare()
   file = io.open_to_write(path, durable: false)
