@@ -60,15 +60,12 @@ fn Progress.save(self, folders: Folders, id: DraftId, draft: io.File) {
 // Returns none if nothing was saved for this draft, or it can't be used. The draft's own bytes
 // aren't looked at.
 pub fn load(folders: Folders, id: DraftId) -> Progress? {
-  tasks.uncanceled(
-    forever,
-    () => read(folders.confirm_in_place().draft_folder(:kept, id)),
-  ) catch _ {
-    none
-  }
+  tasks.uncanceled(forever, () => read(folders, id)) catch _ { none }
 }
 
-fn read(folder: Path) -> Progress? {
+fn read(folders: Folders, id: DraftId) -> Progress? {
+  folder = folders.confirm_in_place().draft_folder(:kept, id)
+
   // Reading a pipe would never end, and neither a link nor what it leads to may be published.
   if io.stat_no_follow(folder)?.kind != :folder { return none }
   for path in [saved_path(folder), draft_path(folder)] {
