@@ -1,21 +1,27 @@
 # Rejecting bad uploads early
 
-A TCP server that takes large image files, and asks for their most revealing parts first. It follows a file's pointers with range requests, and runs the site's checks in order of how often they fail for the bytes that they cost. A bad file is rejected with a reason, often after a few hundred bytes. A good one is collected, with no byte sent twice, and appears in data/published. An upload that's cut off can be resumed.
+This is a TCP server for a site that takes large image files from photographers. It saves them from sending a huge file only to learn that its dimensions or its color description are unacceptable.
 
-## Running it
-Build the server, a client and a writer of sample files:
+The server asks for a file's most revealing parts first. It follows the file's pointers with range requests, and runs the site's checks in order of how often they fail for the bytes that they cost. A bad file is rejected with a reason, often after a few hundred bytes. A good one is collected, with no byte sent twice, and published. That means that it appears, whole, in a folder that the site can serve, since this server has no way to download or remove one. An upload that's cut off can be resumed.
+
+The files are *plates*, in a format that was invented for this project and is described below.
+
+## A first upload
+Build the server, a client and a writer of sample files, and then start the server:
 
     stet build
     stet build src/send/main.stet -o tmp/send
     stet build src/sample/main.stet -o tmp/sample
-
-Start the server. `--data DIR` chooses its folder, and `--policy FILE` changes what it accepts, and can be reloaded while it runs. There's no sign-in, so listen only where you trust every caller.
-
     tmp/main --listen 127.0.0.1:7070
 
-Only data/published needs a backup. Uploads that can be resumed are in private folders in data/kept, which may be damaged or emptied without harm. The checks' counts, in data/tallies, need none, since they never change a verdict. If they're damaged, the server says so on standard error, discards them and starts with fresh ones. `BACKUP_SENT=none` in its environment stops the log's reminder to back them up. A second server on the same folder exits with 3.
+It's ready once it prints `listening on 127.0.0.1:7070`. The warnings of a first start, about its data and backups, can wait. In another terminal, write a file of 144 MB and send it:
 
-In another terminal:
+    $ tmp/sample tmp/dune.plate
+    $ tmp/send tmp/dune.plate --to 127.0.0.1:7070
+    PUBLISHED dune.plate
+    sent 144,067,822 of 144,067,822 bytes
+
+The file is now at data/published/dune.plate. One with the wrong color space, or with a pointer that loops, is rejected before any of its pixels is sent:
 
     $ tmp/sample tmp/print.plate --color CMYK
     $ tmp/send tmp/print.plate --to 127.0.0.1:7070
@@ -27,16 +33,73 @@ In another terminal:
     REJECTED pointer-loop the pointer at offset 144067822 loops back to the directory at offset 144067726
     sent 152 of 144,067,846 bytes
 
-    $ tmp/sample tmp/dune.plate
-    $ tmp/send tmp/dune.plate --to 127.0.0.1:7070
-    PUBLISHED dune.plate
-    sent 144,067,822 of 144,067,822 bytes
+Stop the server with Ctrl-C.
 
-The client exits with 0 if the file is published, 3 if it's rejected, 2 for a bad option and 1 for any other failure.
+### The client
+`tmp/send FILE --to HOST:PORT` offers the file under its own name, or under the one that `--name NAME` gives. It exits with 0 if the file is published, 3 if it's rejected, 2 for a bad option and 1 for any other failure.
 
 It always sends the file's digest, so running it again resumes the upload. With `--retries N` it tries up to N more times by itself, 5 seconds apart, after a failed or lost connection or any `ERROR` but `bad-request`. Each try that ends with neither `PUBLISHED` nor `REJECTED` gets a line on standard error. The server's last line and the exit code are the last try's, and `sent` totals them all. If the last try's connection fails, nothing is printed to standard output.
 
-## The data folder
+### The sample writer
+`tmp/sample FILE` writes a gradient with three channels of 16 bits, which the default policy takes. These options change it:
+
+| Option | What it sets | Default |
+|-|-|-|
+| `--width N` | The width in pixels, from 1 to 1,000,000 | 6000 |
+| `--height N` | The height in pixels, from 1 to 1,000,000 | 4000 |
+| `--color NAME` | The color space's name | sRGB |
+| `--creator NAME` | The creator in the credits | Ann |
+| `--flaw loop-back` or `--flaw outside` | An extra pointer, which loops or leads outside the file | none |
+
+## The checks
+A policy is a JSON object with any of these settings, such as `{"min_side": 2000, "color_spaces": ["sRGB"]}`. Its `max_file_bytes`, 16 GiB by default, is tested before anything is sent.
+
+| Check | Reads | Passes if | Default |
+|-|-|-|-|
+| dimensions | DIMS | each side is from `min_side` to `max_side` | 1000, 100000 |
+| shape | DIMS | neither side is over `max_aspect_ratio` times the other | 4 |
+| depth | DIMS | the bits per channel are in `bit_depths`, a list of numbers from 0 to 255 | 8, 16 |
+| pixels | DIMS | the PIXL parts add up to the image's bits, rounded up to a byte | |
+| color | COLR | the color space is in `color_spaces` | sRGB, Adobe RGB, Display P3, ProPhoto RGB, Gray |
+| channels | DIMS, COLR | the two agree on the number of channels | |
+| credits | CRED | every field in `required_credits` is filled in | creator, copyright |
+| preview | PREV | its darkest and brightest grays differ by `min_preview_contrast` or more | 16 |
+
+A color space isn't tied to a number of channels, so `sRGB` with one channel passes.
+
+The server reads all of the directories first. Then it runs, each time, the check with the lowest price: the bytes of its sections that are still unread, divided by its failure rate. That rate is (failures + 1) / (runs + 2) over recent uploads, and is kept across restarts.
+
+## Running the server
+`--listen HOST:PORT` is the only option that it needs. `--data DIR` chooses its folder, which is `data` by default. `--policy FILE` changes what it accepts, and can be reloaded while it runs. There's no sign-in, so listen only where you trust every caller.
+
+| Exit code | Meaning |
+|-|-|
+| 0 | It was stopped by SIGTERM or Ctrl-C |
+| 1 | Something else failed. For example, the port is in use, or it can't use its data folder |
+| 2 | An option or the policy file is bad, or the counts are missing while `DATA_THERE=1` is set |
+| 3 | Another server is using the data folder |
+
+The number of uploads at once depends on the server's limit on open files, which `ulimit -n` sets. With a limit of 256 it takes 39, and the next caller hears `ERROR busy`.
+
+### Changing the policy
+Edit the `--policy` file, and send the server SIGHUP. It reads the file again, and keeps its connections open. Editing alone does nothing.
+
+    kill -HUP PID
+
+Then look at its standard error for a line that begins in one of these ways:
+
+| The server writes | Meaning |
+|-|-|
+| `policy reloaded` | All of the file's settings are in force, and those that it leaves out have their defaults |
+| `policy not reloaded: REASON` | Nothing has changed. The file is missing, unreadable, not an ordinary file or one that the server would refuse at its start, or there's no `--policy`. Mend the file, and send SIGHUP again |
+
+A setting that the server doesn't know makes the file bad, so a typing mistake is caught. But if the server's environment has `STET_UNKNOWN_KEYS=warn`, it only warns of that setting and takes the file, at the start and at a reload. The setting that you meant then has its default.
+
+The new policy also judges the uploads that are under way. One that it takes goes on, and sends no byte twice. One that it rules out is rejected before it's asked for more of its bulk, or hears `stale` if it was resumed and isn't `too-large`. The line waits for any file that's already being synced and renamed, so none that the new policy refuses is published after it.
+
+The new `keep_seconds` and `max_kept_bytes` apply to what's already kept. Whatever they rule out is removed at once, and a later reload can't bring it back.
+
+### The data folder
 These are all of the places in it that the server treats as its own:
 
 | Place | What the server does there |
@@ -47,13 +110,20 @@ These are all of the places in it that the server treats as its own:
 | `tallies/` | Keeps the checks' counts, and removes all that's there if they're damaged |
 | `tallies.damaged` | Marks counts that are being discarded. It's first written as `.tallies.damaged.*.saving~` |
 
-An ID is 32 lowercase hex digits, and only a folder counts, not a file or a link. The server leaves everything else as it is, even in `incoming` and `kept`. It makes those two private if they're missing, and each ID's folder always is. If either is there but isn't a folder, or a link to one inside the data folder, the server names it and exits with 1.
+An ID is 32 lowercase hex digits, and only a folder counts, not a file or a link. The server leaves everything else as it is, even in `incoming` and `kept`. It makes those two private if they're missing, and each ID's folder always is. If either is there but isn't a folder, or a link to one inside the data folder, the server names it and exits with 1. The same goes for `published`, so the server won't start if that's a link out of the data folder.
 
 **To archive the published files,** move data/published away at any time. The server makes it again at the next offer or as it next publishes, uploads that are under way go there, and the archived names are free. If it can't be made, an offer hears `ERROR storage` before any `SEND`, and the log names it.
 
 **If the data folder is moved, removed or relinked while the server runs,** it answers `ERROR storage` in place of any `SEND` or `PUBLISHED`, and logs `the data folder has been moved or replaced`. It makes, changes and removes nothing in the new folder, so a second server can use that. Restart it, or put its folder back.
 
 There are two limits. The server looks just before each change, so a swap at that very moment can let the change land in the new folder. And if you move or hard-link the old folder's contents into the new one, it may still write to the drafts and counts that it has open.
+
+### Backups
+Only data/published needs a backup.
+
+The uploads that can be resumed are in private folders in data/kept. If those are damaged or removed, their clients have to start again, and no published file is harmed. Emptying data/kept while the server runs also costs the uploads with a digest that are under way. Each is asked for the rest of its file, and then hears `ERROR storage`. So stop the server first.
+
+The checks' counts, in data/tallies, never change a verdict. If they're damaged, the server says so on standard error, discards them and starts with fresh ones. `BACKUP_SENT=none` in its environment stops the log's reminder to back them up.
 
 ## The protocol
 A connection carries one file. The client sends the line `UPLOAD NAME SIZE` or `UPLOAD NAME SIZE DIGEST`, where NAME is up to 200 letters, digits, dots, dashes and underscores, and doesn't begin with a dot or a dash, and DIGEST is the whole file's SHA-256 in 64 lowercase hex digits. From then on it only answers the server's lines:
@@ -69,7 +139,7 @@ No name is held for an upload. If another publishes it first, `REJECTED name-tak
 
 Any line but `SEND` ends the connection. An `ERROR` may come in the middle of an answer, so a client should read while it sends.
 
-## Resuming
+### Resuming
 An offer that has a digest differs in these ways:
 - A file that has no other fault, but doesn't match, hears `wrong-digest`.
 - It hears `PUBLISHED` in place of `name-taken` if the published file has that size and digest.
@@ -99,40 +169,6 @@ Numbers are big-endian. A file begins with `PLATE01`, a line feed, and a pointer
 | any other | Anything |
 
 Parts may be anywhere after the header, in any order, but can't be empty or share a byte. A file has exactly one each of DIMS, COLR, CRED and PREV, of up to 1 MiB, and its directories hold up to 10,000 pointers.
-
-## The checks
-A policy is a JSON object with any of these settings, such as `{"min_side": 2000, "color_spaces": ["sRGB"]}`. Its `max_file_bytes`, 16 GiB by default, is tested before anything is sent.
-
-| Check | Reads | Passes if | Default |
-|-|-|-|-|
-| dimensions | DIMS | each side is from `min_side` to `max_side` | 1000, 100000 |
-| shape | DIMS | neither side is over `max_aspect_ratio` times the other | 4 |
-| depth | DIMS | the bits per channel are in `bit_depths`, a list of numbers from 0 to 255 | 8, 16 |
-| pixels | DIMS | the PIXL parts add up to the image's bits, rounded up to a byte | |
-| color | COLR | the color space is in `color_spaces` | sRGB, Adobe RGB, Display P3, ProPhoto RGB, Gray |
-| channels | DIMS, COLR | the two agree on the number of channels | |
-| credits | CRED | every field in `required_credits` is filled in | creator, copyright |
-| preview | PREV | its darkest and brightest grays differ by `min_preview_contrast` or more | 16 |
-
-A color space isn't tied to a number of channels, so `sRGB` with one channel passes.
-
-The server reads all of the directories first. Then it runs, each time, the check with the lowest price: the bytes of its sections that are still unread, divided by its failure rate. That rate is (failures + 1) / (runs + 2) over recent uploads, and is kept across restarts.
-
-## Changing the policy
-Edit the `--policy` file, and send the server SIGHUP. It reads the file again, and keeps its connections open. Editing alone does nothing.
-
-    kill -HUP PID
-
-Then look at its standard error for a line that begins in one of these ways:
-
-| The server writes | Meaning |
-|-|-|
-| `policy reloaded` | All of the file's settings are in force, and those that it leaves out have their defaults |
-| `policy not reloaded: REASON` | Nothing has changed. The file is missing, unreadable, not an ordinary file or one that the server would refuse at its start, or there's no `--policy`. Mend the file, and send SIGHUP again |
-
-The new policy also judges the uploads that are under way. One that it takes goes on, and sends no byte twice. One that it rules out is rejected before it's asked for more of its bulk, or hears `stale` if it was resumed and isn't `too-large`. The line waits for any file that's already being synced and renamed, so none that the new policy refuses is published after it.
-
-The new `keep_seconds` and `max_kept_bytes` apply to what's already kept. Whatever they rule out is removed at once, and a later reload can't bring it back.
 
 ## What's proved
 The server puts each upload together in a private file, its draft, and judges the bytes that it reads back from there. So the proofs trust the disk to return what was written. They don't say that an upload ever ends, or that it can't panic.
