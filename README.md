@@ -171,44 +171,71 @@ Numbers are big-endian. A file begins with `PLATE01`, a line feed, and a pointer
 Parts may be anywhere after the header, in any order, but can't be empty or share a byte. A file has exactly one each of DIMS, COLR, CRED and PREV, of up to 1 MiB, and its directories hold up to 10,000 pointers.
 
 ## What's proved
+The compiler proves each point in this section for every input. The next section says where the proofs stop.
+
 The server puts each upload together in a private file, its draft, and judges the bytes that it reads back from there. So the proofs trust the disk to return what was written. They don't say that an upload ever ends, or that it can't panic.
 
 **The verdict**
 - **The order of the checks can't change the verdict.** A file only gets through if every part matches its checksum, its four descriptions (DIMS, COLR, CRED and PREV) are well formed, and it passes all eight checks under one policy. A file like that, of an allowed size, isn't rejected for its contents while it's checked and collected, unless a later policy refuses it.
-- **No pointer is missed, and none is refused without a fault.** In a file that gets through, every pointer leads to a part of its own inside the file. When the server comes to one that leads outside or loops, it refuses it as just that, with its offset. If it rejects a file for its header, a pointer or a damaged directory, the file has that fault. That it refuses a bad header, or over 10,000 pointers, is only tested.
+- **No pointer is missed, and none is refused without a fault.** In a file that gets through, every pointer leads to a part of its own inside the file. When the server comes to one that leads outside or loops, it refuses it as just that, with its offset. If it rejects a file for its header, a pointer or a damaged directory, the file has that fault.
 - **A section that's called malformed is.** A `bad-section` rejection names a description that breaks the format above.
 
 **The requests**
 - **No byte is asked for twice in one upload, and none that the file doesn't have.**
-- **A bad file fails early.** Until every check has passed, only the header, the directories and the descriptions are asked for. The check with the lowest price goes next, and only its own sections are read for it. After the checks, nothing more is asked for once the file has arrived as far as the end of a damaged part. The failure rates, which sections count as a check's own and as unread, and asking for the rest from front to back are only tested.
-- **A lost name ends the requests.** Before each request the server looks for the offered name, and only asks if that isn't published. That the client then hears `name-taken` is only tested.
+- **A bad file fails early.** Until every check has passed, only the header, the directories and the descriptions are asked for. The check with the lowest price goes next, and only the sections that it lists are read for it. After the checks, nothing more is asked for once the file has arrived as far as the end of a damaged part.
+- **A lost name ends the requests.** Before each request the server looks for the offered name, and only asks if it hasn't found it published.
 
 **Publishing**
 - **A published file is whole, and is what was sent.** It's only published once it has got through, every byte has been written where it belongs, and it has been synced. A client only hears `PUBLISHED` after that, or once a published file with its size and digest has been found and synced.
 - **A file that's published for a digest has it.** The whole draft is hashed after its last request, and has to match.
-- **A file is only published if it passes the latest policy.** The policy is looked up again before each request after the checks, and once more just before the file is synced and published. That `policy reloaded` waits for files that are past that last look is only tested.
+- **A file is only published if it passes the latest policy.** The policy is looked up again before each request after the checks, and once more just before the file is synced and published.
 
 **Resuming**
 - **What was kept never gets a file rejected, or past the checks.** A resumed upload is only rejected as `too-large` or `name-taken`. It's asked for nothing until it has passed the checks again, under the policy now in force, and they aren't counted again.
-- **A resumed upload isn't asked for a byte that was saved as kept.** The draft is synced before each such save. Which endings keep an upload, that all but the last 1 MiB or 64 MiB is saved, and reading it back, even after a restart, are only tested.
-- **Clearing out kept uploads leaves them within both limits,** and gives up none if they're all within them. That those limits are exactly the policy's is only tested. So are when it's done, which go first, and that they then leave the disk.
-- **An upload that the limits don't let in displaces nothing.** If what's kept is within them, then after an upload is cut off, either that one is kept or the rest all still are. It's only considered once the server has looked for its name and not found it published. That older uploads whose names have been published take up no room is only tested.
+- **A resumed upload isn't asked for a byte that its saved progress lists as kept.** The draft is synced before each such save.
+- **Clearing out kept uploads leaves them within the limits on age and size,** and gives up none if they're all within them.
+- **An upload that the limits don't let in displaces nothing.** If what's kept is within them, then after an upload is cut off, either that one is kept or the limits push out none of the rest. It's only considered once the server has tried to look for its name, and hasn't found it published.
 
 **Running the server**
-- **A bad policy file changes no setting.** Only a reload changes the policy, and only to what was read from the file without an error. What's kept at that moment is cut down to within the new limits. That those limits go on applying afterwards is only tested. So are which files count as bad, that the server survives them, and that SIGHUP takes up a good one.
-- **Nothing is removed but uploads' folders and the counts.** An upload's folder is only removed once it has just been seen to be a folder, and not a file or a link. That such folders are just `incoming/ID` and `kept/ID`, and that none of your files is changed, are only tested.
-- **A server whose data folder has been swapped asks for nothing, and confirms nothing.** Before each `SEND` and `PUBLISHED` it has just seen that the name still leads to the folder that it started on. It looks again between syncing a draft and saving its progress or publishing it. That this is the folder that it locked, and that nothing else touches the new one, are only tested.
-- **Only damaged counts are discarded.** As it opens the checks' counts, the server removes them only if they're reported as damaged, or an earlier start had begun to discard them. That this touches no published file, and that the server then starts, are only tested.
-
-These are only tested too:
-- That a good file is published in the end. The proofs don't rule out a wrong refusal at the offer, or after the whole file has arrived and been checked.
-- That a file is looked for, and published, under the offered name in data/published, and that this folder is made again.
-- Reading the client's first line, the wording of requests, replies and the log, which `ERROR` is sent, and which check or part is blamed in the rejections not named above.
-- Which uploads are counted, and that each is counted once.
-- Uploads that race for a name or hear `busy`, and keeping a second server out.
-- That a crash, a power failure or a full disk never publishes a part of a file or loses a confirmed one, and that the server starts despite damage to what's kept.
-- The client program, and the files' permissions.
+- **A policy file that fails to load changes no setting.** Only a reload changes the policy, and only to what was read from the file without an error. What's kept at that moment is cut down to within the new limits.
+- **Nothing is removed but uploads' folders and the counts.** An upload's folder is only removed once it has just been seen to be a folder, and not a file or a link.
+- **A server whose data folder has been swapped asks for nothing, and confirms nothing.** Before each `SEND` and `PUBLISHED` it has just seen that the name still leads to the folder that it started on. It looks again between syncing a draft and saving its progress or publishing it.
+- **Only damaged counts are discarded.** As it opens the checks' counts, the server removes them only if they're reported as damaged, or an earlier start had begun to discard them.
 
 The limits on a name and on a policy's settings are checked at run time, as they're read.
 
-The scripts in test/ run the built programs on 144 MB files, and on the deepest and widest files that the format allows. By hand, over loopback, a 16 GiB file took 22 to 30 s without a digest, and 55 s with one, since each end hashes it. Resuming it at 95% took 41 s. The server's memory stayed under 6 MB. A SIGHUP every 2 ms throughout such an upload changed neither its time nor that. Before it pushes out a kept upload, the server looks for every kept name in data/published, which took about 35 ms with 20,000 of them.
+## What's only tested
+Nothing in this section is proved. The tests in src/scenes run the real server on a simulated network, disk and clock. The scripts in test/ run the built programs on 144 MB files, and on the deepest and widest files that the format allows. `stet prove` checks the proofs, and `stet test --scripts` runs all of the tests.
+
+**The verdict**
+- A good file is published in the end. The proofs don't rule out a wrong refusal at the offer, or after the whole file has arrived and been checked.
+- A bad header is refused, and so is a file with over 10,000 pointers.
+- The client's first line is read correctly, and the requests, the replies and the log are worded as this page says.
+- The right `ERROR` is sent. In the rejections that the last section doesn't name, the right check or part is blamed.
+
+**The requests**
+- A check's price comes from the right failure rate, and from those of its own sections that are unread.
+- The right uploads are counted, and each is counted once.
+- After the checks, the rest of the file is asked for from front to back.
+- An upload that loses its name hears `name-taken`. Of uploads that race for a name, one gets it, and an offer that's already in progress hears `busy`.
+
+**Publishing**
+- A file is looked for, and published, under the offered name in data/published. That folder is made again if it has gone.
+- `policy reloaded` waits for the files that are past their last look at the policy.
+- A crash, a power failure or a full disk never publishes a part of a file, or loses a confirmed one.
+
+**Resuming**
+- The endings that keep an upload are those given above. All but its last 1 MiB or 64 MiB is saved, and is read back, even after a restart.
+- The limits on what's kept are exactly the policy's, and go on applying after a reload. Uploads are cleared out on time, the oldest go first, and they then leave the disk.
+- Kept uploads whose names have been published take up no room.
+- The server starts despite damage to what's kept.
+
+**Running the server**
+- SIGHUP takes up a good policy file. A bad one fails to load, and the server survives it.
+- The only uploads' folders are `incoming/ID` and `kept/ID`, and none of your files is changed.
+- A second server is kept out. The folder that a server looks for is the one that it locked, and it touches nothing in a new one.
+- Discarding the counts touches no published file, and the server then starts.
+- The files have the right permissions, and the client program does as this page says.
+
+## What was measured
+These were measured by hand, over loopback. A 16 GiB file took 22 to 30 s without a digest, and 55 s with one, since each end hashes it. Resuming it at 95% took 41 s. The server's memory stayed under 6 MB. A SIGHUP every 2 ms throughout such an upload changed neither its time nor its memory. Before it pushes out a kept upload, the server looks for every kept name in data/published, which took 20 to 35 ms with 20,000 of them.
